@@ -1,0 +1,36 @@
+// Decides how far ahead of a task to guess, from what became of its earlier guesses.
+
+// Once the reach has been withdrawn, this many faults along a stride earn one trial guess.
+const faults_before_trial = 8
+
+// `pages` is how many guesses may be ahead of the task. `credit` counts toward the next one.
+pub type Reach { pub readonly pages: Size, pub readonly limit: Size, credit: Size }
+  where pages <= limit
+
+pub fn Reach.new(limit: Size) -> Reach { Reach { pages: min(1, limit), limit, credit: 0 } }
+
+// A guess was right but late, so the reach is too short for the link.
+pub fn Reach.widen(edit self) {
+  if @pages < @limit { @pages += 1 }
+  @credit = 0
+}
+
+// A guess was right and in time. More reach would only be a margin, and it's all wasted when the
+// scan ends, so it takes a whole reach of these to add one page.
+pub fn Reach.reward(edit self) { @earn(@pages) }
+
+// Guesses went unused.
+pub fn Reach.narrow(edit self) {
+  @pages /= 2
+  @credit = 0
+}
+
+// The task faulted along its stride on a page that wasn't guessed. Without a trial now and then, a
+// reach of zero could never recover.
+pub fn Reach.note_unguessed(edit self) {
+  if @pages == 0 { @earn(faults_before_trial) }
+}
+
+fn Reach.earn(edit self, price: Size) {
+  if @credit + 1 >= price { @widen() } else { @credit += 1 }
+}
