@@ -1,0 +1,38 @@
+// Each page arrives at the time that's its number.
+fn expecting(frames: FrameCount, pages: [Page]) -> Memory {
+  var memory = Memory.new(frames)
+  for page in pages { memory.add(page, Entry { arrives_at: page, guesser: none }) }
+  memory
+}
+
+fn Memory.evicted_by(edit self, now: Int) -> List<Page> {
+  var pages = List<Page>()
+  @receive(now, (page, _) => pages.push(page))
+  pages
+}
+
+fn Memory.mark(edit self, page: Page) {
+  if edit @get(page) is some(entry) { entry.is_marked = true }
+}
+
+test "a page needs no frame until it arrives" {
+  var memory = expecting(1, [10, 20, 30])
+  expect memory.evicted_by(19) == []
+  expect memory.has(10) and memory.has(20) and memory.has(30)
+  expect memory.evicted_by(20) == [10]
+  expect not memory.has(10)
+}
+
+test "a marked page is spared once" {
+  var memory = expecting(2, [1, 2, 3, 4, 5])
+  expect memory.evicted_by(2) == []
+  memory.mark(1)
+  expect memory.evicted_by(5) == [2, 1, 3]
+}
+
+test "if every page is marked, the oldest goes" {
+  var memory = expecting(2, [1, 2, 3])
+  expect memory.evicted_by(2) == []
+  for page in 1..=2 { memory.mark(page) }
+  expect memory.evicted_by(3) == [1]
+}
