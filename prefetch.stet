@@ -62,59 +62,106 @@ Refusal is Shown {
   }
 }
 
-type Task { regions: Regions, report: Report = Report {} }
+// A request for a page, on behalf of a task.
+pub data Fetch { task: TaskId, page: Page, sent_at: Int, arrives_at: Int }
 
-pub type Pager { link: Link, memory: Memory, tasks: List<Task> }
+// A real fault's fetch is reported as it's queued, and a guess as it's sent.
+pub type Event = fault(Fetch) | guess(Fetch) | evicted(Page)
+
+type Task {
+  regions: Regions,
+  predictor: Predictor,
+  report: Report = Report {},
+  is_in_line: Bool = false,
+}
+
+pub type Pager {
+  link: Link,
+  memory: Memory,
+  max_reach: Size,
+  tasks: List<Task>,
+  // The tasks that may have a guess. They take turns at the idle link, one page each.
+  line: Deque<TaskId>,
+}
 
 pub fn Pager.new(options: Options) -> Pager {
   Pager {
     link: Link.new(options.transfer, options.latency),
     memory: Memory.new(options.frames),
+    max_reach: options.max_reach,
     tasks: [],
+    line: Deque(),
   }
 }
 
 // Adds a task, with nothing mapped.
 pub fn Pager.add_task(edit self) -> TaskId {
-  @tasks.push(Task { regions: Regions.new() })
+  @tasks.push(Task { regions: Regions.new(), predictor: Predictor.new(@max_reach) })
   TaskId { index: u32(@tasks.size - 1) }
 }
 
 // Lets a task touch these pages. Tasks that map the same page share it.
 pub fn Pager.map(edit self, task: TaskId, region: Region) { @tasks[task.index].regions.add(region) }
 
-// Takes pages away from a task. Any that are here stay until they're evicted.
+// Takes pages away from a task, as of the latest touch or advance. Any that are here or on their
+// way stay until they're evicted.
 pub fn Pager.unmap(edit self, task: TaskId, region: Region) {
-  @tasks[task.index].regions.remove(region)
+  edit state = @tasks[task.index]
+  state.regions.remove(region)
+  state.predictor.unmap(region)
 }
 
 // Moves the clock to `now`, and has a task touch a page.
 pub fn Pager.touch(edit self, task: TaskId, page: Page, now: Time) -> Touch fails Refusal {
-  _ = @tasks[task.index].regions.around(page) else fail :not_mapped(page)
-  @advance(now)
-  @tasks[task.index].report.touches += 1
-
-  if edit @memory.get(page) is some(entry) {
-    if entry.arrives_at > now {
-      return Touch { outcome: :shared_wait, ready_at: entry.arrives_at }
-    }
-
-    entry.is_marked = true
-    return Touch { outcome: :hit, ready_at: now }
-  }
-
-  trip = @link.queue_fault()
-  @memory.add(page, Entry { arrives_at: trip.arrives_at, guesser: none })
-  @tasks[task.index].report.misses += 1
-  Touch { outcome: :miss, ready_at: trip.arrives_at }
+  @touch_watching(task, page, now, _ => {})
 }
 
-// Moves the clock to `now` without a touch.
+// Moves the clock to `now` without a touch. Guesses are sent and pages arrive in the meantime.
 pub fn Pager.advance(edit self, now: Time) fails Refusal {
+  @advance_watching(now, _ => {})
+}
+
+// This is `touch`, which also tells `watch` of each fetch and eviction, in order.
+pub fn Pager.touch_watching(
+  edit self,
+  task: TaskId,
+  page: Page,
+  now: Time,
+  watch: fn(Event),
+) -> Touch fails Refusal {
+  region = @tasks[task.index].regions.around(page) else fail :not_mapped(page)
+  @advance_watching(now, watch)
+
+  touch = @find(page) else { @fetch(task, page, watch) }
+  edit state = @tasks[task.index]
+  state.report.touches += 1
+  found: Found = match touch.outcome {
+    :hit => return touch
+    :useful_guess => :here
+    :late_guess | :shared_wait => :on_its_way
+    :miss => :absent
+  }
+
+  state.predictor.fault(page, found, region)
+  if not replace(edit state.is_in_line, true) { @line.push_back(task) }
+  touch
+}
+
+// This is `advance`, which also tells `watch` of each fetch and eviction, in order.
+pub fn Pager.advance_watching(edit self, now: Time, watch: fn(Event)) fails Refusal {
   if now < @link.now { fail :time_went_back }
 
-  @link.wait_until(now)
-  @memory.receive(now, (_, _) => {})
+  // No guess is sent at `now` itself, because a real fault may yet come at that moment.
+  while @link.idle_at() < now and @line.pop_front() is some(task) {
+    @wait_until(@link.idle_at(), watch)
+    if @send_guess(task, watch) {
+      @line.push_back(task)
+    } else {
+      @tasks[task.index].is_in_line = false
+    }
+  }
+
+  @wait_until(now, watch)
 }
 
 pub fn Pager.task_report(self, task: TaskId) -> Report { @tasks[task.index].report }
@@ -124,4 +171,48 @@ pub fn Pager.report(self) -> Report {
   var total = Report {}
   for task in @tasks { total = total.plus(task.report) }
   total
+}
+
+// Touches a page, if it's here or on its way.
+fn Pager.find(edit self, page: Page) -> Touch? {
+  edit entry = try @memory.get(page)
+  is_here = entry.arrives_at <= @link.now
+  ready_at = max(entry.arrives_at, @link.now)
+
+  if entry.guesser.take() is some(index) {
+    edit counts = @tasks[index].report
+    if is_here { counts.useful += 1 } else { counts.late += 1 }
+    return Touch { outcome: if is_here { :useful_guess } else { :late_guess }, ready_at }
+  }
+
+  if is_here { entry.is_marked = true }
+  Touch { outcome: if is_here { :hit } else { :shared_wait }, ready_at }
+}
+
+// Fetches an absent page for a real fault.
+fn Pager.fetch(edit self, task: TaskId, page: Page, watch: fn(Event)) -> Touch {
+  trip = @link.queue_fault()
+  @memory.add(page, Entry { arrives_at: trip.arrives_at, guesser: none })
+  @tasks[task.index].report.misses += 1
+  watch(:fault(Fetch { task, page, sent_at: trip.sent_at, arrives_at: trip.arrives_at }))
+  Touch { outcome: :miss, ready_at: trip.arrives_at }
+}
+
+// Returns false if the task has nothing to guess.
+fn Pager.send_guess(edit self, task: TaskId, watch: fn(Event)) -> Bool {
+  edit state = @tasks[task.index]
+  page = state.predictor.next_guess(page => not @memory.has(page)) else return false
+  trip = @link.send_guess()
+  @memory.add(page, Entry { arrives_at: trip.arrives_at, guesser: task.index })
+  state.report.guesses += 1
+  watch(:guess(Fetch { task, page, sent_at: trip.sent_at, arrives_at: trip.arrives_at }))
+  true
+}
+
+fn Pager.wait_until(edit self, time: Time, watch: fn(Event)) {
+  @link.wait_until(time)
+  @memory.receive(time, (page, entry) => {
+    if entry.guesser is some(index) { @tasks[index].report.wasted += 1 }
+    watch(:evicted(page))
+  })
 }

@@ -42,3 +42,103 @@ test "a refused touch changes nothing" {
   expect pager.touch(task, 8, 49) fails :time_went_back
   expect pager == before
 }
+
+// Touches each page in turn, and works for `think` once it has the page. Returns the time at the
+// end.
+fn Pager.walk(edit self, task: TaskId, pages: [Page], think: Int) -> Time {
+  var now = @link.now
+  for page in pages { now = @touch(task, page, now).ready_at + think }
+  now
+}
+
+fn Pager.guesses_until(edit self, now: Time) -> List<Fetch> {
+  var guesses = List<Fetch>()
+  @advance_watching(now, event => if event is :guess(fetch) { guesses.push(fetch) })
+  guesses
+}
+
+test "a guess is late, useful or wasted" {
+  var pager = Pager.new(small_options(frames: 4))
+  task = pager.add_mapped_task()
+  expect pager.walk(task, [0, 1, 2, 3], think: 0) == 440
+
+  // Page 4 was sent just behind page 3.
+  expect pager.touch(task, 4, 440) == Touch { outcome: :late_guess, ready_at: 450 }
+  expect pager.touch(task, 5, 1000) == Touch { outcome: :useful_guess, ready_at: 1000 }
+  expect pager.touch(task, 5, 1000).outcome == :hit
+  pager.advance(2000)
+  expect pager.report() == Report { touches: 7, misses: 4, guesses: 4, useful: 1, late: 1 }
+  expect pager.report().pending() == 2 and pager.report().settled().wasted == 2
+
+  _ = pager.walk(task, [900, 70, 500, 20, 4000, 310, 55], think: 1)
+  expect pager.report().wasted == 2 and pager.report().pending() == 0
+}
+
+test "a guess counts for its own task, whoever uses it" {
+  var pager = Pager.new(small_options())
+  (scanner, other) = (pager.add_mapped_task(), pager.add_mapped_task())
+  _ = pager.walk(scanner, [0, 1, 2, 3], think: 0)
+  expect pager.touch(other, 4, 440).outcome == :late_guess
+  expect pager.touch(scanner, 4, 441).outcome == :shared_wait
+  expect pager.task_report(scanner).late == 1
+  expect pager.task_report(other) == Report { touches: 1 }
+}
+
+test "a real fault goes first, even at the very moment that the link falls idle" {
+  var pager = Pager.new(small_options())
+  (scanner, other) = (pager.add_mapped_task(), pager.add_mapped_task())
+  _ = pager.walk(scanner, [0, 1, 2, 3], think: 0)  // Page 3 is sent from 330 to 340.
+  expect pager.touch(other, 900, 335).ready_at == 450
+  expect pager.touch(other, 700, 350).ready_at == 460
+  expect pager.guesses_until(999)
+    == [Fetch { task: scanner, page: 4, sent_at: 360, arrives_at: 470 }]
+}
+
+test "a guess that hasn't been sent is dropped when its page is unmapped" {
+  var pager = Pager.new(small_options())
+  task = pager.add_mapped_task()
+  _ = pager.walk(task, [0, 1, 2, 3], think: 0)
+  pager.unmap(task, Region { first: 4, end: 5 })
+  expect pager.guesses_until(999) == []
+}
+
+test "tasks keep their own trends, and take turns" {
+  var pager = Pager.new(small_options())
+  (up, down) = (pager.add_mapped_task(), pager.add_mapped_task())
+  for step in 0..5 {
+    _ = pager.touch(up, 100 + step, step * 1000)
+    _ = pager.touch(down, 900 - 3 * step, step * 1000)
+  }
+
+  expect pager.guesses_until(9000).map(fetch => fetch.page) == [105, 885, 106, 882]
+}
+
+test "a long scan soon stops waiting, with or without interruptions" {
+  is_interrupted = each(false, true)
+  var pages = List<Page>()
+  for page in 0..2000 {
+    pages.push(page)
+    if is_interrupted and page % 10 == 9 { pages.push(10_000 + page * 7919 % 80_000) }
+  }
+
+  var pager = Pager.new(small_options())
+  task = pager.add_mapped_task()
+  _ = pager.walk(task, pages, think: 20)
+  counts = pager.report().settled()
+  expect counts.misses == 4 + pages.size - 2000
+  expect counts.late <= 10 and counts.wasted <= 32
+}
+
+test "guessing is withdrawn when memory is too small to keep the guesses" {
+  var pager = Pager.new(small_options(frames: 1))
+  (scanner, other) = (pager.add_mapped_task(), pager.add_mapped_task())
+  for step in 0..800 {
+    _ = pager.touch(scanner, step, step * 1000)
+    _ = pager.touch(other, 1000 + step * step % 9973, step * 1000 + 500)
+  }
+
+  // After the first three, every ninth fault makes a trial guess: one to lose it, and eight to earn
+  // the next.
+  counts = pager.task_report(scanner)
+  expect counts.guesses == 89 and counts.wasted == 89
+}
