@@ -1,0 +1,124 @@
+// Audits the rules in NOTES.md from outside, by what the pager is seen to fetch and evict. It knows
+// nothing of how guesses are chosen, so it should outlast a change of policy.
+
+import prefetch { Event, Fetch, Options, Page, Pager, Report, TaskId, Touch }
+import ./scripts { Script, task_count }
+
+type TaskRecord { mapped: Set<Int> = Set(), faults: List<Page> = [], report: Report = Report {} }
+
+type Audit {
+  options: Options,
+  ids: List<TaskId>,
+  tasks: List<TaskRecord>,
+  arrivals: Map<Page, Int> = Map(),    // Each page that's been requested, and not evicted since.
+  untouched: Map<Page, Size> = Map(),  // Each guess that's pending, and its task.
+  link_free_at: Int = 0,
+  faults_sent_by: Int = 0,
+}
+
+fn Audit.see(edit self, event: Event, now: Int) {
+  match event {
+    :fault(fetch) => {
+      // It waits only for earlier faults, or for the rest of a guess that was begun before it came.
+      expect now <= fetch.sent_at <= max(@faults_sent_by, now + @options.transfer - 1)
+      @faults_sent_by = fetch.sent_at + @options.transfer
+      task = @see_request(fetch)
+      @tasks[task].report.misses += 1
+    }
+    :guess(fetch) => {
+      task = @see_request(fetch)
+      expect @faults_sent_by <= fetch.sent_at < now
+      expect @tasks[task].mapped.has(fetch.page)
+      expect follows_a_majority(@tasks[task].faults, fetch.page, @options.max_reach)
+      @untouched[fetch.page] = task
+      @tasks[task].report.guesses += 1
+    }
+    :evicted(page) => {
+      expect @arrivals.swap_remove(page) is some(arrives_at) and arrives_at <= now
+      if @untouched.swap_remove(page) is some(task) { @tasks[task].report.wasted += 1 }
+    }
+  }
+}
+
+fn Audit.see_request(edit self, fetch: Fetch) -> Size {
+  expect not @arrivals.has(fetch.page)
+  expect fetch.sent_at >= @link_free_at
+  @link_free_at = fetch.sent_at + @options.transfer
+  expect fetch.arrives_at == @link_free_at + @options.latency
+  @arrivals[fetch.page] = fetch.arrives_at
+  @ids.find(fetch.task) else panic("only the script's tasks fetch")
+}
+
+fn Audit.see_touch(edit self, task: Size, page: Page, now: Int, touch: Touch) {
+  expect touch.ready_at == max(now, @arrivals[page])
+  @tasks[task].report.touches += 1
+  guesser = @untouched.swap_remove(page)
+  if guesser is some(owner) {
+    edit report = @tasks[owner].report
+    if touch.ready_at > now { report.late += 1 } else { report.useful += 1 }
+  }
+
+  is_fault = guesser is not none or touch.ready_at > now
+  if is_fault and @tasks[task].faults.last() != page { @tasks[task].faults.push(page) }
+}
+
+// Whether some window has a majority, and the page is a few such strides on from a recent fault.
+fn follows_a_majority(faults: [Page], page: Page, max_reach: Size) -> Bool {
+  recent = faults.last_items(33)
+  gaps = List.filled_by(max(recent.size - 1, 0), i => recent[i + 1] - recent[i])
+  [4, 8, 16, 32].any(window => {
+    examined = gaps.last_items(window)
+    examined.any(stride => {
+      2 * examined.count(gap => gap == stride) > window and recent.any(from => {
+        (page - from) % stride == 0 and 1 <= (page - from) / stride <= max_reach
+      })
+    })
+  })
+}
+
+fn audit(script: Script) -> Report {
+  var pager = Pager.new(script.options), ids = List<TaskId>()
+  for _ in 0..task_count { ids.push(pager.add_task()) }
+  var seen = Audit { options: script.options, ids, tasks: List.filled(task_count, TaskRecord {}) }
+
+  for step in script.steps {
+    (id, now) = (ids[step.task], step.now)
+    pager.advance_watching(now, event => seen.see(event, now))
+    match step.action {
+      :touch(page) => if seen.tasks[step.task].mapped.has(page) {
+        touch = pager.touch_watching(id, page, now, event => seen.see(event, now))
+        seen.see_touch(step.task, page, now, touch)
+      } else {
+        expect pager.touch(id, page, now) fails :not_mapped(_)
+      }
+      :map(region) => {
+        pager.map(id, region)
+        for page in region.first..region.end { seen.tasks[step.task].mapped.add(page) }
+      }
+      :unmap(region) => {
+        pager.unmap(id, region)
+        for page in region.first..region.end { seen.tasks[step.task].mapped.swap_remove(page) }
+      }
+      :wait => {}
+    }
+
+    expect ids.map(task => pager.task_report(task)) == seen.tasks.map(task => task.report)
+    expect pager.report().pending() == seen.untouched.size
+    expect seen.arrivals.count((_, arrives_at) => arrives_at <= now) <= script.options.frames
+  }
+
+  pager.report()
+}
+
+test "the rules hold for tasks that run at the same time" (seed: u64) {
+  _ = audit(scripts.from_seed(seed, 200))
+}
+
+test "the rules hold in long runs, which have plenty of every kind of guess" {
+  var total = Report {}
+  for seed in 0..60 {
+    total = total.plus(audit(scripts.from_seed(u64(seed), 1000)))
+  }
+
+  expect total.useful > 500 and total.late > 500 and total.wasted > 500
+}
