@@ -1,0 +1,241 @@
+// Compares the pager with a plain version that shares none of its code. That one steps through
+// every nanosecond, keeps a real queue of faults, and counts each vote afresh.
+
+import prefetch { Options, Outcome, Pager, Report, TaskId }
+import ./scripts { Script, task_count }
+
+// `ahead` has the pages past `position` that have been considered as guesses.
+type PlainRun { stride: Int, position: Int, low: Int, high: Int, ahead: List<Int>, unused: Int }
+
+type PlainTask {
+  mapped: Set<Int> = Set(),
+  faults: List<Int> = [],
+  run: PlainRun? = none,
+  max_reach: Int,
+  reach: Int,
+  credit: Int = 0,
+  report: Report = Report {},
+}
+
+fn PlainTask.stride(self) -> Int? {
+  recent = @faults.last_items(33)
+  gaps = List.filled_by(recent.size - 1, i => recent[i + 1] - recent[i])
+  for window in [4, 8, 16, 32] {
+    examined = gaps.last_items(window)
+    for stride in examined {
+      if examined.count(gap => gap == stride) > window / 2 { return stride }
+    }
+  }
+
+  none
+}
+
+fn PlainTask.set_reach(edit self, reach: Int) {
+  @reach = min(reach, @max_reach)
+  @credit = 0
+}
+
+fn PlainTask.earn(edit self, price: Int) {
+  @credit += 1
+  if @credit >= price { @set_reach(@reach + 1) }
+}
+
+fn PlainTask.fault(edit self, page: Int, outcome: Outcome) {
+  previous = @faults.last()
+  if previous == page { return }
+  @faults.push(page)
+  gap = page - (previous else return)
+
+  var low = page, high = page
+  while @mapped.has(low - 1) { low -= 1 }
+  while @mapped.has(high + 1) { high += 1 }
+
+  is_on_run = @follow_run(page, outcome, low, high)
+  stride = @stride()
+  if @run is some(run) and (run.stride != stride or (gap == stride and not is_on_run)) {
+    if run.unused > 0 { @set_reach(@reach / 2) }
+    @run = none
+  }
+
+  if @run is none and gap == stride {
+    @run = PlainRun { stride: gap, position: page, low, high, ahead: [], unused: 0 }
+    if @reach == 0 { @earn(8) }
+  }
+}
+
+fn PlainTask.follow_run(edit self, page: Int, outcome: Outcome, low: Int, high: Int) -> Bool {
+  run = @run else return false
+  var ahead = List<Int>(), unused = run.unused
+  if run.ahead.find(page) is some(at) {
+    ahead = copy run.ahead[at + 1..]
+    unused = max(unused - 1, 0)
+    match outcome {
+      :useful_guess => @earn(@reach)
+      :miss => @set_reach(@reach / 2)
+      else => @set_reach(@reach + 1)
+    }
+  } else if page == (run.ahead.last() else run.position) + run.stride {
+    if @reach == 0 { @earn(8) }
+  } else {
+    return false
+  }
+
+  if unused > ahead.size { @set_reach(@reach / 2) }
+  unused = min(unused, ahead.size)
+  @run = PlainRun { stride: run.stride, position: page, low, high, ahead, unused }
+  true
+}
+
+type PlainPager {
+  options: Options,
+  tasks: List<PlainTask>,
+  now: Int = 0,
+  busy_for: Int = 0,
+  queued: List<Int> = [],
+  flying: List<(Int, Int)> = [],  // Each page, and when it arrives.
+  resident: List<Int> = [],
+  marked: Set<Int> = Set(),
+  guessers: Map<Int, Size> = Map(),
+  line: List<Size> = [],
+}
+
+fn PlainPager.is_on_its_way(self, page: Int) -> Bool {
+  @queued.has(page) or @flying.any(flight => flight.0 == page)
+}
+
+fn PlainPager.touch(edit self, task: Size, page: Int) -> Outcome {
+  guesser = @guessers.swap_remove(page)
+  outcome: Outcome = if @resident.has(page) {
+    if guesser is none { :hit } else { :useful_guess }
+  } else if @is_on_its_way(page) {
+    if guesser is none { :shared_wait } else { :late_guess }
+  } else {
+    :miss
+  }
+
+  @tasks[task].report.touches += 1
+  if guesser is some(owner) {
+    @tasks[owner].report.useful += Int(outcome == :useful_guess)
+    @tasks[owner].report.late += Int(outcome == :late_guess)
+  }
+
+  if outcome == :miss {
+    @queued.push(page)
+    @tasks[task].report.misses += 1
+  }
+
+  if outcome == :hit {
+    @marked.add(page)
+  } else {
+    @tasks[task].fault(page, outcome)
+    @line.push_unique(task)
+  }
+
+  outcome
+}
+
+fn PlainPager.guess(edit self) -> Int? {
+  while not @line.is_empty() {
+    task = @line.remove(0)
+    run = @tasks[task].run else continue
+    var ahead = copy run.ahead, found: Int? = none
+    while found is none and ahead.size < @tasks[task].reach {
+      page = run.position + (ahead.size + 1) * run.stride
+      if page < run.low or page > run.high { break }
+      ahead.push(page)
+      if not @resident.has(page) and not @is_on_its_way(page) { found = page }
+    }
+
+    @tasks[task].run = PlainRun { ..run, ahead, unused: run.unused + Int(found is not none) }
+    guess = found else continue
+    @guessers[guess] = task
+    @tasks[task].report.guesses += 1
+    @line.push(task)
+    return guess
+  }
+
+  none
+}
+
+// Returns the page that arrived in this nanosecond, if one did.
+fn PlainPager.tick(edit self) -> Int? {
+  if @busy_for == 0 {
+    next = if @queued.is_empty() { @guess() } else { some(@queued.remove(0)) }
+    if next is some(page) {
+      @flying.push((page, @now + @options.transfer + @options.latency))
+      @busy_for = @options.transfer
+    }
+  }
+
+  @now += 1
+  @busy_for = max(@busy_for - 1, 0)
+  if (try @flying.first()).1 > @now { return none }
+
+  while @resident.size == @options.frames {
+    oldest = @resident.remove(0)
+    if @marked.swap_remove(oldest) { @resident.push(oldest) }
+    if @guessers.swap_remove(oldest) is some(task) { @tasks[task].report.wasted += 1 }
+  }
+
+  arrived = @flying.remove(0).0
+  @resident.push(arrived)
+  arrived
+}
+
+// `promised` has the time at which the real pager said that each awaited page would be ready.
+fn PlainPager.run_until(edit self, time: Int, edit promised: Map<Int, Int>) {
+  while @now < time {
+    if @tick() is some(page) and promised.swap_remove(page) is some(at) { expect at == @now }
+  }
+}
+
+fn compare(script: Script) {
+  options = script.options
+  var pager = Pager.new(options), ids = List<TaskId>(), promised = Map<Int, Int>()
+  for _ in 0..task_count { ids.push(pager.add_task()) }
+  fresh = PlainTask { max_reach: options.max_reach, reach: min(1, options.max_reach) }
+  var plain = PlainPager { options, tasks: List.filled(task_count, fresh) }
+
+  for step in script.steps {
+    plain.run_until(step.now, edit promised)
+    id = ids[step.task]
+    match step.action {
+      :touch(page) => {
+        if not plain.tasks[step.task].mapped.has(page) { continue }
+        touch = pager.touch(id, page, step.now)
+        expect touch.outcome == plain.touch(step.task, page)
+        if plain.resident.has(page) {
+          expect touch.ready_at == step.now
+        } else {
+          expect promised.get_or_insert(page, touch.ready_at) == touch.ready_at
+        }
+      }
+      :map(region) => {
+        pager.advance(step.now)
+        pager.map(id, region)
+        for page in region.first..region.end { plain.tasks[step.task].mapped.add(page) }
+      }
+      :unmap(region) => {
+        pager.advance(step.now)
+        pager.unmap(id, region)
+        edit task = plain.tasks[step.task]
+        for page in region.first..region.end {
+          task.mapped.swap_remove(page)
+          if task.run is some(run) and run.low <= page <= run.high { task.run = none }
+        }
+      }
+      :wait => pager.advance(step.now)
+    }
+
+    expect ids.map(task => pager.task_report(task)) == plain.tasks.map(task => task.report)
+  }
+
+  plain.run_until(promised.values().max() else 0, edit promised)
+  expect promised.is_empty()
+}
+
+test "the pager agrees with the plain one" (seed: u64) { compare(scripts.from_seed(seed, 200)) }
+
+test "the pager agrees with the plain one in long runs" {
+  compare(scripts.from_seed(u64(each(0..40)), 1000))
+}
