@@ -1,0 +1,11 @@
+test "scans wait far less, and a task with no trend is hardly held up" {
+  set_time_limit(120s)
+  jobs = feed_jobs()
+  without = run(jobs, Options { frames: 4096, max_reach: 0 })
+  guessing = run(jobs, Options { frames: 4096 })
+  expect without.all(((report, _)) => report.guesses == 0)
+  for i in 0..3 { expect 5 * guessing[i].1 < without[i].1 }
+
+  (friends, waited) = guessing[3]
+  expect friends.guesses == 0 and 100 * waited < 103 * without[3].1
+}

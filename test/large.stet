@@ -1,0 +1,52 @@
+// Runs the package at the size of a real machine, and at the ends of its ranges.
+
+import prefetch { Options, Pager, Region, TaskId }
+
+const last_page = (1 << 52) - 1
+const last_time = 1 << 62
+
+// 1,000 tasks with 200 regions each scan through more than 1 GiB of local memory.
+fn many_tasks() {
+  var pager = Pager.new(Options { frames: 1 << 18 }), tasks = List<TaskId>(), now = 0
+  for number in 0..1000 {
+    task = pager.add_task()
+    for block in 0..200 {
+      first = (number << 32) + block * 1000
+      pager.map(task, Region { first, end: first + 500 })
+    }
+
+    tasks.push(task)
+  }
+
+  for offset in 0..500 {
+    for number, task in tasks {
+      _ = pager.touch(task, (number << 32) + 77_000 + offset, now)
+      now += 2000
+    }
+  }
+
+  // Each scan ends with its region, so no guess is left over.
+  report = pager.report().settled()
+  if (report.misses, report.useful, report.guesses) != (4000, 496_000, 496_000) {
+    panic("unexpected counts: {report}")
+  }
+}
+
+// The slowest link is given a long backlog of faults at the end of time.
+fn extremes() {
+  slowest = u32.max_value()
+  most = 1 << 56
+  var pager =
+    Pager.new(Options { frames: most, transfer: slowest, latency: slowest, max_reach: most })
+  task = pager.add_task()
+  pager.map(task, Region { first: 0, end: last_page + 1 })
+  for i in 0..100_000 {
+    touch = pager.touch(task, last_page - (i << 35), last_time)
+    if touch.ready_at != last_time + (i + 2) * slowest { panic("fault {i} is out of turn") }
+  }
+}
+
+fn main() {
+  many_tasks()
+  extremes()
+}
