@@ -1,7 +1,10 @@
 // Each page arrives at the time that's its number.
 fn expecting(frames: FrameCount, pages: [Page]) -> Memory {
   var memory = Memory.new(frames)
-  for page in pages { memory.add(page, Entry { arrives_at: page, guesser: none }) }
+  for page in pages {
+    memory.add(page, Entry { arrives_at: page, task: 0, status: :used })
+  }
+
   memory
 }
 
@@ -12,7 +15,7 @@ fn Memory.evicted_by(edit self, now: Int) -> List<Page> {
 }
 
 fn Memory.mark(edit self, page: Page) {
-  if edit @get(page) is some(entry) { entry.is_marked = true }
+  if edit @get(page) is some(entry) { entry.status = :used_again }
 }
 
 test "a page needs no frame until it arrives" {

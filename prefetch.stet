@@ -179,20 +179,21 @@ fn Pager.find(edit self, page: Page) -> Touch? {
   is_here = entry.arrives_at <= @link.now
   ready_at = max(entry.arrives_at, @link.now)
 
-  if entry.guesser.take() is some(index) {
-    edit counts = @tasks[index].report
+  if entry.status == :guessed {
+    entry.status = :used
+    edit counts = @tasks[entry.task].report
     if is_here { counts.useful += 1 } else { counts.late += 1 }
     return Touch { outcome: if is_here { :useful_guess } else { :late_guess }, ready_at }
   }
 
-  if is_here { entry.is_marked = true }
+  if is_here { entry.status = :used_again }
   Touch { outcome: if is_here { :hit } else { :shared_wait }, ready_at }
 }
 
 // Fetches an absent page for a real fault.
 fn Pager.fetch(edit self, task: TaskId, page: Page, watch: fn(Event)) -> Touch {
   trip = @link.queue_fault()
-  @memory.add(page, Entry { arrives_at: trip.arrives_at, guesser: none })
+  @memory.add(page, Entry { arrives_at: trip.arrives_at, task: task.index, status: :used })
   @tasks[task.index].report.misses += 1
   watch(:fault(Fetch { task, page, sent_at: trip.sent_at, arrives_at: trip.arrives_at }))
   Touch { outcome: :miss, ready_at: trip.arrives_at }
@@ -203,7 +204,7 @@ fn Pager.send_guess(edit self, task: TaskId, watch: fn(Event)) -> Bool {
   edit state = @tasks[task.index]
   page = state.predictor.next_guess(page => not @memory.has(page)) else return false
   trip = @link.send_guess()
-  @memory.add(page, Entry { arrives_at: trip.arrives_at, guesser: task.index })
+  @memory.add(page, Entry { arrives_at: trip.arrives_at, task: task.index, status: :guessed })
   state.report.guesses += 1
   watch(:guess(Fetch { task, page, sent_at: trip.sent_at, arrives_at: trip.arrives_at }))
   true
@@ -212,7 +213,7 @@ fn Pager.send_guess(edit self, task: TaskId, watch: fn(Event)) -> Bool {
 fn Pager.wait_until(edit self, time: Time, watch: fn(Event)) {
   @link.wait_until(time)
   @memory.receive(time, (page, entry) => {
-    if entry.guesser is some(index) { @tasks[index].report.wasted += 1 }
+    if entry.status == :guessed { @tasks[entry.task].report.wasted += 1 }
     watch(:evicted(page))
   })
 }

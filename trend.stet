@@ -36,18 +36,26 @@ pub fn History.new() -> History {
 
 // Adds a gap, and forgets the oldest.
 pub fn History.record(edit self, gap: Gap) {
+  var is_contested = false
   for level in 0..window_count {
     window = smallest_window << level
     edit tally = @tallies[level]
     leaving = @gaps[(@newest + window - 1) % history_size]
     tally.votes += Int(gap == tally.leader) - Int(leaving == tally.leader)
-    if gap != tally.leader and 2 * tally.votes <= window {
-      tally = Tally { leader: gap, votes: 1 + count_newest(@gaps, @newest, window - 1, gap) }
-    }
+    is_contested |= tally.is_open_to(gap, window)
   }
 
   @newest = (@newest + history_size - 1) % history_size
   @gaps[@newest] = gap
+
+  // Most stray gaps are too rare to win even the smallest window, which one vector loop can tell.
+  if not is_contested or 2 * count_all(@gaps, gap) <= smallest_window { return }
+  for level in 0..window_count {
+    window = smallest_window << level
+    if @tallies[level].is_open_to(gap, window) {
+      @tallies[level] = Tally { leader: gap, votes: count_newest(@gaps, @newest, window, gap) }
+    }
+  }
 }
 
 // Returns the majority of the smallest window that has one. A small window notices a new stride
@@ -69,3 +77,11 @@ fn count_newest(gaps: [Gap; history_size], newest: Size, size: Size, gap: Gap) -
   for age in 0..size { votes += Int(gaps[(newest + age) % history_size] == gap) }
   votes
 }
+
+simd fn count_all(gaps: [Gap; history_size], gap: Gap) -> Int {
+  var votes = 0
+  for earlier in gaps { votes += Int(earlier == gap) }
+  votes
+}
+
+fn Tally.is_open_to(self, gap: Gap, window: Int) -> Bool { gap != @leader and 2 * @votes <= window }
