@@ -5,17 +5,40 @@ import ./pages { Page, Region }
 // The regions are in order, and none is empty. Any that touch are joined, so that a scan's guesses
 // carry on from one mapping into the next.
 pub type Regions { sorted: List<Region> }
+  claim every region in @sorted { region.first < region.end }
+  claim every j in 0..@sorted.size {
+    every i in 0..j { @sorted[i].end < @sorted[j].first }
+  }
 
-pub fn Regions.new() -> Regions { Regions { sorted: [] } }
+pub spec fn Regions.has(self, page: Int) -> Bool { covers(@sorted, page) }
+
+spec fn covers(regions: [Region], page: Int) -> Bool {
+  any region in regions { region.first <= page < region.end }
+}
+
+pub fn Regions.new() -> Regions {
+  claim every page: Page { not result.has(page) }
+
+  Regions { sorted: [] }
+}
 
 // Returns the whole unbroken stretch of mapped pages that a page is in.
 pub fn Regions.around(self, page: Page) -> Region? {
+  claim (result is not none) == @has(page)
+  claim if result is some(found) {
+    found.first <= page < found.end and every other in found.first..found.end { @has(other) }
+  }
+
   region = try @sorted.get(@sorted.partition_point(region => region.end <= page))
   if region.has(page) { region } else { none }
 }
 
 // Maps the pages, whether or not some of them already were.
 pub fn Regions.add(edit self, added: Region) {
+  claim every page: Page {
+    @has(page) == ((old self).has(page) or added.first <= page < added.end)
+  }
+
   if added.is_empty() { return }
 
   from = @sorted.partition_point(region => region.end < added.first)
@@ -35,6 +58,10 @@ pub fn Regions.add(edit self, added: Region) {
 
 // Unmaps whichever of the pages are mapped.
 pub fn Regions.remove(edit self, removed: Region) {
+  claim every page: Page {
+    @has(page) == ((old self).has(page) and not removed.first <= page < removed.end)
+  }
+
   if removed.is_empty() { return }
 
   from = @sorted.partition_point(region => region.end <= removed.first)
@@ -44,6 +71,19 @@ pub fn Regions.remove(edit self, removed: Region) {
   first = @sorted[from].first
   end = @sorted[to - 1].end
   @sorted.remove_range(from, to)
+  spec rest = @sorted
+  prove every page: Page {
+    covers(rest, page) == (covers(old @sorted, page) and not first <= page < end)
+  }
+
   if removed.end < end { @sorted.insert(from, Region { first: removed.end, end }) }
+  prove every page: Page {
+    covers(@sorted, page) == (covers(rest, page) or removed.end <= page < end)
+  }
+
+  spec upper = @sorted
   if first < removed.first { @sorted.insert(from, Region { first, end: removed.first }) }
+  prove every page: Page {
+    covers(@sorted, page) == (covers(upper, page) or first <= page < removed.first)
+  }
 }
