@@ -13,7 +13,17 @@ pub type TransferTime = u32 where it >= 1
 
 pub data Trip { sent_at: Int, arrives_at: Int }
 
-pub type Link { transfer: TransferTime, latency: u32, pub readonly now: Time, free_at: Int }
+pub type Link {
+  transfer: TransferTime,
+  latency: u32,
+  pub readonly now: Time,
+  free_at: Int,
+  fault_times: ProofOnly<List<Int>> = proof_only([]),  // When each real fault so far is sent.
+}
+  claim every sent_at in @fault_times { sent_at + @transfer <= @free_at }
+
+  // Whatever holds the link up for more than one page is a real fault.
+  claim @free_at <= @now + @transfer or @fault_times.has(@free_at - @transfer)
 
 // A page arrives `latency` after the link has finished sending it.
 pub fn Link.new(transfer: TransferTime, latency: u32) -> Link {
@@ -29,16 +39,30 @@ pub fn Link.wait_until(edit self, time: Time) {
   @now = time
 }
 
-pub fn Link.queue_fault(edit self) -> Trip { @book() }
+pub fn Link.queue_fault(edit self) -> Trip {
+  claim @fault_times == old @fault_times + [result.sent_at]
 
-pub fn Link.send_guess(edit self) -> Trip {
-  require @idle_at() == @now
+  // It waits only for an earlier fault, or for one page that was already being sent.
+  claim result.sent_at <= @now + @transfer or (old @fault_times).has(result.sent_at - @transfer)
 
-  @book()
+  trip = @next_trip()
+  @free_at = trip.sent_at + @transfer
+  @fault_times = proof_only(@fault_times + [trip.sent_at])
+  trip
 }
 
-fn Link.book(edit self) -> Trip {
-  sent_at = @idle_at()
-  @free_at = sent_at + @transfer
-  Trip { sent_at, arrives_at: @free_at + @latency }
+pub fn Link.send_guess(edit self) -> Trip {
+  proved require @idle_at() == @now
+
+  // Every real fault so far has been sent in full, and the guess books nothing in advance.
+  claim every sent_at in @fault_times { sent_at + @transfer <= result.sent_at }
+  claim result.sent_at == @now
+
+  trip = @next_trip()
+  @free_at = trip.sent_at + @transfer
+  trip
+}
+
+fn Link.next_trip(self) -> Trip {
+  Trip { sent_at: @idle_at(), arrives_at: @idle_at() + @transfer + @latency }
 }

@@ -13,6 +13,16 @@ import ./trend { History, Majority }
 pub type Found = absent | on_its_way | here
 
 pub type Predictor { history: History, last_fault: Page?, reach: Reach, run: Run? }
+  // There's a run only while its stride holds the majority.
+  claim if @run is some(run) {
+    @history.majority() is some(found) and found.stride == run.stride
+  }
+  claim if @run is some(run) { run.frontier == run.position + run.ahead * run.stride }
+
+// Whether the predictor could guess this page without being told of another fault.
+pub spec fn Predictor.may_guess(self, page: Int) -> Bool {
+  @run is some(run) and run.region.first <= page < run.region.end
+}
 
 // A stretch of faults along one stride, and the guesses ahead of it.
 type Run {
@@ -26,6 +36,8 @@ type Run {
 
 // `max_reach` is the most strides that a guess can be ahead of the task. Zero turns guessing off.
 pub fn Predictor.new(max_reach: Size) -> Predictor {
+  claim every page: Page { not result.may_guess(page) }
+
   Predictor { history: History.new(), last_fault: none, reach: Reach.new(max_reach), run: none }
 }
 
@@ -38,6 +50,26 @@ pub fn Predictor.current_reach(self) -> Size { @reach.pages }
 // Learns from a fault. `region` is the stretch of mapped pages that the page is in.
 pub fn Predictor.fault(edit self, page: Page, found: Found, region: Region) {
   require region.has(page)
+  claim never allocates
+  claim terminates
+  claim @last_fault == page
+  claim @history.recent()
+    == if old @last_fault is some(last) and last != page {
+      [page - last] + (old @history).recent()[..31]
+    } else {
+      (old @history).recent()
+    }
+
+  // A step along the majority stride is always followed.
+  claim if old @last_fault is some(last) and @trend()?.stride == page - last {
+    @run is some(run) and run.position == page
+  }
+
+  claim every other: Page {
+    if @may_guess(other) {
+      (old self).may_guess(other) or region.first <= other < region.end
+    }
+  }
 
   previous = replace(edit @last_fault, page) else return
   gap = page - previous
@@ -52,14 +84,14 @@ pub fn Predictor.fault(edit self, page: Page, found: Found, region: Region) {
   }
 
   majority = @history.majority() else {
-    @abandon_run()
+    abandon(edit @run, edit @reach)
     return
   }
 
   // A fault that's off the stride is taken for an interruption. Nothing is guessed from it, and the
   // run is kept for when the task comes back.
   starts_run = gap == majority.stride and not is_on_run
-  if starts_run or @run?.stride != majority.stride { @abandon_run() }
+  if starts_run or @run?.stride != majority.stride { abandon(edit @run, edit @reach) }
   if gap == majority.stride and @run is none {
     @run = Run { stride: gap, region, position: page, frontier: page }
     @reach.note_unguessed()
@@ -69,6 +101,22 @@ pub fn Predictor.fault(edit self, page: Page, found: Found, region: Region) {
 // Returns the nearest page along the stride that's within reach, in the region and absent, and that
 // hasn't been returned for this run before. The caller is expected to fetch it.
 pub fn Predictor.next_guess(edit self, is_absent: pure fn(Page) -> Bool) -> Page? {
+  claim never allocates
+  claim if result is some(page) { is_absent(page) and @may_guess(page) }
+  claim if result is some(page) {
+    @trend() is some(majority)
+      and @run is some(run)
+      and page == run.position + run.ahead * majority.stride
+      and 1 <= run.ahead <= @reach.limit
+  }
+
+  // It gives up only at the end of the reach or of the region.
+  claim if result is none and @run is some(run) {
+    run.ahead >= @reach.pages or not @may_guess(run.frontier + run.stride)
+  }
+
+  claim every page: Page { @may_guess(page) == (old self).may_guess(page) }
+
   edit run = try @run
   while run.ahead < @reach.pages and run.region.has(run.frontier + run.stride) {
     run.frontier += run.stride
@@ -85,11 +133,17 @@ pub fn Predictor.next_guess(edit self, is_absent: pure fn(Page) -> Bool) -> Page
 // Call this when the task unmaps pages. If they're in the run's region, guessing stops until the
 // next fault along the stride says what's left of it.
 pub fn Predictor.unmap(edit self, removed: Region) {
+  claim every page: Page {
+    if @may_guess(page) {
+      (old self).may_guess(page) and not removed.first <= page < removed.end
+    }
+  }
+
   if @run is some(run) and run.region.overlaps(removed) { @run = none }
 }
 
-fn Predictor.abandon_run(edit self) {
-  if @run.take() is some(run) and run.unused > 0 { @reach.narrow() }
+fn abandon(edit run: Run?, edit reach: Reach) {
+  if run.take() is some(abandoned) and abandoned.unused > 0 { reach.narrow() }
 }
 
 // Returns how many strides ahead a page is, if it has been considered or is the next that would be.

@@ -3,8 +3,8 @@
 
 pub module
 
-import ./link { Link }
-import ./memory { Entry, Memory }
+import ./link { Link, Trip }
+import ./memory { Entry, Memory, Status }
 import ./pages
 import ./predictor
 import ./regions { Regions }
@@ -74,6 +74,9 @@ type Task {
   report: Report = Report {},
   is_in_line: Bool = false,
 }
+  claim every page: Page {
+    if @predictor.may_guess(page) { @regions.has(page) }
+  }
 
 pub type Pager {
   link: Link,
@@ -129,6 +132,9 @@ pub fn Pager.touch_watching(
   now: Time,
   watch: fn(Event),
 ) -> Touch fails Refusal {
+  claim succeeds == ((old @tasks)[task.index].regions.has(page) and now >= old @link.now)
+  claim if fails { identical(self, old self) }
+
   region = @tasks[task.index].regions.around(page) else fail :not_mapped(page)
   @advance_watching(now, watch)
 
@@ -149,6 +155,9 @@ pub fn Pager.touch_watching(
 
 // This is `advance`, which also tells `watch` of each fetch and eviction, in order.
 pub fn Pager.advance_watching(edit self, now: Time, watch: fn(Event)) fails Refusal {
+  claim fails == (now < old @link.now)
+  claim if fails { identical(self, old self) }
+
   if now < @link.now { fail :time_went_back }
 
   // No guess is sent at `now` itself, because a real fault may yet come at that moment.
@@ -192,22 +201,34 @@ fn Pager.find(edit self, page: Page) -> Touch? {
 
 // Fetches an absent page for a real fault.
 fn Pager.fetch(edit self, task: TaskId, page: Page, watch: fn(Event)) -> Touch {
+  proved require task.index < @tasks.size and @tasks[task.index].regions.has(page)
+  proved require not @memory.has(page)
+
   trip = @link.queue_fault()
-  @memory.add(page, Entry { arrives_at: trip.arrives_at, task: task.index, status: :used })
+  watch(:fault(@request(task, page, trip, :used)))
   @tasks[task.index].report.misses += 1
-  watch(:fault(Fetch { task, page, sent_at: trip.sent_at, arrives_at: trip.arrives_at }))
   Touch { outcome: :miss, ready_at: trip.arrives_at }
 }
 
 // Returns false if the task has nothing to guess.
 fn Pager.send_guess(edit self, task: TaskId, watch: fn(Event)) -> Bool {
-  edit state = @tasks[task.index]
-  page = state.predictor.next_guess(page => not @memory.has(page)) else return false
+  proved require @link.idle_at() == @link.now
+
+  guess = @tasks[task.index].predictor.next_guess(page => not @memory.has(page))
+  page = guess else return false
   trip = @link.send_guess()
-  @memory.add(page, Entry { arrives_at: trip.arrives_at, task: task.index, status: :guessed })
-  state.report.guesses += 1
-  watch(:guess(Fetch { task, page, sent_at: trip.sent_at, arrives_at: trip.arrives_at }))
+  watch(:guess(@request(task, page, trip, :guessed)))
+  @tasks[task.index].report.guesses += 1
   true
+}
+
+// Every fetch comes through here, for a real fault or a guess.
+fn Pager.request(edit self, task: TaskId, page: Page, trip: Trip, status: Status) -> Fetch {
+  proved require task.index < @tasks.size and @tasks[task.index].regions.has(page)
+  proved require not @memory.has(page)
+
+  @memory.add(page, Entry { arrives_at: trip.arrives_at, task: task.index, status })
+  Fetch { task, page, sent_at: trip.sent_at, arrives_at: trip.arrives_at }
 }
 
 fn Pager.wait_until(edit self, time: Time, watch: fn(Event)) {

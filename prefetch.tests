@@ -40,7 +40,8 @@ test "a refused touch changes nothing" {
   expect pager.touch(task, 7, 500) fails :not_mapped(7)
   expect pager.touch(stranger, 8, 500) fails :not_mapped(8)
   expect pager.touch(task, 8, 49) fails :time_went_back
-  expect pager == before
+  expect pager.memory == before.memory and pager.tasks == before.tasks and pager.line == before.line
+  expect pager.link.now == 50 and pager.link.idle_at() == before.link.idle_at()
 }
 
 // Touches each page in turn, and works for `think` once it has the page. Returns the time at the
