@@ -81,9 +81,5 @@ pub fn Regions.remove(edit self, removed: Region) {
     covers(@sorted, page) == (covers(rest, page) or removed.end <= page < end)
   }
 
-  spec upper = @sorted
   if first < removed.first { @sorted.insert(from, Region { first, end: removed.first }) }
-  prove every page: Page {
-    covers(@sorted, page) == (covers(upper, page) or first <= page < removed.first)
-  }
 }

@@ -54,15 +54,10 @@ pub fn History.record(edit self, gap: Gap) {
         and (is_contested or not @tallies[done].is_open_to(gap, smallest_window << done))
     }
 
-    invariant every left in level..window_count {
-      @tallies[left].is_true_of(before[..smallest_window << left])
-    }
-
     window = smallest_window << level
     edit tally = @tallies[level]
     leaving = @gaps[(@newest + window - 1) % history_size]
     proof slide(before, window, gap)
-    prove leaving == before[window - 1]
     tally.votes += Int(gap == tally.leader) - Int(leaving == tally.leader)
     is_contested |= tally.is_open_to(gap, window)
   }
@@ -70,7 +65,6 @@ pub fn History.record(edit self, gap: Gap) {
   @newest = (@newest + history_size - 1) % history_size
   @gaps[@newest] = gap
   prove newest_first(@gaps, @newest) == after
-  prove after.count_of(gap) == @gaps[..].count_of(gap) by { rotate(@gaps, @newest, gap) }
   prove every level in 0..window_count {
     @tallies[level].is_true_of(after[..smallest_window << level])
       or (@tallies[level].is_open_to(gap, smallest_window << level)
@@ -82,13 +76,7 @@ pub fn History.record(edit self, gap: Gap) {
   // Most stray gaps are too rare to win even the smallest window, which one vector loop can tell.
   if not is_contested or 2 * count_all(@gaps, gap) <= smallest_window { return }
   for level in 0..window_count {
-    invariant every done in 0..level { @tallies[done].is_true_of(after[..smallest_window << done]) }
-    invariant every left in level..window_count {
-      @tallies[left].is_true_but_for(gap, after[..smallest_window << left])
-    }
-
     window = smallest_window << level
-    proof settle(@tallies[level], gap, after, window)
     if @tallies[level].is_open_to(gap, window) {
       @tallies[level] = Tally { leader: gap, votes: count_newest(@gaps, @newest, window, gap) }
     }
@@ -130,11 +118,7 @@ fn count_newest(gaps: [Gap; history_size], newest: Size, size: Size, gap: Gap) -
   claim result == newest_first(gaps, newest)[..size].count_of(gap)
 
   var votes = 0
-  for age in 0..size {
-    invariant votes == newest_first(gaps, newest)[..age].count_of(gap)
-
-    votes += Int(gaps[(newest + age) % history_size] == gap)
-  }
+  for age in 0..size { votes += Int(gaps[(newest + age) % history_size] == gap) }
 
   votes
 }

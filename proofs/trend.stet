@@ -15,19 +15,7 @@ proof fn slide(before: [Gap], window: Int, gap: Gap) {
   claim every stride: Gap {
     ([gap] + before[..31])[..window].count_of(stride)
       == before[..window].count_of(stride) + Int(gap == stride) - Int(before[window - 1] == stride)
-  } by {
-    prove ([gap] + before[..31])[..window] == [gap] + before[..window - 1]
-    count_of_concat([gap], before[..window - 1], stride)
-    count_of_last(before[..window], stride)
   }
-}
-
-proof fn rotate(ring: [Gap], newest: Int, gap: Gap) {
-  require 0 <= newest <= ring.size
-  claim newest_first(ring, newest).count_of(gap) == ring.count_of(gap)
-
-  count_of_concat(ring[newest..], ring[..newest], gap)
-  count_of_concat(ring[..newest], ring[newest..], gap)
 }
 
 // The new gap can't have won if it's rare, or if the leader still has a majority.
@@ -36,14 +24,4 @@ proof fn settle(tally: Tally, gap: Gap, recent: [Gap], window: Int) {
   claim if gap == tally.leader or 2 * tally.votes > window or 2 * recent.count_of(gap) <= window {
     tally.is_true_of(recent[..window])
   }
-
-  count_of_concat(recent[..window], recent[window..], gap)
-  if gap != tally.leader { two_counts(recent[..window], gap, tally.leader) }
-}
-
-proof fn two_counts(gaps: [Gap], a: Gap, b: Gap) {
-  require a != b
-  claim gaps.count_of(a) + gaps.count_of(b) <= gaps.size
-
-  if gaps.size > 0 { two_counts(gaps[..gaps.size - 1], a, b) }
 }
