@@ -36,6 +36,7 @@ type Run {
 
 // `max_reach` is the most strides that a guess can be ahead of the task. Zero turns guessing off.
 pub fn Predictor.new(max_reach: Size) -> Predictor {
+  claim result.run is none and result.reach.limit == max_reach
   claim every page: Page { not result.may_guess(page) }
 
   Predictor { history: History.new(), last_fault: none, reach: Reach.new(max_reach), run: none }
@@ -52,7 +53,8 @@ pub fn Predictor.fault(edit self, page: Page, found: Found, region: Region) {
   require region.has(page)
   claim never allocates
   claim terminates
-  claim @last_fault == page
+  claim @last_fault == page and @reach.limit == old @reach.limit
+  claim if @run is some(run) { run.position == page or run.position == (old @run)?.position }
   claim @history.recent()
     == if old @last_fault is some(last) and last != page {
       [page - last] + (old @history).recent()[..31]
@@ -115,6 +117,7 @@ pub fn Predictor.next_guess(edit self, is_absent: pure fn(Page) -> Bool) -> Page
     run.ahead >= @reach.pages or not @may_guess(run.frontier + run.stride)
   }
 
+  claim @run?.position == (old @run)?.position and identical(@reach, old @reach)
   claim every page: Page { @may_guess(page) == (old self).may_guess(page) }
 
   edit run = try @run

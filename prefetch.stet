@@ -11,15 +11,12 @@ import ./regions { Regions }
 import ./report
 import ./trend
 
-pub type TransferTime = link.TransferTime
-
-pub type FrameCount = memory.FrameCount
-
-pub type Gap = pages.Gap
-
 pub type Page = pages.Page
+pub type Gap = pages.Gap
 pub type Region = pages.Region
 pub type Time = link.Time
+pub type TransferTime = link.TransferTime
+pub type FrameCount = memory.FrameCount
 pub type Report = report.Report
 
 // For a pager with a link and a memory of its own.
@@ -29,8 +26,8 @@ pub type Majority = trend.Majority
 
 // The defaults are for pages of 4 KiB, on a link of about 40 Gbit/s.
 pub data Options {
-  frames: memory.FrameCount,  // How many pages fit in local memory.
-  transfer: link.TransferTime = 800,  // How long the link is busy with each page.
+  frames: FrameCount,  // How many pages fit in local memory.
+  transfer: TransferTime = 800,  // How long the link is busy with each page.
   latency: u32 = 4000,  // How much longer the page takes to arrive.
   max_reach: Size = 32,  // The most strides to guess ahead of a task. Zero turns guessing off.
 }
@@ -104,11 +101,21 @@ pub fn Pager.add_task(edit self) -> TaskId {
 }
 
 // Lets a task touch these pages. Tasks that map the same page share it.
-pub fn Pager.map(edit self, task: TaskId, region: Region) { @tasks[task.index].regions.add(region) }
+pub fn Pager.map(edit self, task: TaskId, region: Region) {
+  claim every page: Page {
+    @has_mapped(task, page) == ((old self).has_mapped(task, page) or region.has(page))
+  }
+
+  @tasks[task.index].regions.add(region)
+}
 
 // Takes pages away from a task, as of the latest touch or advance. Any that are here or on their
 // way stay until they're evicted.
 pub fn Pager.unmap(edit self, task: TaskId, region: Region) {
+  claim every page: Page {
+    @has_mapped(task, page) == ((old self).has_mapped(task, page) and not region.has(page))
+  }
+
   edit state = @tasks[task.index]
   state.regions.remove(region)
   state.predictor.unmap(region)
@@ -116,6 +123,9 @@ pub fn Pager.unmap(edit self, task: TaskId, region: Region) {
 
 // Moves the clock to `now`, and has a task touch a page.
 pub fn Pager.touch(edit self, task: TaskId, page: Page, now: Time) -> Touch fails Refusal {
+  claim succeeds == ((old self).has_mapped(task, page) and now >= old @link.now)
+  claim if fails { identical(self, old self) }
+
   @touch_watching(task, page, now, _ => {})
 }
 
@@ -132,7 +142,7 @@ pub fn Pager.touch_watching(
   now: Time,
   watch: fn(Event),
 ) -> Touch fails Refusal {
-  claim succeeds == ((old @tasks)[task.index].regions.has(page) and now >= old @link.now)
+  claim succeeds == ((old self).has_mapped(task, page) and now >= old @link.now)
   claim if fails { identical(self, old self) }
 
   region = @tasks[task.index].regions.around(page) else fail :not_mapped(page)
@@ -155,6 +165,7 @@ pub fn Pager.touch_watching(
 
 // This is `advance`, which also tells `watch` of each fetch and eviction, in order.
 pub fn Pager.advance_watching(edit self, now: Time, watch: fn(Event)) fails Refusal {
+  claim Link.queue_fault never called  // A guess never takes a place in the faults' queue.
   claim fails == (now < old @link.now)
   claim if fails { identical(self, old self) }
 
@@ -182,6 +193,10 @@ pub fn Pager.report(self) -> Report {
   total
 }
 
+pub spec fn Pager.has_mapped(self, task: TaskId, page: Page) -> Bool {
+  task.index < @tasks.size and @tasks[task.index].regions.has(page)
+}
+
 // Touches a page, if it's here or on its way.
 fn Pager.find(edit self, page: Page) -> Touch? {
   edit entry = try @memory.get(page)
@@ -201,7 +216,7 @@ fn Pager.find(edit self, page: Page) -> Touch? {
 
 // Fetches an absent page for a real fault.
 fn Pager.fetch(edit self, task: TaskId, page: Page, watch: fn(Event)) -> Touch {
-  proved require task.index < @tasks.size and @tasks[task.index].regions.has(page)
+  proved require @has_mapped(task, page)
   proved require not @memory.has(page)
 
   trip = @link.queue_fault()
@@ -224,7 +239,7 @@ fn Pager.send_guess(edit self, task: TaskId, watch: fn(Event)) -> Bool {
 
 // Every fetch comes through here, for a real fault or a guess.
 fn Pager.request(edit self, task: TaskId, page: Page, trip: Trip, status: Status) -> Fetch {
-  proved require task.index < @tasks.size and @tasks[task.index].regions.has(page)
+  proved require @has_mapped(task, page)
   proved require not @memory.has(page)
 
   @memory.add(page, Entry { arrives_at: trip.arrives_at, task: task.index, status })
