@@ -13,3 +13,17 @@
 5. A decision takes tiny, fixed space, however long a task runs.
 6. Every guess that's fetched is reported exactly once: as useful, late or wasted, or as pending until that's known.
 7. The reach widens when guesses are used, and is withdrawn when they aren't.
+
+## Other rules that a user would notice
+- A fault is any touch that has to wait, or the first touch of a guessed page. Other touches don't feed the trend, so a scan over pages that are partly here may lose its majority.
+- A task's second fault in a row on the same page isn't a gap.
+- Guesses stop at the first hole in a task's mappings, even if the stride would step over it. Mappings that touch count as one.
+- Unmapping any part of the stretch that a task is scanning stops its guesses until its next fault along the stride.
+- An unmapped page stays in local memory until it's evicted, and a fetch that has been sent isn't called back.
+- A page takes its frame when it arrives. The oldest page is evicted, except that one which was touched again after its fault goes to the back once.
+- A guess is reported for the task that it was fetched for, whichever task touches it first. A task's reach follows only its own faults.
+- A page that the task faults on before its guess could be sent is a miss, and not a late guess.
+- A real fault that comes at the very moment when the link falls idle goes before any guess.
+- A task may touch another page while it's still waiting for one.
+- Tasks are never removed. Unmap a finished task's regions, and its report stays readable.
+- A pager can have up to 2^32 tasks, and track up to 2^32 - 1 pages at once. Beyond that it panics.
