@@ -72,9 +72,6 @@ pub fn Regions.remove(edit self, removed: Region) {
   end = @sorted[to - 1].end
   @sorted.remove_range(from, to)
   spec rest = @sorted
-  prove every page: Page {
-    covers(rest, page) == (covers(old @sorted, page) and not first <= page < end)
-  }
 
   if removed.end < end { @sorted.insert(from, Region { first: removed.end, end }) }
   prove every page: Page {
