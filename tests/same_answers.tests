@@ -1,0 +1,152 @@
+// Compares the tuned pager with the plain one, in every answer, refusal, event and report.
+
+import prefetch { Event, Options, Page, Pager, Refusal, Region, Report, TaskId, Time, Touch }
+import random
+import ../bench/feed_load { Load, Shape }
+import ./plain_pager { PlainPager }
+
+const page_count = 1 << 52
+
+type Answer = touched(Touch) | refused(Refusal)
+
+type Both { tuned: Pager, plain: PlainPager, ids: List<TaskId> }
+
+fn Both.new(options: Options, tasks: Size) -> Both {
+  var tuned = Pager.new(options), ids = List<TaskId>()
+  for _ in 0..tasks { ids.push(tuned.add_task()) }
+  Both { tuned, plain: PlainPager.new(options, ids), ids }
+}
+
+fn Both.map(edit self, task: Size, region: Region) {
+  @tuned.map(@ids[task], region)
+  @plain.map(task, region)
+}
+
+fn Both.unmap(edit self, task: Size, region: Region) {
+  @tuned.unmap(@ids[task], region)
+  @plain.unmap(task, region)
+}
+
+fn Both.touch(edit self, task: Size, page: Page, now: Time, is_watched: Bool) {
+  var events = List<Event>(), seen = List<Event>()
+  expected = Answer.touched(@plain.touch(task, page, now, edit events)) catch e { :refused(e) }
+  id = @ids[task]
+  answer = Answer.touched(
+    if is_watched {
+      @tuned.touch_watching(id, page, now, event => seen.push(event))
+    } else {
+      @tuned.touch(id, page, now)
+    }
+  ) catch e {
+    :refused(e)
+  }
+
+  expect answer == expected
+  if is_watched { expect seen == events }
+}
+
+fn Both.advance(edit self, now: Time, is_watched: Bool) {
+  var events = List<Event>(), seen = List<Event>()
+  @plain.advance(now, edit events)
+  if is_watched {
+    @tuned.advance_watching(now, event => seen.push(event))
+    expect seen == events
+  } else {
+    @tuned.advance(now)
+  }
+}
+
+fn Both.compare_reports(self) {
+  reports = @plain.reports()
+  expect @ids.map(id => @tuned.task_report(id)) == reports
+
+  var total = Report {}
+  for report in reports { total = total.plus(report) }
+  expect @tuned.report() == total
+}
+
+fn pick(edit rng: random.Rng, choices: [Int]) -> Int { choices[rng.below(choices.size)] }
+
+// The tasks wander over `places` pages, which may be packed together or far apart, and anywhere in
+// the address space.
+fn compare_wandering(seed: u64, steps: Size) {
+  var rng = random.new(seed)
+  options = Options {
+    frames: pick(edit rng, [1, 3, 40, 300, 1100, 2500]),
+    transfer: u32(pick(edit rng, [1, 5, 20])),
+    latency: u32(pick(edit rng, [0, 30, 3000])),
+    max_reach: pick(edit rng, [0, 2, 32, 32, 500]),
+  }
+
+  tasks = pick(edit rng, [1, 3, 20])
+  places = pick(edit rng, [options.frames + 20, 2 * options.frames + 5, 50_000])
+  spacing = pick(edit rng, [1, 1, 1, 9, 256, 1 << 20, (1 << 35) + 1])
+  base = pick(edit rng, [0, 1 << 31, page_count - places * spacing])
+  pace = pick(edit rng, [2, 15, 60])
+  calm = pick(edit rng, [10, 40, 400])
+  watched_percent = pick(edit rng, [0, 0, 1, 50, 100])
+  everything = Region { first: base, end: base + places * spacing }
+
+  var both = Both.new(options, tasks), now = 1
+  var positions = List.filled_by(tasks, _ => rng.below(places)), strides = List.filled(tasks, 1)
+  for task in 0..tasks { both.map(task, everything) }
+  for _ in 0..steps {
+    now += rng.below(pace)
+    task = rng.below(tasks)
+    is_watched = rng.below(100) < watched_percent
+    anywhere = base + rng.below(places) * spacing
+    match rng.below(calm) {
+      0 => strides[task] = pick(edit rng, [-7, -1, 0, 1, 1, 3])
+      1 => positions[task] = rng.below(places)
+      2 => positions[task] = positions[rng.below(tasks)] + rng.below(4)
+      3 | 4 => both.touch(task, anywhere, now - rng.below(2), is_watched)
+      5 => both.unmap(task, Region { first: anywhere, end: anywhere + 1 })
+      6 => both.map(task, everything)
+      7 => {
+        now += rng.below(50 * pace)
+        both.advance(now, is_watched)
+      }
+      else => {
+        positions[task] = (positions[task] + strides[task]).floor_mod(places)
+        both.touch(task, base + positions[task] * spacing, now, is_watched)
+      }
+    }
+
+    if rng.below(20) == 0 { both.compare_reports() }
+  }
+}
+
+test "they agree on made-up runs" (seed: u64) { compare_wandering(seed, 1500) }
+
+test "they agree on long made-up runs" {
+  set_time_limit(120s)
+  compare_wandering(u64(each(0..60)), 10_000)
+}
+
+test "they agree on a small feed builder's load" {
+  set_time_limit(120s)
+  shape = Shape {
+    tasks: 16,
+    remote_pages: 1 << 17,
+    profiles: 1 << 14,
+    popular_profiles: 200,
+    longest_region: 512,
+  }
+
+  var load = Load.new(shape, 1), both = Both.new(Options { frames: 1 << 13 }, shape.tasks)
+  for task in 0..shape.tasks {
+    for region in load.regions_of(task) { both.map(task, region) }
+  }
+
+  for _ in 0..200 {
+    for _ in 0..300 {
+      step = load.next_step()
+      both.touch(step.task, step.page, step.now, false)
+    }
+
+    remap = load.next_remap()
+    both.unmap(remap.task, remap.unmapped)
+    both.map(remap.task, remap.mapped)
+    both.compare_reports()
+  }
+}
