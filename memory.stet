@@ -3,67 +3,93 @@
 // A page takes a frame when it arrives. If none is free, the oldest page is evicted, except that
 // one which has been touched again gets a second chance and goes to the back.
 
-import ./page_table { PageTable, SlotId }
+import ./flights { Flight, Flights }
+import ./page_table { PageTable, Slot, absent, guessed, used, used_again }
 import ./pages { Page }
 
-// How many evictions ahead to start loading a page's bucket.
-const lookahead = 8
+// How many evictions ahead to start loading a page's block.
+const lookahead = 16
 
 pub type FrameCount = Int where it >= 1
 
-pub type Status =
-  | guessed  // It was fetched ahead, and no task has touched it.
-  | used
-  | used_again  // It has earned a second chance.
+// `guesser` is the task that the page was guessed for, if this is a guess's first touch.
+pub data Visit { ready_at: Int, guesser: u32? }
 
-// `task` is the one that the page was fetched for.
-pub data Entry { arrives_at: Int, task: u32, status: Status }
-
-// Each page in `entries` is in one of the two queues, which both have the oldest first.
+// Each page in the table is either arriving or resident. The resident ones are in a circle, which
+// begins with the oldest at `hand`.
 pub type Memory {
   frames: FrameCount,
-  entries: PageTable<Entry>,
-  arriving: Deque<SlotId>,
-  resident: Deque<SlotId>,
+  table: PageTable,
+  arriving: Flights,
+  resident: List<Slot>,
+  hand: Size = 0,
 }
 
 pub fn Memory.new(frames: FrameCount) -> Memory {
-  Memory { frames, entries: PageTable.new(), arriving: Deque(), resident: Deque() }
+  Memory { frames, table: PageTable.new(), arriving: Flights.new(), resident: [] }
 }
 
 // Whether a page is here or on its way.
-pub fn Memory.has(self, page: Page) -> Bool { @entries.find(page) is not none }
+pub inline fn Memory.has(self, page: Page) -> Bool { @table.status(@table.find(page)) != absent }
 
-pub fn Memory.get(self, page: Page) -> edit Entry? { @entries.value(try @entries.find(page)) }
+// Touches a page, if it's here or on its way.
+pub inline fn Memory.visit(edit self, page: Page, now: Int) -> Visit? {
+  slot = @table.find(page)
+  status = @table.status(slot)
+  if status == absent { return none }
+
+  ready_at = if @table.all_here_at(slot) <= now { now } else { @arriving.ready_at(slot, now) }
+  if status == guessed {
+    @table.change(slot, guessed, used)
+    return Visit { ready_at, guesser: @table.take_guesser(slot) }
+  }
+
+  if ready_at == now { @table.change(slot, status, used_again) }
+  Visit { ready_at, guesser: none }
+}
 
 // Notes that an absent page is on its way. Pages have to be added in the order that they'll arrive.
-pub fn Memory.add(edit self, page: Page, entry: Entry) {
-  @arriving.push_back(@entries.insert(page, entry))
+pub inline fn Memory.add(edit self, page: Page, arrives_at: Int, guesser: u32?) {
+  slot = @table.add(page, @table.find(page), arrives_at, guesser)
+  @arriving.push(Flight { slot, arrives_at })
 }
 
-// Gives a frame to each page that has arrived by now, and reports the pages that made way.
-pub fn Memory.receive(edit self, now: Int, evicted: fn(Page, Entry)) {
-  while @arriving.first() is some(id) and @entries.value(id).arrives_at <= now {
-    @arriving.pop_front()
-    if @resident.size == @frames { @evict(evicted) }
-    @resident.push_back(id)
+// Gives a frame to each page that has arrived by now, and reports the pages that made way, each
+// with its guesser if it was never touched.
+pub inline fn Memory.receive(edit self, now: Int, evicted: fn(Page, u32?)) {
+  var number = @arriving.first
+  while @arriving.has_arrived(number, now) {
+    slot = @arriving.at(number).slot
+    number += 1
+    if @resident.size < @frames {
+      @resident.push(slot)
+    } else {
+      @evict(evicted)
+      @resident[@hand] = slot
+      @move_hand()
+    }
   }
+
+  @arriving.remove_before(number)
 }
 
-fn Memory.evict(edit self, evicted: fn(Page, Entry)) {
-  if @resident.size > 2 * lookahead {
-    @entries.preload_slot(@resident[2 * lookahead])
-    @entries.preload_bucket(@resident[lookahead])
-  }
-
-  while @resident.pop_front() is some(id) {
-    if @entries.value(id).status != :used_again {
-      evicted(@entries.page(id), @entries.value(id))
-      @entries.remove(id)
+// Leaves the hand at the frame that it has emptied.
+inline fn Memory.evict(edit self, evicted: fn(Page, u32?)) {
+  loop {
+    if @resident.get(@hand + lookahead) is some(later) { @table.preload(later) }
+    slot = @resident[@hand]
+    status = @table.status(slot)
+    if status != used_again {
+      evicted(@table.page(slot), if status == guessed { @table.take_guesser(slot) } else { none })
+      @table.remove(slot, status)
       return
     }
 
-    @entries.value(id).status = :used
-    @resident.push_back(id)
+    @table.change(slot, used_again, used)
+    @move_hand()
   }
+}
+
+inline fn Memory.move_hand(edit self) {
+  @hand = if @hand + 1 == @frames { 0 } else { @hand + 1 }
 }

@@ -1,9 +1,7 @@
 // Each page arrives at the time that's its number.
 fn expecting(frames: FrameCount, pages: [Page]) -> Memory {
   var memory = Memory.new(frames)
-  for page in pages {
-    memory.add(page, Entry { arrives_at: page, task: 0, status: :used })
-  }
+  for page in pages { memory.add(page, page, none) }
 
   memory
 }
@@ -14,9 +12,7 @@ fn Memory.evicted_by(edit self, now: Int) -> List<Page> {
   pages
 }
 
-fn Memory.mark(edit self, page: Page) {
-  if edit @get(page) is some(entry) { entry.status = :used_again }
-}
+fn Memory.mark(edit self, page: Page) { _ = @visit(page, page) }
 
 test "a page needs no frame until it arrives" {
   var memory = expecting(1, [10, 20, 30])

@@ -4,7 +4,7 @@
 pub module
 
 import ./link { Link, Trip }
-import ./memory { Entry, Memory, Status }
+import ./memory { Memory, Visit }
 import ./pages
 import ./predictor
 import ./regions { Regions }
@@ -199,18 +199,14 @@ pub spec fn Pager.has_mapped(self, task: TaskId, page: Page) -> Bool {
 
 // Touches a page, if it's here or on its way.
 fn Pager.find(edit self, page: Page) -> Touch? {
-  edit entry = try @memory.get(page)
-  is_here = entry.arrives_at <= @link.now
-  ready_at = max(entry.arrives_at, @link.now)
-
-  if entry.status == :guessed {
-    entry.status = :used
-    edit counts = @tasks[entry.task].report
+  Visit { ready_at, guesser } = try @memory.visit(page, @link.now)
+  is_here = ready_at == @link.now
+  if guesser is some(index) {
+    edit counts = @tasks[index].report
     if is_here { counts.useful += 1 } else { counts.late += 1 }
     return Touch { outcome: if is_here { :useful_guess } else { :late_guess }, ready_at }
   }
 
-  if is_here { entry.status = :used_again }
   Touch { outcome: if is_here { :hit } else { :shared_wait }, ready_at }
 }
 
@@ -220,7 +216,7 @@ fn Pager.fetch(edit self, task: TaskId, page: Page, watch: fn(Event)) -> Touch {
   proved require not @memory.has(page)
 
   trip = @link.queue_fault()
-  watch(:fault(@request(task, page, trip, :used)))
+  watch(:fault(@request(task, page, trip, is_guess: false)))
   @tasks[task.index].report.misses += 1
   Touch { outcome: :miss, ready_at: trip.arrives_at }
 }
@@ -232,24 +228,24 @@ fn Pager.send_guess(edit self, task: TaskId, watch: fn(Event)) -> Bool {
   guess = @tasks[task.index].predictor.next_guess(page => not @memory.has(page))
   page = guess else return false
   trip = @link.send_guess()
-  watch(:guess(@request(task, page, trip, :guessed)))
+  watch(:guess(@request(task, page, trip, is_guess: true)))
   @tasks[task.index].report.guesses += 1
   true
 }
 
 // Every fetch comes through here, for a real fault or a guess.
-fn Pager.request(edit self, task: TaskId, page: Page, trip: Trip, status: Status) -> Fetch {
+fn Pager.request(edit self, task: TaskId, page: Page, trip: Trip, is_guess: Bool) -> Fetch {
   proved require @has_mapped(task, page)
   proved require not @memory.has(page)
 
-  @memory.add(page, Entry { arrives_at: trip.arrives_at, task: task.index, status })
+  @memory.add(page, trip.arrives_at, if is_guess { task.index } else { none })
   Fetch { task, page, sent_at: trip.sent_at, arrives_at: trip.arrives_at }
 }
 
 fn Pager.wait_until(edit self, time: Time, watch: fn(Event)) {
   @link.wait_until(time)
-  @memory.receive(time, (page, entry) => {
-    if entry.status == :guessed { @tasks[entry.task].report.wasted += 1 }
+  @memory.receive(time, (page, guesser) => {
+    if guesser is some(index) { @tasks[index].report.wasted += 1 }
     watch(:evicted(page))
   })
 }
