@@ -1,11 +1,11 @@
 // Finds the stride that holds a strict majority of a task's recent gaps.
 //
-// The vote is kept up to date, and not held afresh for each fault. A stride only gains a vote when
-// it's the newest gap, so that's the only challenger that ever has to be counted, and a steady scan
-// needs no count at all.
+// A stride can't fill more than half of a window without coming twice in a row. So only such pairs
+// put up candidates. The latest is the leader, whose votes are kept up to date, and the others are
+// its rivals, which are counted afresh until their pairs have left the history.
 
-part proofs/trend
-
+import hint
+import masks
 import ./pages { Gap }
 
 const history_size = 32
@@ -15,78 +15,60 @@ const window_count = 4
 // A stride, and how many of the newest `window` gaps were that stride.
 pub data Majority { stride: Gap, votes: Int, window: Int }
 
-// If any stride has a majority in a window, it's that window's leader.
-type Tally { leader: Gap, votes: Int }
+// A bit for each of the recent gaps. The lowest is the newest.
+type Ages = u32
 
 // The gaps are in a ring, with older ones after `newest`. It starts out full of zeros. Zero is
 // never a stride, so a task with a short history still needs more than half of a whole window.
-pub type History { gaps: [Gap; history_size], newest: Int, tallies: [Tally; window_count] }
-  where 0 <= newest < history_size
-  claim every level in 0..window_count {
-    @tallies[level].is_true_of(newest_first(@gaps, @newest)[..smallest_window << level])
+pub type History {
+  leader: Gap,
+  leader_votes: Ages,
+  rival_pairs: Ages,  // The older gap of each rival's pairs.
+  newest: Int,
+  gaps: [Gap; history_size],  // The leader's gaps aren't written here, so their places are stale.
+} where 0 <= newest < history_size
+  tested claim every age in 0..history_size {
+    has_age(@leader_votes, age) or @gaps[(@newest + age) % history_size] != @leader
+  }
+  tested claim every age in 0..history_size {
+    has_age(@rival_pairs, age)
+      == (age > 0
+        and not has_age(@leader_votes, age)
+        and not has_age(@leader_votes, age - 1)
+        and @gaps[(@newest + age) % history_size] != 0
+        and @gaps[(@newest + age) % history_size] == @gaps[(@newest + age - 1) % history_size])
   }
 
 pub fn History.new() -> History {
-  claim result.recent().size == 32 and every gap in result.recent() { gap == 0 }
+  tested claim result.recent().size == 32 and every gap in result.recent() { gap == 0 }
 
   History {
-    gaps: [0; history_size],
+    leader: 0,
+    leader_votes: u32.max_value(),
+    rival_pairs: 0,
     newest: 0,
-    tallies: [
-      Tally { leader: 0, votes: 4 },
-      Tally { leader: 0, votes: 8 },
-      Tally { leader: 0, votes: 16 },
-      Tally { leader: 0, votes: 32 },
-    ],
+    gaps: [0; history_size],
   }
 }
 
 // Adds a gap, and forgets the oldest.
-pub fn History.record(edit self, gap: Gap) {
-  claim @recent() == [gap] + (old self).recent()[..31]
+pub inline fn History.record(edit self, gap: Gap) {
+  tested claim @recent() == [gap] + (old self).recent()[..31]
 
-  spec before = newest_first(@gaps, @newest)
-  spec after = [gap] + before[..31]
-  var is_contested = false
-  for level in 0..window_count {
-    invariant every done in 0..level {
-      @tallies[done].is_true_but_for(gap, after[..smallest_window << done])
-        and (is_contested or not @tallies[done].is_open_to(gap, smallest_window << done))
-    }
-
-    window = smallest_window << level
-    edit tally = @tallies[level]
-    leaving = @gaps[(@newest + window - 1) % history_size]
-    proof slide(before, window, gap)
-    tally.votes += Int(gap == tally.leader) - Int(leaving == tally.leader)
-    is_contested |= tally.is_open_to(gap, window)
+  if gap != @leader and @gaps[@newest] == gap and not has_age(@leader_votes, 0) {
+    @change_leader(gap)
   }
 
   @newest = (@newest + history_size - 1) % history_size
-  @gaps[@newest] = gap
-  prove newest_first(@gaps, @newest) == after
-  prove every level in 0..window_count {
-    @tallies[level].is_true_of(after[..smallest_window << level])
-      or (@tallies[level].is_open_to(gap, smallest_window << level)
-        and 2 * after.count_of(gap) > smallest_window)
-  } by {
-    settle(@tallies[level], gap, after, smallest_window << level)
-  }
-
-  // Most stray gaps are too rare to win even the smallest window, which one vector loop can tell.
-  if not is_contested or 2 * count_all(@gaps, gap) <= smallest_window { return }
-  for level in 0..window_count {
-    window = smallest_window << level
-    if @tallies[level].is_open_to(gap, window) {
-      @tallies[level] = Tally { leader: gap, votes: count_newest(@gaps, @newest, window, gap) }
-    }
-  }
+  @leader_votes = (@leader_votes <<% 1) | u32(gap == @leader)
+  @rival_pairs = @rival_pairs <<% 1
+  if gap != @leader { @gaps[@newest] = gap }
 }
 
 // Returns the majority of the smallest window that has one. A small window notices a new stride
 // soon, and a large one holds on to it through interruptions.
-pub fn History.majority(self) -> Majority? {
-  claim if result is some(found) {
+pub inline fn History.majority(self) -> Majority? {
+  tested claim if result is some(found) {
     found.stride != 0
       and [4, 8, 16, 32].has(found.window)
       and found.votes == @recent()[..found.window].count_of(found.stride)
@@ -94,7 +76,7 @@ pub fn History.majority(self) -> Majority? {
   }
 
   // No majority is missed.
-  claim every stride: Gap {
+  tested claim every stride: Gap {
     every window in [4, 8, 16, 32] {
       if stride != 0 and 2 * @recent()[..window].count_of(stride) > window {
         result is some(found) and found.window <= window
@@ -102,46 +84,58 @@ pub fn History.majority(self) -> Majority? {
     }
   }
 
+  found = smallest_win(@leader, @leader_votes)
+  if found?.window == smallest_window or @rival_pairs == 0 { found } else { @with_rivals(found) }
+}
+
+simd fn History.change_leader(edit self, gap: Gap) {
+  hint.no_inline()
+  places = @leader_votes.rotate_left(@newest)
+  for at in 0..history_size {
+    @gaps[at] = if has_age(places, at) { @leader } else { @gaps[at] }
+  }
+
+  if @leader != 0 { @rival_pairs |= @leader_votes & (@leader_votes <<% 1) }
+  @leader = gap
+  @leader_votes = ages_of(@gaps, @newest, gap)
+  @rival_pairs &= ~@leader_votes
+}
+
+// Returns `found`, unless a rival wins a smaller window.
+simd fn History.with_rivals(self, found: Majority?) -> Majority? {
+  hint.no_inline()
+  var best = found, pairs = @rival_pairs
+  while pairs != 0 {
+    rival = @gaps[(@newest + pairs.trailing_zeros()) % history_size]
+    votes = ages_of(@gaps, @newest, rival) & ~@leader_votes
+    pairs &= (pairs - 1) & ~votes
+    won = smallest_win(rival, votes) else continue
+    if won.window <= (best?.window else history_size) { best = won }
+  }
+
+  best
+}
+
+inline fn smallest_win(stride: Gap, ages: Ages) -> Majority? {
+  if stride == 0 { return none }
   for level in 0..window_count {
     window = smallest_window << level
-    tally = @tallies[level]
-    if 2 * tally.votes > window and tally.leader != 0 {
-      return Majority { stride: tally.leader, votes: tally.votes, window }
-    }
+    votes = (ages <<% (history_size - window)).count_ones()
+    if 2 * votes > window { return Majority { stride, votes, window } }
   }
 
   none
 }
 
-fn count_newest(gaps: [Gap; history_size], newest: Size, size: Size, gap: Gap) -> Int {
-  require newest < history_size, size <= history_size
-  claim result == newest_first(gaps, newest)[..size].count_of(gap)
-
-  var votes = 0
-  for age in 0..size { votes += Int(gaps[(newest + age) % history_size] == gap) }
-
-  votes
+inline fn ages_of(ring: [Gap; history_size], newest: Int, gap: Gap) -> Ages {
+  masks.bitmask_x32(at => ring[at] == gap).rotate_right(newest)
 }
 
-simd fn count_all(gaps: [Gap; history_size], gap: Gap) -> Int {
-  claim result == gaps[..].count_of(gap)
-
-  var votes = 0
-  for earlier in gaps { votes += Int(earlier == gap) }
-  votes
-}
-
-fn Tally.is_open_to(self, gap: Gap, window: Int) -> Bool { gap != @leader and 2 * @votes <= window }
+inline fn has_age(ages: Ages, age: Int) -> Bool { (ages >> age) & 1 == 1 }
 
 // The last 32 gaps, with the newest first.
-pub spec fn History.recent(self) -> [Gap] { newest_first(@gaps, @newest) }
-
-spec fn newest_first(ring: [Gap], newest: Int) -> [Gap] {
-  if 0 <= newest <= ring.size { ring[newest..] + ring[..newest] } else { ring }
-}
-
-spec fn Tally.is_true_of(self, examined: [Gap]) -> Bool {
-  @votes == examined.count_of(@leader) and every stride: Gap {
-    stride == @leader or 2 * examined.count_of(stride) <= examined.size
-  }
+pub spec fn History.recent(self) -> List<Gap> {
+  List.filled_by(history_size, age => {
+    if has_age(@leader_votes, age) { @leader } else { @gaps[(@newest + age) % history_size] }
+  })
 }

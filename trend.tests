@@ -55,3 +55,8 @@ test "it agrees with counting every window" (bursts: List<(FewGaps, u8)>) {
     }
   }
 }
+
+test "an old stride wins again, without being the newest gap" {
+  expect majority_of(List<Gap>.filled(32, 1) + [7, 7, 7, 40, 50])
+    == Majority { stride: 1, votes: 11, window: 16 }
+}
