@@ -147,6 +147,7 @@ pub fn Pager.touch_watching(
 
   region = @tasks[task.index].regions.around(page) else fail :not_mapped(page)
   @advance_watching(now, watch)
+  @tasks[task.index].regions.remember(region)
 
   touch = @find(page) else { @fetch(task, page, watch) }
   edit state = @tasks[task.index]

@@ -2,9 +2,13 @@
 
 import ./pages { Page, Region }
 
+const nowhere = Region { first: 0, end: 0 }
+
 // The regions are in order, and none is empty. Any that touch are joined, so that a scan's guesses
-// carry on from one mapping into the next.
-pub type Regions { sorted: List<Region> }
+// carry on from one mapping into the next. The two that were used last are found without a search.
+pub type Regions { latest: Region = nowhere, previous: Region = nowhere, sorted: List<Region> }
+  claim @latest == nowhere or @sorted.has(@latest)
+  claim @previous == nowhere or @sorted.has(@previous)
   claim every region in @sorted { region.first < region.end }
   claim every j in 0..@sorted.size {
     every i in 0..j { @sorted[i].end < @sorted[j].first }
@@ -23,14 +27,23 @@ pub fn Regions.new() -> Regions {
 }
 
 // Returns the whole unbroken stretch of mapped pages that a page is in.
-pub fn Regions.around(self, page: Page) -> Region? {
+pub inline fn Regions.around(self, page: Page) -> Region? {
   claim (result is not none) == @has(page)
   claim if result is some(found) {
     found.first <= page < found.end and every other in found.first..found.end { @has(other) }
   }
 
+  if @latest.has(page) { return @latest }
+  if @previous.has(page) { return @previous }
   region = try @sorted.get(@sorted.partition_point(region => region.end <= page))
   if region.has(page) { region } else { none }
+}
+
+// Makes a region that `around` has just returned quick to find again.
+pub inline fn Regions.remember(edit self, region: Region) {
+  proved require @sorted.has(region)
+
+  if region.end != @latest.end { @previous = replace(edit @latest, region) }
 }
 
 // Maps the pages, whether or not some of them already were.
@@ -40,6 +53,7 @@ pub fn Regions.add(edit self, added: Region) {
   }
 
   if added.is_empty() { return }
+  (@latest, @previous) = (nowhere, nowhere)
 
   from = @sorted.partition_point(region => region.end < added.first)
   to = @sorted.partition_point(region => region.first <= added.end)
@@ -63,6 +77,7 @@ pub fn Regions.remove(edit self, removed: Region) {
   }
 
   if removed.is_empty() { return }
+  (@latest, @previous) = (nowhere, nowhere)
 
   from = @sorted.partition_point(region => region.end <= removed.first)
   to = @sorted.partition_point(region => region.first < removed.end)

@@ -35,6 +35,9 @@ test "it agrees with a set of pages" (steps: List<(Bool, SmallPage, Length)>) {
     }
 
     for page in 0..34 { expect regions.around(page) == stretch_around(mapped, page) }
+    for page in [first, 23 - first] {
+      if regions.around(page) is some(found) { regions.remember(found) }
+    }
   }
 }
 
