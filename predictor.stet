@@ -133,6 +133,11 @@ pub fn Predictor.next_guess(edit self, is_absent: pure fn(Page) -> Bool) -> Page
   none
 }
 
+// Whether `next_guess` has any page to consider. Only a fault can make this true.
+internal inline fn Predictor.has_room(self) -> Bool {
+  @run is some(run) and run.ahead < @reach.pages
+}
+
 // Call this when the task unmaps pages. If they're in the run's region, guessing stops until the
 // next fault along the stride says what's left of it.
 pub fn Predictor.unmap(edit self, removed: Region) {

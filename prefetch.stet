@@ -3,6 +3,7 @@
 
 pub module
 
+import ./line { Line, Place }
 import ./link { Link, Trip }
 import ./memory { Memory, Visit }
 import ./pages
@@ -69,7 +70,7 @@ type Task {
   regions: Regions,
   predictor: Predictor,
   report: Report = Report {},
-  is_in_line: Bool = false,
+  place: Place = Place.new(),
 }
   claim every page: Page {
     if @predictor.may_guess(page) { @regions.has(page) }
@@ -80,8 +81,7 @@ pub type Pager {
   memory: Memory,
   max_reach: Size,
   tasks: List<Task>,
-  // The tasks that may have a guess. They take turns at the idle link, one page each.
-  line: Deque<TaskId>,
+  line: Line,  // Tasks take turns at the idle link, one page each.
 }
 
 pub fn Pager.new(options: Options) -> Pager {
@@ -90,7 +90,7 @@ pub fn Pager.new(options: Options) -> Pager {
     memory: Memory.new(options.frames),
     max_reach: options.max_reach,
     tasks: [],
-    line: Deque(),
+    line: Line.new(),
   }
 }
 
@@ -160,12 +160,12 @@ pub fn Pager.touch_watching(
   }
 
   state.predictor.fault(page, found, region)
-  if not replace(edit state.is_in_line, true) { @line.push_back(task) }
+  @join_line(task)
   touch
 }
 
 // This is `advance`, which also tells `watch` of each fetch and eviction, in order.
-pub fn Pager.advance_watching(edit self, now: Time, watch: fn(Event)) fails Refusal {
+pub inline fn Pager.advance_watching(edit self, now: Time, watch: fn(Event)) fails Refusal {
   claim Link.queue_fault never called  // A guess never takes a place in the faults' queue.
   claim fails == (now < old @link.now)
   claim if fails { identical(self, old self) }
@@ -173,13 +173,10 @@ pub fn Pager.advance_watching(edit self, now: Time, watch: fn(Event)) fails Refu
   if now < @link.now { fail :time_went_back }
 
   // No guess is sent at `now` itself, because a real fault may yet come at that moment.
-  while @link.idle_at() < now and @line.pop_front() is some(task) {
+  while @link.idle_at() < now and @line.next() is some(index) {
+    task = TaskId { index }
     @wait_until(@link.idle_at(), watch)
-    if @send_guess(task, watch) {
-      @line.push_back(task)
-    } else {
-      @tasks[task.index].is_in_line = false
-    }
+    if @send_guess(task, watch) { @join_line(task) }
   }
 
   @wait_until(now, watch)
@@ -198,8 +195,13 @@ pub spec fn Pager.has_mapped(self, task: TaskId, page: Page) -> Bool {
   task.index < @tasks.size and @tasks[task.index].regions.has(page)
 }
 
+inline fn Pager.join_line(edit self, task: TaskId) {
+  edit state = @tasks[task.index]
+  @line.join(task.index, edit state.place, state.predictor.has_room())
+}
+
 // Touches a page, if it's here or on its way.
-fn Pager.find(edit self, page: Page) -> Touch? {
+inline fn Pager.find(edit self, page: Page) -> Touch? {
   Visit { ready_at, guesser } = try @memory.visit(page, @link.now)
   is_here = ready_at == @link.now
   if guesser is some(index) {
@@ -212,7 +214,7 @@ fn Pager.find(edit self, page: Page) -> Touch? {
 }
 
 // Fetches an absent page for a real fault.
-fn Pager.fetch(edit self, task: TaskId, page: Page, watch: fn(Event)) -> Touch {
+inline fn Pager.fetch(edit self, task: TaskId, page: Page, watch: fn(Event)) -> Touch {
   proved require @has_mapped(task, page)
   proved require not @memory.has(page)
 
@@ -223,7 +225,7 @@ fn Pager.fetch(edit self, task: TaskId, page: Page, watch: fn(Event)) -> Touch {
 }
 
 // Returns false if the task has nothing to guess.
-fn Pager.send_guess(edit self, task: TaskId, watch: fn(Event)) -> Bool {
+inline fn Pager.send_guess(edit self, task: TaskId, watch: fn(Event)) -> Bool {
   proved require @link.idle_at() == @link.now
 
   guess = @tasks[task.index].predictor.next_guess(page => not @memory.has(page))
@@ -235,7 +237,7 @@ fn Pager.send_guess(edit self, task: TaskId, watch: fn(Event)) -> Bool {
 }
 
 // Every fetch comes through here, for a real fault or a guess.
-fn Pager.request(edit self, task: TaskId, page: Page, trip: Trip, is_guess: Bool) -> Fetch {
+inline fn Pager.request(edit self, task: TaskId, page: Page, trip: Trip, is_guess: Bool) -> Fetch {
   proved require @has_mapped(task, page)
   proved require not @memory.has(page)
 
@@ -243,7 +245,7 @@ fn Pager.request(edit self, task: TaskId, page: Page, trip: Trip, is_guess: Bool
   Fetch { task, page, sent_at: trip.sent_at, arrives_at: trip.arrives_at }
 }
 
-fn Pager.wait_until(edit self, time: Time, watch: fn(Event)) {
+inline fn Pager.wait_until(edit self, time: Time, watch: fn(Event)) {
   @link.wait_until(time)
   @memory.receive(time, (page, guesser) => {
     if guesser is some(index) { @tasks[index].report.wasted += 1 }
