@@ -2,13 +2,18 @@
 //
 // A page takes a frame when it arrives. If none is free, the oldest page is evicted, except that
 // one which has been touched again gets a second chance and goes to the back.
+//
+// Evictions are much cheaper in batches, so they're put off for as long as nobody could tell. A
+// plan marks the blocks of the next frames to be examined, and counts the arrivals that those can
+// make room for. Until more than that have arrived, a page in any other block is sure to be up to
+// date.
 
 import ./flights { Flight, Flights }
 import ./page_table { PageTable, Slot, absent, guessed, used, used_again }
 import ./pages { Page }
 
-// How many evictions ahead to start loading a page's block.
-const lookahead = 16
+// How many frames a plan looks at.
+const plan_frames = 128
 
 pub type FrameCount = Int where it >= 1
 
@@ -23,18 +28,26 @@ pub type Memory {
   arriving: Flights,
   resident: List<Slot>,
   hand: Size = 0,
+  planned: Size = 0,  // How many of the arriving pages the plan has room for.
 }
 
 pub fn Memory.new(frames: FrameCount) -> Memory {
   Memory { frames, table: PageTable.new(), arriving: Flights.new(), resident: [] }
 }
 
-// Whether a page is here or on its way.
-pub inline fn Memory.has(self, page: Page) -> Bool { @table.status(@table.find(page)) != absent }
+pub inline fn Memory.find(self, page: Page) -> Slot { @table.find(page) }
+
+// Whether a page is here or on its way, or its eviction has been put off.
+pub inline fn Memory.has(self, slot: Slot) -> Bool { @table.status(slot) != absent }
+
+// Whether `receive` has to be called before any page is visited.
+pub inline fn Memory.is_overdue(self, now: Int) -> Bool { @arriving.have_arrived(@planned, now) }
+
+// Whether `receive` has to be called before this page is visited.
+pub inline fn Memory.is_in_plan(self, slot: Slot) -> Bool { @table.is_marked(slot) }
 
 // Touches a page, if it's here or on its way.
-pub inline fn Memory.visit(edit self, page: Page, now: Int) -> Visit? {
-  slot = @table.find(page)
+pub inline fn Memory.visit(edit self, slot: Slot, now: Int) -> Visit? {
   status = @table.status(slot)
   if status == absent { return none }
 
@@ -44,52 +57,80 @@ pub inline fn Memory.visit(edit self, page: Page, now: Int) -> Visit? {
     return Visit { ready_at, guesser: @table.take_guesser(slot) }
   }
 
-  if ready_at == now { @table.change(slot, status, used_again) }
+  if ready_at == now {
+    @table.change(slot, status, used_again)
+
+    // The plan may have counted on this page's frame.
+    if @is_in_plan(slot) and status == used and @planned > 0 { @planned -= 1 }
+  }
+
   Visit { ready_at, guesser: none }
 }
 
 // Notes that an absent page is on its way. Pages have to be added in the order that they'll arrive.
-pub inline fn Memory.add(edit self, page: Page, arrives_at: Int, guesser: u32?) {
-  slot = @table.add(page, @table.find(page), arrives_at, guesser)
-  @arriving.push(Flight { slot, arrives_at })
+pub inline fn Memory.add(edit self, page: Page, found: Slot, arrives_at: Int, guesser: u32?) {
+  @arriving.push(Flight { slot: @table.add(page, found, arrives_at, guesser), arrives_at })
 }
 
 // Gives a frame to each page that has arrived by now, and reports the pages that made way, each
 // with its guesser if it was never touched.
 pub inline fn Memory.receive(edit self, now: Int, evicted: fn(Page, u32?)) {
-  var number = @arriving.first
-  while @arriving.has_arrived(number, now) {
-    slot = @arriving.at(number).slot
-    number += 1
+  var count: Size = 0, hand = @hand
+  for flight in @arriving.all() {
+    if flight.arrives_at > now { break }
+    count += 1
     if @resident.size < @frames {
-      @resident.push(slot)
-    } else {
-      @evict(evicted)
-      @resident[@hand] = slot
-      @move_hand()
+      @resident.push(flight.slot)
+      continue
     }
-  }
 
-  @arriving.remove_before(number)
-}
+    loop {
+      frame = hand
+      hand = if hand + 1 == @frames { 0 } else { hand + 1 }
+      slot = @resident[frame]
+      status = @table.status(slot)
+      if status == used_again {
+        @table.change(slot, used_again, used)
+        continue
+      }
 
-// Leaves the hand at the frame that it has emptied.
-inline fn Memory.evict(edit self, evicted: fn(Page, u32?)) {
-  loop {
-    if @resident.get(@hand + lookahead) is some(later) { @table.preload(later) }
-    slot = @resident[@hand]
-    status = @table.status(slot)
-    if status != used_again {
       evicted(@table.page(slot), if status == guessed { @table.take_guesser(slot) } else { none })
       @table.remove(slot, status)
-      return
+      @resident[frame] = flight.slot
+      break
     }
+  }
 
-    @table.change(slot, used_again, used)
-    @move_hand()
+  @hand = hand
+  @arriving.remove_first(count)
+  if count <= @planned { @planned -= count } else { @plan() }
+}
+
+// Names the guesser of each untouched guess that `receive` would evict. It can't be overdue.
+pub fn Memory.foresee_waste(self, now: Int, wasted: fn(u32)) {
+  arrived = @arriving.all().partition_point(flight => flight.arrives_at <= now)
+  var evictions = arrived - (@frames - @resident.size), hand = @hand
+  while evictions > 0 {
+    slot = @resident[hand]
+    hand = if hand + 1 == @frames { 0 } else { hand + 1 }
+    status = @table.status(slot)
+    if status == guessed { wasted(@table.guesser(slot)) }
+    evictions -= Int(status != used_again)
   }
 }
 
-inline fn Memory.move_hand(edit self) {
-  @hand = if @hand + 1 == @frames { 0 } else { @hand + 1 }
+inline fn Memory.plan(edit self) {
+  @table.clear_marks()
+  if @resident.size < @frames {
+    @planned = min(@frames - @resident.size, plan_frames)
+    return
+  }
+
+  var room: Size = 0
+  for slot in @resident[@hand..].first_items(plan_frames) {
+    @table.mark(slot)
+    room += Int(@table.status(slot) != used_again)
+  }
+
+  @planned = room
 }

@@ -1,7 +1,7 @@
 // Each page arrives at the time that's its number.
 fn expecting(frames: FrameCount, pages: [Page]) -> Memory {
   var memory = Memory.new(frames)
-  for page in pages { memory.add(page, page, none) }
+  for page in pages { memory.add(page, memory.find(page), page, none) }
 
   memory
 }
@@ -12,14 +12,16 @@ fn Memory.evicted_by(edit self, now: Int) -> List<Page> {
   pages
 }
 
-fn Memory.mark(edit self, page: Page) { _ = @visit(page, page) }
+fn Memory.holds(self, page: Page) -> Bool { @has(@find(page)) }
+
+fn Memory.mark(edit self, page: Page) { _ = @visit(@find(page), page) }
 
 test "a page needs no frame until it arrives" {
   var memory = expecting(1, [10, 20, 30])
   expect memory.evicted_by(19) == []
-  expect memory.has(10) and memory.has(20) and memory.has(30)
+  expect memory.holds(10) and memory.holds(20) and memory.holds(30)
   expect memory.evicted_by(20) == [10]
-  expect not memory.has(10)
+  expect not memory.holds(10)
 }
 
 test "a marked page is spared once" {

@@ -31,6 +31,7 @@ type Block {
   arrives_at: Int = 0,    // When the page that was added last arrives.
   stray_groups: u32 = 0,  // A bit for each eight pages, which is set if they may include a stray.
   page_count: u16 = 0,
+  mark: u16 = 0,
   statuses: [u64; block_words] = [0; block_words],
 }
 
@@ -41,6 +42,7 @@ pub type PageTable {
   buckets: List<u32>,
   bucket_bits: Int,
   first_free: u32,
+  current_mark: u16 = 1,
   strays: Map<Page, u32>,
 } where 0 <= bucket_bits < 64
 
@@ -114,7 +116,24 @@ pub inline fn PageTable.take_guesser(edit self, slot: Slot) -> u32 {
   @blocks[slot.block].guesser
 }
 
-pub fn PageTable.preload(self, slot: Slot) { @blocks.prefetch(slot.block) }
+pub fn PageTable.guesser(self, slot: Slot) -> u32 {
+  block = @blocks[slot.block]
+  if block.may_be_stray(slot.offset) {
+    @strays.get(@page(slot)) else block.guesser
+  } else {
+    block.guesser
+  }
+}
+
+// Marks a page's whole block.
+pub inline fn PageTable.mark(edit self, slot: Slot) { @blocks[slot.block].mark = @current_mark }
+
+// Marks come round again, so once in a while this is true of a block that isn't marked.
+pub inline fn PageTable.is_marked(self, slot: Slot) -> Bool {
+  @blocks[slot.block].mark == @current_mark
+}
+
+pub fn PageTable.clear_marks(edit self) { @current_mark = @current_mark +% 1 }
 
 fn PageTable.take_stray(edit self, slot: Slot) -> u32 {
   hint.no_inline()

@@ -138,6 +138,23 @@ internal inline fn Predictor.has_room(self) -> Bool {
   @run is some(run) and run.ahead < @reach.pages
 }
 
+// Returns the page that `next_guess` would consider first.
+internal inline fn Predictor.candidate(self) -> Page? {
+  run = try @run
+  page = run.frontier + run.stride
+  if run.ahead < @reach.pages and run.region.has(page) { page } else { none }
+}
+
+// This is `next_guess`, for when there's a candidate and it's absent.
+internal inline fn Predictor.guess_candidate(edit self) {
+  proved require @candidate() is not none
+
+  edit run = @run else return
+  run.frontier += run.stride
+  run.ahead += 1
+  run.unused += 1
+}
+
 // Call this when the task unmaps pages. If they're in the run's region, guessing stops until the
 // next fault along the stride says what's left of it.
 pub fn Predictor.unmap(edit self, removed: Region) {

@@ -3,9 +3,11 @@
 
 pub module
 
+import hint
 import ./line { Line, Place }
 import ./link { Link, Trip }
 import ./memory { Memory, Visit }
+import ./page_table { Slot }
 import ./pages
 import ./predictor
 import ./regions { Regions }
@@ -126,12 +128,25 @@ pub fn Pager.touch(edit self, task: TaskId, page: Page, now: Time) -> Touch fail
   claim succeeds == ((old self).has_mapped(task, page) and now >= old @link.now)
   claim if fails { identical(self, old self) }
 
-  @touch_watching(task, page, now, _ => {})
+  region = @tasks[task.index].regions.around(page) else fail :not_mapped(page)
+  @advance(now)
+  @touch_now(task, page, region, _ => {})
 }
 
 // Moves the clock to `now` without a touch. Guesses are sent and pages arrive in the meantime.
-pub fn Pager.advance(edit self, now: Time) fails Refusal {
-  @advance_watching(now, _ => {})
+pub inline fn Pager.advance(edit self, now: Time) fails Refusal {
+  claim Link.queue_fault never called  // A guess never takes a place in the faults' queue.
+  claim fails == (now < old @link.now)
+  claim if fails { identical(self, old self) }
+
+  if now < @link.now { fail :time_went_back }
+
+  while @next_turn(now) is some(task) {
+    @send_guess(task, _ => {})
+  }
+
+  @link.wait_until(now)
+  if @memory.is_overdue(now) { @catch_up() }
 }
 
 // This is `touch`, which also tells `watch` of each fetch and eviction, in order.
@@ -147,10 +162,62 @@ pub fn Pager.touch_watching(
 
   region = @tasks[task.index].regions.around(page) else fail :not_mapped(page)
   @advance_watching(now, watch)
-  @tasks[task.index].regions.remember(region)
+  @touch_now(task, page, region, watch)
+}
 
-  touch = @find(page) else { @fetch(task, page, watch) }
+// This is `advance`, which also tells `watch` of each fetch and eviction, in order.
+pub fn Pager.advance_watching(edit self, now: Time, watch: fn(Event)) fails Refusal {
+  claim Link.queue_fault never called  // A guess never takes a place in the faults' queue.
+  claim fails == (now < old @link.now)
+  claim if fails { identical(self, old self) }
+
+  if now < @link.now { fail :time_went_back }
+
+  // Evictions that an earlier call put off aren't this call's events.
+  @receive(_ => {})
+  while @next_turn(now) is some(task) {
+    @receive(watch)
+    @send_guess(task, watch)
+  }
+
+  @link.wait_until(now)
+  @receive(watch)
+}
+
+pub fn Pager.task_report(self, task: TaskId) -> Report {
+  var counts = @tasks[task.index].report
+  @memory.foresee_waste(@link.now, guesser => { counts.wasted += Int(guesser == task.index) })
+  counts
+}
+
+// Adds up the reports of all the tasks.
+pub fn Pager.report(self) -> Report {
+  var total = Report {}
+  for task in @tasks { total = total.plus(task.report) }
+  @memory.foresee_waste(@link.now, _ => { total.wasted += 1 })
+  total
+}
+
+pub spec fn Pager.has_mapped(self, task: TaskId, page: Page) -> Bool {
+  task.index < @tasks.size and @tasks[task.index].regions.has(page)
+}
+
+inline fn Pager.touch_now(
+  edit self,
+  task: TaskId,
+  page: Page,
+  region: Region,
+  watch: fn(Event),
+) -> Touch {
+  var slot = @memory.find(page)
+  if @memory.is_in_plan(slot) {
+    @catch_up()
+    slot = @memory.find(page)
+  }
+
+  touch = @visit(slot) else { @fetch(task, page, slot, watch) }
   edit state = @tasks[task.index]
+  state.regions.remember(region)
   state.report.touches += 1
   found: Found = match touch.outcome {
     :hit => return touch
@@ -164,45 +231,9 @@ pub fn Pager.touch_watching(
   touch
 }
 
-// This is `advance`, which also tells `watch` of each fetch and eviction, in order.
-pub inline fn Pager.advance_watching(edit self, now: Time, watch: fn(Event)) fails Refusal {
-  claim Link.queue_fault never called  // A guess never takes a place in the faults' queue.
-  claim fails == (now < old @link.now)
-  claim if fails { identical(self, old self) }
-
-  if now < @link.now { fail :time_went_back }
-
-  // No guess is sent at `now` itself, because a real fault may yet come at that moment.
-  while @link.idle_at() < now and @line.next() is some(index) {
-    task = TaskId { index }
-    @wait_until(@link.idle_at(), watch)
-    if @send_guess(task, watch) { @join_line(task) }
-  }
-
-  @wait_until(now, watch)
-}
-
-pub fn Pager.task_report(self, task: TaskId) -> Report { @tasks[task.index].report }
-
-// Adds up the reports of all the tasks.
-pub fn Pager.report(self) -> Report {
-  var total = Report {}
-  for task in @tasks { total = total.plus(task.report) }
-  total
-}
-
-pub spec fn Pager.has_mapped(self, task: TaskId, page: Page) -> Bool {
-  task.index < @tasks.size and @tasks[task.index].regions.has(page)
-}
-
-inline fn Pager.join_line(edit self, task: TaskId) {
-  edit state = @tasks[task.index]
-  @line.join(task.index, edit state.place, state.predictor.has_room())
-}
-
 // Touches a page, if it's here or on its way.
-inline fn Pager.find(edit self, page: Page) -> Touch? {
-  Visit { ready_at, guesser } = try @memory.visit(page, @link.now)
+inline fn Pager.visit(edit self, slot: Slot) -> Touch? {
+  Visit { ready_at, guesser } = try @memory.visit(slot, @link.now)
   is_here = ready_at == @link.now
   if guesser is some(index) {
     edit counts = @tasks[index].report
@@ -214,40 +245,81 @@ inline fn Pager.find(edit self, page: Page) -> Touch? {
 }
 
 // Fetches an absent page for a real fault.
-inline fn Pager.fetch(edit self, task: TaskId, page: Page, watch: fn(Event)) -> Touch {
+inline fn Pager.fetch(edit self, task: TaskId, page: Page, slot: Slot, watch: fn(Event)) -> Touch {
   proved require @has_mapped(task, page)
-  proved require not @memory.has(page)
+  proved require slot == @memory.find(page) and not @memory.has(slot)
 
   trip = @link.queue_fault()
-  watch(:fault(@request(task, page, trip, is_guess: false)))
+  watch(:fault(@request(task, page, slot, trip, is_guess: false)))
   @tasks[task.index].report.misses += 1
   Touch { outcome: :miss, ready_at: trip.arrives_at }
 }
 
-// Returns false if the task has nothing to guess.
-inline fn Pager.send_guess(edit self, task: TaskId, watch: fn(Event)) -> Bool {
+inline fn Pager.join_line(edit self, task: TaskId) {
+  edit state = @tasks[task.index]
+  @line.join(task.index, edit state.place, state.predictor.has_room())
+}
+
+// Moves the clock to the next task's turn at the idle link. No guess is sent at `end` itself,
+// because a real fault may yet come at that moment.
+inline fn Pager.next_turn(edit self, end: Time) -> TaskId? {
+  idle_at = @link.idle_at()
+  if idle_at >= end { return none }
+
+  index = try @line.next()
+  @link.wait_until(idle_at)
+  TaskId { index }
+}
+
+// Sends a task's next guess, if it has one, and then puts it back in line.
+inline fn Pager.send_guess(edit self, task: TaskId, watch: fn(Event)) {
   proved require @link.idle_at() == @link.now
 
-  guess = @tasks[task.index].predictor.next_guess(page => not @memory.has(page))
-  page = guess else return false
+  var page = @tasks[task.index].predictor.candidate() else return
+  var slot = @memory.find(page)
+  if @memory.has(slot) {
+    page = @search_for_guess(task) else return
+    slot = @memory.find(page)
+  } else {
+    @tasks[task.index].predictor.guess_candidate()
+  }
+
   trip = @link.send_guess()
-  watch(:guess(@request(task, page, trip, is_guess: true)))
+  watch(:guess(@request(task, page, slot, trip, is_guess: true)))
   @tasks[task.index].report.guesses += 1
-  true
+  @join_line(task)
+}
+
+fn Pager.search_for_guess(edit self, task: TaskId) -> Page? {
+  hint.no_inline()
+  @catch_up()
+  @tasks[task.index].predictor.next_guess(page => not @memory.has(@memory.find(page)))
 }
 
 // Every fetch comes through here, for a real fault or a guess.
-inline fn Pager.request(edit self, task: TaskId, page: Page, trip: Trip, is_guess: Bool) -> Fetch {
+inline fn Pager.request(
+  edit self,
+  task: TaskId,
+  page: Page,
+  slot: Slot,
+  trip: Trip,
+  is_guess: Bool,
+) -> Fetch {
   proved require @has_mapped(task, page)
-  proved require not @memory.has(page)
+  proved require slot == @memory.find(page) and not @memory.has(slot)
 
-  @memory.add(page, trip.arrives_at, if is_guess { task.index } else { none })
+  @memory.add(page, slot, trip.arrives_at, if is_guess { task.index } else { none })
   Fetch { task, page, sent_at: trip.sent_at, arrives_at: trip.arrives_at }
 }
 
-inline fn Pager.wait_until(edit self, time: Time, watch: fn(Event)) {
-  @link.wait_until(time)
-  @memory.receive(time, (page, guesser) => {
+// Carries out the evictions that have been put off.
+simd fn Pager.catch_up(edit self) {
+  hint.no_inline()
+  @receive(_ => {})
+}
+
+inline fn Pager.receive(edit self, watch: fn(Event)) {
+  @memory.receive(@link.now, (page, guesser) => {
     if guesser is some(index) { @tasks[index].report.wasted += 1 }
     watch(:evicted(page))
   })
