@@ -9,7 +9,7 @@
 // date.
 
 import ./flights { Flight, Flights }
-import ./page_table { PageTable, Slot, absent, guessed, used, used_again }
+import ./page_table { Hint, PageTable, Slot, absent, guessed, used, used_again }
 import ./pages { Page }
 
 // How many frames a plan looks at.
@@ -36,6 +36,12 @@ pub fn Memory.new(frames: FrameCount) -> Memory {
 }
 
 pub inline fn Memory.find(self, page: Page) -> Slot { @table.find(page) }
+
+pub inline fn Memory.find_near(self, page: Page, edit near: Hint) -> Slot {
+  @table.find_near(page, edit near)
+}
+
+pub inline fn Memory.preload(self, page: Page) { @table.preload(page) }
 
 // Whether a page is here or on its way, or its eviction has been put off.
 pub inline fn Memory.has(self, slot: Slot) -> Bool { @table.status(slot) != absent }
@@ -65,6 +71,15 @@ pub inline fn Memory.visit(edit self, slot: Slot, now: Int) -> Visit? {
   }
 
   Visit { ready_at, guesser: none }
+}
+
+// Touches a page only if it's plainly a guess of this task's that has arrived.
+pub inline fn Memory.use_own_guess(edit self, slot: Slot, task: u32, now: Int) -> Bool {
+  if @table.all_here_at(slot) > now or @is_in_plan(slot) { return false }
+  if @table.status(slot) != guessed or not @table.is_surely_for(slot, task) { return false }
+
+  @table.change(slot, guessed, used)
+  true
 }
 
 // Notes that an absent page is on its way. Pages have to be added in the order that they'll arrive.

@@ -18,6 +18,11 @@ const no_block: u32 = 0
 // Where a page's bits are. A page keeps its slot until it's removed.
 pub data Slot { block: u32, offset: u8 }
 
+// The block that a lookup found, which is tried first the next time.
+pub type Hint { block: u32 }
+
+pub fn Hint.new() -> Hint { Hint { block: no_block } }
+
 pub type Status = Int where 0 <= it < 4
 pub const absent = 0
 pub const guessed = 1  // It was fetched ahead, and no task has touched it.
@@ -25,7 +30,7 @@ pub const used = 2
 pub const used_again = 3  // It has earned a second chance.
 
 type Block {
-  number: Int,            // Its first page, divided by `block_pages`.
+  number: Int,            // Its first page, divided by `block_pages`, or -1 if it's not in use.
   next: u32,              // The next block in the same bucket, or in the free list.
   guesser: u32 = 0,       // The task that its guesses were fetched for, apart from any strays.
   arrives_at: Int = 0,    // When the page that was added last arrives.
@@ -62,6 +67,20 @@ pub inline fn PageTable.find(self, page: Page) -> Slot {
   var block = @buckets[@bucket_of(number)]
   while @blocks[block].number != number and block != no_block { block = @blocks[block].next }
   Slot { block, offset: u8(page % block_pages) }
+}
+
+pub inline fn PageTable.find_near(self, page: Page, edit near: Hint) -> Slot {
+  if @blocks[near.block].number != page / block_pages {
+    hint.cold_path()
+    near.block = @find(page).block
+  }
+
+  Slot { block: near.block, offset: u8(page % block_pages) }
+}
+
+// Starts loading what `find` and `status` will probably need.
+pub inline fn PageTable.preload(self, page: Page) {
+  @blocks.prefetch(@buckets[@bucket_of(page / block_pages)])
 }
 
 pub inline fn PageTable.status(self, slot: Slot) -> Status {
@@ -123,6 +142,11 @@ pub fn PageTable.guesser(self, slot: Slot) -> u32 {
   } else {
     block.guesser
   }
+}
+
+// Whether a guess in this slot is the task's, as far as can be told without a lookup.
+pub inline fn PageTable.is_surely_for(self, slot: Slot, task: u32) -> Bool {
+  @blocks[slot.block].guesser == task and not @blocks[slot.block].may_be_stray(slot.offset)
 }
 
 // Marks a page's whole block.
@@ -197,6 +221,7 @@ fn PageTable.remove_block(edit self, id: u32) {
     @blocks[before].next = @blocks[id].next
   }
 
+  @blocks[id].number = -1
   @blocks[id].next = @first_free
   @first_free = id
 }
@@ -229,7 +254,7 @@ inline fn Block.change(edit self, offset: u8, from: Status, to: Status) {
 
 inline fn Block.may_be_stray(self, offset: u8) -> Bool { @stray_groups & group_of(offset) != 0 }
 
-inline fn shift_of(offset: u8) -> Int { 2 * (Int(offset) % pages_per_word) }
+inline fn shift_of(offset: u8) -> Int { (2 * Int(offset)) & 63 }
 
 inline fn group_of(offset: u8) -> u32 { u32(1) << (Int(offset) / 8) }
 

@@ -8,11 +8,19 @@ import ./pages { Gap, Page, Region }
 import ./reach { Reach }
 import ./trend { History, Majority }
 
+const no_page = -1
+
 // Where a page was when the task faulted on it. The first touch of a page that was fetched ahead
 // has to count as a fault, with `here`, or good guesses would hide the trend that led to them.
 pub type Found = absent | on_its_way | here
 
-pub type Predictor { history: History, last_fault: Page?, reach: Reach, run: Run? }
+pub type Predictor {
+  history: History,
+  last_fault: Page?,
+  reach: Reach,
+  run: Run?,
+  expected: Int = no_page,  // The next page of a scan that's going steadily.
+}
   // There's a run only while its stride holds the majority.
   claim if @run is some(run) {
     @history.majority() is some(found) and found.stride == run.stride
@@ -77,6 +85,7 @@ pub fn Predictor.fault(edit self, page: Page, found: Found, region: Region) {
   gap = page - previous
   if gap == 0 { return }
   @history.record(gap)
+  @expected = no_page
 
   var is_on_run = false
   if edit @run is some(run) and run.strides_to(page) is some(strides) {
@@ -98,6 +107,29 @@ pub fn Predictor.fault(edit self, page: Page, found: Found, region: Region) {
     @run = Run { stride: gap, region, position: page, frontier: page }
     @reach.note_unguessed()
   }
+
+  if gap == majority.stride and @history.is_repeating() { @expected = page + gap }
+}
+
+// Whether this is the next page of a steady scan, and is in its region.
+internal inline fn Predictor.expects(self, page: Page) -> Bool {
+  page == @expected and @run is some(run) and run.region.has(page)
+}
+
+internal fn Predictor.expect_nothing(edit self) { @expected = no_page }
+
+internal inline fn Predictor.is_ahead(self) -> Bool { @run is some(run) and run.unused > 0 }
+
+// This is `fault`, for an expected page that was guessed and is here.
+internal inline fn Predictor.step(edit self, page: Page) {
+  edit run = @run else return
+  @history.repeat()
+  @last_fault = page
+  @expected = page + run.stride
+  run.position = page
+  run.ahead -= 1
+  run.unused -= 1
+  @reach.reward()
 }
 
 // Returns the nearest page along the stride that's within reach, in the region and absent, and that

@@ -113,3 +113,25 @@ test "unmapping stops a run only if it's in the run's region" {
   other.unmap(Region { first: 10, end: 20 })
   expect other.guesses() == [4]
 }
+
+type Move = Int where -2 <= it <= 9
+
+test "the short ways leave it as `fault` and `next_guess` do" (moves: List<(Move, Bool)>) {
+  var quick = scanning(), plain = scanning(), page = 10
+  for (move, is_guessing) in moves {
+    page = max(page + if move > 3 { 1 } else { move }, 0)
+    plain.fault(page, :here, everywhere)
+    if quick.expects(page) and quick.is_ahead() {
+      quick.step(page)
+    } else {
+      quick.fault(page, :here, everywhere)
+    }
+
+    if is_guessing {
+      expect quick.candidate() == plain.next_guess(_ => true)
+      if quick.candidate() is not none { quick.guess_candidate() }
+    }
+
+    expect quick == plain
+  }
+}

@@ -7,7 +7,7 @@ import hint
 import ./line { Line, Place }
 import ./link { Link, Trip }
 import ./memory { Memory, Visit }
-import ./page_table { Slot }
+import ./page_table { Hint, Slot }
 import ./pages
 import ./predictor
 import ./regions { Regions }
@@ -73,6 +73,8 @@ type Task {
   predictor: Predictor,
   report: Report = Report {},
   place: Place = Place.new(),
+  last_step: Hint = Hint.new(),
+  last_guess: Hint = Hint.new(),
 }
   claim every page: Page {
     if @predictor.may_guess(page) { @regions.has(page) }
@@ -108,7 +110,9 @@ pub fn Pager.map(edit self, task: TaskId, region: Region) {
     @has_mapped(task, page) == ((old self).has_mapped(task, page) or region.has(page))
   }
 
-  @tasks[task.index].regions.add(region)
+  edit state = @tasks[task.index]
+  state.regions.add(region)
+  state.predictor.expect_nothing()  // Its next fault has to tell it if its region has grown.
 }
 
 // Takes pages away from a task, as of the latest touch or advance. Any that are here or on their
@@ -128,6 +132,12 @@ pub fn Pager.touch(edit self, task: TaskId, page: Page, now: Time) -> Touch fail
   claim succeeds == ((old self).has_mapped(task, page) and now >= old @link.now)
   claim if fails { identical(self, old self) }
 
+  if @tasks[task.index].predictor.expects(page) {
+    @advance(now)
+    if @take_step(task, page) { return Touch { outcome: :useful_guess, ready_at: now } }
+  }
+
+  @memory.preload(page)
   region = @tasks[task.index].regions.around(page) else fail :not_mapped(page)
   @advance(now)
   @touch_now(task, page, region, _ => {})
@@ -215,33 +225,43 @@ inline fn Pager.touch_now(
     slot = @memory.find(page)
   }
 
-  touch = @visit(slot) else { @fetch(task, page, slot, watch) }
-  edit state = @tasks[task.index]
-  state.regions.remember(region)
-  state.report.touches += 1
-  found: Found = match touch.outcome {
-    :hit => return touch
-    :useful_guess => :here
-    :late_guess | :shared_wait => :on_its_way
-    :miss => :absent
+  @tasks[task.index].regions.remember(region)
+  @tasks[task.index].report.touches += 1
+  Visit { ready_at, guesser } = @memory.visit(slot, @link.now) else {
+    touch = @fetch(task, page, slot, watch)
+    @learn(task, page, :absent, region)
+    return touch
   }
 
-  state.predictor.fault(page, found, region)
-  @join_line(task)
-  touch
+  is_here = ready_at == @link.now
+  if guesser is none and is_here { return Touch { outcome: :hit, ready_at } }
+
+  @learn(task, page, if is_here { :here } else { :on_its_way }, region)
+  index = guesser else return Touch { outcome: :shared_wait, ready_at }
+  edit counts = @tasks[index].report
+  if is_here { counts.useful += 1 } else { counts.late += 1 }
+  Touch { outcome: if is_here { :useful_guess } else { :late_guess }, ready_at }
 }
 
-// Touches a page, if it's here or on its way.
-inline fn Pager.visit(edit self, slot: Slot) -> Touch? {
-  Visit { ready_at, guesser } = try @memory.visit(slot, @link.now)
-  is_here = ready_at == @link.now
-  if guesser is some(index) {
-    edit counts = @tasks[index].report
-    if is_here { counts.useful += 1 } else { counts.late += 1 }
-    return Touch { outcome: if is_here { :useful_guess } else { :late_guess }, ready_at }
-  }
+// The short way through `touch_now`, for a steady scan that comes to one of its own guesses.
+// Returns false, with nothing touched, if it isn't that simple.
+inline fn Pager.take_step(edit self, task: TaskId, page: Page) -> Bool {
+  edit state = @tasks[task.index]
+  if not state.predictor.is_ahead() { return false }
 
-  Touch { outcome: if is_here { :hit } else { :shared_wait }, ready_at }
+  slot = @memory.find_near(page, edit state.last_step)
+  if not @memory.use_own_guess(slot, task.index, @link.now) { return false }
+
+  state.report.touches += 1
+  state.report.useful += 1
+  state.predictor.step(page)
+  @line.join(task.index, edit state.place, true)
+  true
+}
+
+inline fn Pager.learn(edit self, task: TaskId, page: Page, found: Found, region: Region) {
+  @tasks[task.index].predictor.fault(page, found, region)
+  @join_line(task)
 }
 
 // Fetches an absent page for a real fault.
@@ -276,7 +296,7 @@ inline fn Pager.send_guess(edit self, task: TaskId, watch: fn(Event)) {
   proved require @link.idle_at() == @link.now
 
   var page = @tasks[task.index].predictor.candidate() else return
-  var slot = @memory.find(page)
+  var slot = @memory.find_near(page, edit @tasks[task.index].last_guess)
   if @memory.has(slot) {
     page = @search_for_guess(task) else return
     slot = @memory.find(page)

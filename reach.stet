@@ -31,6 +31,9 @@ pub fn Reach.note_unguessed(edit self) {
   if @pages == 0 { @earn(faults_before_trial) }
 }
 
-fn Reach.earn(edit self, price: Size) {
-  if @credit + 1 >= price { @widen() } else { @credit += 1 }
+// This has no branch, since it would be hard to predict.
+inline fn Reach.earn(edit self, price: Size) {
+  is_paid = @credit + 1 >= price
+  @pages += Int(is_paid & (@pages < @limit))
+  @credit = (@credit + 1) * Int(not is_paid)
 }

@@ -65,6 +65,16 @@ pub inline fn History.record(edit self, gap: Gap) {
   if gap != @leader { @gaps[@newest] = gap }
 }
 
+// Whether the last two gaps were the same, so that a third would win the smallest window.
+pub inline fn History.is_repeating(self) -> Bool { @leader_votes & 3 == 3 }
+
+// Records the newest gap again, while it's repeating.
+pub inline fn History.repeat(edit self) {
+  @newest = (@newest - 1) & (history_size - 1)
+  @leader_votes = (@leader_votes <<% 1) | 1
+  @rival_pairs = @rival_pairs <<% 1
+}
+
 // Returns the majority of the smallest window that has one. A small window notices a new stride
 // soon, and a large one holds on to it through interruptions.
 pub inline fn History.majority(self) -> Majority? {
