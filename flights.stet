@@ -6,6 +6,9 @@ import ./page_table { Slot }
 // A link usually has only a few pages on their way, and those are searched one by one.
 const longest_search = 24
 
+// Slots fall into this many groups, and most groups have nothing to search for.
+const slot_groups = 512
+
 // Removed flights are left in the list until there are this many, and they're most of it.
 const fewest_dropped = 32
 
@@ -18,6 +21,7 @@ pub type Flights {
   first: Size = 0,
   index: Map<Slot, Int> = Map(),
   indexed_end: Size = 0,
+  landed_by: [Int; slot_groups] = [0; slot_groups],  // When the last flight of each group arrives.
 }
 
 pub fn Flights.new() -> Flights { Flights {} }
@@ -29,7 +33,14 @@ pub inline fn Flights.have_arrived(self, count: Size, now: Int) -> Bool {
   @first + count < @list.size and @list[@first + count].arrives_at <= now
 }
 
-pub inline fn Flights.push(edit self, flight: Flight) { @list.push(flight) }
+pub inline fn Flights.push(edit self, flight: Flight) {
+  @list.push(flight)
+  @landed_by[group_of(flight.slot)] = flight.arrives_at
+}
+
+pub inline fn Flights.may_have(self, slot: Slot, now: Int) -> Bool {
+  @landed_by[group_of(slot)] > now
+}
 
 pub fn Flights.remove_first(edit self, count: Size) {
   for at in @first..min(@first + count, @indexed_end) { @index.swap_remove(@list[at].slot) }
@@ -54,3 +65,5 @@ pub fn Flights.ready_at(edit self, slot: Slot, now: Int) -> Int {
   @indexed_end = oldest
   max(@index.get(slot) else now, now)
 }
+
+inline fn group_of(slot: Slot) -> Int { (Int(slot.block) + slot.offset) % slot_groups }

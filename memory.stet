@@ -41,7 +41,7 @@ pub inline fn Memory.find_near(self, page: Page, edit near: Hint) -> Slot {
   @table.find_near(page, edit near)
 }
 
-pub inline fn Memory.preload(self, page: Page) { @table.preload(page) }
+pub inline fn Memory.preload(self, page: Page) { @table.preload(@find(page)) }
 
 // Whether a page is here or on its way, or its eviction has been put off.
 pub inline fn Memory.has(self, slot: Slot) -> Bool { @table.status(slot) != absent }
@@ -57,7 +57,7 @@ pub inline fn Memory.visit(edit self, slot: Slot, now: Int) -> Visit? {
   status = @table.status(slot)
   if status == absent { return none }
 
-  ready_at = if @table.all_here_at(slot) <= now { now } else { @arriving.ready_at(slot, now) }
+  ready_at = if @arriving.may_have(slot, now) { @arriving.ready_at(slot, now) } else { now }
   if status == guessed {
     @table.change(slot, guessed, used)
     return Visit { ready_at, guesser: @table.take_guesser(slot) }
@@ -75,7 +75,7 @@ pub inline fn Memory.visit(edit self, slot: Slot, now: Int) -> Visit? {
 
 // Touches a page only if it's plainly a guess of this task's that has arrived.
 pub inline fn Memory.use_own_guess(edit self, slot: Slot, task: u32, now: Int) -> Bool {
-  if @table.all_here_at(slot) > now or @is_in_plan(slot) { return false }
+  if @arriving.may_have(slot, now) or @is_in_plan(slot) { return false }
   if @table.status(slot) != guessed or not @table.is_surely_for(slot, task) { return false }
 
   @table.change(slot, guessed, used)
@@ -84,12 +84,18 @@ pub inline fn Memory.use_own_guess(edit self, slot: Slot, task: u32, now: Int) -
 
 // Notes that an absent page is on its way. Pages have to be added in the order that they'll arrive.
 pub inline fn Memory.add(edit self, page: Page, found: Slot, arrives_at: Int, guesser: u32?) {
-  @arriving.push(Flight { slot: @table.add(page, found, arrives_at, guesser), arrives_at })
+  @arriving.push(Flight { slot: @table.add(page, found, guesser), arrives_at })
 }
 
-// Gives a frame to each page that has arrived by now, and reports the pages that made way, each
-// with its guesser if it was never touched.
-pub inline fn Memory.receive(edit self, now: Int, evicted: fn(Page, u32?)) {
+// Gives a frame to each page that has arrived by now, and names the guesser of each untouched guess
+// that made way. Looking up an evicted page is slow, so that's only done if `is_watched`.
+pub inline fn Memory.receive(
+  edit self,
+  now: Int,
+  is_watched: Bool,
+  evicted: fn(Page),
+  wasted: fn(u32),
+) {
   var count: Size = 0, hand = @hand
   for flight in @arriving.all() {
     if flight.arrives_at > now { break }
@@ -109,7 +115,8 @@ pub inline fn Memory.receive(edit self, now: Int, evicted: fn(Page, u32?)) {
         continue
       }
 
-      evicted(@table.page(slot), if status == guessed { @table.take_guesser(slot) } else { none })
+      if status == guessed { wasted(@table.take_guesser(slot)) }
+      if is_watched { evicted(@table.page(slot)) }
       @table.remove(slot, status)
       @resident[frame] = flight.slot
       break
@@ -142,10 +149,14 @@ inline fn Memory.plan(edit self) {
   }
 
   var room: Size = 0
-  for slot in @resident[@hand..].first_items(plan_frames) {
+  end = min(@hand + plan_frames, @frames)
+  for slot in @resident[@hand..end] {
     @table.mark(slot)
     room += Int(@table.status(slot) != used_again)
+    @table.preload_guesser(slot)
   }
+
+  for slot in @resident[end..].first_items(plan_frames) { @table.preload(slot) }
 
   @planned = room
 }

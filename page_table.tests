@@ -1,7 +1,7 @@
 import random
 
 fn PageTable.insert(edit self, page: Page, guesser: u32? = none) -> Slot {
-  @add(page, @find(page), 0, guesser)
+  @add(page, @find(page), guesser)
 }
 
 test "it agrees with a Map, as it grows and reuses blocks" (seed: u64) {
@@ -31,12 +31,25 @@ test "a steady turnover of pages needs no more memory" {
   expect table.blocks.size == 2  // One of them is `no_block`.
 }
 
-test "no stride makes long chains" {
-  stride = each(1, 3, 1000, 832_040) << each(0, 4, 8, 9, 14, 18, 20)
+test "a large table frees its empty blocks, but not one that was filled again" {
   var table = PageTable.new()
-  for i in 0..4000 { _ = table.insert(i * stride) }
+  for i in 0..5000 { _ = table.insert(i * block_pages) }
+  for i in 0..5000 {
+    for _ in 0..=i % 3 {
+      table.remove(table.find(i * block_pages), used)
+      _ = table.insert(i * block_pages)
+    }
 
-  var lengths = List.filled(table.buckets.size, 0)
-  for block in table.blocks[1..] { lengths[table.bucket_of(block.number)] += 1 }
-  expect lengths.all(length => length <= 10)
+    if i % 2 == 0 {
+      table.remove(table.find(i * block_pages), used)
+      _ = table.insert((i + 5000) * block_pages)
+    }
+  }
+
+  for i in 0..10_000 {
+    is_kept = i % 2 == Int(i < 5000)
+    expect table.status(table.find(i * block_pages)) == if is_kept { used } else { absent }
+  }
+
+  expect table.blocks.size <= 5005
 }

@@ -128,7 +128,7 @@ pub fn Pager.unmap(edit self, task: TaskId, region: Region) {
 }
 
 // Moves the clock to `now`, and has a task touch a page.
-pub fn Pager.touch(edit self, task: TaskId, page: Page, now: Time) -> Touch fails Refusal {
+pub simd fn Pager.touch(edit self, task: TaskId, page: Page, now: Time) -> Touch fails Refusal {
   claim succeeds == ((old self).has_mapped(task, page) and now >= old @link.now)
   claim if fails { identical(self, old self) }
 
@@ -184,7 +184,7 @@ pub fn Pager.advance_watching(edit self, now: Time, watch: fn(Event)) fails Refu
   if now < @link.now { fail :time_went_back }
 
   // Evictions that an earlier call put off aren't this call's events.
-  @receive(_ => {})
+  @catch_up()
   while @next_turn(now) is some(task) {
     @receive(watch)
     @send_guess(task, watch)
@@ -335,12 +335,14 @@ inline fn Pager.request(
 // Carries out the evictions that have been put off.
 simd fn Pager.catch_up(edit self) {
   hint.no_inline()
-  @receive(_ => {})
+  @memory.receive(@link.now, false, _ => {}, index => { @tasks[index].report.wasted += 1 })
 }
 
 inline fn Pager.receive(edit self, watch: fn(Event)) {
-  @memory.receive(@link.now, (page, guesser) => {
-    if guesser is some(index) { @tasks[index].report.wasted += 1 }
-    watch(:evicted(page))
-  })
+  @memory.receive(
+    @link.now,
+    true,
+    page => watch(:evicted(page)),
+    index => { @tasks[index].report.wasted += 1 },
+  )
 }
