@@ -28,6 +28,10 @@ pub fn Flights.new() -> Flights { Flights {} }
 
 pub inline fn Flights.all(self) -> [Flight] { @list[@first..] }
 
+pub inline fn Flights.arrived(self, now: Int) -> [Flight] {
+  @all()[..@all().partition_point(flight => flight.arrives_at <= now)]
+}
+
 // Whether more than `count` of the flights have arrived.
 pub inline fn Flights.have_arrived(self, count: Size, now: Int) -> Bool {
   @first + count < @list.size and @list[@first + count].arrives_at <= now

@@ -8,7 +8,9 @@
 // make room for. Until more than that have arrived, a page in any other block is sure to be up to
 // date.
 
+import hint
 import ./flights { Flight, Flights }
+import ./frames { Frames }
 import ./page_table { Hint, PageTable, Slot, absent, guessed, used, used_again }
 import ./pages { Page }
 
@@ -20,19 +22,17 @@ pub type FrameCount = Int where it >= 1
 // `guesser` is the task that the page was guessed for, if this is a guess's first touch.
 pub data Visit { ready_at: Int, guesser: u32? }
 
-// Each page in the table is either arriving or resident. The resident ones are in a circle, which
-// begins with the oldest at `hand`.
+// Each page in the table is either arriving or resident.
 pub type Memory {
-  frames: FrameCount,
+  frame_count: FrameCount,
   table: PageTable,
   arriving: Flights,
-  resident: List<Slot>,
-  hand: Size = 0,
+  resident: Frames,
   planned: Size = 0,  // How many of the arriving pages the plan has room for.
 }
 
-pub fn Memory.new(frames: FrameCount) -> Memory {
-  Memory { frames, table: PageTable.new(), arriving: Flights.new(), resident: [] }
+pub fn Memory.new(frame_count: FrameCount) -> Memory {
+  Memory { frame_count, table: PageTable.new(), arriving: Flights.new(), resident: Frames.new() }
 }
 
 pub inline fn Memory.find(self, page: Page) -> Slot { @table.find(page) }
@@ -64,10 +64,9 @@ pub inline fn Memory.visit(edit self, slot: Slot, now: Int) -> Visit? {
   }
 
   if ready_at == now {
-    @table.change(slot, status, used_again)
-
     // The plan may have counted on this page's frame.
     if @is_in_plan(slot) and status == used and @planned > 0 { @planned -= 1 }
+    @table.use_again(slot)
   }
 
   Visit { ready_at, guesser: none }
@@ -96,67 +95,67 @@ pub inline fn Memory.receive(
   evicted: fn(Page),
   wasted: fn(u32),
 ) {
-  var count: Size = 0, hand = @hand
-  for flight in @arriving.all() {
-    if flight.arrives_at > now { break }
-    count += 1
-    if @resident.size < @frames {
-      @resident.push(flight.slot)
-      continue
-    }
+  count = @arriving.arrived(now).size
+  if count == 0 { return }
 
-    loop {
-      frame = hand
-      hand = if hand + 1 == @frames { 0 } else { hand + 1 }
-      slot = @resident[frame]
-      status = @table.status(slot)
+  @resident.allow_blocks(@table.block_count())
+  free = min(count, @frame_count - @resident.count())
+  if free > 0 { @resident.add(@arriving.all()[..free]) }
+  @resident.sweep(@arriving.all()[free..count], slot => {
+    status = @table.status(slot)
+    if status != used {
+      hint.cold_path()
       if status == used_again {
         @table.change(slot, used_again, used)
-        continue
+        return false
       }
 
-      if status == guessed { wasted(@table.take_guesser(slot)) }
-      if is_watched { evicted(@table.page(slot)) }
-      @table.remove(slot, status)
-      @resident[frame] = flight.slot
-      break
+      wasted(@table.take_guesser(slot))
     }
-  }
 
-  @hand = hand
+    if is_watched { evicted(@table.page(slot)) }
+    @table.remove(slot, status)
+    true
+  })
+
   @arriving.remove_first(count)
   if count <= @planned { @planned -= count } else { @plan() }
 }
 
 // Names the guesser of each untouched guess that `receive` would evict. It can't be overdue.
 pub fn Memory.foresee_waste(self, now: Int, wasted: fn(u32)) {
-  arrived = @arriving.all().partition_point(flight => flight.arrives_at <= now)
-  var evictions = arrived - (@frames - @resident.size), hand = @hand
+  var evictions = @arriving.arrived(now).size - (@frame_count - @resident.count()), distance = 0
   while evictions > 0 {
-    slot = @resident[hand]
-    hand = if hand + 1 == @frames { 0 } else { hand + 1 }
+    slot = @resident.ahead(distance)
     status = @table.status(slot)
     if status == guessed { wasted(@table.guesser(slot)) }
     evictions -= Int(status != used_again)
+    distance += 1
   }
 }
 
-inline fn Memory.plan(edit self) {
+simd fn Memory.plan(edit self) {
+  hint.no_inline()
   @table.clear_marks()
-  if @resident.size < @frames {
-    @planned = min(@frames - @resident.size, plan_frames)
+  if @resident.count() < @frame_count {
+    @planned = min(@frame_count - @resident.count(), plan_frames)
     return
   }
 
-  var room: Size = 0
-  end = min(@hand + plan_frames, @frames)
-  for slot in @resident[@hand..end] {
+  // There's usually plenty of room in blocks with no second chances, and their statuses can then be
+  // loaded in the meantime.
+  var room = 0
+  @resident.preload(plan_frames)
+  @resident.look_ahead(plan_frames, slot => {
     @table.mark(slot)
-    room += Int(@table.status(slot) != used_again)
-    @table.preload_guesser(slot)
-  }
+    room += Int(not @table.may_be_used_again(slot))
+    @table.preload_for_removal(slot)
+  })
 
-  for slot in @resident[end..].first_items(plan_frames) { @table.preload(slot) }
+  if 2 * room < plan_frames {
+    room = 0
+    @resident.look_ahead(plan_frames, slot => { room += Int(@table.status(slot) != used_again) })
+  }
 
   @planned = room
 }

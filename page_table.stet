@@ -35,7 +35,7 @@ type Block = [u64; block_words]
 type Owner { task: u32 = 0, stray_groups: u32 = 0 }
 
 // `pages` counts those that aren't absent.
-type Usage { pages: u16 = 0, mark: u16 = 0 }
+type Usage { pages: u16 = 0, mark: u8 = 0, was_used_again: Bool = false }
 
 // The first three lists have an item for each id, and are apart so that a touch loads only what it
 // needs. All the pages of `no_block` are absent, so it stands in for any block that's missing.
@@ -44,7 +44,7 @@ pub type PageTable {
   owners: List<Owner>,
   usage: List<Usage>,
   directory: Directory,
-  current_mark: u16 = 1,
+  current_mark: u8 = 1,
   strays: Map<Page, u32> = Map(),
   emptied: List<BlockId> = [],  // Some may have been filled again, or be here twice.
 }
@@ -57,6 +57,9 @@ pub fn PageTable.new() -> PageTable {
     directory: Directory.new(),
   }
 }
+
+// Every slot's block is less than this.
+pub fn PageTable.block_count(self) -> Size { @blocks.size }
 
 // If the page is absent, its slot is only good until the table next changes.
 pub inline fn PageTable.find(self, page: Page) -> Slot {
@@ -90,9 +93,19 @@ pub inline fn PageTable.add(edit self, page: Page, found: Slot, guesser: u32?) -
   slot
 }
 
-// Other modules use `add` and `remove` to change a status from or to `absent`.
+// Other modules use `add`, `remove` and `use_again` for the changes that those make.
 pub inline fn PageTable.change(edit self, slot: Slot, from: Status, to: Status) {
   @blocks[slot.block][slot.word()] ^= u64(from ^ to) << slot.shift()
+}
+
+pub inline fn PageTable.use_again(edit self, slot: Slot) {
+  @blocks[slot.block][slot.word()] |= u64(used_again) << slot.shift()
+  @usage[slot.block].was_used_again = true
+}
+
+// If this is false, the page's status isn't `used_again`.
+pub inline fn PageTable.may_be_used_again(self, slot: Slot) -> Bool {
+  @usage[slot.block].was_used_again
 }
 
 pub inline fn PageTable.remove(edit self, slot: Slot, status: Status) {
@@ -126,13 +139,15 @@ pub inline fn PageTable.is_marked(self, slot: Slot) -> Bool {
   @usage[slot.block].mark == @current_mark
 }
 
-pub fn PageTable.clear_marks(edit self) { @current_mark = @current_mark +% 1 }
+// Zero is left for blocks that have never been marked.
+pub fn PageTable.clear_marks(edit self) { @current_mark = @current_mark % 255 + 1 }
 
-pub inline fn PageTable.preload(self, slot: Slot) { @blocks.prefetch(slot.block) }
+pub inline fn PageTable.preload(self, slot: Slot) { @blocks[slot.block].prefetch(0) }
 
-// A branch here would be hard to predict, so any other page preloads `no_block`.
-pub inline fn PageTable.preload_guesser(self, slot: Slot) {
-  @owners.prefetch(Int(slot.block) * Int(@status(slot) == guessed))
+// A block that's used again seldom has guesses, so that preloads the owner of `no_block` instead.
+pub inline fn PageTable.preload_for_removal(self, slot: Slot) {
+  @preload(slot)
+  @owners.prefetch(Int(slot.block) * Int(not @may_be_used_again(slot)))
 }
 
 inline fn PageTable.may_be_stray(self, slot: Slot) -> Bool {
@@ -179,7 +194,7 @@ fn PageTable.add_block(edit self, number: Size) -> BlockId {
     @owners.push(Owner {})
     @usage.push(Usage {})
   } else {
-    @usage[id].mark = 0
+    @usage[id] = Usage {}
   }
 
   id
@@ -194,9 +209,7 @@ fn PageTable.note_empty(edit self, block: BlockId) {
 
   for id in @emptied { @directory.preload_bucket(id) }
   for id in @emptied {
-    if @directory.number_of(id) >= 0 and @blocks[id].all(word => word == 0) {
-      @directory.remove(id)
-    }
+    if @directory.number_of(id) >= 0 and @usage[id].pages == 0 { @directory.remove(id) }
   }
 
   @emptied.clear()
