@@ -16,31 +16,32 @@ pub fn Place.new() -> Place { Place { number: -1, is_queued: false } }
 
 type Turn { number: Int, task: u32 }
 
-// The turns from `first` up to `end` are in order of number, in a ring whose size is a power of
-// two.
-pub type Line { ring: List<Turn>, first: Int = 0, end: Int = 0, issued: Int = 0, passed: Int = 0 }
+// The turns from `first` up to `end` are in order of number, in a ring that's never full.
+pub type Line { ring: List<Turn>, first: Int = 0, end: Int = 0, issued: Int = 0, passed: Int = -1 }
+  where ring.size.is_power_of_two() and 0 <= first < ring.size and 0 <= end < ring.size
 
 pub fn Line.new() -> Line { Line { ring: List.filled(4, Turn { number: 0, task: 0 }) } }
 
 pub inline fn Line.join(edit self, task: u32, edit place: Place, has_guess: Bool) {
-  if place.number >= @passed {
-    if has_guess and not place.is_queued {
-      place.is_queued = true
-      @insert(Turn { number: place.number, task })
-    }
-
-    return
-  }
-
-  number = @issued
-  @issued += 1
-  place = Place { number, is_queued: false }
-  if has_guess or @end - @first >= long_line {
+  if place.number <= @passed {
+    place = @rejoin(task, has_guess)
+  } else if has_guess and not place.is_queued {
     place.is_queued = true
-    if @end - @first == @ring.size { @grow() }
-    @at(@end) = Turn { number, task }
-    @end += 1
+    @insert(Turn { number: place.number, task })
   }
+}
+
+// This is `join`, for a task that isn't in line.
+pub inline fn Line.rejoin(edit self, task: u32, has_guess: Bool) -> Place {
+  @issued += 1
+  if not has_guess and @wrapped(@end - @first) < long_line {
+    return Place { number: @issued, is_queued: false }
+  }
+
+  @ring[@end] = Turn { number: @issued, task }
+  @end = @wrapped(@end + 1)
+  if @end == @first { @grow() }
+  Place { number: @issued, is_queued: true }
 }
 
 // Returns the first task that may have a guess. It leaves the line, as do all those before it.
@@ -50,29 +51,29 @@ pub inline fn Line.next(edit self) -> u32? {
     return none
   }
 
-  turn = @at(@first)
-  @first += 1
-  @passed = turn.number + 1
+  turn = @ring[@first]
+  @first = @wrapped(@first + 1)
+  @passed = turn.number
   turn.task
 }
 
-inline fn Line.at(self, position: Int) -> edit Turn { @ring[position & (@ring.size - 1)] }
+inline fn Line.wrapped(self, position: Int) -> Int { position & (@ring.size - 1) }
 
-// In two copies of the ring, each turn is where its position says.
+// In two copies of a full ring, the turns run straight on from `first`.
 fn Line.grow(edit self) {
   hint.no_inline()
-  @ring.append(copy @ring)
+  self = Line { ..self, ring: @ring + @ring, end: @first + @ring.size }
 }
 
 fn Line.insert(edit self, turn: Turn) {
   hint.no_inline()
-  if @end - @first == @ring.size { @grow() }
-  @first -= 1
-  var position = @first
-  while position + 1 < @end and @at(position + 1).number < turn.number {
-    @at(position) = @at(position + 1)
-    position += 1
+  var after = @first
+  @first = @wrapped(@first - 1)
+  while after != @end and @ring[after].number < turn.number {
+    @ring[@wrapped(after - 1)] = @ring[after]
+    after = @wrapped(after + 1)
   }
 
-  @at(position) = turn
+  @ring[@wrapped(after - 1)] = turn
+  if @end == @first { @grow() }
 }

@@ -45,7 +45,7 @@ pub fn Link.queue_fault(edit self) -> Trip {
   // It waits only for an earlier fault, or for one page that was already being sent.
   claim result.sent_at <= @now + @transfer or (old @fault_times).has(result.sent_at - @transfer)
 
-  trip = @next_trip()
+  trip = @trip_from(@idle_at())
   @free_at = trip.sent_at + @transfer
   @fault_times = proof_only(@fault_times + [trip.sent_at])
   trip
@@ -58,11 +58,11 @@ pub fn Link.send_guess(edit self) -> Trip {
   claim every sent_at in @fault_times { sent_at + @transfer <= result.sent_at }
   claim result.sent_at == @now
 
-  trip = @next_trip()
+  trip = @trip_from(@now)
   @free_at = trip.sent_at + @transfer
   trip
 }
 
-fn Link.next_trip(self) -> Trip {
-  Trip { sent_at: @idle_at(), arrives_at: @idle_at() + @transfer + @latency }
+fn Link.trip_from(self, sent_at: Int) -> Trip {
+  Trip { sent_at, arrives_at: sent_at + @transfer + @latency }
 }

@@ -36,10 +36,10 @@ pub spec fn Predictor.may_guess(self, page: Int) -> Bool {
 type Run {
   stride: Gap,
   region: Region,
-  position: Page,    // The task's latest fault along the run.
-  frontier: Page,    // The furthest page that has been considered as a guess.
-  ahead: Size = 0,   // The strides from position to frontier.
-  unused: Size = 0,  // The guesses that were given out and that the task hasn't come to.
+  position: Page,   // The task's latest fault along the run.
+  frontier: Page,   // The furthest page that has been considered as a guess.
+  ahead: Int = 0,   // The strides from position to frontier.
+  unused: Int = 0,  // The guesses that were given out and that the task hasn't come to.
 } where stride != 0
 
 // `max_reach` is the most strides that a guess can be ahead of the task. Zero turns guessing off.

@@ -260,8 +260,9 @@ inline fn Pager.take_step(edit self, task: TaskId, page: Page) -> Bool {
 }
 
 inline fn Pager.learn(edit self, task: TaskId, page: Page, found: Found, region: Region) {
-  @tasks[task.index].predictor.fault(page, found, region)
-  @join_line(task)
+  edit state = @tasks[task.index]
+  state.predictor.fault(page, found, region)
+  @line.join(task.index, edit state.place, state.predictor.has_room())
 }
 
 // Fetches an absent page for a real fault.
@@ -273,11 +274,6 @@ inline fn Pager.fetch(edit self, task: TaskId, page: Page, slot: Slot, watch: fn
   watch(:fault(@request(task, page, slot, trip, is_guess: false)))
   @tasks[task.index].report.misses += 1
   Touch { outcome: :miss, ready_at: trip.arrives_at }
-}
-
-inline fn Pager.join_line(edit self, task: TaskId) {
-  edit state = @tasks[task.index]
-  @line.join(task.index, edit state.place, state.predictor.has_room())
 }
 
 // Moves the clock to the next task's turn at the idle link. No guess is sent at `end` itself,
@@ -306,8 +302,9 @@ inline fn Pager.send_guess(edit self, task: TaskId, watch: fn(Event)) {
 
   trip = @link.send_guess()
   watch(:guess(@request(task, page, slot, trip, is_guess: true)))
-  @tasks[task.index].report.guesses += 1
-  @join_line(task)
+  edit state = @tasks[task.index]
+  state.report.guesses += 1
+  state.place = @line.rejoin(task.index, state.predictor.has_room())
 }
 
 fn Pager.search_for_guess(edit self, task: TaskId) -> Page? {
