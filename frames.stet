@@ -26,9 +26,13 @@ pub inline fn Frames.allow_blocks(edit self, block_count: Size) {
 }
 
 // Adds frames, which is only right before the hand has moved.
-pub fn Frames.add(edit self, arrivals: [Flight]) {
+pub fn Frames.add(edit self, arrivals: [Flight], frame_count: Int) {
   for arrival in arrivals {
-    if @is_long { @long.push(arrival.slot) } else { @short.push(shortened(arrival.slot)) }
+    if @is_long {
+      push_within(edit @long, arrival.slot, frame_count)
+    } else {
+      push_within(edit @short, shortened(arrival.slot), frame_count)
+    }
   }
 }
 
@@ -67,6 +71,12 @@ fn Frames.lengthen(edit self) {
   hint.no_inline()
   @long = @short.take().map(short => short.slot())
   @is_long = true
+}
+
+// Grows a list as usual, but never past `limit`. Spare room takes memory if it's in a huge page.
+inline fn push_within<T: Plain>(edit list: List<T>, item: T, limit: Int) {
+  if list.size.is_power_of_two() { list.reserve_exact(min(list.size, limit - list.size)) }
+  list.push(item)
 }
 
 // Returns where the hand stops.

@@ -11,7 +11,7 @@ fn Frames.blocks_ahead(self) -> List<u32> {
 test "the slots and the hand are kept when the slots are lengthened" {
   var frames = Frames.new()
   frames.allow_blocks(65_536)
-  frames.add(arrivals_in([1, 2, 65_535]))
+  frames.add(arrivals_in([1, 2, 65_535]), 3)
   frames.sweep(arrivals_in([4]), slot => slot.block != 1)
   expect not frames.is_long and frames.blocks_ahead() == [65_535]
 

@@ -62,7 +62,9 @@ inline fn Line.wrapped(self, position: Int) -> Int { position & (@ring.size - 1)
 // In two copies of a full ring, the turns run straight on from `first`.
 fn Line.grow(edit self) {
   hint.no_inline()
-  self = Line { ..self, ring: @ring + @ring, end: @first + @ring.size }
+  turns = @ring.size
+  @ring.append(copy @ring)
+  @end = @first + turns
 }
 
 fn Line.insert(edit self, turn: Turn) {

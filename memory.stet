@@ -100,7 +100,7 @@ pub inline fn Memory.receive(
 
   @resident.allow_blocks(@table.block_count())
   free = min(count, @frame_count - @resident.count())
-  if free > 0 { @resident.add(@arriving.all()[..free]) }
+  if free > 0 { @resident.add(@arriving.all()[..free], @frame_count) }
   @resident.sweep(@arriving.all()[free..count], slot => {
     status = @table.status(slot)
     if status != used {
