@@ -111,30 +111,43 @@ simd fn History.change_leader(edit self, gap: Gap) {
   @rival_pairs &= ~@leader_votes
 }
 
-// Returns `found`, unless a rival wins a smaller window.
+// Returns `found`, unless a rival wins a smaller window. A window's winner also has most of its
+// pairs, so Boyer and Moore's vote among those leaves only one rival to be counted.
 simd fn History.with_rivals(self, found: Majority?) -> Majority? {
   hint.no_inline()
-  var best = found, pairs = @rival_pairs
-  while pairs != 0 {
-    rival = @gaps[(@newest + pairs.trailing_zeros()) % history_size]
-    votes = ages_of(@gaps, @newest, rival) & ~@leader_votes
-    pairs &= (pairs - 1) & ~votes
-    won = smallest_win(rival, votes) else continue
-    if won.window <= (best?.window else history_size) { best = won }
+  var pairs = @rival_pairs, rival: Gap = 0, lead = 0
+  for level in 0..window_count {
+    window = smallest_window << level
+    if found?.window == window { break }
+
+    while pairs.trailing_zeros() < window {
+      gap = @gaps[(@newest + pairs.trailing_zeros()) % history_size]
+      pairs &= pairs - 1
+      if lead == 0 { rival = gap }
+      lead += if gap == rival { 1 } else { -1 }
+    }
+
+    if lead == 0 { continue }
+    votes = count_in(ages_of(@gaps, @newest, rival) & ~@leader_votes, window)
+    if 2 * votes > window { return Majority { stride: rival, votes, window } }
   }
 
-  best
+  found
 }
 
 inline fn smallest_win(stride: Gap, ages: Ages) -> Majority? {
   if stride == 0 { return none }
   for level in 0..window_count {
     window = smallest_window << level
-    votes = (ages <<% (history_size - window)).count_ones()
+    votes = count_in(ages, window)
     if 2 * votes > window { return Majority { stride, votes, window } }
   }
 
   none
+}
+
+inline fn count_in(ages: Ages, window: Int) -> Int {
+  (ages <<% (history_size - window)).count_ones()
 }
 
 inline fn ages_of(ring: [Gap; history_size], newest: Int, gap: Gap) -> Ages {
