@@ -53,6 +53,10 @@ pub inline fn Directory.find(self, number: Size) -> BlockId {
 // It's negative if the id isn't in use.
 pub inline fn Directory.number_of(self, id: BlockId) -> Int { @entries[id].number }
 
+pub spec fn Directory.names(self, id: BlockId, number: Int) -> Bool {
+  id < @entries.size and @entries[id].number == number
+}
+
 // Adds a block that isn't in use. It gets the id that was freed last, or else the lowest new one.
 pub fn Directory.add(edit self, number: Size) -> BlockId {
   var id = @first_free

@@ -46,6 +46,10 @@ pub inline fn Memory.preload(self, page: Page) { @table.preload(@find(page)) }
 // Whether a page is here or on its way, or its eviction has been put off.
 pub inline fn Memory.has(self, slot: Slot) -> Bool { @table.status(slot) != absent }
 
+pub spec fn Memory.is_slot_of(self, slot: Slot, page: Page) -> Bool {
+  @table.is_slot_of(slot, page)
+}
+
 // Whether `receive` has to be called before any page is visited.
 pub inline fn Memory.is_overdue(self, now: Int) -> Bool { @arriving.have_arrived(@planned, now) }
 

@@ -75,6 +75,13 @@ pub inline fn PageTable.find_near(self, page: Page, edit near: Hint) -> Slot {
   Slot { block: near.block, offset: u8(page % block_pages) }
 }
 
+// Whether the directory says that this is the page's slot, by either way of asking it.
+pub spec fn PageTable.is_slot_of(self, slot: Slot, page: Page) -> Bool {
+  slot.offset == page % block_pages
+    and (@directory.names(slot.block, page / block_pages)
+      or slot.block == @directory.find(page / block_pages))
+}
+
 pub inline fn PageTable.status(self, slot: Slot) -> Status {
   Int((@blocks[slot.block][slot.word()] >> slot.shift()) & 3)
 }

@@ -26,6 +26,12 @@ pub type Predictor {
     @history.majority() is some(found) and found.stride == run.stride
   }
   claim if @run is some(run) { run.frontier == run.position + run.ahead * run.stride }
+  claim if @run is some(run) { 0 <= run.unused <= run.ahead }
+  claim if @expected != no_page and @run is some(run) {
+    @history.is_repeating(run.stride)
+      and @last_fault == run.position
+      and @expected == run.position + run.stride
+  }
 
 // Whether the predictor could guess this page without being told of another fault.
 pub spec fn Predictor.may_guess(self, page: Int) -> Bool {
@@ -108,7 +114,7 @@ pub fn Predictor.fault(edit self, page: Page, found: Found, region: Region) {
     @reach.note_unguessed()
   }
 
-  if gap == majority.stride and @history.is_repeating() { @expected = page + gap }
+  if gap == majority.stride and @history.is_repeating(gap) { @expected = page + gap }
 }
 
 // Whether this is the next page of a steady scan, and is in its region.
@@ -118,11 +124,21 @@ internal inline fn Predictor.expects(self, page: Page) -> Bool {
 
 internal fn Predictor.expect_nothing(edit self) { @expected = no_page }
 
-internal inline fn Predictor.is_ahead(self) -> Bool { @run is some(run) and run.unused > 0 }
+// Whether the page is expected, and a guess is waiting for the task.
+internal inline fn Predictor.can_step(self, page: Page) -> Bool {
+  page == @expected and @run is some(run) and run.unused > 0
+}
 
 // This is `fault`, for an expected page that was guessed and is here.
 internal inline fn Predictor.step(edit self, page: Page) {
-  edit run = @run else return
+  proved require @can_step(page)
+  claim never allocates
+  claim @last_fault == page and @run?.position == page and @reach.limit == old @reach.limit
+  claim old @last_fault is some(last)
+    and @history.recent() == [page - last] + (old @history).recent()[..31]
+  claim every other: Page { @may_guess(other) == (old self).may_guess(other) }
+
+  edit run = @run else panic("the caller has seen that there's a run")
   @history.repeat()
   @last_fault = page
   @expected = page + run.stride
@@ -180,8 +196,16 @@ internal inline fn Predictor.candidate(self) -> Page? {
 // This is `next_guess`, for when there's a candidate and it's absent.
 internal inline fn Predictor.guess_candidate(edit self) {
   proved require @candidate() is not none
+  claim never allocates
+  claim (old self).candidate() is some(page)
+    and @trend() is some(majority)
+    and @run is some(run)
+    and page == run.position + run.ahead * majority.stride
+    and 1 <= run.ahead <= @reach.limit
+  claim @run?.position == (old @run)?.position and identical(@reach, old @reach)
+  claim every page: Page { @may_guess(page) == (old self).may_guess(page) }
 
-  edit run = @run else return
+  edit run = @run else panic("the caller has seen that there's a run")
   run.frontier += run.stride
   run.ahead += 1
   run.unused += 1

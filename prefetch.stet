@@ -148,10 +148,13 @@ pub inline fn Pager.advance(edit self, now: Time) fails Refusal {
   claim Link.queue_fault never called  // A guess never takes a place in the faults' queue.
   claim fails == (now < old @link.now)
   claim if fails { identical(self, old self) }
+  claim @maps_same_as(old self) and if succeeds { @link.now == now }
 
   if now < @link.now { fail :time_went_back }
 
   while @next_turn(now) is some(task) {
+    invariant @maps_same_as(old self)
+
     @send_guess(task, _ => {})
   }
 
@@ -212,6 +215,11 @@ pub spec fn Pager.has_mapped(self, task: TaskId, page: Page) -> Bool {
   task.index < @tasks.size and @tasks[task.index].regions.has(page)
 }
 
+spec fn Pager.maps_same_as(self, other: Pager) -> Bool {
+  @tasks.size == other.tasks.size
+    and every i in 0..@tasks.size { identical(@tasks[i].regions, other.tasks[i].regions) }
+}
+
 inline fn Pager.touch_now(
   edit self,
   task: TaskId,
@@ -219,6 +227,8 @@ inline fn Pager.touch_now(
   region: Region,
   watch: fn(Event),
 ) -> Touch {
+  proved require task.index < @tasks.size and @tasks[task.index].regions.around(page) == region
+
   var slot = @memory.find(page)
   if @memory.is_in_plan(slot) {
     @catch_up()
@@ -247,7 +257,7 @@ inline fn Pager.touch_now(
 // Returns false, with nothing touched, if it isn't that simple.
 inline fn Pager.take_step(edit self, task: TaskId, page: Page) -> Bool {
   edit state = @tasks[task.index]
-  if not state.predictor.is_ahead() { return false }
+  if not state.predictor.can_step(page) { return false }
 
   slot = @memory.find_near(page, edit state.last_step)
   if not @memory.use_own_guess(slot, task.index, @link.now) { return false }
@@ -260,6 +270,8 @@ inline fn Pager.take_step(edit self, task: TaskId, page: Page) -> Bool {
 }
 
 inline fn Pager.learn(edit self, task: TaskId, page: Page, found: Found, region: Region) {
+  proved require every other in region.first..region.end { @has_mapped(task, other) }
+
   edit state = @tasks[task.index]
   state.predictor.fault(page, found, region)
   @line.join(task.index, edit state.place, state.predictor.has_room())
@@ -268,7 +280,7 @@ inline fn Pager.learn(edit self, task: TaskId, page: Page, found: Found, region:
 // Fetches an absent page for a real fault.
 inline fn Pager.fetch(edit self, task: TaskId, page: Page, slot: Slot, watch: fn(Event)) -> Touch {
   proved require @has_mapped(task, page)
-  proved require slot == @memory.find(page) and not @memory.has(slot)
+  proved require @memory.is_slot_of(slot, page) and not @memory.has(slot)
 
   trip = @link.queue_fault()
   watch(:fault(@request(task, page, slot, trip, is_guess: false)))
@@ -302,12 +314,18 @@ inline fn Pager.send_guess(edit self, task: TaskId, watch: fn(Event)) {
 
   trip = @link.send_guess()
   watch(:guess(@request(task, page, slot, trip, is_guess: true)))
-  edit state = @tasks[task.index]
-  state.report.guesses += 1
-  state.place = @line.rejoin(task.index, state.predictor.has_room())
+  @tasks[task.index].report.guesses += 1
+  place = @line.rejoin(task.index, @tasks[task.index].predictor.has_room())
+  @tasks[task.index].place = place
 }
 
 fn Pager.search_for_guess(edit self, task: TaskId) -> Page? {
+  claim if result is some(page) {
+    @has_mapped(task, page) and not @memory.has(@memory.find(page))
+  }
+
+  claim identical(@link, old @link) and @maps_same_as(old self)
+
   hint.no_inline()
   @catch_up()
   @tasks[task.index].predictor.next_guess(page => not @memory.has(@memory.find(page)))
@@ -323,7 +341,7 @@ inline fn Pager.request(
   is_guess: Bool,
 ) -> Fetch {
   proved require @has_mapped(task, page)
-  proved require slot == @memory.find(page) and not @memory.has(slot)
+  proved require @memory.is_slot_of(slot, page) and not @memory.has(slot)
 
   @memory.add(page, slot, trip.arrives_at, if is_guess { task.index } else { none })
   Fetch { task, page, sent_at: trip.sent_at, arrives_at: trip.arrives_at }
@@ -331,6 +349,8 @@ inline fn Pager.request(
 
 // Carries out the evictions that have been put off.
 simd fn Pager.catch_up(edit self) {
+  claim identical(@link, old @link) and @maps_same_as(old self)
+
   hint.no_inline()
   @memory.receive(@link.now, false, _ => {}, index => { @tasks[index].report.wasted += 1 })
 }

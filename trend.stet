@@ -4,6 +4,8 @@
 // put up candidates. The latest is the leader, whose votes are kept up to date, and the others are
 // its rivals, which are counted afresh until their pairs have left the history.
 
+part proofs/trend
+
 import hint
 import masks
 import ./pages { Gap }
@@ -27,20 +29,15 @@ pub type History {
   newest: Int,
   gaps: [Gap; history_size],  // The leader's gaps aren't written here, so their places are stale.
 } where 0 <= newest < history_size
-  tested claim every age in 0..history_size {
-    has_age(@leader_votes, age) or @gaps[(@newest + age) % history_size] != @leader
+  claim every age in 0..history_size {
+    has_age(@leader_votes, age) or @gaps[place_of(@newest, age)] != @leader
   }
-  tested claim every age in 0..history_size {
-    has_age(@rival_pairs, age)
-      == (age > 0
-        and not has_age(@leader_votes, age)
-        and not has_age(@leader_votes, age - 1)
-        and @gaps[(@newest + age) % history_size] != 0
-        and @gaps[(@newest + age) % history_size] == @gaps[(@newest + age - 1) % history_size])
+  claim not has_age(@rival_pairs, 0) and every age in 1..history_size {
+    has_age(@rival_pairs, age) == (@gap_at(age) == @gap_at(age - 1) and @gap_at(age) != @leader)
   }
 
 pub fn History.new() -> History {
-  tested claim result.recent().size == 32 and every gap in result.recent() { gap == 0 }
+  claim result.recent().size == 32 and every gap in result.recent() { gap == 0 }
 
   History {
     leader: 0,
@@ -53,37 +50,45 @@ pub fn History.new() -> History {
 
 // Adds a gap, and forgets the oldest.
 pub inline fn History.record(edit self, gap: Gap) {
-  tested claim @recent() == [gap] + (old self).recent()[..31]
+  claim @recent() == [gap] + (old self).recent()[..31]
 
   if gap != @leader and @gaps[@newest] == gap and not has_age(@leader_votes, 0) {
     @change_leader(gap)
   }
 
-  @newest = (@newest + history_size - 1) % history_size
-  @leader_votes = (@leader_votes <<% 1) | u32(gap == @leader)
-  @rival_pairs = @rival_pairs <<% 1
-  if gap != @leader { @gaps[@newest] = gap }
+  @push(gap)
 }
 
-// Whether the last two gaps were the same, so that a third would win the smallest window.
-pub inline fn History.is_repeating(self) -> Bool { @leader_votes & 3 == 3 }
+// Whether the last two gaps were this one, so that a third would win the smallest window.
+pub inline fn History.is_repeating(self, gap: Gap) -> Bool {
+  @leader == gap and @leader_votes & 3 == 3
+}
 
-// Records the newest gap again, while it's repeating.
+// Records the gap that's repeating.
 pub inline fn History.repeat(edit self) {
-  @newest = (@newest - 1) & (history_size - 1)
-  @leader_votes = (@leader_votes <<% 1) | 1
-  @rival_pairs = @rival_pairs <<% 1
+  claim every gap: Gap {
+    if (old self).is_repeating(gap) and gap != 0 {
+      @is_repeating(gap) and @majority()?.stride == gap
+    }
+  }
+
+  spec was_repeating = @leader_votes & 3 == 3
+  proof three_in_a_row(@leader_votes)
+  @push(@leader)
+  prove if was_repeating { count_in(@leader_votes, 4) >= 3 }
 }
 
 // Returns the majority of the smallest window that has one. A small window notices a new stride
 // soon, and a large one holds on to it through interruptions.
 pub inline fn History.majority(self) -> Majority? {
-  tested claim if result is some(found) {
+  claim if result is some(found) {
     found.stride != 0
       and [4, 8, 16, 32].has(found.window)
       and found.votes == @recent()[..found.window].count_of(found.stride)
       and 2 * found.votes > found.window
   }
+
+  claim if @leader != 0 and count_in(@leader_votes, 4) >= 3 { result?.stride == @leader }
 
   // No majority is missed.
   tested claim every stride: Gap {
@@ -94,26 +99,54 @@ pub inline fn History.majority(self) -> Majority? {
     }
   }
 
+  prove every window in [4, 8, 16, 32] {
+    count_in(@leader_votes, window) == @recent()[..window].count_of(@leader)
+  } by {
+    counting_ages(@leader_votes, @recent(), @leader, window)
+  }
+
   found = smallest_win(@leader, @leader_votes)
   if found?.window == smallest_window or @rival_pairs == 0 { found } else { @with_rivals(found) }
 }
 
+inline fn History.push(edit self, gap: Gap) {
+  proved require gap == @leader or gap != @gap_at(0)
+  claim @recent() == [gap] + (old self).recent()[..31]
+
+  spec before = self
+  proof shifting_ages(@leader_votes, gap == @leader)
+  proof shifting_ages(@rival_pairs, false)
+  @newest = (@newest - 1) & (history_size - 1)
+  @leader_votes = (@leader_votes <<% 1) | u32(gap == @leader)
+  @rival_pairs = @rival_pairs <<% 1
+  if gap != @leader { @gaps[@newest] = gap }
+  prove every age in 1..history_size { @gap_at(age) == before.gap_at(age - 1) }
+}
+
 simd fn History.change_leader(edit self, gap: Gap) {
+  claim @recent() == (old self).recent()
+
+  spec before = self
+  proof rotating_ages(@leader_votes, @newest)
   hint.no_inline()
   places = @leader_votes.rotate_left(@newest)
-  for at in 0..history_size {
-    @gaps[at] = if has_age(places, at) { @leader } else { @gaps[at] }
-  }
+  fill(edit @gaps, places, @leader)
+  prove every age in 0..history_size { @gaps[place_of(@newest, age)] == before.gap_at(age) }
 
-  if @leader != 0 { @rival_pairs |= @leader_votes & (@leader_votes <<% 1) }
+  proof adding_pairs(@rival_pairs, @leader_votes)
+  @rival_pairs |= @leader_votes & (@leader_votes <<% 1)
   @leader = gap
   @leader_votes = ages_of(@gaps, @newest, gap)
+  proof removing_ages(@rival_pairs, @leader_votes)
   @rival_pairs &= ~@leader_votes
+  prove every age in 0..history_size { @gap_at(age) == before.gap_at(age) }
 }
 
 // Returns `found`, unless a rival wins a smaller window. A window's winner also has most of its
 // pairs, so Boyer and Moore's vote among those leaves only one rival to be counted.
 simd fn History.with_rivals(self, found: Majority?) -> Majority? {
+  claim result == found or (result is some(won) and won.holds_in(@recent()))
+
   hint.no_inline()
   var pairs = @rival_pairs, rival: Gap = 0, lead = 0
   for level in 0..window_count {
@@ -121,21 +154,45 @@ simd fn History.with_rivals(self, found: Majority?) -> Majority? {
     if found?.window == window { break }
 
     while pairs.trailing_zeros() < window {
-      gap = @gaps[(@newest + pairs.trailing_zeros()) % history_size]
+      gap = @gaps[place_of(@newest, pairs.trailing_zeros())]
       pairs &= pairs - 1
       if lead == 0 { rival = gap }
       lead += if gap == rival { 1 } else { -1 }
     }
 
-    if lead == 0 { continue }
-    votes = count_in(ages_of(@gaps, @newest, rival) & ~@leader_votes, window)
+    if lead == 0 or rival == 0 { continue }
+    votes = count_in(@votes_for(rival), window)
+    proof counting_ages(@votes_for(rival), @recent(), rival, window)
     if 2 * votes > window { return Majority { stride: rival, votes, window } }
   }
 
   found
 }
 
+inline fn History.votes_for(self, gap: Gap) -> Ages {
+  claim every age in 0..history_size { has_age(result, age) == (@gap_at(age) == gap) }
+
+  if gap == @leader { return @leader_votes }
+  written = ages_of(@gaps, @newest, gap)
+  proof removing_ages(written, @leader_votes)
+  written & ~@leader_votes
+}
+
+inline fn fill(edit ring: [Gap; history_size], places: u32, gap: Gap) {
+  claim every at in 0..history_size {
+    ring[at] == if has_age(places, at) { gap } else { (old ring)[at] }
+  }
+
+  for at in 0..history_size {
+    ring[at] = if has_age(places, at) { gap } else { ring[at] }
+  }
+}
+
 inline fn smallest_win(stride: Gap, ages: Ages) -> Majority? {
+  claim if stride != 0 and count_in(ages, 4) >= 3 {
+    result is some(won) and won.stride == stride and won.window == 4
+  }
+
   if stride == 0 { return none }
   for level in 0..window_count {
     window = smallest_window << level
@@ -151,14 +208,32 @@ inline fn count_in(ages: Ages, window: Int) -> Int {
 }
 
 inline fn ages_of(ring: [Gap; history_size], newest: Int, gap: Gap) -> Ages {
-  masks.bitmask_x32(at => ring[at] == gap).rotate_right(newest)
+  proved require 0 <= newest < history_size
+  claim every age in 0..history_size {
+    has_age(result, age) == (ring[place_of(newest, age)] == gap)
+  }
+
+  places = masks.bitmask_x32(at => ring[at] == gap)
+  proof rotating_ages(places, newest)
+  places.rotate_right(newest)
 }
 
 inline fn has_age(ages: Ages, age: Int) -> Bool { (ages >> age) & 1 == 1 }
 
+inline fn place_of(newest: Int, age: Int) -> Int { (newest + age) % history_size }
+
 // The last 32 gaps, with the newest first.
-pub spec fn History.recent(self) -> List<Gap> {
-  List.filled_by(history_size, age => {
-    if has_age(@leader_votes, age) { @leader } else { @gaps[(@newest + age) % history_size] }
-  })
+pub spec fn History.recent(self) -> [Gap] { range_list(0, history_size).map(age => @gap_at(age)) }
+
+spec fn History.gap_at(self, age: Int) -> Gap {
+  if not 0 <= age < history_size { return 0 }
+  if has_age(@leader_votes, age) { @leader } else { @gaps[place_of(@newest, age)] }
+}
+
+spec fn Majority.holds_in(self, recent: [Gap]) -> Bool {
+  @stride != 0
+    and [4, 8, 16, 32].has(@window)
+    and recent.size == 32
+    and @votes == recent[..@window].count_of(@stride)
+    and 2 * @votes > @window
 }

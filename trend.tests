@@ -1,3 +1,5 @@
+import random
+
 fn majority_of(gaps: [Gap]) -> Majority? {
   var history = History.new()
   for gap in gaps { history.record(gap) }
@@ -59,4 +61,21 @@ test "it agrees with counting every window" (bursts: List<(FewGaps, u8)>) {
 test "an old stride wins again, without being the newest gap" {
   expect majority_of(List<Gap>.filled(32, 1) + [7, 7, 7, 40, 50])
     == Majority { stride: 1, votes: 11, window: 16 }
+}
+
+test "the rivals' pairs are exact, and no majority is missed among stray gaps" (seed: u64) {
+  var rng = random.new(seed), history = History.new(), gaps = List<Gap>.filled(history_size, 0)
+  strides = 2 + rng.below(6)
+  for _ in 0..150 {
+    gap = if rng.below(2) == 0 { 1 } else { 1 + rng.below(strides) }
+    history.record(gap)
+    gaps.push(gap)
+    expect history.majority() == plain_majority(gaps)
+
+    recent = gaps.last_items(history_size).reversed()
+    for age in 0..history_size {
+      is_pair = age > 0 and recent[age] == recent[age - 1] and recent[age] != history.leader
+      expect has_age(history.rival_pairs, age) == is_pair
+    }
+  }
 }
