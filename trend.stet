@@ -20,6 +20,9 @@ pub data Majority { stride: Gap, votes: Int, window: Int }
 // A bit for each of the recent gaps. The lowest is the newest.
 type Ages = u32
 
+// A vote among the rivals' pairs, of which `pairs` are still to be asked.
+type Poll { pairs: Ages, rival: Gap = 0, lead: Int = 0 }
+
 // The gaps are in a ring, with older ones after `newest`. It starts out full of zeros. Zero is
 // never a stride, so a task with a short history still needs more than half of a whole window.
 pub type History {
@@ -91,7 +94,7 @@ pub inline fn History.majority(self) -> Majority? {
   claim if @leader != 0 and count_in(@leader_votes, 4) >= 3 { result?.stride == @leader }
 
   // No majority is missed.
-  tested claim every stride: Gap {
+  claim every stride: Gap {
     every window in [4, 8, 16, 32] {
       if stride != 0 and 2 * @recent()[..window].count_of(stride) > window {
         result is some(found) and found.window <= window
@@ -103,6 +106,14 @@ pub inline fn History.majority(self) -> Majority? {
     count_in(@leader_votes, window) == @recent()[..window].count_of(@leader)
   } by {
     counting_ages(@leader_votes, @recent(), @leader, window)
+  }
+
+  prove every stride: Gap {
+    every window in [4, 8, 16, 32] {
+      if @is_won_by_rival(stride, window) { @rival_pairs != 0 }
+    }
+  } by {
+    winner_has_a_pair(self, stride, window)
   }
 
   found = smallest_win(@leader, @leader_votes)
@@ -145,28 +156,65 @@ simd fn History.change_leader(edit self, gap: Gap) {
 // Returns `found`, unless a rival wins a smaller window. A window's winner also has most of its
 // pairs, so Boyer and Moore's vote among those leaves only one rival to be counted.
 simd fn History.with_rivals(self, found: Majority?) -> Majority? {
+  proved require if found is some(won) { [4, 8, 16, 32].has(won.window) }
   claim result == found or (result is some(won) and won.holds_in(@recent()))
+  claim if found is some(leading) { result is some(won) and won.window <= leading.window }
+  claim every stride: Gap {
+    every level in 0..window_count {
+      if @is_won_by_rival(stride, smallest_window << level) {
+        result is some(won) and won.window <= smallest_window << level
+      }
+    }
+  }
 
   hint.no_inline()
-  var pairs = @rival_pairs, rival: Gap = 0, lead = 0
+  var poll = Poll { pairs: @rival_pairs }
   for level in 0..window_count {
+    invariant @has_polled(poll, if level == 0 { 0 } else { 2 << level })
+    invariant every stride: Gap {
+      every done in 0..level { not @is_won_by_rival(stride, smallest_window << done) }
+    }
+
     window = smallest_window << level
     if found?.window == window { break }
 
-    while pairs.trailing_zeros() < window {
-      gap = @gaps[place_of(@newest, pairs.trailing_zeros())]
-      pairs &= pairs - 1
-      if lead == 0 { rival = gap }
-      lead += if gap == rival { 1 } else { -1 }
+    @poll_until(edit poll, proof_only(if level == 0 { 0 } else { 2 << level }), window)
+    prove every stride: Gap {
+      if @is_won_by_rival(stride, window) { poll.lead > 0 and poll.rival == stride }
+    } by {
+      winner_has_most_pairs(self, stride, window)
     }
 
-    if lead == 0 or rival == 0 { continue }
-    votes = count_in(@votes_for(rival), window)
-    proof counting_ages(@votes_for(rival), @recent(), rival, window)
-    if 2 * votes > window { return Majority { stride: rival, votes, window } }
+    if poll.lead == 0 or poll.rival == 0 { continue }
+    votes = count_in(@votes_for(poll.rival), window)
+    proof counting_ages(@votes_for(poll.rival), @recent(), poll.rival, window)
+    if 2 * votes > window { return Majority { stride: poll.rival, votes, window } }
   }
 
   found
+}
+
+// Carries a poll on from one window to a larger one.
+inline fn History.poll_until(self, edit poll: Poll, start: ProofOnly<Int>, window: Int) {
+  proved require 0 <= start <= window <= history_size and @has_polled(poll, start)
+  claim @has_polled(poll, window)
+
+  spec var done: Int = start
+  loop {
+    invariant 0 <= done <= window and @has_polled(poll, done)
+
+    age = poll.pairs.trailing_zeros()
+    proof taking_newest(poll.pairs)
+    proof no_pairs_between(self, done, min(age, window))
+    if age >= window { return }
+
+    gap = @gaps[place_of(@newest, age)]
+    prove gap == @gap_at(age)
+    poll.pairs &= poll.pairs - 1
+    if poll.lead == 0 { poll.rival = gap }
+    poll.lead += if gap == poll.rival { 1 } else { -1 }
+    spec done = age + 1
+  }
 }
 
 inline fn History.votes_for(self, gap: Gap) -> Ages {
