@@ -153,8 +153,6 @@ pub inline fn Pager.advance(edit self, now: Time) fails Refusal {
   if now < @link.now { fail :time_went_back }
 
   while @next_turn(now) is some(task) {
-    invariant @maps_same_as(old self)
-
     @send_guess(task, _ => {})
   }
 

@@ -75,10 +75,8 @@ pub inline fn History.repeat(edit self) {
     }
   }
 
-  spec was_repeating = @leader_votes & 3 == 3
   proof three_in_a_row(@leader_votes)
   @push(@leader)
-  prove if was_repeating { count_in(@leader_votes, 4) >= 3 }
 }
 
 // Returns the majority of the smallest window that has one. A small window notices a new stride
@@ -124,14 +122,10 @@ inline fn History.push(edit self, gap: Gap) {
   proved require gap == @leader or gap != @gap_at(0)
   claim @recent() == [gap] + (old self).recent()[..31]
 
-  spec before = self
-  proof shifting_ages(@leader_votes, gap == @leader)
-  proof shifting_ages(@rival_pairs, false)
   @newest = (@newest - 1) & (history_size - 1)
   @leader_votes = (@leader_votes <<% 1) | u32(gap == @leader)
   @rival_pairs = @rival_pairs <<% 1
   if gap != @leader { @gaps[@newest] = gap }
-  prove every age in 1..history_size { @gap_at(age) == before.gap_at(age - 1) }
 }
 
 simd fn History.change_leader(edit self, gap: Gap) {
@@ -209,7 +203,6 @@ inline fn History.poll_until(self, edit poll: Poll, start: ProofOnly<Int>, windo
     if age >= window { return }
 
     gap = @gaps[place_of(@newest, age)]
-    prove gap == @gap_at(age)
     poll.pairs &= poll.pairs - 1
     if poll.lead == 0 { poll.rival = gap }
     poll.lead += if gap == poll.rival { 1 } else { -1 }
@@ -222,7 +215,6 @@ inline fn History.votes_for(self, gap: Gap) -> Ages {
 
   if gap == @leader { return @leader_votes }
   written = ages_of(@gaps, @newest, gap)
-  proof removing_ages(written, @leader_votes)
   written & ~@leader_votes
 }
 

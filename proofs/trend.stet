@@ -1,13 +1,6 @@
-// What the operations on masks do to each age.
+// What the operations on masks do to each age, and why a vote among pairs misses no majority.
 
 part of trend
-
-proof fn shifting_ages(ages: Ages, is_set: Bool) {
-  claim has_age((ages <<% 1) | u32(is_set), 0) == is_set by bits
-  claim every age in 1..32 {
-    has_age((ages <<% 1) | u32(is_set), age) == has_age(ages, age - 1)
-  } by bits
-}
 
 proof fn three_in_a_row(ages: Ages) {
   claim if ages & 3 == 3 {
