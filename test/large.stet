@@ -32,6 +32,24 @@ fn many_tasks() {
   }
 }
 
+// Each page is far from any other, so there are too many blocks for the frames' short slots.
+fn scattered() {
+  frames = 100_000
+  var pager = Pager.new(Options { frames, max_reach: 0 }), now = 0
+  task = pager.add_task()
+  pager.map(task, Region { first: 0, end: last_page + 1 })
+  for i in 0..3 * frames { now = pager.touch(task, i << 33, now).ready_at }
+
+  for i in reverse 0..3 * frames {
+    touch = pager.touch(task, i << 33, now)
+    if (touch.outcome == :hit) != (i >= 2 * frames) {
+      panic("page {i} was wrongly kept or evicted")
+    }
+
+    now = touch.ready_at
+  }
+}
+
 // The slowest link is given a long backlog of faults at the end of time.
 fn extremes() {
   slowest = u32.max_value()
@@ -48,5 +66,6 @@ fn extremes() {
 
 fn main() {
   many_tasks()
+  scattered()
   extremes()
 }
