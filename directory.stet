@@ -4,8 +4,6 @@
 // blocks get neighboring buckets, a bit says if a bucket is empty, and a bucket names its first
 // block in full, so that most lookups read no entry.
 
-import hint
-
 const first_bucket_bits = 6
 const mixer: u64 = 0x9e37_79b9_7f4a_7c15
 const unused = -1
@@ -94,7 +92,6 @@ pub fn Directory.preload_bucket(self, id: BlockId) { @buckets.prefetch(@bucket_o
 
 // This chains every entry, so it's only right while none is free.
 fn Directory.grow(edit self) {
-  hint.no_inline()
   @bucket_bits += 1
   @buckets.grow_to(1 << @bucket_bits, no_block)
   @occupied = List.filled(@buckets.size / 64, u64(0))

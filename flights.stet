@@ -1,6 +1,5 @@
 // The pages that have been requested and don't have a frame yet, in the order that they arrive.
 
-import hint
 import ./page_table { Slot }
 
 // A link usually has only a few pages on their way, and those are searched one by one.
@@ -58,7 +57,6 @@ pub fn Flights.remove_first(edit self, count: Size) {
 
 // Returns when the page arrives, or `now` if it isn't on its way.
 pub fn Flights.ready_at(edit self, slot: Slot, now: Int) -> Int {
-  hint.no_inline()
   oldest = max(@first, @list.size - longest_search)
   for flight in reverse @list[oldest..] {
     if flight.arrives_at <= now { return now }

@@ -1,7 +1,6 @@
 // The slots of the pages that are here. They're in a circle, which begins with the oldest at
 // `hand`.
 
-import hint
 import ./flights { Flight }
 import ./page_table { Slot }
 
@@ -68,7 +67,6 @@ pub inline fn Frames.preload(self, count: Size) {
 }
 
 fn Frames.lengthen(edit self) {
-  hint.no_inline()
   @long = @short.take().map(short => short.slot())
   @is_long = true
 }

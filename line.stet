@@ -4,8 +4,6 @@
 // nothing to guess, and would only be dropped when its turn came. Such a task just holds a numbered
 // place, which it can still take up if it gets a guess before that place has been passed.
 
-import hint
-
 // Behind this many turns every task is queued, so taking up a place never moves more than these.
 const long_line = 32
 
@@ -61,14 +59,12 @@ inline fn Line.wrapped(self, position: Int) -> Int { position & (@ring.size - 1)
 
 // In two copies of a full ring, the turns run straight on from `first`.
 fn Line.grow(edit self) {
-  hint.no_inline()
   turns = @ring.size
   @ring.append(copy @ring)
   @end = @first + turns
 }
 
 fn Line.insert(edit self, turn: Turn) {
-  hint.no_inline()
   var after = @first
   @first = @wrapped(@first - 1)
   while after != @end and @ring[after].number < turn.number {

@@ -8,7 +8,6 @@
 // make room for. Until more than that have arrived, a page in any other block is sure to be up to
 // date.
 
-import hint
 import ./flights { Flight, Flights }
 import ./frames { Frames }
 import ./page_table { Hint, PageTable, Slot, absent, guessed, used, used_again }
@@ -108,7 +107,6 @@ pub inline fn Memory.receive(
   @resident.sweep(@arriving.all()[free..count], slot => {
     status = @table.status(slot)
     if status != used {
-      hint.cold_path()
       if status == used_again {
         @table.change(slot, used_again, used)
         return false
@@ -139,7 +137,6 @@ pub fn Memory.foresee_waste(self, now: Int, wasted: fn(u32)) {
 }
 
 simd fn Memory.plan(edit self) {
-  hint.no_inline()
   @table.clear_marks()
   if @resident.count() < @frame_count {
     @planned = min(@frame_count - @resident.count(), plan_frames)

@@ -3,7 +3,6 @@
 // A block is kept only while it has a page that isn't absent. A million pages then take a few
 // megabytes, and a scan stays in one block for hundreds of touches.
 
-import hint
 import ./directory { BlockId, Directory, no_block }
 import ./pages { Page }
 
@@ -67,10 +66,7 @@ pub inline fn PageTable.find(self, page: Page) -> Slot {
 }
 
 pub inline fn PageTable.find_near(self, page: Page, edit near: Hint) -> Slot {
-  if @directory.number_of(near.block) != page / block_pages {
-    hint.cold_path()
-    near.block = @find(page).block
-  }
+  if @directory.number_of(near.block) != page / block_pages { near.block = @find(page).block }
 
   Slot { block: near.block, offset: u8(page % block_pages) }
 }
@@ -161,10 +157,7 @@ inline fn PageTable.may_be_stray(self, slot: Slot) -> Bool {
   @owners[slot.block].stray_groups & slot.group() != 0
 }
 
-fn PageTable.take_stray(edit self, slot: Slot) -> u32? {
-  hint.no_inline()
-  @strays.swap_remove(@page(slot))
-}
+fn PageTable.take_stray(edit self, slot: Slot) -> u32? { @strays.swap_remove(@page(slot)) }
 
 fn PageTable.add_stray(edit self, slot: Slot, task: u32) {
   @strays[@page(slot)] = task
@@ -174,7 +167,6 @@ fn PageTable.add_stray(edit self, slot: Slot, task: u32) {
 // The guesses that are already in the block are usually a few that a finished scan left over, so
 // they become the strays. That's done only once, or tasks that scan together would keep swapping.
 fn PageTable.change_owner(edit self, slot: Slot, task: u32) {
-  hint.no_inline()
   block = slot.block
   owner = @owners[block]
   if owner.stray_groups != 0 and @blocks[block].any(word => guesses_in(word) != 0) {
@@ -194,7 +186,6 @@ fn PageTable.change_owner(edit self, slot: Slot, task: u32) {
 }
 
 fn PageTable.add_block(edit self, number: Size) -> BlockId {
-  hint.no_inline()
   id = @directory.add(number)
   if id == @blocks.size {
     @blocks.push([0; block_words])
@@ -208,7 +199,6 @@ fn PageTable.add_block(edit self, number: Size) -> BlockId {
 }
 
 fn PageTable.note_empty(edit self, block: BlockId) {
-  hint.no_inline()
   @directory.preload_entry(block)
   @owners.prefetch(block)
   @emptied.push(block)

@@ -3,7 +3,6 @@
 
 pub module
 
-import hint
 import ./line { Line, Place }
 import ./link { Link, Trip }
 import ./memory { Memory, Visit }
@@ -128,7 +127,7 @@ pub fn Pager.unmap(edit self, task: TaskId, region: Region) {
 }
 
 // Moves the clock to `now`, and has a task touch a page.
-pub simd fn Pager.touch(edit self, task: TaskId, page: Page, now: Time) -> Touch fails Refusal {
+pub inline fn Pager.touch(edit self, task: TaskId, page: Page, now: Time) -> Touch fails Refusal {
   claim succeeds == ((old self).has_mapped(task, page) and now >= old @link.now)
   claim if fails { identical(self, old self) }
 
@@ -324,7 +323,6 @@ fn Pager.search_for_guess(edit self, task: TaskId) -> Page? {
 
   claim identical(@link, old @link) and @maps_same_as(old self)
 
-  hint.no_inline()
   @catch_up()
   @tasks[task.index].predictor.next_guess(page => not @memory.has(@memory.find(page)))
 }
@@ -349,7 +347,6 @@ inline fn Pager.request(
 simd fn Pager.catch_up(edit self) {
   claim identical(@link, old @link) and @maps_same_as(old self)
 
-  hint.no_inline()
   @memory.receive(@link.now, false, _ => {}, index => { @tasks[index].report.wasted += 1 })
 }
 

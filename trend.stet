@@ -6,7 +6,6 @@
 
 part proofs/trend
 
-import hint
 import masks
 import ./pages { Gap }
 
@@ -133,7 +132,6 @@ simd fn History.change_leader(edit self, gap: Gap) {
 
   spec before = self
   proof rotating_ages(@leader_votes, @newest)
-  hint.no_inline()
   places = @leader_votes.rotate_left(@newest)
   fill(edit @gaps, places, @leader)
   prove every age in 0..history_size { @gaps[place_of(@newest, age)] == before.gap_at(age) }
@@ -161,7 +159,6 @@ simd fn History.with_rivals(self, found: Majority?) -> Majority? {
     }
   }
 
-  hint.no_inline()
   var poll = Poll { pairs: @rival_pairs }
   for level in 0..window_count {
     invariant @has_polled(poll, if level == 0 { 0 } else { 2 << level })
