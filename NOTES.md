@@ -26,4 +26,4 @@
 - A real fault that comes at the very moment when the link falls idle goes before any guess.
 - A task may touch another page while it's still waiting for one.
 - Tasks are never removed. Unmap a finished task's regions, and its report stays readable.
-- A pager can have up to 2^32 tasks, and track up to 2^32 - 1 pages at once. Beyond that it panics.
+- A pager can have up to 2^32 tasks, and track up to 2^32 - 1 blocks of 256 neighboring pages at once. Beyond that it panics.
