@@ -150,3 +150,31 @@ test "they agree on a small feed builder's load" {
     both.compare_reports()
   }
 }
+
+// Nearly every lookup is in a block of its own, so these pagers outgrow the frames' short slots:
+// one after its hand has moved, and the other while it's still filling up.
+test "they agree when there are too many blocks for short slots" {
+  set_time_limit(120s)
+  frames = each(65_535, 90_000)
+  var rng = random.new(u64(frames)), both = Both.new(Options { frames }, 2)
+  var lookups = List<Page>(), now = 0
+  for task in 0..2 { both.map(task, Region { first: 0, end: page_count }) }
+  for step in 0..2 * frames {
+    now += 1000 + rng.below(1000)
+
+    // A repeat is of a page that's about to be evicted, or has just been, or was touched lately.
+    age = pick(edit rng, [20, frames * 3 / 4, frames]) + rng.below(frames / 20)
+    is_repeat = rng.below(5) == 0 and age <= lookups.size
+    lookups.push(if is_repeat { lookups[lookups.size - age] } else { rng.below(page_count) })
+    both.touch(0, lookups[step], now, step % 5000 == 0)
+
+    // The scan leaves guesses behind now and then, so that the reports have waste to foresee.
+    if step % 8 == 0 {
+      both.touch(1, 100 * (step / 8 + step / 200 * 50), now, false)
+    }
+
+    if rng.below(20) == 0 { both.compare_reports() }
+  }
+
+  expect both.tuned.report().wasted > 100
+}
