@@ -1,7 +1,11 @@
 // Audits the rules in NOTES.md from outside, by what the pager is seen to fetch and evict. It knows
 // nothing of how guesses are chosen, so it should outlast a change of policy.
+//
+// The plain `touch` tells nobody what it fetches, and takes shortcuts that a watched one doesn't.
+// So a second pager makes the same touches unwatched, and has to give the audited answers and
+// reports.
 
-import prefetch { Event, Fetch, Options, Page, Pager, Report, TaskId, Touch }
+import prefetch { Event, Fetch, Options, Outcome, Page, Pager, Report, TaskId, Touch }
 import ./scripts { Script, task_count }
 
 type TaskRecord { mapped: Set<Int> = Set(), faults: List<Page> = [], report: Report = Report {} }
@@ -49,6 +53,16 @@ fn Audit.see_request(edit self, fetch: Fetch) -> Size {
   @ids.find(fetch.task) else panic("only the script's tasks fetch")
 }
 
+// Returns what a touch would find, going by the events so far.
+fn Audit.outcome(self, page: Page, now: Int) -> Outcome {
+  is_here = (@arrivals.get(page) else return :miss) <= now
+  if @untouched.has(page) {
+    return if is_here { :useful_guess } else { :late_guess }
+  }
+
+  if is_here { :hit } else { :shared_wait }
+}
+
 fn Audit.see_touch(edit self, task: Size, page: Page, now: Int, touch: Touch) {
   expect touch.ready_at == max(now, @arrivals[page])
   @tasks[task].report.touches += 1
@@ -60,6 +74,11 @@ fn Audit.see_touch(edit self, task: Size, page: Page, now: Int, touch: Touch) {
 
   is_fault = guesser is not none or touch.ready_at > now
   if is_fault and @tasks[task].faults.last() != page { @tasks[task].faults.push(page) }
+}
+
+fn Audit.check_reports(self, pager: Pager) {
+  expect @ids.map(task => pager.task_report(task)) == @tasks.map(task => task.report)
+  expect pager.report().pending() == @untouched.size
 }
 
 // Whether some window has a majority, and the page is a few such strides on from a recent fault.
@@ -79,6 +98,7 @@ fn follows_a_majority(faults: [Page], page: Page, max_reach: Size) -> Bool {
 fn audit(script: Script) -> Report {
   var pager = Pager.new(script.options), ids = List<TaskId>()
   for _ in 0..task_count { ids.push(pager.add_task()) }
+  var unwatched = copy pager
   var seen = Audit { options: script.options, ids, tasks: List.filled(task_count, TaskRecord {}) }
 
   for step in script.steps {
@@ -86,24 +106,35 @@ fn audit(script: Script) -> Report {
     pager.advance_watching(now, event => seen.see(event, now))
     match step.action {
       :touch(page) => if seen.tasks[step.task].mapped.has(page) {
+        outcome = seen.outcome(page, now)
         touch = pager.touch_watching(id, page, now, event => seen.see(event, now))
         seen.see_touch(step.task, page, now, touch)
+        expect touch.outcome == outcome
+        expect unwatched.touch(id, page, now) == touch
       } else {
-        expect pager.touch(id, page, now) fails :not_mapped(_)
+        expect pager.touch_watching(id, page, now, event => seen.see(event, now)) fails :not_mapped(
+          _
+        )
+        expect unwatched.touch(id, page, now) fails :not_mapped(_)
+        unwatched.advance(now)
       }
       :map(region) => {
         pager.map(id, region)
+        unwatched.advance(now)
+        unwatched.map(id, region)
         for page in region.first..region.end { seen.tasks[step.task].mapped.add(page) }
       }
       :unmap(region) => {
         pager.unmap(id, region)
+        unwatched.advance(now)
+        unwatched.unmap(id, region)
         for page in region.first..region.end { seen.tasks[step.task].mapped.swap_remove(page) }
       }
-      :wait => {}
+      :wait => unwatched.advance(now)
     }
 
-    expect ids.map(task => pager.task_report(task)) == seen.tasks.map(task => task.report)
-    expect pager.report().pending() == seen.untouched.size
+    seen.check_reports(pager)
+    seen.check_reports(unwatched)
     expect seen.arrivals.count((_, arrives_at) => arrives_at <= now) <= script.options.frames
   }
 
