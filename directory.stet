@@ -1,66 +1,105 @@
 // Gives a small id to each block of pages that's in use, and finds it by the block's number.
 //
-// It's a chained hash table that's laid out to miss the cache as seldom as it can. Neighboring
-// blocks get neighboring buckets, a bit says if a bucket is empty, and a bucket names its first
-// block in full, so that most lookups read no entry.
+// It's a chained hash table, whose buckets answer most lookups without reading an entry.
 
-const first_bucket_bits = 6
-const mixer: u64 = 0x9e37_79b9_7f4a_7c15
+part proofs/directory
+
+import ./buckets { BlockId, BucketBits, Buckets, bucket_of, no_block }
+
 const unused = -1
 
-pub type BlockId = u32
-
-// This id is never given out. It ends every chain.
-pub const no_block: BlockId = 0
-
 // `next` is the next block in the same bucket, or in the free list.
-type Entry { number: Int, next: BlockId }
+type Entry { number: Int, next: BlockId } where unused <= number <= 1 << 56
 
-// There are at least four times as many buckets as entries, so an id fits in a bucket's low
-// `bucket_bits`. The bits above those are the same as in the block's number.
+// There are at least four times as many buckets as entries, so an id fits in a bucket.
 pub type Directory {
   entries: List<Entry>,
-  buckets: List<u32>,
-  occupied: List<u64>,
-  bucket_bits: Int = first_bucket_bits,
+  buckets: Buckets,
   do_numbers_fit: Bool = true,  // Whether every number so far has had at most 32 bits.
   first_free: BlockId = no_block,
-} where 0 <= bucket_bits < 64
+  order: ProofOnly<Order>,
+}
+  claim 1 <= @entries.size <= 1 << 32 and 4 * @entries.size <= @buckets.count()
+  claim @entries[no_block].number == unused
+  claim are_numbers_distinct(@entries)
+  claim if @do_numbers_fit {
+    every id in 0..@entries.size { @entries[id].number < 1 << 32 }
+  }
+  claim is_chained(@entries, @entries.size, @buckets, @first_free, @order)
 
 pub fn Directory.new() -> Directory {
+  claim result.id_count() == 1
+
   Directory {
     entries: [Entry { number: unused, next: no_block }],
-    buckets: List.filled(1 << first_bucket_bits, no_block),
-    occupied: [0],
+    buckets: Buckets.new(),
+    order: proof_only(Order { ranks: [0], latest: 0 }),
   }
+}
+
+// Every id is less than this.
+pub spec fn Directory.id_count(self) -> Int { @entries.size }
+
+// Whether this id is in use for the block with this number.
+pub spec fn Directory.names(self, id: Int, number: Int) -> Bool {
+  number >= 0 and @number_at(id) == number
+}
+
+// It's negative if the id isn't in use.
+pub spec fn Directory.number_at(self, id: Int) -> Int {
+  if 0 <= id < @entries.size { @entries[id].number } else { unused }
 }
 
 // Returns `no_block` if the block isn't in use.
 pub inline fn Directory.find(self, number: Size) -> BlockId {
-  bucket = @bucket_of(number)
-  if not @is_occupied(bucket) { return no_block }
+  claim result == no_block or @names(result, number)
+  claim every id: BlockId {
+    if @names(id, number) { id == result }
+  }
 
-  first = Int(@buckets[bucket]) ^ @high_bits(number)
-  if first < @buckets.size and @do_numbers_fit { return u32(first) }
+  bucket = bucket_of(number, @buckets.bits)
+  prove chain_of(number, @buckets.bits) == bucket
+  if not @buckets.is_occupied(bucket) { return no_block }
+  spec first = @buckets.first(bucket)
+  prove first != no_block
+  prove @buckets.is_tagged(bucket, @entries[first].number)
+    and bucket_of(@entries[first].number, @buckets.bits) == bucket
+  if @buckets.match_first(bucket, number) is some(id) and @do_numbers_fit { return id }
 
-  var id = @first_in(bucket)
-  while id != no_block and @entries[id].number != number { id = @entries[id].next }
+  var id = @buckets.first_in(bucket)
+  while id != no_block and @entries[id].number != number {
+    invariant id < @entries.size
+      and (id == no_block or chain_of(@entries[id].number, @buckets.bits) == bucket)
+    invariant every other in 1..@entries.size {
+      if @entries[other].number == number { @order.ranks[other] <= @order.ranks[id] }
+    }
+
+    decreases @order.ranks[id]
+
+    id = @entries[id].next
+  }
+
   id
 }
 
 // It's negative if the id isn't in use.
-pub inline fn Directory.number_of(self, id: BlockId) -> Int { @entries[id].number }
+pub inline fn Directory.number_of(self, id: BlockId) -> Int {
+  proved require id < @id_count()
 
-pub spec fn Directory.names(self, id: BlockId, number: Int) -> Bool {
-  id < @entries.size and @entries[id].number == number
+  @entries[id].number
 }
 
 // Adds a block that isn't in use. It gets the id that was freed last, or else the lowest new one.
 pub fn Directory.add(edit self, number: Size) -> BlockId {
+  proved require every id: BlockId { not @names(id, number) }
+  claim result != no_block and (old self).number_at(result) < 0 and @names(result, number)
+  claim result <= (old self).id_count() and @id_count() == max((old self).id_count(), result + 1)
+  claim every id: Int { id == result or @number_at(id) == (old self).number_at(id) }
+
   var id = @first_free
   if id == no_block {
-    if 4 * @entries.size == @buckets.size { @grow() }
     id = u32.of(@entries.size) else panic("the page table has no blocks left")
+    if 4 * @entries.size == @buckets.count() { @grow() }
     @entries.push(Entry { number, next: no_block })
   } else {
     @first_free = @entries[id].next
@@ -68,69 +107,93 @@ pub fn Directory.add(edit self, number: Size) -> BlockId {
   }
 
   if number > u32.max_value() { @do_numbers_fit = false }
-  @chain(id)
+  chain(edit @entries, edit @buckets, id)
+  @order = proof_only(@order.with_first(id))
+  prove chain_of(number, @buckets.bits) == bucket_of(number, @buckets.bits)
+  prove @order.is_strict()
+  prove are_links_in_order(@entries, @entries.size, @buckets.bits, @order)
+  prove are_heads_right(@entries, @entries.size, @buckets, @first_free, @order)
   id
 }
 
 pub fn Directory.remove(edit self, id: BlockId) {
-  Entry { number, next } = replace(edit @entries[id], Entry { number: unused, next: @first_free })
-  @first_free = id
-
-  bucket = @bucket_of(number)
-  var before = @first_in(bucket)
-  if before == id {
-    @set_first(bucket, next)
-  } else {
-    while @entries[before].next != id { before = @entries[before].next }
-    @entries[before].next = next
+  proved require @number_at(id) >= 0
+  claim @number_at(id) < 0 and @id_count() == (old self).id_count()
+  claim every other: Int {
+    other == id or @number_at(other) == (old self).number_at(other)
   }
+
+  Entry { number, next } = @entries[id]
+  bucket = bucket_of(number, @buckets.bits)
+  var before = @buckets.first_in(bucket)
+  if before != id {
+    while @entries[before].next != id {
+      invariant 0 < before < @entries.size
+        and chain_of(@entries[before].number, @buckets.bits) == bucket
+      invariant @order.ranks[id] < @order.ranks[before]
+      decreases @order.ranks[before]
+
+      before = @entries[before].next
+    }
+
+    @entries[before].next = next
+  } else if next == no_block {
+    @buckets.clear(bucket)
+  } else {
+    @buckets.set_first(bucket, next, @entries[next].number)
+  }
+
+  @entries[id] = Entry { number: unused, next: @first_free }
+  @first_free = id
+  @order = proof_only(@order.with_first(id))
 }
 
 // Start loading what `remove` will need, by calling these in turn a little ahead of it.
 pub fn Directory.preload_entry(self, id: BlockId) { @entries.prefetch(id) }
-pub fn Directory.preload_bucket(self, id: BlockId) { @buckets.prefetch(@bucket_of(@number_of(id))) }
+
+pub fn Directory.preload_bucket(self, id: BlockId) {
+  proved require @number_at(id) >= 0
+
+  @buckets.preload(bucket_of(@number_of(id), @buckets.bits))
+}
 
 // This chains every entry, so it's only right while none is free.
 fn Directory.grow(edit self) {
-  @bucket_bits += 1
-  @buckets.grow_to(1 << @bucket_bits, no_block)
-  @occupied = List.filled(@buckets.size / 64, u64(0))
-  for id in 1..@entries.size { @chain(u32(id)) }
-}
+  proved require @first_free == no_block and @buckets.bits < 34
+  claim @buckets.count() == 2 * (old @buckets).count() and @first_free == no_block
+  claim @entries.size == old @entries.size and @do_numbers_fit == old @do_numbers_fit
+  claim every id in 0..@entries.size { @entries[id].number == (old @entries)[id].number }
 
-fn Directory.chain(edit self, id: BlockId) {
-  bucket = @bucket_of(@entries[id].number)
-  @entries[id].next = if @is_occupied(bucket) { @first_in(bucket) } else { no_block }
-  @set_first(bucket, id)
-}
+  prove every id in 1..@entries.size { @entries[id].number >= 0 }
+  @buckets.double()
+  @order = proof_only(Order { ranks: [0], latest: 0 })
+  for id in 1..@entries.size {
+    invariant @entries.size == old @entries.size and @buckets.count() == 2 * (old @buckets).count()
+    invariant every other in 0..@entries.size {
+      @entries[other].number == (old @entries)[other].number
+    }
 
-fn Directory.set_first(edit self, bucket: Size, id: BlockId) {
-  bit = u64(1) << (bucket % 64)
-  if id == no_block {
-    @occupied[bucket / 64] &= ~bit
-  } else {
-    @occupied[bucket / 64] |= bit
-    @buckets[bucket] = u32.wrap(@high_bits(@entries[id].number)) | id
+    invariant is_chained(@entries, id, @buckets, no_block, @order)
+
+    chain(edit @entries, edit @buckets, u32(id))
+    @order = proof_only(@order.with_first(id))
   }
 }
 
-inline fn Directory.is_occupied(self, bucket: Size) -> Bool {
-  (@occupied[bucket / 64] >> (bucket % 64)) & 1 == 1
+// Puts a block first in its bucket.
+inline fn chain(edit entries: List<Entry>, edit buckets: Buckets, id: BlockId) {
+  proved require no_block < id < entries.size <= buckets.count() and entries[id].number >= 0
+
+  number = entries[id].number
+  bucket = bucket_of(number, buckets.bits)
+  entries[id].next = buckets.first_in(bucket)
+  buckets.set_first(bucket, id, number)
 }
 
-// The bucket has to be occupied.
-inline fn Directory.first_in(self, bucket: Size) -> BlockId {
-  u32(Int(@buckets[bucket]) & (@buckets.size - 1))
-}
-
-inline fn Directory.high_bits(self, number: Int) -> Int { number & -@buckets.size }
-
-// Only the high bits are mixed, so a bucket and those bits determine the number. One multiplication
-// isn't enough, since some strides would crowd into a few buckets.
-inline fn Directory.bucket_of(self, number: Size) -> Size {
-  if number < @buckets.size { return number }  // Zero would be mixed to zero.
-
-  var mixed = u64(number >> @bucket_bits) *% mixer
-  mixed = (mixed ^ (mixed >> 32)) *% mixer
-  (Int(mixed >> 24) ^ number) & (@buckets.size - 1)
+spec fn are_numbers_distinct(entries: [Entry]) -> Bool {
+  every a in 0..entries.size {
+    every b in 0..entries.size {
+      if entries[a].number == entries[b].number >= 0 { a == b }
+    }
+  }
 }

@@ -35,7 +35,10 @@ test "no stride makes long chains" {
     if directory.find(number) == no_block { _ = directory.add(number) }
   }
 
-  var lengths = List.filled(directory.buckets.size, 0)
-  for entry in directory.entries[1..] { lengths[directory.bucket_of(entry.number)] += 1 }
+  var lengths = List.filled(directory.buckets.count(), 0)
+  for entry in directory.entries[1..] {
+    lengths[bucket_of(entry.number, directory.buckets.bits)] += 1
+  }
+
   expect lengths.all(length => length <= 10)
 }

@@ -3,7 +3,8 @@
 // A block is kept only while it has a page that isn't absent. A million pages then take a few
 // megabytes, and a scan stays in one block for hundreds of touches.
 
-import ./directory { BlockId, Directory, no_block }
+import ./buckets { BlockId, no_block }
+import ./directory { Directory }
 import ./pages { Page }
 
 const block_pages = 256

@@ -36,12 +36,19 @@ test "a refused touch changes nothing" {
   (task, stranger) = (pager.add_mapped_task(), pager.add_task())
   _ = pager.touch(task, 7, 50)
   pager.unmap(task, Region { first: 7, end: 8 })
-  before = copy pager
+  var before = copy pager
   expect pager.touch(task, 7, 500) fails :not_mapped(7)
   expect pager.touch(stranger, 8, 500) fails :not_mapped(8)
   expect pager.touch(task, 8, 49) fails :time_went_back
-  expect pager.memory == before.memory and pager.tasks == before.tasks and pager.line == before.line
+  expect pager.tasks == before.tasks and pager.line == before.line
   expect pager.link.now == 50 and pager.link.idle_at() == before.link.idle_at()
+
+  // A Memory has no `==`, so it's compared by what the pages are found to be.
+  pager.map(task, Region { first: 7, end: 8 })
+  before.map(task, Region { first: 7, end: 8 })
+  for page in 7..=8 {
+    expect pager.touch(task, page, 50) == before.touch(task, page, 50)
+  }
 }
 
 // Touches each page in turn, and works for `think` once it has the page. Returns the time at the
