@@ -41,8 +41,22 @@ pub fn Directory.new() -> Directory {
 pub spec fn Directory.id_count(self) -> Int { @entries.size }
 
 // Whether this id is in use for the block with this number.
-pub spec fn Directory.names(self, id: Int, number: Int) -> Bool {
-  number >= 0 and @number_at(id) == number
+pub inline fn Directory.names(self, id: BlockId, number: Size) -> Bool {
+  claim result == (@number_at(id) == number)
+
+  id < @entries.size and @entries[id].number == number
+}
+
+// Returns the id of the block with this number, or `no_block`.
+pub spec fn Directory.id_of(self, number: Size) -> BlockId {
+  opaque
+
+  claim result == no_block or @number_at(result) == number
+  claim every id: Int {
+    if @number_at(id) == number { id == result }
+  }
+
+  u32(@entries.find_where(entry => entry.number == number) else 0)
 }
 
 // It's negative if the id isn't in use.
@@ -52,10 +66,7 @@ pub spec fn Directory.number_at(self, id: Int) -> Int {
 
 // Returns `no_block` if the block isn't in use.
 pub inline fn Directory.find(self, number: Size) -> BlockId {
-  claim result == no_block or @names(result, number)
-  claim every id: BlockId {
-    if @names(id, number) { id == result }
-  }
+  claim result == @id_of(number)
 
   bucket = bucket_of(number, @buckets.bits)
   prove chain_of(number, @buckets.bits) == bucket
@@ -82,7 +93,6 @@ pub inline fn Directory.find(self, number: Size) -> BlockId {
   id
 }
 
-// It's negative if the id isn't in use.
 pub inline fn Directory.number_of(self, id: BlockId) -> Int {
   proved require id < @id_count()
 
@@ -91,8 +101,8 @@ pub inline fn Directory.number_of(self, id: BlockId) -> Int {
 
 // Adds a block that isn't in use. It gets the id that was freed last, or else the lowest new one.
 pub fn Directory.add(edit self, number: Size) -> BlockId {
-  proved require every id: BlockId { not @names(id, number) }
-  claim result != no_block and (old self).number_at(result) < 0 and @names(result, number)
+  proved require @id_of(number) == no_block
+  claim result != no_block and (old self).number_at(result) < 0 and @number_at(result) == number
   claim result <= (old self).id_count() and @id_count() == max((old self).id_count(), result + 1)
   claim every id: Int { id == result or @number_at(id) == (old self).number_at(id) }
 

@@ -1,6 +1,6 @@
 // The pages that have been requested and don't have a frame yet, in the order that they arrive.
 
-import ./page_table { Slot }
+import ./block { Slot }
 
 // A link usually has only a few pages on their way, and those are searched one by one.
 const longest_search = 24

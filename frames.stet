@@ -1,8 +1,8 @@
 // The slots of the pages that are here. They're in a circle, which begins with the oldest at
 // `hand`.
 
+import ./block { Slot }
 import ./flights { Flight }
-import ./page_table { Slot }
 
 // This takes three bytes, where a Slot takes five.
 type ShortSlot { block: u16, offset: u8 }

@@ -8,9 +8,10 @@
 // make room for. Until more than that have arrived, a page in any other block is sure to be up to
 // date.
 
+import ./block { Slot, absent, guessed, used, used_again }
 import ./flights { Flight, Flights }
 import ./frames { Frames }
-import ./page_table { Hint, PageTable, Slot, absent, guessed, used, used_again }
+import ./page_table { Hint, PageTable }
 import ./pages { Page }
 
 // How many frames a plan looks at.
@@ -45,9 +46,7 @@ pub inline fn Memory.preload(self, page: Page) { @table.preload(@find(page)) }
 // Whether a page is here or on its way, or its eviction has been put off.
 pub inline fn Memory.has(self, slot: Slot) -> Bool { @table.status(slot) != absent }
 
-pub spec fn Memory.is_slot_of(self, slot: Slot, page: Page) -> Bool {
-  @table.is_slot_of(slot, page)
-}
+pub spec fn Memory.is_slot_of(self, slot: Slot, page: Page) -> Bool { slot == @table.slot_of(page) }
 
 // Whether `receive` has to be called before any page is visited.
 pub inline fn Memory.is_overdue(self, now: Int) -> Bool { @arriving.have_arrived(@planned, now) }
@@ -61,15 +60,12 @@ pub inline fn Memory.visit(edit self, slot: Slot, now: Int) -> Visit? {
   if status == absent { return none }
 
   ready_at = if @arriving.may_have(slot, now) { @arriving.ready_at(slot, now) } else { now }
-  if status == guessed {
-    @table.change(slot, guessed, used)
-    return Visit { ready_at, guesser: @table.take_guesser(slot) }
-  }
+  if status == guessed { return Visit { ready_at, guesser: @table.take_guess(slot) } }
 
   if ready_at == now {
     // The plan may have counted on this page's frame.
     if @is_in_plan(slot) and status == used and @planned > 0 { @planned -= 1 }
-    @table.use_again(slot)
+    @table.use_again(slot, status)
   }
 
   Visit { ready_at, guesser: none }
@@ -78,10 +74,7 @@ pub inline fn Memory.visit(edit self, slot: Slot, now: Int) -> Visit? {
 // Touches a page only if it's plainly a guess of this task's that has arrived.
 pub inline fn Memory.use_own_guess(edit self, slot: Slot, task: u32, now: Int) -> Bool {
   if @arriving.may_have(slot, now) or @is_in_plan(slot) { return false }
-  if @table.status(slot) != guessed or not @table.is_surely_for(slot, task) { return false }
-
-  @table.change(slot, guessed, used)
-  true
+  @table.status(slot) == guessed and @table.take_own_guess(slot, task)
 }
 
 // Notes that an absent page is on its way. Pages have to be added in the order that they'll arrive.
@@ -108,15 +101,15 @@ pub inline fn Memory.receive(
     status = @table.status(slot)
     if status != used {
       if status == used_again {
-        @table.change(slot, used_again, used)
+        @table.spend_second_chance(slot)
         return false
       }
 
-      wasted(@table.take_guesser(slot))
+      wasted(@table.take_guess(slot))
     }
 
     if is_watched { evicted(@table.page(slot)) }
-    @table.remove(slot, status)
+    @table.remove(slot)
     true
   })
 

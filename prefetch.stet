@@ -3,10 +3,11 @@
 
 pub module
 
+import ./block { Slot }
 import ./line { Line, Place }
 import ./link { Link, Trip }
 import ./memory { Memory, Visit }
-import ./page_table { Hint, Slot }
+import ./page_table { Hint }
 import ./pages
 import ./predictor
 import ./regions { Regions }
