@@ -91,7 +91,7 @@ pub inline fn Memory.receive(
   evicted: fn(Page),
   wasted: fn(u32),
 ) {
-  count = @arriving.arrived(now).size
+  count = @arriving.count_arrived(now)
   if count == 0 { return }
 
   @resident.allow_blocks(@table.block_count())
@@ -119,7 +119,7 @@ pub inline fn Memory.receive(
 
 // Names the guesser of each untouched guess that `receive` would evict. It can't be overdue.
 pub fn Memory.foresee_waste(self, now: Int, wasted: fn(u32)) {
-  var evictions = @arriving.arrived(now).size - (@frame_count - @resident.count()), distance = 0
+  var evictions = @arriving.count_arrived(now) - (@frame_count - @resident.count()), distance = 0
   while evictions > 0 {
     slot = @resident.ahead(distance)
     status = @table.status(slot)
