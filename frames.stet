@@ -2,7 +2,6 @@
 // `hand`.
 
 import ./block { Slot }
-import ./flights { Flight }
 
 // This takes three bytes, where a Slot takes five.
 type ShortSlot { block: u16, offset: u8 }
@@ -14,49 +13,72 @@ pub type Frames {
   is_long: Bool = false,
   hand: Size = 0,
 }
+  claim if @is_long { @short.is_empty() } else { @long.is_empty() }
+  claim @hand == 0 or @hand < @short.size + @long.size
 
-pub fn Frames.new() -> Frames { Frames {} }
+pub fn Frames.new() -> Frames {
+  claim result.count() == 0
+
+  Frames {}
+}
+
+// The slots, with the oldest first. It's the same list whether they're short or long.
+pub spec fn Frames.slots(self) -> [Slot] {
+  opaque
+
+  claim result.size == @count()
+
+  stored = if @is_long { @long } else { @short.map(short => short.slot()) }
+  stored[@hand..] + stored[..@hand]
+}
 
 pub inline fn Frames.count(self) -> Int { @short.size + @long.size }
 
+// How many frames there are from the hand on, without going round from the last to the first.
+pub inline fn Frames.count_ahead(self) -> Int { @count() - @hand }
+
+pub spec fn Frames.can_hold(self, slot: Slot) -> Bool { @is_long or slot.block < 1 << 16 }
+
 // Call this before storing any slot of a table with this many blocks.
 pub inline fn Frames.allow_blocks(edit self, block_count: Size) {
+  claim every slot: Slot {
+    if slot.block < block_count { @can_hold(slot) }
+  }
+
+  claim @slots() == (old self).slots() and @count_ahead() == (old self).count_ahead()
+
   if block_count > 1 << 16 and not @is_long { @lengthen() }
 }
 
-// Adds frames, which is only right before the hand has moved.
-pub fn Frames.add(edit self, arrivals: [Flight], frame_count: Int) {
-  for arrival in arrivals {
-    if @is_long {
-      push_within(edit @long, arrival.slot, frame_count)
-    } else {
-      push_within(edit @short, shortened(arrival.slot), frame_count)
-    }
-  }
-}
+// Adds a frame, which is only right before the hand has moved.
+pub inline fn Frames.add(edit self, slot: Slot, frame_count: Int) {
+  proved require @can_hold(slot) and @count_ahead() == @count() < frame_count
+  claim @slots() == (old self).slots() + [slot] and @count_ahead() == @count()
+  claim @is_long == old @is_long
 
-// Moves the hand on until each of the arrivals has the frame of a page that `gives_way`.
-pub inline fn Frames.sweep(edit self, arrivals: [Flight], gives_way: fn(Slot) -> Bool) {
   if @is_long {
-    @hand = sweep(edit @long, @hand, arrivals, slot => slot, gives_way)
+    push_within(edit @long, slot, frame_count)
   } else {
-    @hand = sweep(edit @short, @hand, arrivals, shortened, short => gives_way(short.slot()))
+    push_within(edit @short, shortened(slot), frame_count)
   }
 }
 
-// Visits up to `count` slots from the hand on, but doesn't go round from the last frame to the
-// first.
-pub inline fn Frames.look_ahead(self, count: Size, visit: fn(Slot)) {
-  if @is_long {
-    for slot in @long[@hand..].first_items(count) { visit(slot) }
-  } else {
-    for short in @short[@hand..].first_items(count) { visit(short.slot()) }
-  }
-}
+pub inline fn Frames.ahead(self, distance: Size) -> Slot {
+  proved require distance < @count_ahead()
+  claim result == @slots()[distance]
 
-// Returns one of the slots that `look_ahead` would visit.
-pub fn Frames.ahead(self, distance: Size) -> Slot {
   if @is_long { @long[@hand + distance] } else { @short[@hand + distance].slot() }
+}
+
+// Sends the oldest frame to the back, with this slot in it.
+pub inline fn Frames.turn(edit self, slot: Slot) {
+  proved require @count() > 0 and @can_hold(slot)
+  claim @slots() == (old self).slots()[1..] + [slot]
+    and @count_ahead() >= (old self).count_ahead() - 1
+  claim @is_long == old @is_long
+
+  if @is_long { @long[@hand] = slot } else { @short[@hand] = shortened(slot) }
+  @hand = if @count_ahead() == 1 { 0 } else { @hand + 1 }
 }
 
 // Starts loading the `count` frames that follow the next `count`.
@@ -67,6 +89,9 @@ pub inline fn Frames.preload(self, count: Size) {
 }
 
 fn Frames.lengthen(edit self) {
+  proved require not @is_long
+  claim @is_long and @slots() == (old self).slots() and @hand == old @hand
+
   @long = @short.take().map(short => short.slot())
   @is_long = true
 }
@@ -75,28 +100,6 @@ fn Frames.lengthen(edit self) {
 inline fn push_within<T: Plain>(edit list: List<T>, item: T, limit: Int) {
   if list.size.is_power_of_two() { list.reserve_exact(min(list.size, limit - list.size)) }
   list.push(item)
-}
-
-// Returns where the hand stops.
-inline fn sweep<T: Plain>(
-  edit circle: [T],
-  start: Size,
-  arrivals: [Flight],
-  stored: fn(Slot) -> T,
-  gives_way: fn(T) -> Bool,
-) -> Size {
-  var hand: Int = start, placed = 0
-  while placed < arrivals.size {
-    if gives_way(circle[hand]) {
-      circle[hand] = stored(arrivals[placed].slot)
-      placed += 1
-    }
-
-    hand += 1
-    if hand == circle.size { hand = 0 }
-  }
-
-  hand
 }
 
 inline fn shortened(slot: Slot) -> ShortSlot {

@@ -1,22 +1,18 @@
-fn arrivals_in(blocks: [u32]) -> List<Flight> {
-  blocks.map(block => Flight { slot: Slot { block, offset: 255 }, arrives_at: 0 })
-}
+fn slot_in(block: u32) -> Slot { Slot { block, offset: 255 } }
 
 fn Frames.blocks_ahead(self) -> List<u32> {
-  var blocks = List<u32>()
-  @look_ahead(9, slot => blocks.push(slot.block))
-  blocks
+  List.filled_by(@count_ahead(), distance => @ahead(distance).block)
 }
 
 test "the slots and the hand are kept when the slots are lengthened" {
   var frames = Frames.new()
   frames.allow_blocks(65_536)
-  frames.add(arrivals_in([1, 2, 65_535]), 3)
-  frames.sweep(arrivals_in([4]), slot => slot.block != 1)
+  for block in [u32(1), 2, 65_535] { frames.add(slot_in(block), 3) }
+  for block in [u32(1), 4] { frames.turn(slot_in(block)) }
   expect not frames.is_long and frames.blocks_ahead() == [65_535]
 
   frames.allow_blocks(65_537)
   expect frames.ahead(0) == Slot { block: 65_535, offset: 255 }
-  frames.sweep(arrivals_in([65_536]), _ => true)
+  frames.turn(slot_in(65_536))
   expect frames.blocks_ahead() == [1, 4, 65_536]
 }

@@ -28,12 +28,15 @@ pub type Memory {
   table: PageTable,
   arriving: Flights,
   resident: Frames,
-  planned: Size = 0,  // How many of the arriving pages the plan has room for.
+  wasted: List<Int> = [],  // How many of each task's guesses have been evicted untouched.
+  planned: Size = 0,       // How many of the arriving pages the plan has room for.
 }
 
 pub fn Memory.new(frame_count: FrameCount) -> Memory {
   Memory { frame_count, table: PageTable.new(), arriving: Flights.new(), resident: Frames.new() }
 }
+
+pub fn Memory.add_task(edit self) { @wasted.push(0) }
 
 pub inline fn Memory.find(self, page: Page) -> Slot { @table.find(page) }
 
@@ -82,51 +85,55 @@ pub inline fn Memory.add(edit self, page: Page, found: Slot, arrives_at: Int, gu
   @arriving.push(Flight { slot: @table.add(page, found, guesser), arrives_at })
 }
 
-// Gives a frame to each page that has arrived by now, and names the guesser of each untouched guess
-// that made way. Looking up an evicted page is slow, so that's only done if `is_watched`.
-pub inline fn Memory.receive(
-  edit self,
-  now: Int,
-  is_watched: Bool,
-  evicted: fn(Page),
-  wasted: fn(u32),
-) {
+// Gives a frame to each page that has arrived by now. Looking up an evicted page is slow, so that's
+// only done if `is_watched`.
+pub inline fn Memory.receive(edit self, now: Int, is_watched: Bool, evicted: fn(Page)) {
   count = @arriving.count_arrived(now)
   if count == 0 { return }
 
   @resident.allow_blocks(@table.block_count())
   free = min(count, @frame_count - @resident.count())
-  if free > 0 { @resident.add(@arriving.all()[..free], @frame_count) }
-  @resident.sweep(@arriving.all()[free..count], slot => {
-    status = @table.status(slot)
-    if status != used {
-      if status == used_again {
-        @table.spend_second_chance(slot)
-        return false
-      }
+  for flight in @arriving.all()[..free] { @resident.add(flight.slot, @frame_count) }
 
-      wasted(@table.take_guess(slot))
+  arrivals = @arriving.all()[free..count]
+  var placed = 0
+  while placed < arrivals.size {
+    slot = @resident.ahead(0)
+    status = @table.status(slot)
+    if status == used_again {
+      @table.spend_second_chance(slot)
+      @resident.turn(slot)
+      continue
     }
 
+    if status == guessed { @wasted[@table.take_guess(slot)] += 1 }
     if is_watched { evicted(@table.page(slot)) }
     @table.remove(slot)
-    true
-  })
+    @resident.turn(arrivals[placed].slot)
+    placed += 1
+  }
 
   @arriving.remove_first(count)
   if count <= @planned { @planned -= count } else { @plan() }
 }
 
-// Names the guesser of each untouched guess that `receive` would evict. It can't be overdue.
-pub fn Memory.foresee_waste(self, now: Int, wasted: fn(u32)) {
-  var evictions = @arriving.count_arrived(now) - (@frame_count - @resident.count()), distance = 0
+// How many of a task's guesses have been evicted untouched, apart from those that are put off.
+pub fn Memory.waste_of(self, task: u32) -> Int { @wasted[task] }
+
+// Counts the untouched guesses that `receive` would evict, of one task or of all. It can't be
+// overdue.
+pub fn Memory.foresee_waste(self, now: Int, task: u32?) -> Int {
+  var evictions = @arriving.count_arrived(now) - (@frame_count - @resident.count())
+  var distance = 0, waste = 0
   while evictions > 0 {
     slot = @resident.ahead(distance)
     status = @table.status(slot)
-    if status == guessed { wasted(@table.guesser(slot)) }
+    if status == guessed and (task is none or task == @table.guesser(slot)) { waste += 1 }
     evictions -= Int(status != used_again)
     distance += 1
   }
+
+  waste
 }
 
 simd fn Memory.plan(edit self) {
@@ -138,17 +145,21 @@ simd fn Memory.plan(edit self) {
 
   // There's usually plenty of room in blocks with no second chances, and their statuses can then be
   // loaded in the meantime.
+  window = min(plan_frames, @resident.count_ahead())
   var room = 0
   @resident.preload(plan_frames)
-  @resident.look_ahead(plan_frames, slot => {
+  for distance in 0..window {
+    slot = @resident.ahead(distance)
     @table.mark(slot)
     room += Int(not @table.may_be_used_again(slot))
     @table.preload_for_removal(slot)
-  })
+  }
 
   if 2 * room < plan_frames {
     room = 0
-    @resident.look_ahead(plan_frames, slot => { room += Int(@table.status(slot) != used_again) })
+    for distance in 0..window {
+      room += Int(@table.status(@resident.ahead(distance)) != used_again)
+    }
   }
 
   @planned = room

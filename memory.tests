@@ -8,7 +8,7 @@ fn expecting(frames: FrameCount, pages: [Page]) -> Memory {
 
 fn Memory.evicted_by(edit self, now: Int) -> List<Page> {
   var pages = List<Page>()
-  @receive(now, true, page => pages.push(page), _ => {})
+  @receive(now, true, page => pages.push(page))
   pages
 }
 

@@ -71,7 +71,7 @@ pub type Event = fault(Fetch) | guess(Fetch) | evicted(Page)
 type Task {
   regions: Regions,
   predictor: Predictor,
-  report: Report = Report {},
+  report: Report = Report {},  // The memory counts the wasted guesses.
   place: Place = Place.new(),
   last_step: Hint = Hint.new(),
   last_guess: Hint = Hint.new(),
@@ -101,6 +101,7 @@ pub fn Pager.new(options: Options) -> Pager {
 // Adds a task, with nothing mapped.
 pub fn Pager.add_task(edit self) -> TaskId {
   @tasks.push(Task { regions: Regions.new(), predictor: Predictor.new(@max_reach) })
+  @memory.add_task()
   TaskId { index: u32(@tasks.size - 1) }
 }
 
@@ -196,16 +197,17 @@ pub fn Pager.advance_watching(edit self, now: Time, watch: fn(Event)) fails Refu
 }
 
 pub fn Pager.task_report(self, task: TaskId) -> Report {
-  var counts = @tasks[task.index].report
-  @memory.foresee_waste(@link.now, guesser => { counts.wasted += Int(guesser == task.index) })
-  counts
+  wasted = @memory.waste_of(task.index) + @memory.foresee_waste(@link.now, task.index)
+  Report { ..@tasks[task.index].report, wasted }
 }
 
 // Adds up the reports of all the tasks.
 pub fn Pager.report(self) -> Report {
-  var total = Report {}
-  for task in @tasks { total = total.plus(task.report) }
-  @memory.foresee_waste(@link.now, _ => { total.wasted += 1 })
+  var total = Report { wasted: @memory.foresee_waste(@link.now, none) }
+  for index, task in @tasks {
+    total = total.plus(Report { ..task.report, wasted: @memory.waste_of(u32(index)) })
+  }
+
   total
 }
 
@@ -348,14 +350,9 @@ inline fn Pager.request(
 simd fn Pager.catch_up(edit self) {
   claim identical(@link, old @link) and @maps_same_as(old self)
 
-  @memory.receive(@link.now, false, _ => {}, index => { @tasks[index].report.wasted += 1 })
+  @memory.receive(@link.now, false, _ => {})
 }
 
 inline fn Pager.receive(edit self, watch: fn(Event)) {
-  @memory.receive(
-    @link.now,
-    true,
-    page => watch(:evicted(page)),
-    index => { @tasks[index].report.wasted += 1 },
-  )
+  @memory.receive(@link.now, true, page => watch(:evicted(page)))
 }
