@@ -33,6 +33,9 @@ pub fn Link.new(transfer: TransferTime, latency: u32) -> Link {
 // Returns the first moment from now on at which nothing is being sent or is queued.
 pub fn Link.idle_at(self) -> Int { max(@now, @free_at) }
 
+// No page that has been sent or queued arrives later than this.
+pub spec fn Link.last_arrival(self) -> Int { @free_at + @latency }
+
 pub fn Link.wait_until(edit self, time: Time) {
   require time >= @now
 
@@ -41,6 +44,7 @@ pub fn Link.wait_until(edit self, time: Time) {
 
 pub fn Link.queue_fault(edit self) -> Trip {
   claim @fault_times == old @fault_times + [result.sent_at]
+  claim result.arrives_at == @last_arrival() > max((old self).last_arrival(), @now)
 
   // It waits only for an earlier fault, or for one page that was already being sent.
   claim result.sent_at <= @now + @transfer or (old @fault_times).has(result.sent_at - @transfer)
@@ -56,7 +60,8 @@ pub fn Link.send_guess(edit self) -> Trip {
 
   // Every real fault so far has been sent in full, and the guess books nothing in advance.
   claim every sent_at in @fault_times { sent_at + @transfer <= result.sent_at }
-  claim result.sent_at == @now
+  claim result.sent_at == @now and @idle_at() > @now
+  claim result.arrives_at == @last_arrival() > max((old self).last_arrival(), @now)
 
   trip = @trip_from(@now)
   @free_at = trip.sent_at + @transfer

@@ -8,6 +8,8 @@
 // make room for. Until more than that have arrived, a page in any other block is sure to be up to
 // date.
 
+part proofs/memory
+
 import ./block { Slot, absent, guessed, used, used_again }
 import ./flights { Flight, Flights }
 import ./frames { Frames }
@@ -22,7 +24,6 @@ pub type FrameCount = Int where it >= 1
 // `guesser` is the task that the page was guessed for, if this is a guess's first touch.
 pub data Visit { ready_at: Int, guesser: u32? }
 
-// Each page in the table is either arriving or resident.
 pub type Memory {
   frame_count: FrameCount,
   table: PageTable,
@@ -31,12 +32,62 @@ pub type Memory {
   wasted: List<Int> = [],  // How many of each task's guesses have been evicted untouched.
   planned: Size = 0,       // How many of the arriving pages the plan has room for.
 }
+  // Each page in the table has either one flight or one frame, and no other page has either.
+  claim accounts_for(@table, @resident.slots(), @arriving.all())
+  claim @resident.count() == @frame_count
+    or @resident.count_ahead() == @resident.count() < @frame_count
 
 pub fn Memory.new(frame_count: FrameCount) -> Memory {
+  claim every page: Page { not result.has_page(page) }
+  claim every time: Int { result.all_arrive_by(time) }
+
   Memory { frame_count, table: PageTable.new(), arriving: Flights.new(), resident: Frames.new() }
 }
 
-pub fn Memory.add_task(edit self) { @wasted.push(0) }
+pub spec fn Memory.slot_of(self, page: Page) -> Slot { @table.slot_of(page) }
+
+pub spec fn Memory.knows(self, slot: Slot) -> Bool { slot.block < @table.block_count() }
+
+// Whether a page is here or on its way, or its eviction has been put off.
+pub spec fn Memory.has_page(self, page: Page) -> Bool { @table.has(@slot_of(page)) }
+
+// Returns when a page arrives, unless it's absent or has been given a frame.
+pub spec fn Memory.arrival_of(self, page: Page) -> Int? {
+  claim if result is not none { @has_page(page) }
+
+  @arriving.arrival_of(@slot_of(page))
+}
+
+// Whether the page is here or on its way, and a touch at `now` has to wait until just this time.
+pub spec fn Memory.is_ready_at(self, page: Page, time: Int, now: Int) -> Bool {
+  @has_page(page) and time == max(@arrival_of(page) else now, now)
+}
+
+pub spec fn Memory.all_arrive_by(self, time: Int) -> Bool {
+  every flight in @arriving.all() { flight.arrives_at <= time }
+}
+
+// Whether the two have the same pages, with the same flights.
+pub spec fn Memory.has_same_pages(self, other: Memory) -> Bool {
+  @arriving.all() == other.arriving.all()
+    and (every page: Page { @has_page(page) == other.has_page(page) })
+    and every page: Page { @arrival_of(page) == other.arrival_of(page) }
+}
+
+// Whether every page that was to arrive after `now` still is, at the same time.
+pub spec fn Memory.still_awaits(self, before: Memory, now: Int) -> Bool {
+  every page: Page {
+    if before.arrival_of(page) is some(arrives_at) and arrives_at > now {
+      @arrival_of(page) == arrives_at
+    }
+  }
+}
+
+pub fn Memory.add_task(edit self) {
+  claim @has_same_pages(old self)
+
+  @wasted.push(0)
+}
 
 pub inline fn Memory.find(self, page: Page) -> Slot { @table.find(page) }
 
@@ -46,19 +97,33 @@ pub inline fn Memory.find_near(self, page: Page, edit near: Hint) -> Slot {
 
 pub inline fn Memory.preload(self, page: Page) { @table.preload(@find(page)) }
 
-// Whether a page is here or on its way, or its eviction has been put off.
-pub inline fn Memory.has(self, slot: Slot) -> Bool { @table.status(slot) != absent }
+// This is `has_page`, for the page's slot.
+pub inline fn Memory.has(self, slot: Slot) -> Bool {
+  proved require @knows(slot)
 
-pub spec fn Memory.is_slot_of(self, slot: Slot, page: Page) -> Bool { slot == @table.slot_of(page) }
+  @table.status(slot) != absent
+}
 
 // Whether `receive` has to be called before any page is visited.
 pub inline fn Memory.is_overdue(self, now: Int) -> Bool { @arriving.have_arrived(@planned, now) }
 
 // Whether `receive` has to be called before this page is visited.
-pub inline fn Memory.is_in_plan(self, slot: Slot) -> Bool { @table.is_marked(slot) }
+pub inline fn Memory.is_in_plan(self, slot: Slot) -> Bool {
+  proved require @knows(slot)
+
+  @table.is_marked(slot)
+}
 
 // Touches a page, if it's here or on its way.
-pub inline fn Memory.visit(edit self, slot: Slot, now: Int) -> Visit? {
+pub inline fn Memory.visit(edit self, page: Page, slot: Slot, now: Int) -> Visit? {
+  proved require slot == @slot_of(page)
+  claim @has_same_pages(old self)
+  claim if result is some(found) {
+    @is_ready_at(page, found.ready_at, now)
+  } else {
+    not @has_page(page) and identical(self, old self)
+  }
+
   status = @table.status(slot)
   if status == absent { return none }
 
@@ -75,45 +140,84 @@ pub inline fn Memory.visit(edit self, slot: Slot, now: Int) -> Visit? {
 }
 
 // Touches a page only if it's plainly a guess of this task's that has arrived.
-pub inline fn Memory.use_own_guess(edit self, slot: Slot, task: u32, now: Int) -> Bool {
+pub inline fn Memory.use_own_guess(edit self, page: Page, slot: Slot, task: u32, now: Int) -> Bool {
+  proved require slot == @slot_of(page)
+  claim @has_same_pages(old self)
+  claim if result { @is_ready_at(page, now, now) } else { identical(self, old self) }
+
   if @arriving.may_have(slot, now) or @is_in_plan(slot) { return false }
   @table.status(slot) == guessed and @table.take_own_guess(slot, task)
 }
 
 // Notes that an absent page is on its way. Pages have to be added in the order that they'll arrive.
 pub inline fn Memory.add(edit self, page: Page, found: Slot, arrives_at: Int, guesser: u32?) {
+  proved require found == @slot_of(page) and not @has_page(page) and @all_arrive_by(arrives_at)
+  claim @arrival_of(page) == arrives_at and @all_arrive_by(arrives_at)
+  claim every other: Page {
+    other == page
+      or (@has_page(other) == (old self).has_page(other)
+        and @arrival_of(other) == (old self).arrival_of(other))
+  }
+
   @arriving.push(Flight { slot: @table.add(page, found, guesser), arrives_at })
 }
 
 // Gives a frame to each page that has arrived by now. Looking up an evicted page is slow, so that's
 // only done if `is_watched`.
 pub inline fn Memory.receive(edit self, now: Int, is_watched: Bool, evicted: fn(Page)) {
+  claim @still_awaits(old self, now)
+  claim every page: Page {
+    if @has_page(page) { (old self).has_page(page) }
+  }
+
+  claim every time: Int {
+    if (old self).all_arrive_by(time) { @all_arrive_by(time) }
+  }
+
+  claim not @is_overdue(now)
+
   count = @arriving.count_arrived(now)
   if count == 0 { return }
 
   @resident.allow_blocks(@table.block_count())
   free = min(count, @frame_count - @resident.count())
-  for flight in @arriving.all()[..free] { @resident.add(flight.slot, @frame_count) }
-
-  arrivals = @arriving.all()[free..count]
-  var placed = 0
-  while placed < arrivals.size {
-    slot = @resident.ahead(0)
-    status = @table.status(slot)
-    if status == used_again {
-      @table.spend_second_chance(slot)
-      @resident.turn(slot)
-      continue
+  for at in 0..free {
+    invariant accounts_for(@table, @resident.slots(), @arriving.all()[at..])
+    invariant @resident.count() == (old @resident).count() + at
+    invariant free == 0 or @resident.count_ahead() == @resident.count()
+    invariant every slot: Slot {
+      if @table.has(slot) { @resident.can_hold(slot) }
     }
 
-    if status == guessed { @wasted[@table.take_guess(slot)] += 1 }
-    if is_watched { evicted(@table.page(slot)) }
-    @table.remove(slot)
-    @resident.turn(arrivals[placed].slot)
-    placed += 1
+    proof first_flight(@table, @resident.slots(), @arriving.all()[at..])
+    @resident.add(@arriving.all()[at].slot, @frame_count)
   }
 
+  if free < count {
+    sweep(
+      edit @table,
+      edit @resident,
+      edit @wasted,
+      @arriving.all()[free..],
+      count - free,
+      is_watched,
+      evicted,
+    )
+  }
+
+  prove accounts_for(@table, @resident.slots(), @arriving.all()[count..])
   @arriving.remove_first(count)
+  prove @table.is_part_of(old @table)
+  prove every at in 0..(old @arriving).all().size {
+    spec flight = (old @arriving).all()[at]
+    if flight.arrives_at > now {
+      @arriving.all()[at - count] == flight
+        and @arriving.arrival_of(flight.slot) == flight.arrives_at
+        and @table.has(flight.slot)
+    }
+  }
+
+  prove @still_awaits(old self, now)
   if count <= @planned { @planned -= count } else { @plan() }
 }
 
@@ -137,6 +241,8 @@ pub fn Memory.foresee_waste(self, now: Int, task: u32?) -> Int {
 }
 
 simd fn Memory.plan(edit self) {
+  claim @has_same_pages(old self)
+
   @table.clear_marks()
   if @resident.count() < @frame_count {
     @planned = min(@frame_count - @resident.count(), plan_frames)
@@ -149,6 +255,8 @@ simd fn Memory.plan(edit self) {
   var room = 0
   @resident.preload(plan_frames)
   for distance in 0..window {
+    invariant @table.has_same_pages(old @table)
+
     slot = @resident.ahead(distance)
     @table.mark(slot)
     room += Int(not @table.may_be_used_again(slot))
@@ -163,4 +271,68 @@ simd fn Memory.plan(edit self) {
   }
 
   @planned = room
+}
+
+// Evicts a page for each of the first `count` flights, which takes its frame.
+inline fn sweep(
+  edit table: PageTable,
+  edit resident: Frames,
+  edit wasted: List<Int>,
+  flights: [Flight],
+  count: Size,
+  is_watched: Bool,
+  evicted: fn(Page),
+) {
+  proved require count <= flights.size
+    and resident.count() > 0
+    and accounts_for(table, resident.slots(), flights)
+  proved require every slot: Slot {
+    if table.has(slot) { resident.can_hold(slot) }
+  }
+
+  claim accounts_for(table, resident.slots(), flights[count..])
+    and resident.count() == (old resident).count()
+  claim table.is_part_of(old table)
+
+  var placed = 0
+  spec var spared = 0
+  while placed < count {
+    invariant 0 <= placed <= count and accounts_for(table, resident.slots(), flights[placed..])
+    invariant resident.count() == (old resident).count() and table.is_part_of(old table)
+    invariant every slot: Slot {
+      if table.has(slot) { resident.can_hold(slot) }
+    }
+
+    // A page that has been spared won't be again, so the hand goes round at most once for a frame.
+    invariant 0 <= spared <= resident.count()
+      and every at in resident.count() - spared..resident.count() {
+        table.status_at(resident.slots()[at]) == used
+      }
+
+    decreases (count - placed, resident.count() - spared)
+
+    proof first_frame(table, resident.slots(), flights[placed..])
+    proof first_flight(table, resident.slots(), flights[placed..])
+    slot = resident.ahead(0)
+    status = table.status(slot)
+    if status == used_again {
+      table.spend_second_chance(slot)
+      resident.turn(slot)
+      spec spared += 1
+      continue
+    }
+
+    if status == guessed { wasted[table.take_guess(slot)] += 1 }
+    if is_watched { evicted(table.page(slot)) }
+    table.remove(slot)
+    resident.turn(flights[placed].slot)
+    placed += 1
+    spec spared = 0
+  }
+}
+
+spec fn accounts_for(table: PageTable, frames: [Slot], flights: [Flight]) -> Bool {
+  every slot: Slot {
+    frames.count_of(slot) + flights.count(flight => flight.slot == slot) == Int(table.has(slot))
+  }
 }

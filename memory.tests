@@ -14,7 +14,7 @@ fn Memory.evicted_by(edit self, now: Int) -> List<Page> {
 
 fn Memory.holds(self, page: Page) -> Bool { @has(@find(page)) }
 
-fn Memory.mark(edit self, page: Page) { _ = @visit(@find(page), page) }
+fn Memory.mark(edit self, page: Page) { _ = @visit(page, @find(page), page) }
 
 test "a page needs no frame until it arrives" {
   var memory = expecting(1, [10, 20, 30])

@@ -93,6 +93,13 @@ pub spec fn PageTable.is_same_except(self, before: PageTable, changed: Slot) -> 
     }
 }
 
+// Whether each of its pages is in the same slot of the other.
+pub spec fn PageTable.is_part_of(self, other: PageTable) -> Bool {
+  every slot: Slot {
+    if @has(slot) { other.has(slot) and @page_at(slot) == other.page_at(slot) }
+  }
+}
+
 // Whether the two differ only in their marks.
 pub spec fn PageTable.has_same_pages(self, other: PageTable) -> Bool {
   identical(@blocks, other.blocks)

@@ -5,7 +5,7 @@ pub module
 
 import ./block { Slot }
 import ./line { Line, Place }
-import ./link { Link, Trip }
+import ./link { Link }
 import ./memory { Memory, Visit }
 import ./page_table { Hint }
 import ./pages
@@ -87,6 +87,16 @@ pub type Pager {
   tasks: List<Task>,
   line: Line,  // Tasks take turns at the idle link, one page each.
 }
+  claim @memory.all_arrive_by(@link.last_arrival())
+
+  // A page that has been requested is on its way until the time that it was to arrive.
+  claim every method {
+    @link.now >= old @link.now and @memory.still_awaits(old @memory, @link.now)
+  }
+
+// So the link sends nothing that doesn't meet the conditions on `request`.
+claim never uses Link.queue_fault except [Pager.request]
+claim never uses Link.send_guess except [Pager.request]
 
 pub fn Pager.new(options: Options) -> Pager {
   Pager {
@@ -132,6 +142,9 @@ pub fn Pager.unmap(edit self, task: TaskId, region: Region) {
 pub inline fn Pager.touch(edit self, task: TaskId, page: Page, now: Time) -> Touch fails Refusal {
   claim succeeds == ((old self).has_mapped(task, page) and now >= old @link.now)
   claim if fails { identical(self, old self) }
+  claim if succeeds {
+    @link.now == now and @memory.is_ready_at(page, result.ready_at, now)
+  }
 
   if @tasks[task.index].predictor.expects(page) {
     @advance(now)
@@ -171,6 +184,9 @@ pub fn Pager.touch_watching(
 ) -> Touch fails Refusal {
   claim succeeds == ((old self).has_mapped(task, page) and now >= old @link.now)
   claim if fails { identical(self, old self) }
+  claim if succeeds {
+    @link.now == now and @memory.is_ready_at(page, result.ready_at, now)
+  }
 
   region = @tasks[task.index].regions.around(page) else fail :not_mapped(page)
   @advance_watching(now, watch)
@@ -182,6 +198,7 @@ pub fn Pager.advance_watching(edit self, now: Time, watch: fn(Event)) fails Refu
   claim Link.queue_fault never called  // A guess never takes a place in the faults' queue.
   claim fails == (now < old @link.now)
   claim if fails { identical(self, old self) }
+  claim @maps_same_as(old self) and if succeeds { @link.now == now }
 
   if now < @link.now { fail :time_went_back }
 
@@ -228,6 +245,7 @@ inline fn Pager.touch_now(
   watch: fn(Event),
 ) -> Touch {
   proved require task.index < @tasks.size and @tasks[task.index].regions.around(page) == region
+  claim @link.now == old @link.now and @memory.is_ready_at(page, result.ready_at, @link.now)
 
   var slot = @memory.find(page)
   if @memory.is_in_plan(slot) {
@@ -237,7 +255,7 @@ inline fn Pager.touch_now(
 
   @tasks[task.index].regions.remember(region)
   @tasks[task.index].report.touches += 1
-  Visit { ready_at, guesser } = @memory.visit(slot, @link.now) else {
+  Visit { ready_at, guesser } = @memory.visit(page, slot, @link.now) else {
     touch = @fetch(task, page, slot, watch)
     @learn(task, page, :absent, region)
     return touch
@@ -260,7 +278,7 @@ inline fn Pager.take_step(edit self, task: TaskId, page: Page) -> Bool {
   if not state.predictor.can_step(page) { return false }
 
   slot = @memory.find_near(page, edit state.last_step)
-  if not @memory.use_own_guess(slot, task.index, @link.now) { return false }
+  if not @memory.use_own_guess(page, slot, task.index, @link.now) { return false }
 
   state.report.touches += 1
   state.report.useful += 1
@@ -280,12 +298,12 @@ inline fn Pager.learn(edit self, task: TaskId, page: Page, found: Found, region:
 // Fetches an absent page for a real fault.
 inline fn Pager.fetch(edit self, task: TaskId, page: Page, slot: Slot, watch: fn(Event)) -> Touch {
   proved require @has_mapped(task, page)
-  proved require @memory.is_slot_of(slot, page) and not @memory.has(slot)
+  proved require slot == @memory.slot_of(page) and not @memory.has_page(page)
 
-  trip = @link.queue_fault()
-  watch(:fault(@request(task, page, slot, trip, is_guess: false)))
+  sent = @request(task, page, slot, is_guess: false)
+  watch(:fault(sent))
   @tasks[task.index].report.misses += 1
-  Touch { outcome: :miss, ready_at: trip.arrives_at }
+  Touch { outcome: :miss, ready_at: sent.arrives_at }
 }
 
 // Moves the clock to the next task's turn at the idle link. No guess is sent at `end` itself,
@@ -312,17 +330,14 @@ inline fn Pager.send_guess(edit self, task: TaskId, watch: fn(Event)) {
     @tasks[task.index].predictor.guess_candidate()
   }
 
-  trip = @link.send_guess()
-  watch(:guess(@request(task, page, slot, trip, is_guess: true)))
+  watch(:guess(@request(task, page, slot, is_guess: true)))
   @tasks[task.index].report.guesses += 1
   place = @line.rejoin(task.index, @tasks[task.index].predictor.has_room())
   @tasks[task.index].place = place
 }
 
 fn Pager.search_for_guess(edit self, task: TaskId) -> Page? {
-  claim if result is some(page) {
-    @has_mapped(task, page) and not @memory.has(@memory.find(page))
-  }
+  claim if result is some(page) { @has_mapped(task, page) and not @memory.has_page(page) }
 
   claim identical(@link, old @link) and @maps_same_as(old self)
 
@@ -331,17 +346,13 @@ fn Pager.search_for_guess(edit self, task: TaskId) -> Page? {
 }
 
 // Every fetch comes through here, for a real fault or a guess.
-inline fn Pager.request(
-  edit self,
-  task: TaskId,
-  page: Page,
-  slot: Slot,
-  trip: Trip,
-  is_guess: Bool,
-) -> Fetch {
+inline fn Pager.request(edit self, task: TaskId, page: Page, slot: Slot, is_guess: Bool) -> Fetch {
   proved require @has_mapped(task, page)
-  proved require @memory.is_slot_of(slot, page) and not @memory.has(slot)
+  proved require slot == @memory.slot_of(page) and not @memory.has_page(page)
+  proved require if is_guess { @link.idle_at() == @link.now }
+  claim @memory.arrival_of(page) == result.arrives_at > @link.now
 
+  trip = if is_guess { @link.send_guess() } else { @link.queue_fault() }
   @memory.add(page, slot, trip.arrives_at, if is_guess { task.index } else { none })
   Fetch { task, page, sent_at: trip.sent_at, arrives_at: trip.arrives_at }
 }
