@@ -31,15 +31,22 @@ pub type Memory {
   resident: Frames,
   wasted: List<Int> = [],  // How many of each task's guesses have been evicted untouched.
   planned: Size = 0,       // How many of the arriving pages the plan has room for.
+  // How many frames from the hand on are still in the plan.
+  window: ProofOnly<Int> = proof_only(0),
 }
   // Each page in the table has either one flight or one frame, and no other page has either.
   claim accounts_for(@table, @resident.slots(), @arriving.all())
   claim @resident.count() == @frame_count
     or @resident.count_ahead() == @resident.count() < @frame_count
+  claim if @resident.count() < @frame_count {
+    @planned <= @frame_count - @resident.count()
+  } else {
+    @planned == 0 or has_room(@table, @resident, @window, @planned)
+  }
 
 pub fn Memory.new(frame_count: FrameCount) -> Memory {
   claim every page: Page { not result.has_page(page) }
-  claim every time: Int { result.all_arrive_by(time) }
+  claim every time: Int { result.all_arrive_by(time) and not result.is_overdue(time) }
 
   Memory { frame_count, table: PageTable.new(), arriving: Flights.new(), resident: Frames.new() }
 }
@@ -83,8 +90,26 @@ pub spec fn Memory.still_awaits(self, before: Memory, now: Int) -> Bool {
   }
 }
 
+// Whether `receive` would have nothing to do.
+pub spec fn Memory.is_caught_up(self, now: Int) -> Bool {
+  every flight in @arriving.all() { flight.arrives_at > now }
+}
+
+// The frames that the evictions which have been put off will examine.
+pub spec fn Memory.due(self, now: Int) -> [Slot] {
+  evictions = @arriving.count_arrived(now) - (@frame_count - @resident.count())
+  @resident.slots()[..frames_for(@table, @resident.slots(), evictions)]
+}
+
+// Whether a slot is known to be as it would be if no eviction had been put off.
+pub spec fn Memory.is_up_to_date(self, slot: Slot, now: Int) -> Bool {
+  claim if result { not @due(now).has(slot) }
+
+  @is_caught_up(now) or (not @is_overdue(now) and not @table.has_mark(slot))
+}
+
 pub fn Memory.add_task(edit self) {
-  claim @has_same_pages(old self)
+  claim @has_same_pages(old self) and @planned == old @planned
 
   @wasted.push(0)
 }
@@ -116,8 +141,8 @@ pub inline fn Memory.is_in_plan(self, slot: Slot) -> Bool {
 
 // Touches a page, if it's here or on its way.
 pub inline fn Memory.visit(edit self, page: Page, slot: Slot, now: Int) -> Visit? {
-  proved require slot == @slot_of(page)
-  claim @has_same_pages(old self)
+  proved require slot == @slot_of(page) and @is_up_to_date(slot, now)
+  claim @has_same_pages(old self) and not @is_overdue(now)
   claim if result is some(found) {
     @is_ready_at(page, found.ready_at, now)
   } else {
@@ -128,12 +153,17 @@ pub inline fn Memory.visit(edit self, page: Page, slot: Slot, now: Int) -> Visit
   if status == absent { return none }
 
   ready_at = if @arriving.may_have(slot, now) { @arriving.ready_at(slot, now) } else { now }
-  if status == guessed { return Visit { ready_at, guesser: @table.take_guess(slot) } }
+  if status == guessed {
+    guesser = @table.take_guess(slot)
+    proof keeping_room(old @table, @table, @resident, @window, @planned, slot)
+    return Visit { ready_at, guesser }
+  }
 
   if ready_at == now {
     // The plan may have counted on this page's frame.
     if @is_in_plan(slot) and status == used and @planned > 0 { @planned -= 1 }
     @table.use_again(slot, status)
+    proof keeping_room(old @table, @table, @resident, @window, old @planned, slot)
   }
 
   Visit { ready_at, guesser: none }
@@ -141,17 +171,25 @@ pub inline fn Memory.visit(edit self, page: Page, slot: Slot, now: Int) -> Visit
 
 // Touches a page only if it's plainly a guess of this task's that has arrived.
 pub inline fn Memory.use_own_guess(edit self, page: Page, slot: Slot, task: u32, now: Int) -> Bool {
-  proved require slot == @slot_of(page)
-  claim @has_same_pages(old self)
+  proved require slot == @slot_of(page) and not @is_overdue(now)
+  claim @has_same_pages(old self) and not @is_overdue(now)
+  claim if result { (old self).is_up_to_date(slot, now) }
   claim if result { @is_ready_at(page, now, now) } else { identical(self, old self) }
 
   if @arriving.may_have(slot, now) or @is_in_plan(slot) { return false }
-  @table.status(slot) == guessed and @table.take_own_guess(slot, task)
+  if @table.status(slot) != guessed or not @table.take_own_guess(slot, task) { return false }
+
+  proof keeping_room(old @table, @table, @resident, @window, @planned, slot)
+  true
 }
 
 // Notes that an absent page is on its way. Pages have to be added in the order that they'll arrive.
 pub inline fn Memory.add(edit self, page: Page, found: Slot, arrives_at: Int, guesser: u32?) {
   proved require found == @slot_of(page) and not @has_page(page) and @all_arrive_by(arrives_at)
+  claim every now: Int {
+    if now < arrives_at { @is_overdue(now) == (old self).is_overdue(now) }
+  }
+
   claim @arrival_of(page) == arrives_at and @all_arrive_by(arrives_at)
   claim every other: Page {
     other == page
@@ -159,7 +197,9 @@ pub inline fn Memory.add(edit self, page: Page, found: Slot, arrives_at: Int, gu
         and @arrival_of(other) == (old self).arrival_of(other))
   }
 
-  @arriving.push(Flight { slot: @table.add(page, found, guesser), arrives_at })
+  slot = @table.add(page, found, guesser)
+  proof keeping_room(old @table, @table, @resident, @window, @planned, slot)
+  @arriving.push(Flight { slot, arrives_at })
 }
 
 // Gives a frame to each page that has arrived by now. Looking up an evicted page is slow, so that's
@@ -174,7 +214,7 @@ pub inline fn Memory.receive(edit self, now: Int, is_watched: Bool, evicted: fn(
     if (old self).all_arrive_by(time) { @all_arrive_by(time) }
   }
 
-  claim not @is_overdue(now)
+  claim @is_caught_up(now)
 
   count = @arriving.count_arrived(now)
   if count == 0 { return }
@@ -184,6 +224,9 @@ pub inline fn Memory.receive(edit self, now: Int, is_watched: Bool, evicted: fn(
   for at in 0..free {
     invariant accounts_for(@table, @resident.slots(), @arriving.all()[at..])
     invariant @resident.count() == (old @resident).count() + at
+    invariant at > 0
+      or @resident.slots() == (old @resident).slots()
+        and @resident.count_ahead() == (old @resident).count_ahead()
     invariant free == 0 or @resident.count_ahead() == @resident.count()
     invariant every slot: Slot {
       if @table.has(slot) { @resident.can_hold(slot) }
@@ -194,7 +237,7 @@ pub inline fn Memory.receive(edit self, now: Int, is_watched: Bool, evicted: fn(
   }
 
   if free < count {
-    sweep(
+    passed = sweep(
       edit @table,
       edit @resident,
       edit @wasted,
@@ -203,6 +246,12 @@ pub inline fn Memory.receive(edit self, now: Int, is_watched: Bool, evicted: fn(
       is_watched,
       evicted,
     )
+
+    proof if count <= @planned {
+      using_room(old @table, old @resident, @table, @resident, @window, @planned, count, passed)
+    }
+
+    @window = proof_only(if count <= @planned { @window - passed } else { 0 })
   }
 
   prove accounts_for(@table, @resident.slots(), @arriving.all()[count..])
@@ -217,8 +266,9 @@ pub inline fn Memory.receive(edit self, now: Int, is_watched: Bool, evicted: fn(
     }
   }
 
-  prove @still_awaits(old self, now)
-  if count <= @planned { @planned -= count } else { @plan() }
+  is_plan_spent = count > @planned
+  @planned = max(@planned - count, 0)
+  if is_plan_spent { @plan() }
 }
 
 // How many of a task's guesses have been evicted untouched, apart from those that are put off.
@@ -227,9 +277,19 @@ pub fn Memory.waste_of(self, task: u32) -> Int { @wasted[task] }
 // Counts the untouched guesses that `receive` would evict, of one task or of all. It can't be
 // overdue.
 pub fn Memory.foresee_waste(self, now: Int, task: u32?) -> Int {
+  if @is_overdue(now) {
+    panic("the pager catches up before each of its calls returns")
+  }
+
   var evictions = @arriving.count_arrived(now) - (@frame_count - @resident.count())
   var distance = 0, waste = 0
+  spec needed = evictions
   while evictions > 0 {
+    invariant 0 <= waste <= distance <= @due(now).size
+    invariant evictions == needed - room_in(@table, @resident.slots()[..distance])
+    decreases @resident.count() - distance
+
+    proof passing_a_frame(@table, @resident.slots(), @arriving.all(), distance)
     slot = @resident.ahead(distance)
     status = @table.status(slot)
     if status == guessed and (task is none or task == @table.guesser(slot)) { waste += 1 }
@@ -256,6 +316,8 @@ simd fn Memory.plan(edit self) {
   @resident.preload(plan_frames)
   for distance in 0..window {
     invariant @table.has_same_pages(old @table)
+      and 0 <= room <= room_in(old @table, @resident.slots()[..distance])
+    invariant every at in 0..distance { @table.has_mark(@resident.slots()[at]) }
 
     slot = @resident.ahead(distance)
     @table.mark(slot)
@@ -266,14 +328,18 @@ simd fn Memory.plan(edit self) {
   if 2 * room < plan_frames {
     room = 0
     for distance in 0..window {
+      invariant room == room_in(old @table, @resident.slots()[..distance])
+
       room += Int(@table.status(@resident.ahead(distance)) != used_again)
     }
   }
 
   @planned = room
+  @window = proof_only(window)
 }
 
-// Evicts a page for each of the first `count` flights, which takes its frame.
+// Evicts a page for each of the first `count` flights, which takes its frame. Returns how many
+// frames the hand passed, unless it had to go right round.
 inline fn sweep(
   edit table: PageTable,
   edit resident: Frames,
@@ -282,7 +348,7 @@ inline fn sweep(
   count: Size,
   is_watched: Bool,
   evicted: fn(Page),
-) {
+) -> ProofOnly<Int> {
   proved require count <= flights.size
     and resident.count() > 0
     and accounts_for(table, resident.slots(), flights)
@@ -293,9 +359,16 @@ inline fn sweep(
   claim accounts_for(table, resident.slots(), flights[count..])
     and resident.count() == (old resident).count()
   claim table.is_part_of(old table)
+  claim if count <= room_in(old table, (old resident).slots()) {
+    result == frames_for(old table, (old resident).slots(), count)
+      and has_passed(old table, old resident, table, resident, result)
+  }
 
   var placed = 0
   spec var spared = 0
+  spec var passed = 0
+  spec is_one_round = count <= room_in(table, resident.slots())
+  spec frames = resident.slots()
   while placed < count {
     invariant 0 <= placed <= count and accounts_for(table, resident.slots(), flights[placed..])
     invariant resident.count() == (old resident).count() and table.is_part_of(old table)
@@ -309,11 +382,19 @@ inline fn sweep(
         table.status_at(resident.slots()[at]) == used
       }
 
+    invariant if is_one_round {
+      0 <= passed <= frames_for(old table, frames, count)
+        and placed == room_in(old table, frames[..passed])
+        and has_passed(old table, old resident, table, resident, passed)
+    }
+
     decreases (count - placed, resident.count() - spared)
 
     proof first_frame(table, resident.slots(), flights[placed..])
     proof first_flight(table, resident.slots(), flights[placed..])
     slot = resident.ahead(0)
+    proof if is_one_round { passing_a_frame(old table, frames, flights, passed) }
+    spec passed += 1
     status = table.status(slot)
     if status == used_again {
       table.spend_second_chance(slot)
@@ -329,10 +410,36 @@ inline fn sweep(
     placed += 1
     spec spared = 0
   }
+
+  proof_only(if is_one_round { passed } else { 0 })
 }
 
 spec fn accounts_for(table: PageTable, frames: [Slot], flights: [Flight]) -> Bool {
   every slot: Slot {
     frames.count_of(slot) + flights.count(flight => flight.slot == slot) == Int(table.has(slot))
   }
+}
+
+// How many of these frames would give way when the hand came to them.
+spec fn room_in(table: PageTable, frames: [Slot]) -> Int {
+  frames.count(slot => table.status_at(slot) != used_again)
+}
+
+// Whether the next `window` frames are all marked, and are enough for this many evictions.
+spec fn has_room(table: PageTable, resident: Frames, window: Int, evictions: Int) -> Bool {
+  0 <= window <= resident.count_ahead()
+    and evictions <= room_in(table, resident.slots()[..window])
+    and every at in 0..window { table.has_mark(resident.slots()[at]) }
+}
+
+// How many frames the hand has to pass for this many evictions, if one round is enough.
+spec fn frames_for(table: PageTable, frames: [Slot], evictions: Int) -> Int {
+  opaque
+
+  claim 0 <= result <= frames.size
+  claim result == frames.size or room_in(table, frames[..result]) >= evictions
+  claim every end in 0..result { room_in(table, frames[..end]) < evictions }
+
+  range_list(0, frames.size).find_where(end => room_in(table, frames[..end]) >= evictions)
+    else frames.size
 }

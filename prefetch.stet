@@ -94,11 +94,18 @@ pub type Pager {
     @link.now >= old @link.now and @memory.still_awaits(old @memory, @link.now)
   }
 
+  // Between calls, the plan has room for every eviction that's put off. Reports depend on that.
+  claim every pub method {
+    if not (old @memory).is_overdue(old @link.now) { not @memory.is_overdue(@link.now) }
+  }
+
 // So the link sends nothing that doesn't meet the conditions on `request`.
 claim never uses Link.queue_fault except [Pager.request]
 claim never uses Link.send_guess except [Pager.request]
 
 pub fn Pager.new(options: Options) -> Pager {
+  claim not result.memory.is_overdue(result.link.now)
+
   Pager {
     link: Link.new(options.transfer, options.latency),
     memory: Memory.new(options.frames),
@@ -162,7 +169,7 @@ pub inline fn Pager.advance(edit self, now: Time) fails Refusal {
   claim Link.queue_fault never called  // A guess never takes a place in the faults' queue.
   claim fails == (now < old @link.now)
   claim if fails { identical(self, old self) }
-  claim @maps_same_as(old self) and if succeeds { @link.now == now }
+  claim @maps_same_as(old self) and if succeeds { @link.now == now and not @memory.is_overdue(now) }
 
   if now < @link.now { fail :time_went_back }
 
@@ -198,7 +205,7 @@ pub fn Pager.advance_watching(edit self, now: Time, watch: fn(Event)) fails Refu
   claim Link.queue_fault never called  // A guess never takes a place in the faults' queue.
   claim fails == (now < old @link.now)
   claim if fails { identical(self, old self) }
-  claim @maps_same_as(old self) and if succeeds { @link.now == now }
+  claim @maps_same_as(old self) and if succeeds { @link.now == now and not @memory.is_overdue(now) }
 
   if now < @link.now { fail :time_went_back }
 
@@ -245,6 +252,8 @@ inline fn Pager.touch_now(
   watch: fn(Event),
 ) -> Touch {
   proved require task.index < @tasks.size and @tasks[task.index].regions.around(page) == region
+  proved require not @memory.is_overdue(@link.now)
+  claim not @memory.is_overdue(@link.now)
   claim @link.now == old @link.now and @memory.is_ready_at(page, result.ready_at, @link.now)
 
   var slot = @memory.find(page)
@@ -274,6 +283,8 @@ inline fn Pager.touch_now(
 // The short way through `touch_now`, for a steady scan that comes to one of its own guesses.
 // Returns false, with nothing touched, if it isn't that simple.
 inline fn Pager.take_step(edit self, task: TaskId, page: Page) -> Bool {
+  proved require not @memory.is_overdue(@link.now)
+
   edit state = @tasks[task.index]
   if not state.predictor.can_step(page) { return false }
 
@@ -299,6 +310,8 @@ inline fn Pager.learn(edit self, task: TaskId, page: Page, found: Found, region:
 inline fn Pager.fetch(edit self, task: TaskId, page: Page, slot: Slot, watch: fn(Event)) -> Touch {
   proved require @has_mapped(task, page)
   proved require slot == @memory.slot_of(page) and not @memory.has_page(page)
+  claim @link.now == old @link.now and @memory.is_ready_at(page, result.ready_at, @link.now)
+  claim @memory.is_overdue(@link.now) == (old @memory).is_overdue(@link.now)
 
   sent = @request(task, page, slot, is_guess: false)
   watch(:fault(sent))
@@ -350,7 +363,8 @@ inline fn Pager.request(edit self, task: TaskId, page: Page, slot: Slot, is_gues
   proved require @has_mapped(task, page)
   proved require slot == @memory.slot_of(page) and not @memory.has_page(page)
   proved require if is_guess { @link.idle_at() == @link.now }
-  claim @memory.arrival_of(page) == result.arrives_at > @link.now
+  claim @memory.arrival_of(page) == result.arrives_at > @link.now == old @link.now
+  claim @memory.is_overdue(@link.now) == (old @memory).is_overdue(@link.now)
 
   trip = if is_guess { @link.send_guess() } else { @link.queue_fault() }
   @memory.add(page, slot, trip.arrives_at, if is_guess { task.index } else { none })
@@ -359,6 +373,7 @@ inline fn Pager.request(edit self, task: TaskId, page: Page, slot: Slot, is_gues
 
 // Carries out the evictions that have been put off.
 simd fn Pager.catch_up(edit self) {
+  claim @memory.is_caught_up(@link.now)
   claim identical(@link, old @link) and @maps_same_as(old self)
 
   @memory.receive(@link.now, false, _ => {})
