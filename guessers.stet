@@ -31,7 +31,26 @@ pub type Guessers {
   }
 
 pub spec fn count_for(guesses: Guesses, task: Int) -> Int {
+  opaque
+
+  claim result >= 0 and if guesses.is_empty() { result == 0 }
+
   guesses.entry_list().count(entry => entry.value == task)
+}
+
+pub proof fn counting_a_new_guess(guesses: Guesses, slot: Slot, guesser: u32) {
+  require not guesses.has(slot)
+  claim every task: u32 {
+    count_for(guesses.with_entry(slot, guesser), task)
+      == count_for(guesses, task) + Int(guesser == task)
+  }
+}
+
+pub proof fn counting_a_taken_guess(guesses: Guesses, slot: Slot) {
+  claim every task: u32 {
+    count_for(guesses.without(slot), task)
+      == count_for(guesses, task) - Int(guesses.get(slot) == task)
+  }
 }
 
 pub fn Guessers.new() -> Guessers {

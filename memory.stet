@@ -13,6 +13,7 @@ part proofs/memory
 import ./block { Slot, absent, guessed, used, used_again }
 import ./flights { Flight, Flights }
 import ./frames { Frames }
+import ./guessers { Guesses, count_for, counting_a_new_guess, counting_a_taken_guess }
 import ./page_table { Hint, PageTable }
 import ./pages { Page }
 
@@ -43,8 +44,10 @@ pub type Memory {
   } else {
     @planned == 0 or has_room(@table, @resident, @window, @planned)
   }
+  claim are_for_tasks(@table.guesses(), @wasted.size)
 
 pub fn Memory.new(frame_count: FrameCount) -> Memory {
+  claim result.task_count() == 0
   claim every page: Page { not result.has_page(page) }
   claim every time: Int { result.all_arrive_by(time) and not result.is_overdue(time) }
 
@@ -108,7 +111,33 @@ pub spec fn Memory.is_up_to_date(self, slot: Slot, now: Int) -> Bool {
   @is_caught_up(now) or (not @is_overdue(now) and not @table.has_mark(slot))
 }
 
+pub spec fn Memory.task_count(self) -> Int { @wasted.size }
+
+// Returns the task that a page was guessed for, if it's still untouched.
+pub spec fn Memory.guesser_of(self, page: Page) -> u32? { @table.guesses().get(@slot_of(page)) }
+
+// How many of a task's guesses no touch has come to, whether or not they've been evicted.
+pub spec fn Memory.unused_by(self, task: Int) -> Int {
+  (@wasted.get(task) else 0) + count_for(@table.guesses(), task)
+}
+
+// Whether one of this task's guesses has been touched since `before`, and no other task's has.
+pub spec fn Memory.has_used_guess(self, before: Memory, guesser: u32?) -> Bool {
+  @task_count() == before.task_count()
+    and (if guesser is some(task) { task < @task_count() } else { true })
+    and every task: u32 {
+      @unused_by(task) == before.unused_by(task) - Int(guesser == task)
+    }
+}
+
+// How many of a task's guesses will still be here or on their way once no eviction is put off.
+pub spec fn Memory.pending_for(self, task: u32, now: Int) -> Int {
+  count_for(without_all(@table.guesses(), @due(now)), task)
+}
+
 pub fn Memory.add_task(edit self) {
+  claim @task_count() == (old self).task_count() + 1 and @unused_by((old self).task_count()) == 0
+  claim every task in 0..(old self).task_count() { @unused_by(task) == (old self).unused_by(task) }
   claim @has_same_pages(old self) and @planned == old @planned
 
   @wasted.push(0)
@@ -143,6 +172,8 @@ pub inline fn Memory.is_in_plan(self, slot: Slot) -> Bool {
 pub inline fn Memory.visit(edit self, page: Page, slot: Slot, now: Int) -> Visit? {
   proved require slot == @slot_of(page) and @is_up_to_date(slot, now)
   claim @has_same_pages(old self) and not @is_overdue(now)
+  claim @has_used_guess(old self, (old self).guesser_of(page)) and @guesser_of(page) is none
+  claim if result is some(found) { found.guesser == (old self).guesser_of(page) }
   claim if result is some(found) {
     @is_ready_at(page, found.ready_at, now)
   } else {
@@ -154,6 +185,7 @@ pub inline fn Memory.visit(edit self, page: Page, slot: Slot, now: Int) -> Visit
 
   ready_at = if @arriving.may_have(slot, now) { @arriving.ready_at(slot, now) } else { now }
   if status == guessed {
+    proof counting_a_taken_guess(@table.guesses(), slot)
     guesser = @table.take_guess(slot)
     proof keeping_room(old @table, @table, @resident, @window, @planned, slot)
     return Visit { ready_at, guesser }
@@ -173,19 +205,33 @@ pub inline fn Memory.visit(edit self, page: Page, slot: Slot, now: Int) -> Visit
 pub inline fn Memory.use_own_guess(edit self, page: Page, slot: Slot, task: u32, now: Int) -> Bool {
   proved require slot == @slot_of(page) and not @is_overdue(now)
   claim @has_same_pages(old self) and not @is_overdue(now)
-  claim if result { (old self).is_up_to_date(slot, now) }
+  claim if result {
+    (old self).is_up_to_date(slot, now) and (old self).guesser_of(page) == task
+  }
+
+  claim if result {
+    @has_used_guess(old self, task) and @guesser_of(page) is none
+  }
+
   claim if result { @is_ready_at(page, now, now) } else { identical(self, old self) }
 
   if @arriving.may_have(slot, now) or @is_in_plan(slot) { return false }
   if @table.status(slot) != guessed or not @table.take_own_guess(slot, task) { return false }
 
   proof keeping_room(old @table, @table, @resident, @window, @planned, slot)
+  proof counting_a_taken_guess((old @table).guesses(), slot)
   true
 }
 
 // Notes that an absent page is on its way. Pages have to be added in the order that they'll arrive.
 pub inline fn Memory.add(edit self, page: Page, found: Slot, arrives_at: Int, guesser: u32?) {
   proved require found == @slot_of(page) and not @has_page(page) and @all_arrive_by(arrives_at)
+  proved require if guesser is some(task) { task < @task_count() }
+  claim @guesser_of(page) == guesser and @task_count() == (old self).task_count()
+  claim every task: u32 {
+    @unused_by(task) == (old self).unused_by(task) + Int(guesser == task)
+  }
+
   claim every now: Int {
     if now < arrives_at { @is_overdue(now) == (old self).is_overdue(now) }
   }
@@ -199,6 +245,7 @@ pub inline fn Memory.add(edit self, page: Page, found: Slot, arrives_at: Int, gu
 
   slot = @table.add(page, found, guesser)
   proof keeping_room(old @table, @table, @resident, @window, @planned, slot)
+  proof if guesser is some(task) { counting_a_new_guess((old @table).guesses(), slot, task) }
   @arriving.push(Flight { slot, arrives_at })
 }
 
@@ -214,9 +261,25 @@ pub inline fn Memory.receive(edit self, now: Int, is_watched: Bool, evicted: fn(
     if (old self).all_arrive_by(time) { @all_arrive_by(time) }
   }
 
-  claim @is_caught_up(now)
+  claim @is_caught_up(now) and @has_used_guess(old self, none)
+
+  // If the evictions could be put off, they do just what was foreseen.
+  claim if not (old self).is_overdue(now) {
+    every task in 0..@wasted.size {
+      @wasted[task]
+        == (old @wasted)[task] + waste_in((old @table).guesses(), (old self).due(now), task)
+    }
+  }
+
+  claim if not (old self).is_overdue(now) {
+    every slot: Slot {
+      if (old @table).has(slot) { @table.has(slot) or (old self).due(now).has(slot) }
+    }
+  }
 
   count = @arriving.count_arrived(now)
+  spec due = @due(now)
+  prove if count <= @frame_count - @resident.count() { due.is_empty() }
   if count == 0 { return }
 
   @resident.allow_blocks(@table.block_count())
@@ -251,10 +314,18 @@ pub inline fn Memory.receive(edit self, now: Int, is_watched: Bool, evicted: fn(
       using_room(old @table, old @resident, @table, @resident, @window, @planned, count, passed)
     }
 
+    prove if count <= @planned {
+      free == 0
+        and due == (old @resident).slots()[..passed]
+        and has_swept(due, old @table, old @wasted, @table, @wasted)
+    }
+
     @window = proof_only(if count <= @planned { @window - passed } else { 0 })
   }
 
   prove accounts_for(@table, @resident.slots(), @arriving.all()[count..])
+  prove if count <= @planned { has_swept(due, old @table, old @wasted, @table, @wasted) }
+  prove (old self).is_overdue(now) == (count > @planned)
   @arriving.remove_first(count)
   prove @table.is_part_of(old @table)
   prove every at in 0..(old @arriving).all().size {
@@ -272,11 +343,24 @@ pub inline fn Memory.receive(edit self, now: Int, is_watched: Bool, evicted: fn(
 }
 
 // How many of a task's guesses have been evicted untouched, apart from those that are put off.
-pub fn Memory.waste_of(self, task: u32) -> Int { @wasted[task] }
+pub fn Memory.waste_of(self, task: u32) -> Int {
+  proved require task < @task_count()
+
+  @wasted[task]
+}
 
 // Counts the untouched guesses that `receive` would evict, of one task or of all. It can't be
 // overdue.
 pub fn Memory.foresee_waste(self, now: Int, task: u32?) -> Int {
+  claim if task is some(guesser) and guesser < @task_count() {
+    result == waste_in(@table.guesses(), @due(now), guesser)
+      and @waste_of(guesser) + result + @pending_for(guesser, now) == @unused_by(guesser)
+  }
+
+  claim if task is none {
+    result == @due(now).count(slot => @table.guesses().has(slot))
+  }
+
   if @is_overdue(now) {
     panic("the pager catches up before each of its calls returns")
   }
@@ -287,6 +371,12 @@ pub fn Memory.foresee_waste(self, now: Int, task: u32?) -> Int {
   while evictions > 0 {
     invariant 0 <= waste <= distance <= @due(now).size
     invariant evictions == needed - room_in(@table, @resident.slots()[..distance])
+    invariant if task is some(guesser) {
+      waste == waste_in(@table.guesses(), @resident.slots()[..distance], guesser)
+    } else {
+      waste == @resident.slots()[..distance].count(slot => @table.guesses().has(slot))
+    }
+
     decreases @resident.count() - distance
 
     proof passing_a_frame(@table, @resident.slots(), @arriving.all(), distance)
@@ -297,11 +387,16 @@ pub fn Memory.foresee_waste(self, now: Int, task: u32?) -> Int {
     distance += 1
   }
 
+  prove distance == @due(now).size
+  proof if task is some(guesser) {
+    evicting_guesses(@table, @resident.slots(), @arriving.all(), distance, guesser)
+  }
+
   waste
 }
 
 simd fn Memory.plan(edit self) {
-  claim @has_same_pages(old self)
+  claim @has_same_pages(old self) and @table.has_same_pages(old @table)
 
   @table.clear_marks()
   if @resident.count() < @frame_count {
@@ -352,6 +447,7 @@ inline fn sweep(
   proved require count <= flights.size
     and resident.count() > 0
     and accounts_for(table, resident.slots(), flights)
+  proved require are_for_tasks(table.guesses(), wasted.size)
   proved require every slot: Slot {
     if table.has(slot) { resident.can_hold(slot) }
   }
@@ -359,9 +455,11 @@ inline fn sweep(
   claim accounts_for(table, resident.slots(), flights[count..])
     and resident.count() == (old resident).count()
   claim table.is_part_of(old table)
+  claim has_counted(table.guesses(), wasted, (old table).guesses(), old wasted)
   claim if count <= room_in(old table, (old resident).slots()) {
     result == frames_for(old table, (old resident).slots(), count)
       and has_passed(old table, old resident, table, resident, result)
+      and has_swept((old resident).slots()[..result], old table, old wasted, table, wasted)
   }
 
   var placed = 0
@@ -372,6 +470,7 @@ inline fn sweep(
   while placed < count {
     invariant 0 <= placed <= count and accounts_for(table, resident.slots(), flights[placed..])
     invariant resident.count() == (old resident).count() and table.is_part_of(old table)
+    invariant has_counted(table.guesses(), wasted, (old table).guesses(), old wasted)
     invariant every slot: Slot {
       if table.has(slot) { resident.can_hold(slot) }
     }
@@ -386,6 +485,7 @@ inline fn sweep(
       0 <= passed <= frames_for(old table, frames, count)
         and placed == room_in(old table, frames[..passed])
         and has_passed(old table, old resident, table, resident, passed)
+        and has_swept(frames[..passed], old table, old wasted, table, wasted)
     }
 
     decreases (count - placed, resident.count() - spared)
@@ -403,6 +503,7 @@ inline fn sweep(
       continue
     }
 
+    proof counting_a_taken_guess(table.guesses(), slot)
     if status == guessed { wasted[table.take_guess(slot)] += 1 }
     if is_watched { evicted(table.page(slot)) }
     table.remove(slot)
@@ -442,4 +543,20 @@ spec fn frames_for(table: PageTable, frames: [Slot], evictions: Int) -> Int {
 
   range_list(0, frames.size).find_where(end => room_in(table, frames[..end]) >= evictions)
     else frames.size
+}
+
+spec fn are_for_tasks(guesses: Guesses, task_count: Int) -> Bool {
+  every slot: Slot {
+    if guesses.get(slot) is some(task) { task < task_count }
+  }
+}
+
+// How many of these frames hold one of a task's guesses.
+spec fn waste_in(guesses: Guesses, frames: [Slot], task: Int) -> Int {
+  frames.count(slot => guesses.get(slot) is some(guesser) and guesser == task)
+}
+
+spec fn without_all(guesses: Guesses, frames: [Slot]) -> Guesses {
+  last = frames.last() else return guesses
+  without_all(guesses, frames[..frames.size - 1]).without(last)
 }

@@ -88,6 +88,13 @@ pub type Pager {
   line: Line,  // Tasks take turns at the idle link, one page each.
 }
   claim @memory.all_arrive_by(@link.last_arrival())
+  claim @tasks.size == @memory.task_count() <= 1 << 32
+
+  // Each guess has been counted as useful or as late, or else no touch has come to it.
+  claim every index in 0..@tasks.size {
+    counts = @tasks[index].report
+    counts.guesses == counts.useful + counts.late + @memory.unused_by(index)
+  }
 
   // A page that has been requested is on its way until the time that it was to arrive.
   claim every method {
@@ -117,9 +124,10 @@ pub fn Pager.new(options: Options) -> Pager {
 
 // Adds a task, with nothing mapped.
 pub fn Pager.add_task(edit self) -> TaskId {
+  index = u32.of(@tasks.size) else panic("the pager has no task ids left")
   @tasks.push(Task { regions: Regions.new(), predictor: Predictor.new(@max_reach) })
   @memory.add_task()
-  TaskId { index: u32(@tasks.size - 1) }
+  TaskId { index }
 }
 
 // Lets a task touch these pages. Tasks that map the same page share it.
@@ -221,6 +229,10 @@ pub fn Pager.advance_watching(edit self, now: Time, watch: fn(Event)) fails Refu
 }
 
 pub fn Pager.task_report(self, task: TaskId) -> Report {
+  // What's pending is counted here from the pages themselves, and not by subtraction.
+  claim result.pending() == @memory.pending_for(task.index, @link.now)
+
+  @check_id(task)
   wasted = @memory.waste_of(task.index) + @memory.foresee_waste(@link.now, task.index)
   Report { ..@tasks[task.index].report, wasted }
 }
@@ -242,6 +254,10 @@ pub spec fn Pager.has_mapped(self, task: TaskId, page: Page) -> Bool {
 spec fn Pager.maps_same_as(self, other: Pager) -> Bool {
   @tasks.size == other.tasks.size
     and every i in 0..@tasks.size { identical(@tasks[i].regions, other.tasks[i].regions) }
+}
+
+inline fn Pager.check_id(self, task: TaskId) {
+  if task.index >= @tasks.size { panic("the task's id came from another pager") }
 }
 
 inline fn Pager.touch_now(
@@ -273,10 +289,13 @@ inline fn Pager.touch_now(
   is_here = ready_at == @link.now
   if guesser is none and is_here { return Touch { outcome: :hit, ready_at } }
 
+  if guesser is some(index) {
+    edit counts = @tasks[index].report
+    if is_here { counts.useful += 1 } else { counts.late += 1 }
+  }
+
   @learn(task, page, if is_here { :here } else { :on_its_way }, region)
-  index = guesser else return Touch { outcome: :shared_wait, ready_at }
-  edit counts = @tasks[index].report
-  if is_here { counts.useful += 1 } else { counts.late += 1 }
+  if guesser is none { return Touch { outcome: :shared_wait, ready_at } }
   Touch { outcome: if is_here { :useful_guess } else { :late_guess }, ready_at }
 }
 
@@ -315,7 +334,6 @@ inline fn Pager.fetch(edit self, task: TaskId, page: Page, slot: Slot, watch: fn
 
   sent = @request(task, page, slot, is_guess: false)
   watch(:fault(sent))
-  @tasks[task.index].report.misses += 1
   Touch { outcome: :miss, ready_at: sent.arrives_at }
 }
 
@@ -344,7 +362,6 @@ inline fn Pager.send_guess(edit self, task: TaskId, watch: fn(Event)) {
   }
 
   watch(:guess(@request(task, page, slot, is_guess: true)))
-  @tasks[task.index].report.guesses += 1
   place = @line.rejoin(task.index, @tasks[task.index].predictor.has_room())
   @tasks[task.index].place = place
 }
@@ -368,6 +385,8 @@ inline fn Pager.request(edit self, task: TaskId, page: Page, slot: Slot, is_gues
 
   trip = if is_guess { @link.send_guess() } else { @link.queue_fault() }
   @memory.add(page, slot, trip.arrives_at, if is_guess { task.index } else { none })
+  edit counts = @tasks[task.index].report
+  if is_guess { counts.guesses += 1 } else { counts.misses += 1 }
   Fetch { task, page, sent_at: trip.sent_at, arrives_at: trip.arrives_at }
 }
 

@@ -33,6 +33,7 @@ spec fn has_passed(
       slot = resident.slots()[at]
       turned.slots()[at - passed] == slot
         and after.status_at(slot) == table.status_at(slot)
+        and after.guesses().get(slot) == table.guesses().get(slot)
         and after.has_mark(slot) == table.has_mark(slot)
     }
 }
@@ -114,4 +115,57 @@ proof fn using_room(
   prove room_in(after, frames[passed..window]) == room_in(table, frames[passed..window])
   prove room_in(table, frames[..window])
     == room_in(table, frames[..passed]) + room_in(table, frames[passed..window])
+}
+
+// Whether each guess that has gone has been counted as its task's waste.
+spec fn has_counted(
+  guesses: Guesses,
+  wasted: [Int],
+  guesses_before: Guesses,
+  wasted_before: [Int],
+) -> Bool {
+  wasted.size == wasted_before.size and are_for_tasks(guesses, wasted.size) and every task: u32 {
+    (wasted.get(task) else 0) + count_for(guesses, task)
+      == (wasted_before.get(task) else 0) + count_for(guesses_before, task)
+  }
+}
+
+// Whether no page has gone from outside these frames, and just the guesses in them were wasted.
+spec fn has_swept(
+  frames: [Slot],
+  table: PageTable,
+  wasted: [Int],
+  after: PageTable,
+  wasted_after: [Int],
+) -> Bool {
+  wasted_after.size == wasted.size
+    and (every slot: Slot {
+      if table.has(slot) { after.has(slot) or frames.has(slot) }
+    })
+    and every task in 0..wasted.size {
+      wasted_after[task] == wasted[task] + waste_in(table.guesses(), frames, task)
+    }
+}
+
+// No guess is in two frames, so none is counted twice.
+proof fn evicting_guesses(
+  table: PageTable,
+  frames: [Slot],
+  flights: [Flight],
+  end: Int,
+  task: u32,
+) {
+  require 0 <= end <= frames.size, accounts_for(table, frames, flights)
+
+  spec left = without_all(table.guesses(), frames[..end])
+  claim count_for(left, task)
+    == count_for(table.guesses(), task) - waste_in(table.guesses(), frames[..end], task)
+  claim every at in end..frames.size { left.get(frames[at]) == table.guesses().get(frames[at]) }
+
+  if end > 0 {
+    evicting_guesses(table, frames, flights, end - 1, task)
+    passing_a_frame(table, frames, flights, end - 1)
+    counting_a_taken_guess(without_all(table.guesses(), frames[..end - 1]), frames[end - 1])
+    prove frames[..end][..end - 1] == frames[..end - 1]
+  }
 }
