@@ -38,6 +38,13 @@ pub spec fn Predictor.may_guess(self, page: Int) -> Bool {
   @run is some(run) and run.region.first <= page < run.region.end
 }
 
+// Returns how many strides past the task a page is, if it has been considered as a guess.
+spec fn Predictor.strides_to_guess(self, page: Page) -> Int? {
+  run = try @run
+  strides = (page - run.position) / run.stride
+  if (page - run.position) % run.stride == 0 and 1 <= strides <= run.ahead { strides } else { none }
+}
+
 // A stretch of faults along one stride, and the guesses ahead of it.
 type Run {
   stride: Gap,
@@ -85,6 +92,49 @@ pub fn Predictor.fault(edit self, page: Page, found: Found, region: Region) {
     if @may_guess(other) {
       (old self).may_guess(other) or region.first <= other < region.end
     }
+  }
+
+  spec pages = old @reach.pages
+  spec strides = (old self).strides_to_guess(page)
+  spec is_a_gap = old @last_fault is some(last) and last != page
+  spec stride = (old @run)?.stride
+
+  // The reach widens by at most a page, and only for a guess that was used or for a trial.
+  claim @reach.pages <= pages + Int(pages == 0 or (strides is not none and found != :absent))
+
+  // If the task comes to its next guess, the reach goes by where that guess was.
+  claim if is_a_gap and @trend()?.stride == stride and strides == 1 {
+    match found {
+      :here => @reach.has_earned(old @reach, pages)
+      :on_its_way => @reach.pages == min(pages + 1, @reach.limit)
+      :absent => @reach.pages == pages / 2
+    }
+  }
+
+  // It's halved if the task skips a guess, though the one that it came to may add a page first.
+  claim if is_a_gap
+      and old @run is some(run)
+      and strides is some(count)
+      and run.unused - 1 > run.ahead - count {
+    @reach.pages <= (pages + 1) / 2
+  }
+
+  // It's halved if the run moves on or ends, and leaves its guesses behind.
+  claim if old @run is some(run)
+      and run.unused > 0
+      and strides is none
+      and @run?.position != run.position {
+    @reach.pages <= pages / 2
+  }
+
+  // A reach of zero earns its trial by eight faults along the stride.
+  claim if pages == 0
+      and is_a_gap
+      and @trend()?.stride == stride
+      and old @run is some(run)
+      and run.ahead == 0
+      and page == run.position + run.stride {
+    @reach.has_earned(old @reach, 8)
   }
 
   previous = replace(edit @last_fault, page) else return
@@ -137,6 +187,7 @@ internal inline fn Predictor.step(edit self, page: Page) {
   claim old @last_fault is some(last)
     and @history.recent() == [page - last] + (old @history).recent()[..31]
   claim every other: Page { @may_guess(other) == (old self).may_guess(other) }
+  claim @reach.has_earned(old @reach, old @reach.pages)
 
   edit run = @run else panic("the caller has seen that there's a run")
   @history.repeat()
@@ -214,6 +265,7 @@ internal inline fn Predictor.guess_candidate(edit self) {
 // Call this when the task unmaps pages. If they're in the run's region, guessing stops until the
 // next fault along the stride says what's left of it.
 pub fn Predictor.unmap(edit self, removed: Region) {
+  claim @reach == old @reach
   claim every page: Page {
     if @may_guess(page) {
       (old self).may_guess(page) and not removed.first <= page < removed.end

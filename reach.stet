@@ -11,16 +11,24 @@ pub fn Reach.new(limit: Size) -> Reach { Reach { pages: min(1, limit), limit, cr
 
 // A guess was right but late, so the reach is too short for the link.
 pub fn Reach.widen(edit self) {
+  claim @pages == min(old @pages + 1, @limit) and @credit == 0
+
   if @pages < @limit { @pages += 1 }
   @credit = 0
 }
 
 // A guess was right and in time. More reach would only be a margin, and it's all wasted when the
 // scan ends, so it takes a whole reach of these to add one page.
-pub fn Reach.reward(edit self) { @earn(@pages) }
+pub fn Reach.reward(edit self) {
+  claim @has_earned(old self, old @pages)
+
+  @earn(@pages)
+}
 
 // Guesses went unused.
 pub fn Reach.narrow(edit self) {
+  claim @pages == old @pages / 2 and @credit == 0
+
   @pages /= 2
   @credit = 0
 }
@@ -28,7 +36,19 @@ pub fn Reach.narrow(edit self) {
 // The task faulted along its stride on a page that wasn't guessed. Without a trial now and then, a
 // reach of zero could never recover.
 pub fn Reach.note_unguessed(edit self) {
+  claim if old @pages == 0 { @has_earned(old self, 8) } else { self == old self }
+
   if @pages == 0 { @earn(faults_before_trial) }
+}
+
+// Whether this is one step on from `before`, of the `price` steps that add a page.
+pub spec fn Reach.has_earned(self, before: Reach, price: Int) -> Bool {
+  @limit == before.limit
+    and if before.credit + 1 >= price {
+      @pages == min(before.pages + 1, @limit) and @credit == 0
+    } else {
+      @pages == before.pages and @credit == before.credit + 1
+    }
 }
 
 // This has no branch, since it would be hard to predict.
