@@ -38,6 +38,35 @@ pub spec fn Predictor.may_guess(self, page: Int) -> Bool {
   @run is some(run) and run.region.first <= page < run.region.end
 }
 
+// Whether it has just given out this page, which is within its reach along the majority stride.
+internal spec fn Predictor.has_guessed(self, page: Page) -> Bool {
+  @trend() is some(majority)
+    and @run is some(run)
+    and page == run.position + run.ahead * majority.stride
+    and 1 <= run.ahead <= @reach.pages
+}
+
+// Whether the only fault that it has been told of since `before` was on this page.
+internal spec fn Predictor.has_added_fault(self, before: Predictor, page: Page) -> Bool {
+  gaps = before.history.recent()
+  @last_fault == page
+    and @history.recent()
+      == if before.last_fault is some(last) and last != page {
+        [page - last] + gaps[..31]
+      } else {
+        gaps
+      }
+}
+
+// Whether nothing has happened to it since `before` but guessing, or a change of mappings.
+internal spec fn Predictor.has_learned_nothing(self, before: Predictor) -> Bool {
+  identical(@history, before.history)
+    and @last_fault == before.last_fault
+    and @reach == before.reach
+}
+
+internal spec fn Predictor.max_reach(self) -> Size { @reach.limit }
+
 // Returns how many strides past the task a page is, if it has been considered as a guess.
 spec fn Predictor.strides_to_guess(self, page: Page) -> Int? {
   run = try @run
@@ -74,14 +103,8 @@ pub fn Predictor.fault(edit self, page: Page, found: Found, region: Region) {
   require region.has(page)
   claim never allocates
   claim terminates
-  claim @last_fault == page and @reach.limit == old @reach.limit
+  claim @has_added_fault(old self, page) and @reach.limit == old @reach.limit
   claim if @run is some(run) { run.position == page or run.position == (old @run)?.position }
-  claim @history.recent()
-    == if old @last_fault is some(last) and last != page {
-      [page - last] + (old @history).recent()[..31]
-    } else {
-      (old @history).recent()
-    }
 
   // A step along the majority stride is always followed.
   claim if old @last_fault is some(last) and @trend()?.stride == page - last {
@@ -167,6 +190,15 @@ pub fn Predictor.fault(edit self, page: Page, found: Found, region: Region) {
   if gap == majority.stride and @history.is_repeating(gap) { @expected = page + gap }
 }
 
+// This lets a claim say what `fault` would do.
+internal fn Predictor.after_fault(self, page: Page, found: Found, region: Region) -> Predictor {
+  require region.has(page)
+
+  var after = copy self
+  after.fault(page, found, region)
+  after
+}
+
 // Whether this is the next page of a steady scan, and is in its region.
 internal inline fn Predictor.expects(self, page: Page) -> Bool {
   page == @expected and @run is some(run) and run.region.has(page)
@@ -183,9 +215,11 @@ internal inline fn Predictor.can_step(self, page: Page) -> Bool {
 internal inline fn Predictor.step(edit self, page: Page) {
   proved require @can_step(page)
   claim never allocates
-  claim @last_fault == page and @run?.position == page and @reach.limit == old @reach.limit
-  claim old @last_fault is some(last)
-    and @history.recent() == [page - last] + (old @history).recent()[..31]
+  claim @has_added_fault(old self, page) and @run?.position == page
+  claim if old @run is some(run) and run.region.has(page) {
+    self == (old self).after_fault(page, :here, run.region)
+  }
+
   claim every other: Page { @may_guess(other) == (old self).may_guess(other) }
   claim @reach.has_earned(old @reach, old @reach.pages)
 
@@ -203,20 +237,14 @@ internal inline fn Predictor.step(edit self, page: Page) {
 // hasn't been returned for this run before. The caller is expected to fetch it.
 pub fn Predictor.next_guess(edit self, is_absent: pure fn(Page) -> Bool) -> Page? {
   claim never allocates
-  claim if result is some(page) { is_absent(page) and @may_guess(page) }
-  claim if result is some(page) {
-    @trend() is some(majority)
-      and @run is some(run)
-      and page == run.position + run.ahead * majority.stride
-      and 1 <= run.ahead <= @reach.limit
-  }
+  claim if result is some(page) { is_absent(page) and @may_guess(page) and @has_guessed(page) }
 
   // It gives up only at the end of the reach or of the region.
   claim if result is none and @run is some(run) {
     run.ahead >= @reach.pages or not @may_guess(run.frontier + run.stride)
   }
 
-  claim @run?.position == (old @run)?.position and identical(@reach, old @reach)
+  claim @run?.position == (old @run)?.position and @has_learned_nothing(old self)
   claim every page: Page { @may_guess(page) == (old self).may_guess(page) }
 
   edit run = try @run
@@ -248,12 +276,8 @@ internal inline fn Predictor.candidate(self) -> Page? {
 internal inline fn Predictor.guess_candidate(edit self) {
   proved require @candidate() is not none
   claim never allocates
-  claim (old self).candidate() is some(page)
-    and @trend() is some(majority)
-    and @run is some(run)
-    and page == run.position + run.ahead * majority.stride
-    and 1 <= run.ahead <= @reach.limit
-  claim @run?.position == (old @run)?.position and identical(@reach, old @reach)
+  claim (old self).candidate() is some(page) and @has_guessed(page)
+  claim @run?.position == (old @run)?.position and @has_learned_nothing(old self)
   claim every page: Page { @may_guess(page) == (old self).may_guess(page) }
 
   edit run = @run else panic("the caller has seen that there's a run")
@@ -265,7 +289,7 @@ internal inline fn Predictor.guess_candidate(edit self) {
 // Call this when the task unmaps pages. If they're in the run's region, guessing stops until the
 // next fault along the stride says what's left of it.
 pub fn Predictor.unmap(edit self, removed: Region) {
-  claim @reach == old @reach
+  claim @has_learned_nothing(old self)
   claim every page: Page {
     if @may_guess(page) {
       (old self).may_guess(page) and not removed.first <= page < removed.end

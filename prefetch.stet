@@ -88,6 +88,7 @@ pub type Pager {
   line: Line,  // Tasks take turns at the idle link, one page each.
 }
   claim @memory.all_arrive_by(@link.last_arrival())
+  claim every task in @tasks { task.predictor.max_reach() == @max_reach }
   claim @tasks.size == @memory.task_count() <= 1 << 32
 
   // Each guess has been counted as useful or as late, or else no touch has come to it.
@@ -106,9 +107,13 @@ pub type Pager {
     if not (old @memory).is_overdue(old @link.now) { not @memory.is_overdue(@link.now) }
   }
 
+  // Nothing but `map` and `unmap` changes what any task has mapped.
+  claim every pub method except [map, unmap] { @maps_same_as(old self) }
+
 // So the link sends nothing that doesn't meet the conditions on `request`.
 claim never uses Link.queue_fault except [Pager.request]
 claim never uses Link.send_guess except [Pager.request]
+claim never uses Pager.request except [Pager.serve, Pager.send_guess]
 
 pub fn Pager.new(options: Options) -> Pager {
   claim not result.memory.is_overdue(result.link.now)
@@ -124,6 +129,8 @@ pub fn Pager.new(options: Options) -> Pager {
 
 // Adds a task, with nothing mapped.
 pub fn Pager.add_task(edit self) -> TaskId {
+  claim result.index == old @tasks.size and @tasks.size == old @tasks.size + 1
+
   index = u32.of(@tasks.size) else panic("the pager has no task ids left")
   @tasks.push(Task { regions: Regions.new(), predictor: Predictor.new(@max_reach) })
   @memory.add_task()
@@ -132,8 +139,11 @@ pub fn Pager.add_task(edit self) -> TaskId {
 
 // Lets a task touch these pages. Tasks that map the same page share it.
 pub fn Pager.map(edit self, task: TaskId, region: Region) {
-  claim every page: Page {
-    @has_mapped(task, page) == ((old self).has_mapped(task, page) or region.has(page))
+  claim every owner: TaskId {
+    every page: Page {
+      @has_mapped(owner, page)
+        == ((old self).has_mapped(owner, page) or (owner == task and region.has(page)))
+    }
   }
 
   edit state = @tasks[task.index]
@@ -144,8 +154,11 @@ pub fn Pager.map(edit self, task: TaskId, region: Region) {
 // Takes pages away from a task, as of the latest touch or advance. Any that are here or on their
 // way stay until they're evicted.
 pub fn Pager.unmap(edit self, task: TaskId, region: Region) {
-  claim every page: Page {
-    @has_mapped(task, page) == ((old self).has_mapped(task, page) and not region.has(page))
+  claim every owner: TaskId {
+    every page: Page {
+      @has_mapped(owner, page)
+        == ((old self).has_mapped(owner, page) and not (owner == task and region.has(page)))
+    }
   }
 
   edit state = @tasks[task.index]
@@ -159,6 +172,10 @@ pub inline fn Pager.touch(edit self, task: TaskId, page: Page, now: Time) -> Tou
   claim if fails { identical(self, old self) }
   claim if succeeds {
     @link.now == now and @memory.is_ready_at(page, result.ready_at, now)
+  }
+
+  claim if succeeds {
+    @has_counted(old self, task, result) and @has_learned(old self, task, page, result)
   }
 
   if @tasks[task.index].predictor.expects(page) {
@@ -177,11 +194,14 @@ pub inline fn Pager.advance(edit self, now: Time) fails Refusal {
   claim Link.queue_fault never called  // A guess never takes a place in the faults' queue.
   claim fails == (now < old @link.now)
   claim if fails { identical(self, old self) }
-  claim @maps_same_as(old self) and if succeeds { @link.now == now and not @memory.is_overdue(now) }
+  claim @keeps_tasks_of(old self)
+    and if succeeds { @link.now == now and not @memory.is_overdue(now) }
 
   if now < @link.now { fail :time_went_back }
 
   while @next_turn(now) is some(task) {
+    invariant @keeps_tasks_of(old self) and old @link.now <= @link.now <= now
+
     @send_guess(task, _ => {})
   }
 
@@ -203,6 +223,10 @@ pub fn Pager.touch_watching(
     @link.now == now and @memory.is_ready_at(page, result.ready_at, now)
   }
 
+  claim if succeeds {
+    @has_counted(old self, task, result) and @has_learned(old self, task, page, result)
+  }
+
   region = @tasks[task.index].regions.around(page) else fail :not_mapped(page)
   @advance_watching(now, watch)
   @touch_now(task, page, region, watch)
@@ -213,13 +237,16 @@ pub fn Pager.advance_watching(edit self, now: Time, watch: fn(Event)) fails Refu
   claim Link.queue_fault never called  // A guess never takes a place in the faults' queue.
   claim fails == (now < old @link.now)
   claim if fails { identical(self, old self) }
-  claim @maps_same_as(old self) and if succeeds { @link.now == now and not @memory.is_overdue(now) }
+  claim @keeps_tasks_of(old self)
+    and if succeeds { @link.now == now and not @memory.is_overdue(now) }
 
   if now < @link.now { fail :time_went_back }
 
   // Evictions that an earlier call put off aren't this call's events.
   @catch_up()
   while @next_turn(now) is some(task) {
+    invariant @keeps_tasks_of(old self) and old @link.now <= @link.now <= now
+
     @receive(watch)
     @send_guess(task, watch)
   }
@@ -252,8 +279,63 @@ pub spec fn Pager.has_mapped(self, task: TaskId, page: Page) -> Bool {
 }
 
 spec fn Pager.maps_same_as(self, other: Pager) -> Bool {
-  @tasks.size == other.tasks.size
-    and every i in 0..@tasks.size { identical(@tasks[i].regions, other.tasks[i].regions) }
+  every task: TaskId {
+    every page: Page { @has_mapped(task, page) == other.has_mapped(task, page) }
+  }
+}
+
+// Whether the tasks have done nothing since `before`, though pages may have been fetched for them.
+spec fn Pager.keeps_tasks_of(self, before: Pager) -> Bool {
+  @tasks.size == before.tasks.size and every i in 0..@tasks.size {
+    (task, was) = (@tasks[i], before.tasks[i])
+    identical(task.regions, was.regions)
+      and task.predictor.has_learned_nothing(was.predictor)
+      and task.report == Report { ..was.report, guesses: task.report.guesses }
+  }
+}
+
+// Whether the reports have counted just this touch since `before`. If it found a guess, that's
+// counted once, for one task.
+spec fn Pager.has_counted(self, before: Pager, toucher: TaskId, touch: Touch) -> Bool {
+  (touch.ready_at == @link.now) == (touch.outcome is :hit | :useful_guess)
+    and any guesser in 0..@tasks.size {
+      @has_added_counts(before, toucher.index, guesser, touch.outcome)
+    }
+}
+
+spec fn Pager.has_added_counts(
+  self,
+  before: Pager,
+  toucher: Int,
+  guesser: Int,
+  outcome: Outcome,
+) -> Bool {
+  @tasks.size == before.tasks.size and every i in 0..@tasks.size {
+    (counts, were) = (@tasks[i].report, before.tasks[i].report)
+    counts.touches == were.touches + Int(i == toucher)
+      and counts.misses == were.misses + Int(i == toucher and outcome == :miss)
+      and counts.useful == were.useful + Int(i == guesser and outcome == :useful_guess)
+      and counts.late == were.late + Int(i == guesser and outcome == :late_guess)
+  }
+}
+
+// Whether a touch was a fault to its own task's predictor, unless it was a hit, and that's all that
+// the predictors have learned since `before`.
+spec fn Pager.has_learned(self, before: Pager, toucher: TaskId, page: Page, touch: Touch) -> Bool {
+  @tasks.size == before.tasks.size and every i in 0..@tasks.size {
+    if i == toucher.index and touch.outcome != :hit {
+      @tasks[i].predictor.has_added_fault(before.tasks[i].predictor, page)
+    } else {
+      @tasks[i].predictor.has_learned_nothing(before.tasks[i].predictor)
+    }
+  }
+}
+
+spec fn Pager.keeps_predictors_of(self, before: Pager) -> Bool {
+  @tasks.size == before.tasks.size and every i in 0..@tasks.size {
+    identical(@tasks[i].regions, before.tasks[i].regions)
+      and identical(@tasks[i].predictor, before.tasks[i].predictor)
+  }
 }
 
 inline fn Pager.check_id(self, task: TaskId) {
@@ -269,8 +351,45 @@ inline fn Pager.touch_now(
 ) -> Touch {
   proved require task.index < @tasks.size and @tasks[task.index].regions.around(page) == region
   proved require not @memory.is_overdue(@link.now)
-  claim not @memory.is_overdue(@link.now)
-  claim @link.now == old @link.now and @memory.is_ready_at(page, result.ready_at, @link.now)
+  claim @link.now == old @link.now and not @memory.is_overdue(@link.now) and @maps_same_as(old self)
+  claim @memory.is_ready_at(page, result.ready_at, @link.now)
+  claim @has_counted(old self, task, result) and @has_learned(old self, task, page, result)
+
+  // The predictor is told truly where the page was.
+  claim if result.outcome != :hit {
+    found: Found = if result.outcome == :miss {
+      :absent
+    } else if result.ready_at > @link.now {
+      :on_its_way
+    } else {
+      :here
+    }
+
+    @tasks[task.index].predictor
+      == (old @tasks)[task.index].predictor.after_fault(page, found, region)
+  }
+
+  touch = @serve(task, page, watch)
+  edit state = @tasks[task.index]
+  state.regions.remember(region)
+  found: Found = match touch.outcome {
+    :hit => return touch
+    :useful_guess => :here
+    :late_guess | :shared_wait => :on_its_way
+    :miss => :absent
+  }
+
+  state.predictor.fault(page, found, region)
+  @line.join(task.index, edit state.place, state.predictor.has_room())
+  touch
+}
+
+// Finds or fetches the page for a touch, and counts what it found.
+inline fn Pager.serve(edit self, task: TaskId, page: Page, watch: fn(Event)) -> Touch {
+  proved require @has_mapped(task, page) and not @memory.is_overdue(@link.now)
+  claim @link.now == old @link.now and not @memory.is_overdue(@link.now)
+  claim @memory.is_ready_at(page, result.ready_at, @link.now)
+  claim @has_counted(old self, task, result) and @keeps_predictors_of(old self)
 
   var slot = @memory.find(page)
   if @memory.is_in_plan(slot) {
@@ -278,31 +397,38 @@ inline fn Pager.touch_now(
     slot = @memory.find(page)
   }
 
-  @tasks[task.index].regions.remember(region)
   @tasks[task.index].report.touches += 1
   Visit { ready_at, guesser } = @memory.visit(page, slot, @link.now) else {
-    touch = @fetch(task, page, slot, watch)
-    @learn(task, page, :absent, region)
-    return touch
+    fetch = @request(task, page, slot, is_guess: false)
+    watch(:fault(fetch))
+    prove @has_added_counts(old self, task.index, task.index, :miss)
+    return Touch { outcome: :miss, ready_at: fetch.arrives_at }
   }
 
   is_here = ready_at == @link.now
-  if guesser is none and is_here { return Touch { outcome: :hit, ready_at } }
-
+  var outcome: Outcome = if is_here { :hit } else { :shared_wait }
   if guesser is some(index) {
+    outcome = if is_here { :useful_guess } else { :late_guess }
     edit counts = @tasks[index].report
     if is_here { counts.useful += 1 } else { counts.late += 1 }
   }
 
-  @learn(task, page, if is_here { :here } else { :on_its_way }, region)
-  if guesser is none { return Touch { outcome: :shared_wait, ready_at } }
-  Touch { outcome: if is_here { :useful_guess } else { :late_guess }, ready_at }
+  prove @has_added_counts(old self, task.index, guesser else task.index, outcome)
+  Touch { outcome, ready_at }
 }
 
 // The short way through `touch_now`, for a steady scan that comes to one of its own guesses.
 // Returns false, with nothing touched, if it isn't that simple.
 inline fn Pager.take_step(edit self, task: TaskId, page: Page) -> Bool {
   proved require not @memory.is_overdue(@link.now)
+  claim @link.now == old @link.now and not @memory.is_overdue(@link.now) and @maps_same_as(old self)
+  claim if result { @memory.is_ready_at(page, @link.now, @link.now) }
+  claim if result {
+    touch = Touch { outcome: :useful_guess, ready_at: @link.now }
+    @has_counted(old self, task, touch) and @has_learned(old self, task, page, touch)
+  } else {
+    @keeps_tasks_of(old self)
+  }
 
   edit state = @tasks[task.index]
   if not state.predictor.can_step(page) { return false }
@@ -315,26 +441,6 @@ inline fn Pager.take_step(edit self, task: TaskId, page: Page) -> Bool {
   state.predictor.step(page)
   @line.join(task.index, edit state.place, true)
   true
-}
-
-inline fn Pager.learn(edit self, task: TaskId, page: Page, found: Found, region: Region) {
-  proved require every other in region.first..region.end { @has_mapped(task, other) }
-
-  edit state = @tasks[task.index]
-  state.predictor.fault(page, found, region)
-  @line.join(task.index, edit state.place, state.predictor.has_room())
-}
-
-// Fetches an absent page for a real fault.
-inline fn Pager.fetch(edit self, task: TaskId, page: Page, slot: Slot, watch: fn(Event)) -> Touch {
-  proved require @has_mapped(task, page)
-  proved require slot == @memory.slot_of(page) and not @memory.has_page(page)
-  claim @link.now == old @link.now and @memory.is_ready_at(page, result.ready_at, @link.now)
-  claim @memory.is_overdue(@link.now) == (old @memory).is_overdue(@link.now)
-
-  sent = @request(task, page, slot, is_guess: false)
-  watch(:fault(sent))
-  Touch { outcome: :miss, ready_at: sent.arrives_at }
 }
 
 // Moves the clock to the next task's turn at the idle link. No guess is sent at `end` itself,
@@ -351,6 +457,7 @@ inline fn Pager.next_turn(edit self, end: Time) -> TaskId? {
 // Sends a task's next guess, if it has one, and then puts it back in line.
 inline fn Pager.send_guess(edit self, task: TaskId, watch: fn(Event)) {
   proved require @link.idle_at() == @link.now
+  claim @keeps_tasks_of(old self) and @link.now == old @link.now
 
   var page = @tasks[task.index].predictor.candidate() else return
   var slot = @memory.find_near(page, edit @tasks[task.index].last_guess)
@@ -367,9 +474,13 @@ inline fn Pager.send_guess(edit self, task: TaskId, watch: fn(Event)) {
 }
 
 fn Pager.search_for_guess(edit self, task: TaskId) -> Page? {
-  claim if result is some(page) { @has_mapped(task, page) and not @memory.has_page(page) }
+  claim if result is some(page) {
+    @has_mapped(task, page)
+      and not @memory.has_page(page)
+      and @tasks[task.index].predictor.has_guessed(page)
+  }
 
-  claim identical(@link, old @link) and @maps_same_as(old self)
+  claim identical(@link, old @link) and @keeps_tasks_of(old self)
 
   @catch_up()
   @tasks[task.index].predictor.next_guess(page => not @memory.has(@memory.find(page)))
@@ -379,7 +490,18 @@ fn Pager.search_for_guess(edit self, task: TaskId) -> Page? {
 inline fn Pager.request(edit self, task: TaskId, page: Page, slot: Slot, is_guess: Bool) -> Fetch {
   proved require @has_mapped(task, page)
   proved require slot == @memory.slot_of(page) and not @memory.has_page(page)
-  proved require if is_guess { @link.idle_at() == @link.now }
+  proved require if is_guess {
+    @link.idle_at() == @link.now and @tasks[task.index].predictor.has_guessed(page)
+  }
+
+  claim @keeps_predictors_of(old self) and every i in 0..@tasks.size {
+    (state, was) = (@tasks[i], (old @tasks)[i])
+    state.report
+        == Report { ..was.report, guesses: state.report.guesses, misses: state.report.misses }
+      and state.report.guesses == was.report.guesses + Int(i == task.index and is_guess)
+      and state.report.misses == was.report.misses + Int(i == task.index and not is_guess)
+  }
+
   claim @memory.arrival_of(page) == result.arrives_at > @link.now == old @link.now
   claim @memory.is_overdue(@link.now) == (old @memory).is_overdue(@link.now)
 
@@ -393,11 +515,14 @@ inline fn Pager.request(edit self, task: TaskId, page: Page, slot: Slot, is_gues
 // Carries out the evictions that have been put off.
 simd fn Pager.catch_up(edit self) {
   claim @memory.is_caught_up(@link.now)
-  claim identical(@link, old @link) and @maps_same_as(old self)
+  claim identical(self, Pager { ..old self, memory: @memory })
 
   @memory.receive(@link.now, false, _ => {})
 }
 
 inline fn Pager.receive(edit self, watch: fn(Event)) {
+  claim @memory.is_caught_up(@link.now)
+  claim identical(self, Pager { ..old self, memory: @memory })
+
   @memory.receive(@link.now, true, page => watch(:evicted(page)))
 }
