@@ -103,6 +103,8 @@ inline fn push_within<T: Plain>(edit list: List<T>, item: T, limit: Int) {
 }
 
 inline fn shortened(slot: Slot) -> ShortSlot {
+  proved require slot.block < 1 << 16
+
   ShortSlot { block: u16(slot.block), offset: slot.offset }
 }
 

@@ -18,9 +18,31 @@ type Turn { number: Int, task: u32 }
 pub type Line { ring: List<Turn>, first: Int = 0, end: Int = 0, issued: Int = 0, passed: Int = -1 }
   where ring.size.is_power_of_two() and 0 <= first < ring.size and 0 <= end < ring.size
 
-pub fn Line.new() -> Line { Line { ring: List.filled(4, Turn { number: 0, task: 0 }) } }
+pub fn Line.new() -> Line {
+  claim result.is_for_tasks(0)
+
+  Line { ring: List.filled(4, Turn { number: 0, task: 0 }) }
+}
+
+pub spec fn Line.length(self) -> Int {
+  @end - @first + if @end < @first { @ring.size } else { 0 }
+}
+
+// Whether every turn is for one of the first `count` tasks. The ring starts out full of task 0's.
+pub spec fn Line.is_for_tasks(self, count: Int) -> Bool {
+  (count > 0 or @first == @end) and every turn in @ring { turn.task < max(count, 1) }
+}
+
+// Whether any turn that's been added since `before` is this task's.
+pub spec fn Line.only_adds(self, before: Line, task: u32) -> Bool {
+  every count: Size {
+    if before.is_for_tasks(count) and task < count { @is_for_tasks(count) }
+  }
+}
 
 pub inline fn Line.join(edit self, task: u32, edit place: Place, has_guess: Bool) {
+  claim @only_adds(old self, task)
+
   if place.number <= @passed {
     place = @rejoin(task, has_guess)
   } else if has_guess and not place.is_queued {
@@ -31,6 +53,8 @@ pub inline fn Line.join(edit self, task: u32, edit place: Place, has_guess: Bool
 
 // This is `join`, for a task that isn't in line.
 pub inline fn Line.rejoin(edit self, task: u32, has_guess: Bool) -> Place {
+  claim @only_adds(old self, task)
+
   @issued += 1
   if not has_guess and @wrapped(@end - @first) < long_line {
     return Place { number: @issued, is_queued: false }
@@ -44,6 +68,11 @@ pub inline fn Line.rejoin(edit self, task: u32, has_guess: Bool) -> Place {
 
 // Returns the first task that may have a guess. It leaves the line, as do all those before it.
 pub inline fn Line.next(edit self) -> u32? {
+  claim @ring == old @ring and @length() == (old self).length() - Int(result is not none)
+  claim every count: Size {
+    if (old self).is_for_tasks(count) { @is_for_tasks(count) and (result else -1) < count }
+  }
+
   if @first == @end {
     @passed = @issued
     return none
@@ -55,19 +84,40 @@ pub inline fn Line.next(edit self) -> u32? {
   turn.task
 }
 
-inline fn Line.wrapped(self, position: Int) -> Int { position & (@ring.size - 1) }
+inline fn Line.wrapped(self, position: Int) -> Int {
+  claim if -@ring.size <= position <= @ring.size {
+    result
+      == if position < 0 {
+        position + @ring.size
+      } else if position == @ring.size {
+        0
+      } else {
+        position
+      }
+  }
+
+  position & (@ring.size - 1)
+}
 
 // In two copies of a full ring, the turns run straight on from `first`.
 fn Line.grow(edit self) {
+  claim every turn in @ring { (old @ring).has(turn) }
+
   turns = @ring.size
   @ring.append(copy @ring)
   @end = @first + turns
 }
 
 fn Line.insert(edit self, turn: Turn) {
+  claim @only_adds(old self, turn.task)
+
   var after = @first
   @first = @wrapped(@first - 1)
   while after != @end and @ring[after].number < turn.number {
+    invariant 0 <= after < @ring.size == old @ring.size
+      and every other in @ring { (old @ring).has(other) }
+    decreases @end - after + if @end < after { @ring.size } else { 0 }
+
     @ring[@wrapped(after - 1)] = @ring[after]
     after = @wrapped(after + 1)
   }

@@ -37,7 +37,7 @@ pub fn Link.idle_at(self) -> Int { max(@now, @free_at) }
 pub spec fn Link.last_arrival(self) -> Int { @free_at + @latency }
 
 pub fn Link.wait_until(edit self, time: Time) {
-  require time >= @now
+  proved require time >= @now
 
   @now = time
 }
@@ -69,5 +69,6 @@ pub fn Link.send_guess(edit self) -> Trip {
 }
 
 fn Link.trip_from(self, sent_at: Int) -> Trip {
-  Trip { sent_at, arrives_at: sent_at + @transfer + @latency }
+  arrives_at = sent_at.checked_add(Int(@transfer) + @latency)
+  Trip { sent_at, arrives_at: arrives_at else panic("the link is booked for more than 146 years") }
 }

@@ -37,8 +37,7 @@ pub type Memory {
 }
   // Each page in the table has either one flight or one frame, and no other page has either.
   claim accounts_for(@table, @resident.slots(), @arriving.all())
-  claim @resident.count() == @frame_count
-    or @resident.count_ahead() == @resident.count() < @frame_count
+  claim is_full_or_filling(@resident, @frame_count)
   claim if @resident.count() < @frame_count {
     @planned <= @frame_count - @resident.count()
   } else {
@@ -283,22 +282,7 @@ pub inline fn Memory.receive(edit self, now: Int, is_watched: Bool, evicted: fn(
   if count == 0 { return }
 
   @resident.allow_blocks(@table.block_count())
-  free = min(count, @frame_count - @resident.count())
-  for at in 0..free {
-    invariant accounts_for(@table, @resident.slots(), @arriving.all()[at..])
-    invariant @resident.count() == (old @resident).count() + at
-    invariant at > 0
-      or @resident.slots() == (old @resident).slots()
-        and @resident.count_ahead() == (old @resident).count_ahead()
-    invariant free == 0 or @resident.count_ahead() == @resident.count()
-    invariant every slot: Slot {
-      if @table.has(slot) { @resident.can_hold(slot) }
-    }
-
-    proof first_flight(@table, @resident.slots(), @arriving.all()[at..])
-    @resident.add(@arriving.all()[at].slot, @frame_count)
-  }
-
+  free = fill(@table, edit @resident, @frame_count, @arriving.all(), count)
   if free < count {
     passed = sweep(
       edit @table,
@@ -433,6 +417,36 @@ simd fn Memory.plan(edit self) {
   @window = proof_only(window)
 }
 
+// Gives any free frames to the first `count` flights, and returns how many got one.
+inline fn fill(
+  table: PageTable,
+  edit resident: Frames,
+  frame_count: FrameCount,
+  flights: [Flight],
+  count: Size,
+) -> Size {
+  proved require count <= flights.size and accounts_for(table, resident.slots(), flights)
+  proved require is_full_or_filling(resident, frame_count) and can_hold_all(resident, table)
+  claim result == min(count, frame_count - (old resident).count()) and result <= flights.size
+  claim resident.count() == (old resident).count() + result
+    and if result == 0 { identical(resident, old resident) }
+  claim accounts_for(table, resident.slots(), flights[result..])
+  claim is_full_or_filling(resident, frame_count) and can_hold_all(resident, table)
+
+  free = min(count, frame_count - resident.count())
+  for at in 0..free {
+    invariant resident.count() == (old resident).count() + at
+      and if at == 0 { identical(resident, old resident) }
+    invariant accounts_for(table, resident.slots(), flights[at..])
+    invariant is_full_or_filling(resident, frame_count) and can_hold_all(resident, table)
+
+    proof first_flight(table, resident.slots(), flights[at..])
+    resident.add(flights[at].slot, frame_count)
+  }
+
+  free
+}
+
 // Evicts a page for each of the first `count` flights, which takes its frame. Returns how many
 // frames the hand passed, unless it had to go right round.
 inline fn sweep(
@@ -448,9 +462,7 @@ inline fn sweep(
     and resident.count() > 0
     and accounts_for(table, resident.slots(), flights)
   proved require are_for_tasks(table.guesses(), wasted.size)
-  proved require every slot: Slot {
-    if table.has(slot) { resident.can_hold(slot) }
-  }
+  proved require can_hold_all(resident, table)
 
   claim accounts_for(table, resident.slots(), flights[count..])
     and resident.count() == (old resident).count()
@@ -471,9 +483,7 @@ inline fn sweep(
     invariant 0 <= placed <= count and accounts_for(table, resident.slots(), flights[placed..])
     invariant resident.count() == (old resident).count() and table.is_part_of(old table)
     invariant has_counted(table.guesses(), wasted, (old table).guesses(), old wasted)
-    invariant every slot: Slot {
-      if table.has(slot) { resident.can_hold(slot) }
-    }
+    invariant can_hold_all(resident, table)
 
     // A page that has been spared won't be again, so the hand goes round at most once for a frame.
     invariant 0 <= spared <= resident.count()
@@ -504,7 +514,7 @@ inline fn sweep(
     }
 
     proof counting_a_taken_guess(table.guesses(), slot)
-    if status == guessed { wasted[table.take_guess(slot)] += 1 }
+    if status == guessed { count_waste(edit wasted, table.take_guess(slot)) }
     if is_watched { evicted(table.page(slot)) }
     table.remove(slot)
     resident.turn(flights[placed].slot)
@@ -513,6 +523,12 @@ inline fn sweep(
   }
 
   proof_only(if is_one_round { passed } else { 0 })
+}
+
+inline fn count_waste(edit wasted: List<Int>, task: u32) {
+  proved require task < wasted.size
+
+  wasted[task] += 1
 }
 
 spec fn accounts_for(table: PageTable, frames: [Slot], flights: [Flight]) -> Bool {
@@ -559,4 +575,15 @@ spec fn waste_in(guesses: Guesses, frames: [Slot], task: Int) -> Int {
 spec fn without_all(guesses: Guesses, frames: [Slot]) -> Guesses {
   last = frames.last() else return guesses
   without_all(guesses, frames[..frames.size - 1]).without(last)
+}
+
+// The hand doesn't move until every frame is in use.
+spec fn is_full_or_filling(resident: Frames, frame_count: Int) -> Bool {
+  resident.count() == frame_count or resident.count_ahead() == resident.count() < frame_count
+}
+
+spec fn can_hold_all(resident: Frames, table: PageTable) -> Bool {
+  every slot: Slot {
+    if table.has(slot) { resident.can_hold(slot) }
+  }
 }

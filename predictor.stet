@@ -309,7 +309,7 @@ fn Run.strides_to(self, page: Page) -> Size? {
   if distance == @stride { return 1 }  // The usual case needs no division.
 
   strides = distance / @stride
-  if distance % @stride == 0 and 1 <= strides <= @ahead + 1 { strides } else { none }
+  if distance % @stride == 0 and strides >= 1 and strides - 1 <= @ahead { strides } else { none }
 }
 
 // Moves the run on to a fault, and adjusts the reach by what the task found and what it passed.

@@ -3,6 +3,9 @@
 
 pub module
 
+must only panic explicitly
+must terminate
+
 import ./block { Slot }
 import ./line { Line, Place }
 import ./link { Link }
@@ -89,7 +92,7 @@ pub type Pager {
 }
   claim @memory.all_arrive_by(@link.last_arrival())
   claim every task in @tasks { task.predictor.max_reach() == @max_reach }
-  claim @tasks.size == @memory.task_count() <= 1 << 32
+  claim @tasks.size == @memory.task_count() <= 1 << 32 and @line.is_for_tasks(@tasks.size)
 
   // Each guess has been counted as useful or as late, or else no touch has come to it.
   claim every index in 0..@tasks.size {
@@ -146,6 +149,7 @@ pub fn Pager.map(edit self, task: TaskId, region: Region) {
     }
   }
 
+  @check_id(task)
   edit state = @tasks[task.index]
   state.regions.add(region)
   state.predictor.expect_nothing()  // Its next fault has to tell it if its region has grown.
@@ -161,6 +165,7 @@ pub fn Pager.unmap(edit self, task: TaskId, region: Region) {
     }
   }
 
+  @check_id(task)
   edit state = @tasks[task.index]
   state.regions.remove(region)
   state.predictor.unmap(region)
@@ -178,6 +183,7 @@ pub inline fn Pager.touch(edit self, task: TaskId, page: Page, now: Time) -> Tou
     @has_counted(old self, task, result) and @has_learned(old self, task, page, result)
   }
 
+  @check_id(task)
   if @tasks[task.index].predictor.expects(page) {
     @advance(now)
     if @take_step(task, page) { return Touch { outcome: :useful_guess, ready_at: now } }
@@ -202,7 +208,10 @@ pub inline fn Pager.advance(edit self, now: Time) fails Refusal {
   while @next_turn(now) is some(task) {
     invariant @keeps_tasks_of(old self) and old @link.now <= @link.now <= now
 
-    @send_guess(task, _ => {})
+    // Each turn either keeps the link busy for a while, or shortens the line.
+    decreases (max(now - @link.idle_at(), 0), @line.length())
+
+    _ = @send_guess(task)
   }
 
   @link.wait_until(now)
@@ -227,6 +236,7 @@ pub fn Pager.touch_watching(
     @has_counted(old self, task, result) and @has_learned(old self, task, page, result)
   }
 
+  @check_id(task)
   region = @tasks[task.index].regions.around(page) else fail :not_mapped(page)
   @advance_watching(now, watch)
   @touch_now(task, page, region, watch)
@@ -247,8 +257,11 @@ pub fn Pager.advance_watching(edit self, now: Time, watch: fn(Event)) fails Refu
   while @next_turn(now) is some(task) {
     invariant @keeps_tasks_of(old self) and old @link.now <= @link.now <= now
 
+    // Each turn either keeps the link busy for a while, or shortens the line.
+    decreases (max(now - @link.idle_at(), 0), @line.length())
+
     @receive(watch)
-    @send_guess(task, watch)
+    if @send_guess(task) is some(fetch) { watch(:guess(fetch)) }
   }
 
   @link.wait_until(now)
@@ -257,11 +270,12 @@ pub fn Pager.advance_watching(edit self, now: Time, watch: fn(Event)) fails Refu
 
 pub fn Pager.task_report(self, task: TaskId) -> Report {
   // What's pending is counted here from the pages themselves, and not by subtraction.
-  claim result.pending() == @memory.pending_for(task.index, @link.now)
+  claim result.guesses
+    == result.useful + result.late + result.wasted + @memory.pending_for(task.index, @link.now)
 
   @check_id(task)
-  wasted = @memory.waste_of(task.index) + @memory.foresee_waste(@link.now, task.index)
-  Report { ..@tasks[task.index].report, wasted }
+  counts = Report { ..@tasks[task.index].report, wasted: @memory.waste_of(task.index) }
+  counts.plus(Report { wasted: @memory.foresee_waste(@link.now, task.index) })
 }
 
 // Adds up the reports of all the tasks.
@@ -409,18 +423,24 @@ inline fn Pager.serve(edit self, task: TaskId, page: Page, watch: fn(Event)) -> 
   var outcome: Outcome = if is_here { :hit } else { :shared_wait }
   if guesser is some(index) {
     outcome = if is_here { :useful_guess } else { :late_guess }
-    edit counts = @tasks[index].report
-    if is_here { counts.useful += 1 } else { counts.late += 1 }
+    count_guess(edit @tasks, index, is_here)
   }
 
   prove @has_added_counts(old self, task.index, guesser else task.index, outcome)
   Touch { outcome, ready_at }
 }
 
+inline fn count_guess(edit tasks: List<Task>, guesser: u32, is_here: Bool) {
+  proved require guesser < tasks.size
+
+  edit counts = tasks[guesser].report
+  if is_here { counts.useful += 1 } else { counts.late += 1 }
+}
+
 // The short way through `touch_now`, for a steady scan that comes to one of its own guesses.
 // Returns false, with nothing touched, if it isn't that simple.
 inline fn Pager.take_step(edit self, task: TaskId, page: Page) -> Bool {
-  proved require not @memory.is_overdue(@link.now)
+  proved require task.index < @tasks.size and not @memory.is_overdue(@link.now)
   claim @link.now == old @link.now and not @memory.is_overdue(@link.now) and @maps_same_as(old self)
   claim if result { @memory.is_ready_at(page, @link.now, @link.now) }
   claim if result {
@@ -455,32 +475,35 @@ inline fn Pager.next_turn(edit self, end: Time) -> TaskId? {
 }
 
 // Sends a task's next guess, if it has one, and then puts it back in line.
-inline fn Pager.send_guess(edit self, task: TaskId, watch: fn(Event)) {
-  proved require @link.idle_at() == @link.now
+inline fn Pager.send_guess(edit self, task: TaskId) -> Fetch? {
+  proved require task.index < @tasks.size and @link.idle_at() == @link.now
   claim @keeps_tasks_of(old self) and @link.now == old @link.now
+  claim @link.idle_at() > @link.now or (@link.idle_at() == @link.now and @line == old @line)
 
-  var page = @tasks[task.index].predictor.candidate() else return
+  var page = try @tasks[task.index].predictor.candidate()
   var slot = @memory.find_near(page, edit @tasks[task.index].last_guess)
   if @memory.has(slot) {
-    page = @search_for_guess(task) else return
+    page = try @search_for_guess(task)
     slot = @memory.find(page)
   } else {
     @tasks[task.index].predictor.guess_candidate()
   }
 
-  watch(:guess(@request(task, page, slot, is_guess: true)))
+  fetch = @request(task, page, slot, is_guess: true)
   place = @line.rejoin(task.index, @tasks[task.index].predictor.has_room())
   @tasks[task.index].place = place
+  fetch
 }
 
 fn Pager.search_for_guess(edit self, task: TaskId) -> Page? {
+  proved require task.index < @tasks.size
   claim if result is some(page) {
     @has_mapped(task, page)
       and not @memory.has_page(page)
       and @tasks[task.index].predictor.has_guessed(page)
   }
 
-  claim identical(@link, old @link) and @keeps_tasks_of(old self)
+  claim identical(@link, old @link) and @line == old @line and @keeps_tasks_of(old self)
 
   @catch_up()
   @tasks[task.index].predictor.next_guess(page => not @memory.has(@memory.find(page)))
@@ -503,6 +526,7 @@ inline fn Pager.request(edit self, task: TaskId, page: Page, slot: Slot, is_gues
   }
 
   claim @memory.arrival_of(page) == result.arrives_at > @link.now == old @link.now
+  claim @link.idle_at() > @link.now
   claim @memory.is_overdue(@link.now) == (old @memory).is_overdue(@link.now)
 
   trip = if is_guess { @link.send_guess() } else { @link.queue_fault() }

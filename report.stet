@@ -11,18 +11,30 @@ pub data Report {
 }
 
 // Returns how many guesses haven't been touched or evicted yet.
-pub fn Report.pending(self) -> Int { @guesses - @useful - @late - @wasted }
+pub fn Report.pending(self) -> Int {
+  claim result == @guesses - @useful - @late - @wasted
+
+  counted(i128(@guesses) - @useful - @late - @wasted)
+}
 
 // Returns the report as it stands if nothing more is touched, when the pending guesses are wasted.
-pub fn Report.settled(self) -> Report { Report { ..self, wasted: @wasted + @pending() } }
+pub fn Report.settled(self) -> Report {
+  claim result.useful + result.late + result.wasted == @guesses
+
+  Report { ..self, wasted: counted(i128(@wasted) + @pending()) }
+}
 
 pub fn Report.plus(self, other: Report) -> Report {
   Report {
-    touches: @touches + other.touches,
-    misses: @misses + other.misses,
-    guesses: @guesses + other.guesses,
-    useful: @useful + other.useful,
-    late: @late + other.late,
-    wasted: @wasted + other.wasted,
+    touches: counted(i128(@touches) + other.touches),
+    misses: counted(i128(@misses) + other.misses),
+    guesses: counted(i128(@guesses) + other.guesses),
+    useful: counted(i128(@useful) + other.useful),
+    late: counted(i128(@late) + other.late),
+    wasted: counted(i128(@wasted) + other.wasted),
   }
+}
+
+fn counted(exact: i128) -> Int {
+  Int.of(exact) else panic("a report's count doesn't fit in 64 bits")
 }
