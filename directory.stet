@@ -77,20 +77,24 @@ pub inline fn Directory.find(self, number: Size) -> BlockId {
     and bucket_of(@entries[first].number, @buckets.bits) == bucket
   if @buckets.match_first(bucket, number) is some(id) and @do_numbers_fit { return id }
 
+  // No chain has more blocks than there are entries. An importer's `stet check` can see from that
+  // bound that the loop ends, where it couldn't from the ranks.
   var id = @buckets.first_in(bucket)
-  while id != no_block and @entries[id].number != number {
+  for passed in 0..@entries.size {
     invariant id < @entries.size
       and (id == no_block or chain_of(@entries[id].number, @buckets.bits) == bucket)
     invariant every other in 1..@entries.size {
       if @entries[other].number == number { @order.ranks[other] <= @order.ranks[id] }
     }
 
-    decreases @order.ranks[id]
+    invariant 1 <= count_up_to(@order.ranks, @order.ranks[id]) <= @entries.size - passed
 
+    if id == no_block or @entries[id].number == number { return id }
+    proof going_down(@order.ranks, id, @entries[id].next)
     id = @entries[id].next
   }
 
-  id
+  never
 }
 
 pub inline fn Directory.number_of(self, id: BlockId) -> Int {

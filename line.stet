@@ -24,7 +24,7 @@ pub fn Line.new() -> Line {
   Line { ring: List.filled(4, Turn { number: 0, task: 0 }) }
 }
 
-pub spec fn Line.length(self) -> Int {
+pub fn Line.length(self) -> Int {
   @end - @first + if @end < @first { @ring.size } else { 0 }
 }
 

@@ -14,7 +14,7 @@ pub type TransferTime = u32 where it >= 1
 pub data Trip { sent_at: Int, arrives_at: Int }
 
 pub type Link {
-  transfer: TransferTime,
+  pub readonly transfer: TransferTime,
   latency: u32,
   pub readonly now: Time,
   free_at: Int,
@@ -60,7 +60,7 @@ pub fn Link.send_guess(edit self) -> Trip {
 
   // Every real fault so far has been sent in full, and the guess books nothing in advance.
   claim every sent_at in @fault_times { sent_at + @transfer <= result.sent_at }
-  claim result.sent_at == @now and @idle_at() > @now
+  claim result.sent_at == @now and @idle_at() == @now + @transfer
   claim result.arrives_at == @last_arrival() > max((old self).last_arrival(), @now)
 
   trip = @trip_from(@now)

@@ -205,16 +205,19 @@ pub inline fn Pager.advance(edit self, now: Time) fails Refusal {
 
   if now < @link.now { fail :time_went_back }
 
-  while @next_turn(now) is some(task) {
+  // No guess is sent at `now` itself, because a real fault may yet come at that moment. The loop
+  // keeps its own time so that an importer's `stet check` can see that it ends.
+  var idle_at = @link.idle_at()
+  while idle_at < now {
     invariant @keeps_tasks_of(old self) and old @link.now <= @link.now <= now
+    invariant idle_at == @link.idle_at()
 
-    // Each turn either keeps the link busy for a while, or shortens the line.
-    decreases (max(now - @link.idle_at(), 0), @line.length())
-
-    _ = @send_guess(task)
+    @wait_until(idle_at)
+    if @send_next_guess() is none { break }
+    idle_at += @link.transfer
   }
 
-  @link.wait_until(now)
+  @wait_until(now)
   if @memory.is_overdue(now) { @catch_up() }
 }
 
@@ -254,17 +257,18 @@ pub fn Pager.advance_watching(edit self, now: Time, watch: fn(Event)) fails Refu
 
   // Evictions that an earlier call put off aren't this call's events.
   @catch_up()
-  while @next_turn(now) is some(task) {
+  var idle_at = @link.idle_at()
+  while idle_at < now {
     invariant @keeps_tasks_of(old self) and old @link.now <= @link.now <= now
+    invariant idle_at == @link.idle_at()
 
-    // Each turn either keeps the link busy for a while, or shortens the line.
-    decreases (max(now - @link.idle_at(), 0), @line.length())
-
+    @wait_until(idle_at)
     @receive(watch)
-    if @send_guess(task) is some(fetch) { watch(:guess(fetch)) }
+    if not @send_watched_guess(watch) { break }
+    idle_at += @link.transfer
   }
 
-  @link.wait_until(now)
+  @wait_until(now)
   @receive(watch)
 }
 
@@ -463,22 +467,51 @@ inline fn Pager.take_step(edit self, task: TaskId, page: Page) -> Bool {
   true
 }
 
-// Moves the clock to the next task's turn at the idle link. No guess is sent at `end` itself,
-// because a real fault may yet come at that moment.
-inline fn Pager.next_turn(edit self, end: Time) -> TaskId? {
-  idle_at = @link.idle_at()
-  if idle_at >= end { return none }
+inline fn Pager.wait_until(edit self, time: Time) {
+  proved require time >= @link.now
+  claim identical(self, Pager { ..old self, link: @link })
+  claim @link.now == time and @link.idle_at() == max(time, (old @link).idle_at())
 
-  index = try @line.next()
-  @link.wait_until(idle_at)
-  TaskId { index }
+  @link.wait_until(time)
+}
+
+// Gives tasks their turns at the idle link until one has a guess. Those that don't leave the line.
+inline fn Pager.send_next_guess(edit self) -> Fetch? {
+  proved require @link.idle_at() == @link.now
+  claim @keeps_tasks_of(old self) and @link.now == old @link.now
+  claim if result is not none { @link.idle_at() == @link.now + @link.transfer }
+
+  for turn in 0..@line.length() + 1 {
+    invariant @keeps_tasks_of(old self) and identical(@link, old @link)
+    invariant @line.length() == (old @line).length() - turn >= 0
+
+    task = TaskId { index: try @line.next() }
+    if @send_guess(task) is some(fetch) { return fetch }
+  }
+
+  never
+}
+
+// Returns false if no task has a guess.
+inline fn Pager.send_watched_guess(edit self, watch: fn(Event)) -> Bool {
+  proved require @link.idle_at() == @link.now
+  claim @keeps_tasks_of(old self) and @link.now == old @link.now
+  claim if result { @link.idle_at() == @link.now + @link.transfer }
+
+  fetch = @send_next_guess() else return false
+  watch(:guess(fetch))
+  true
 }
 
 // Sends a task's next guess, if it has one, and then puts it back in line.
 inline fn Pager.send_guess(edit self, task: TaskId) -> Fetch? {
   proved require task.index < @tasks.size and @link.idle_at() == @link.now
   claim @keeps_tasks_of(old self) and @link.now == old @link.now
-  claim @link.idle_at() > @link.now or (@link.idle_at() == @link.now and @line == old @line)
+  claim if result is none {
+    identical(@link, old @link) and @line == old @line
+  } else {
+    @link.idle_at() == @link.now + @link.transfer
+  }
 
   var page = try @tasks[task.index].predictor.candidate()
   var slot = @memory.find_near(page, edit @tasks[task.index].last_guess)
@@ -526,7 +559,7 @@ inline fn Pager.request(edit self, task: TaskId, page: Page, slot: Slot, is_gues
   }
 
   claim @memory.arrival_of(page) == result.arrives_at > @link.now == old @link.now
-  claim @link.idle_at() > @link.now
+  claim if is_guess { @link.idle_at() == @link.now + @link.transfer }
   claim @memory.is_overdue(@link.now) == (old @memory).is_overdue(@link.now)
 
   trip = if is_guess { @link.send_guess() } else { @link.queue_fault() }

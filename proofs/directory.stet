@@ -99,3 +99,10 @@ spec fn are_heads_right(
         <= order.ranks[if chain == free_chain { first_free } else { buckets.first(chain) }]
     }
 }
+
+spec fn count_up_to(ranks: [Int], highest: Int) -> Int { ranks.count(rank => rank <= highest) }
+
+proof fn going_down(ranks: [Int], from: Int, to: Int) {
+  require 0 <= from < ranks.size, 0 <= to < ranks.size, ranks[to] < ranks[from]
+  claim 1 <= count_up_to(ranks, ranks[to]) < count_up_to(ranks, ranks[from])
+}
