@@ -8,7 +8,7 @@
 // make room for. Until more than that have arrived, a page in any other block is sure to be up to
 // date.
 
-part proofs/memory
+part sweep, proofs/memory
 
 import ./block { Slot, absent, guessed, used, used_again }
 import ./flights { Flight, Flights }
@@ -45,6 +45,13 @@ pub type Memory {
   }
   claim are_for_tasks(@table.guesses(), @wasted.size)
 
+  // A page is lost only by being evicted.
+  claim every pub method except [receive] {
+    every page: Page {
+      if (old self).has_page(page) { @has_page(page) }
+    }
+  }
+
 pub fn Memory.new(frame_count: FrameCount) -> Memory {
   claim result.task_count() == 0
   claim every page: Page { not result.has_page(page) }
@@ -55,6 +62,7 @@ pub fn Memory.new(frame_count: FrameCount) -> Memory {
 
 pub spec fn Memory.slot_of(self, page: Page) -> Slot { @table.slot_of(page) }
 
+// Whether the slot's block exists, which is so of any slot that `find` has returned.
 pub spec fn Memory.knows(self, slot: Slot) -> Bool { slot.block < @table.block_count() }
 
 // Whether a page is here or on its way, or its eviction has been put off.
@@ -120,10 +128,10 @@ pub spec fn Memory.unused_by(self, task: Int) -> Int {
   (@wasted.get(task) else 0) + count_for(@table.guesses(), task)
 }
 
-// Whether one of this task's guesses has been touched since `before`, and no other task's has.
+// Whether the only guess touched since `before` is one of `guesser`'s, or none if that's none.
 pub spec fn Memory.has_used_guess(self, before: Memory, guesser: u32?) -> Bool {
   @task_count() == before.task_count()
-    and (if guesser is some(task) { task < @task_count() } else { true })
+    and (if guesser is some(task) { task < @task_count() })
     and every task: u32 {
       @unused_by(task) == before.unused_by(task) - Int(guesser == task)
     }
@@ -261,6 +269,10 @@ pub inline fn Memory.receive(edit self, now: Int, is_watched: Bool, evicted: fn(
   }
 
   claim @is_caught_up(now) and @has_used_guess(old self, none)
+
+  // Every page that has arrived gets a frame, so a page is evicted only when none is free.
+  claim @resident.count()
+    == min((old @resident).count() + (old @arriving).count_arrived(now), @frame_count)
 
   // If the evictions could be put off, they do just what was foreseen.
   claim if not (old self).is_overdue(now) {
@@ -417,120 +429,7 @@ simd fn Memory.plan(edit self) {
   @window = proof_only(window)
 }
 
-// Gives any free frames to the first `count` flights, and returns how many got one.
-inline fn fill(
-  table: PageTable,
-  edit resident: Frames,
-  frame_count: FrameCount,
-  flights: [Flight],
-  count: Size,
-) -> Size {
-  proved require count <= flights.size and accounts_for(table, resident.slots(), flights)
-  proved require is_full_or_filling(resident, frame_count) and can_hold_all(resident, table)
-  claim result == min(count, frame_count - (old resident).count()) and result <= flights.size
-  claim resident.count() == (old resident).count() + result
-    and if result == 0 { identical(resident, old resident) }
-  claim accounts_for(table, resident.slots(), flights[result..])
-  claim is_full_or_filling(resident, frame_count) and can_hold_all(resident, table)
-
-  free = min(count, frame_count - resident.count())
-  for at in 0..free {
-    invariant resident.count() == (old resident).count() + at
-      and if at == 0 { identical(resident, old resident) }
-    invariant accounts_for(table, resident.slots(), flights[at..])
-    invariant is_full_or_filling(resident, frame_count) and can_hold_all(resident, table)
-
-    proof first_flight(table, resident.slots(), flights[at..])
-    resident.add(flights[at].slot, frame_count)
-  }
-
-  free
-}
-
-// Evicts a page for each of the first `count` flights, which takes its frame. Returns how many
-// frames the hand passed, unless it had to go right round.
-inline fn sweep(
-  edit table: PageTable,
-  edit resident: Frames,
-  edit wasted: List<Int>,
-  flights: [Flight],
-  count: Size,
-  is_watched: Bool,
-  evicted: fn(Page),
-) -> ProofOnly<Int> {
-  proved require count <= flights.size
-    and resident.count() > 0
-    and accounts_for(table, resident.slots(), flights)
-  proved require are_for_tasks(table.guesses(), wasted.size)
-  proved require can_hold_all(resident, table)
-
-  claim accounts_for(table, resident.slots(), flights[count..])
-    and resident.count() == (old resident).count()
-  claim table.is_part_of(old table)
-  claim has_counted(table.guesses(), wasted, (old table).guesses(), old wasted)
-  claim if count <= room_in(old table, (old resident).slots()) {
-    result == frames_for(old table, (old resident).slots(), count)
-      and has_passed(old table, old resident, table, resident, result)
-      and has_swept((old resident).slots()[..result], old table, old wasted, table, wasted)
-  }
-
-  var placed = 0
-  spec var spared = 0
-  spec var passed = 0
-  spec is_one_round = count <= room_in(table, resident.slots())
-  spec frames = resident.slots()
-  while placed < count {
-    invariant 0 <= placed <= count and accounts_for(table, resident.slots(), flights[placed..])
-    invariant resident.count() == (old resident).count() and table.is_part_of(old table)
-    invariant has_counted(table.guesses(), wasted, (old table).guesses(), old wasted)
-    invariant can_hold_all(resident, table)
-
-    // A page that has been spared won't be again, so the hand goes round at most once for a frame.
-    invariant 0 <= spared <= resident.count()
-      and every at in resident.count() - spared..resident.count() {
-        table.status_at(resident.slots()[at]) == used
-      }
-
-    invariant if is_one_round {
-      0 <= passed <= frames_for(old table, frames, count)
-        and placed == room_in(old table, frames[..passed])
-        and has_passed(old table, old resident, table, resident, passed)
-        and has_swept(frames[..passed], old table, old wasted, table, wasted)
-    }
-
-    decreases (count - placed, resident.count() - spared)
-
-    proof first_frame(table, resident.slots(), flights[placed..])
-    proof first_flight(table, resident.slots(), flights[placed..])
-    slot = resident.ahead(0)
-    proof if is_one_round { passing_a_frame(old table, frames, flights, passed) }
-    spec passed += 1
-    status = table.status(slot)
-    if status == used_again {
-      table.spend_second_chance(slot)
-      resident.turn(slot)
-      spec spared += 1
-      continue
-    }
-
-    proof counting_a_taken_guess(table.guesses(), slot)
-    if status == guessed { count_waste(edit wasted, table.take_guess(slot)) }
-    if is_watched { evicted(table.page(slot)) }
-    table.remove(slot)
-    resident.turn(flights[placed].slot)
-    placed += 1
-    spec spared = 0
-  }
-
-  proof_only(if is_one_round { passed } else { 0 })
-}
-
-inline fn count_waste(edit wasted: List<Int>, task: u32) {
-  proved require task < wasted.size
-
-  wasted[task] += 1
-}
-
+// Whether each page in the table is in just one of these frames or flights, and nothing else is.
 spec fn accounts_for(table: PageTable, frames: [Slot], flights: [Flight]) -> Bool {
   every slot: Slot {
     frames.count_of(slot) + flights.count(flight => flight.slot == slot) == Int(table.has(slot))
@@ -572,6 +471,7 @@ spec fn waste_in(guesses: Guesses, frames: [Slot], task: Int) -> Int {
   frames.count(slot => guesses.get(slot) is some(guesser) and guesser == task)
 }
 
+// Returns the guesses that aren't in any of these frames.
 spec fn without_all(guesses: Guesses, frames: [Slot]) -> Guesses {
   last = frames.last() else return guesses
   without_all(guesses, frames[..frames.size - 1]).without(last)
