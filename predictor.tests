@@ -1,3 +1,4 @@
+import bytes
 import ./pages { page_count }
 
 const everywhere = Region { first: 0, end: page_count }
@@ -135,3 +136,8 @@ test "the short ways leave it as `fault` and `next_guess` do" (moves: List<(Move
     expect quick == plain
   }
 }
+
+// This only compiles for a type that owns no memory, so that every value of it has the same size.
+fn fixed_size<T: Plain>(value: T) -> Int? { bytes.memory_size(value) }
+
+test "its size is fixed, and tiny" { expect fixed_size(scanning()) is some(size) and size < 500 }
