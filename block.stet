@@ -22,7 +22,6 @@ pub type Block { words: [u64; block_words] }
 pub fn Block.new() -> Block {
   claim result.page_count() == 0
 
-  proof zero_is_absent()
   Block { words: [0; block_words] }
 }
 
@@ -57,7 +56,6 @@ pub inline fn Block.change(edit self, offset: u8, from: Status, to: Status) {
   claim @page_count() == (old self).page_count() + Int(to != absent) - Int(from != absent)
 
   spec before = self
-  proof flipping(@words[Int(offset) / pages_per_word], Int(offset) % pages_per_word, from, to)
   @words[Int(offset) / pages_per_word] ^= u64(from ^ to) << (2 * (Int(offset) % pages_per_word))
   prove every other: Int {
     @status_at(other) == if other == offset { to } else { before.status_at(other) }

@@ -26,7 +26,6 @@ pub type Buckets { heads: List<u32>, occupied: List<u64>, pub readonly bits: Buc
 pub fn Buckets.new() -> Buckets {
   claim result.count() == 64 and result.is_empty()
 
-  proof no_bits_in_zero()
   Buckets { heads: List.filled(64, no_block), occupied: [0], bits: 6 }
 }
 
@@ -116,7 +115,6 @@ pub fn Buckets.double(edit self) {
   proved require @bits < 34
   claim @count() == 2 * (old self).count() and @is_empty()
 
-  proof no_bits_in_zero()
   @bits += 1
   @heads.grow_to(1 << @bits, no_block)
   @occupied = List.filled(@heads.size / 64, u64(0))

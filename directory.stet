@@ -72,7 +72,6 @@ pub inline fn Directory.find(self, number: Size) -> BlockId {
   prove chain_of(number, @buckets.bits) == bucket
   if not @buckets.is_occupied(bucket) { return no_block }
   spec first = @buckets.first(bucket)
-  prove first != no_block
   prove @buckets.is_tagged(bucket, @entries[first].number)
     and bucket_of(@entries[first].number, @buckets.bits) == bucket
   if @buckets.match_first(bucket, number) is some(id) and @do_numbers_fit { return id }
@@ -126,7 +125,6 @@ pub fn Directory.add(edit self, number: Size) -> BlockId {
   prove chain_of(number, @buckets.bits) == bucket_of(number, @buckets.bits)
   prove @order.is_strict()
   prove are_links_in_order(@entries, @entries.size, @buckets.bits, @order)
-  prove are_heads_right(@entries, @entries.size, @buckets, @first_free, @order)
   id
 }
 
@@ -182,7 +180,6 @@ fn Directory.grow(edit self) {
   @buckets.double()
   @order = proof_only(Order { ranks: [0], latest: 0 })
   for id in 1..@entries.size {
-    invariant @entries.size == old @entries.size and @buckets.count() == 2 * (old @buckets).count()
     invariant every other in 0..@entries.size {
       @entries[other].number == (old @entries)[other].number
     }

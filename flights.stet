@@ -111,8 +111,6 @@ pub fn Flights.ready_at(edit self, slot: Slot, now: Int) -> Int {
 
   oldest = max(@first, @list.size - longest_search)
   for at in reverse oldest..@list.size {
-    invariant every later in at..@list.size { @list[later].slot != slot }
-
     flight = @list[at]
     if flight.arrives_at <= now { return now }
     if flight.slot == slot { return flight.arrives_at }

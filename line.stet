@@ -114,8 +114,6 @@ fn Line.insert(edit self, turn: Turn) {
   var after = @first
   @first = @wrapped(@first - 1)
   while after != @end and @ring[after].number < turn.number {
-    invariant 0 <= after < @ring.size == old @ring.size
-      and every other in @ring { (old @ring).has(other) }
     decreases @end - after + if @end < after { @ring.size } else { 0 }
 
     @ring[@wrapped(after - 1)] = @ring[after]

@@ -375,7 +375,6 @@ pub fn Memory.foresee_waste(self, now: Int, task: u32?) -> Int {
 
     decreases @resident.count() - distance
 
-    proof passing_a_frame(@table, @resident.slots(), @arriving.all(), distance)
     slot = @resident.ahead(distance)
     status = @table.status(slot)
     if status == guessed and (task is none or task == @table.guesser(slot)) { waste += 1 }
@@ -383,7 +382,6 @@ pub fn Memory.foresee_waste(self, now: Int, task: u32?) -> Int {
     distance += 1
   }
 
-  prove distance == @due(now).size
   proof if task is some(guesser) {
     evicting_guesses(@table, @resident.slots(), @arriving.all(), distance, guesser)
   }

@@ -306,6 +306,8 @@ fn PageTable.note_empty(edit self, block: BlockId) {
   for id in @emptied { @directory.preload_bucket(id) }
   for id in @emptied {
     invariant @directory.id_count() == @blocks.size
+
+    // Only empty blocks are freed.
     invariant every other in 0..@blocks.size {
       @directory.number_at(other) == (old @directory).number_at(other)
         or (@directory.number_at(other) < 0 and @usage[other].pages == 0)

@@ -213,7 +213,7 @@ pub inline fn Pager.advance(edit self, now: Time) fails Refusal {
     invariant idle_at == @link.idle_at()
 
     @wait_until(idle_at)
-    if @send_next_guess() is none { break }
+    if not @use_idle_link(_ => {}) { break }
     idle_at += @link.transfer
   }
 
@@ -264,7 +264,7 @@ pub fn Pager.advance_watching(edit self, now: Time, watch: fn(Event)) fails Refu
 
     @wait_until(idle_at)
     @receive(watch)
-    if not @send_watched_guess(watch) { break }
+    if not @use_idle_link(watch) { break }
     idle_at += @link.transfer
   }
 
@@ -492,8 +492,8 @@ inline fn Pager.send_next_guess(edit self) -> Fetch? {
   never
 }
 
-// Returns false if no task has a guess.
-inline fn Pager.send_watched_guess(edit self, watch: fn(Event)) -> Bool {
+// Sends one guess, or returns false if no task has one.
+inline fn Pager.use_idle_link(edit self, watch: fn(Event)) -> Bool {
   proved require @link.idle_at() == @link.now
   claim @keeps_tasks_of(old self) and @link.now == old @link.now
   claim if result { @link.idle_at() == @link.now + @link.transfer }

@@ -20,10 +20,8 @@ inline fn fill(
 
   free = min(count, frame_count - resident.count())
   for at in 0..free {
-    invariant resident.count() == (old resident).count() + at
-      and if at == 0 { identical(resident, old resident) }
+    // Each page moves from its flight to a frame, so it's still accounted for just once.
     invariant accounts_for(table, resident.slots(), flights[at..])
-    invariant is_full_or_filling(resident, frame_count) and can_hold_all(resident, table)
 
     proof first_flight(table, resident.slots(), flights[at..])
     resident.add(flights[at].slot, frame_count)
@@ -66,9 +64,7 @@ inline fn sweep(
   spec frames = resident.slots()
   while placed < count {
     invariant 0 <= placed <= count and accounts_for(table, resident.slots(), flights[placed..])
-    invariant resident.count() == (old resident).count() and table.is_part_of(old table)
     invariant has_counted(table.guesses(), wasted, (old table).guesses(), old wasted)
-    invariant can_hold_all(resident, table)
 
     // A page that has been spared won't be again, so the hand goes round at most once for a frame.
     invariant 0 <= spared <= resident.count()

@@ -2,10 +2,6 @@
 
 part of buckets
 
-proof fn no_bits_in_zero() {
-  claim every at in 0..64 { not has_bit_at(0, at) } by bits
-}
-
 proof fn matching_a_head(id: BlockId, stored: Size, number: Size, bits: BucketBits) {
   spec first = Int(head_of(id, stored, 1 << bits)) ^ (number & -(1 << bits))
   claim if id < 1 << bits and stored < 1 << 32 and first < 1 << bits {

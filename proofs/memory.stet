@@ -70,7 +70,6 @@ proof fn keeping_room(
   if has_room(before, resident, window, evictions) {
     frames = resident.slots()[..window]
     changing_room(before, after, frames, slot)
-    prove frames.count_of(slot) <= resident.slots().count_of(slot)
   }
 }
 
@@ -109,12 +108,8 @@ proof fn using_room(
   claim has_room(after, turned, window - passed, planned - count)
 
   frames = resident.slots()
-  prove 0 < passed <= window
   prove room_in(table, frames[..passed]) <= room_in(table, frames[..passed - 1]) + 1
-  prove turned.slots()[..window - passed] == frames[passed..window]
   prove room_in(after, frames[passed..window]) == room_in(table, frames[passed..window])
-  prove room_in(table, frames[..window])
-    == room_in(table, frames[..passed]) + room_in(table, frames[passed..window])
 }
 
 // Whether each guess that has gone has been counted as its task's waste.
@@ -166,6 +161,5 @@ proof fn evicting_guesses(
     evicting_guesses(table, frames, flights, end - 1, task)
     passing_a_frame(table, frames, flights, end - 1)
     counting_a_taken_guess(without_all(table.guesses(), frames[..end - 1]), frames[end - 1])
-    prove frames[..end][..end - 1] == frames[..end - 1]
   }
 }
