@@ -273,6 +273,9 @@ pub fn Pager.advance_watching(edit self, now: Time, watch: fn(Event)) fails Refu
 }
 
 pub fn Pager.task_report(self, task: TaskId) -> Report {
+  claim @tasks.get(task.index) is some(state)
+    and result == Report { ..state.report, wasted: result.wasted }
+
   // What's pending is counted here from the pages themselves, and not by subtraction.
   claim result.guesses
     == result.useful + result.late + result.wasted + @memory.pending_for(task.index, @link.now)
@@ -446,7 +449,10 @@ inline fn count_guess(edit tasks: List<Task>, guesser: u32, is_here: Bool) {
 inline fn Pager.take_step(edit self, task: TaskId, page: Page) -> Bool {
   proved require task.index < @tasks.size and not @memory.is_overdue(@link.now)
   claim @link.now == old @link.now and not @memory.is_overdue(@link.now) and @maps_same_as(old self)
-  claim if result { @memory.is_ready_at(page, @link.now, @link.now) }
+  claim if result {
+    @memory.is_ready_at(page, @link.now, @link.now) and Predictor.step called
+  }
+
   claim if result {
     touch = Touch { outcome: :useful_guess, ready_at: @link.now }
     @has_counted(old self, task, touch) and @has_learned(old self, task, page, touch)
