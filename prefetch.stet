@@ -93,12 +93,7 @@ pub type Pager {
   claim @memory.all_arrive_by(@link.last_arrival())
   claim every task in @tasks { task.predictor.max_reach() == @max_reach }
   claim @tasks.size == @memory.task_count() <= 1 << 32 and @line.is_for_tasks(@tasks.size)
-
-  // Each guess has been counted as useful or as late, or else no touch has come to it.
-  claim every index in 0..@tasks.size {
-    counts = @tasks[index].report
-    counts.guesses == counts.useful + counts.late + @memory.unused_by(index)
-  }
+  claim are_guesses_counted(@tasks, @memory)
 
   // A page that has been requested is on its way until the time that it was to arrive.
   claim every method {
@@ -212,6 +207,9 @@ pub inline fn Pager.advance(edit self, now: Time) fails Refusal {
     invariant @keeps_tasks_of(old self) and old @link.now <= @link.now <= now
     invariant idle_at == @link.idle_at()
 
+    // The prover finds these two by itself, but slowly, and not after every edit.
+    invariant are_guesses_counted(@tasks, @memory) and @line.is_for_tasks(@tasks.size)
+
     @wait_until(idle_at)
     if not @use_idle_link(_ => {}) { break }
     idle_at += @link.transfer
@@ -262,6 +260,9 @@ pub fn Pager.advance_watching(edit self, now: Time, watch: fn(Event)) fails Refu
     invariant @keeps_tasks_of(old self) and old @link.now <= @link.now <= now
     invariant idle_at == @link.idle_at()
 
+    // The prover finds these two by itself, but slowly, and not after every edit.
+    invariant are_guesses_counted(@tasks, @memory) and @line.is_for_tasks(@tasks.size)
+
     @wait_until(idle_at)
     @receive(watch)
     if not @use_idle_link(watch) { break }
@@ -297,6 +298,16 @@ pub fn Pager.report(self) -> Report {
 
 pub spec fn Pager.has_mapped(self, task: TaskId, page: Page) -> Bool {
   task.index < @tasks.size and @tasks[task.index].regions.has(page)
+}
+
+// Whether each guess has been counted as useful or as late, or else no touch has come to it.
+spec fn are_guesses_counted(tasks: [Task], memory: Memory) -> Bool {
+  opaque
+
+  every index in 0..tasks.size {
+    counts = tasks[index].report
+    counts.guesses == counts.useful + counts.late + memory.unused_by(index)
+  }
 }
 
 spec fn Pager.maps_same_as(self, other: Pager) -> Bool {
@@ -487,12 +498,15 @@ inline fn Pager.send_next_guess(edit self) -> Fetch? {
   claim @keeps_tasks_of(old self) and @link.now == old @link.now
   claim if result is not none { @link.idle_at() == @link.now + @link.transfer }
 
+  // The line is often empty, and then there's no need for its length.
+  var index = try @line.next()
+  spec waiting = @line.length()
   for turn in 0..@line.length() + 1 {
-    invariant @keeps_tasks_of(old self) and identical(@link, old @link)
-    invariant @line.length() == (old @line).length() - turn >= 0
+    invariant @keeps_tasks_of(old self) and identical(@link, old @link) and index < @tasks.size
+    invariant @line.length() == waiting - turn >= 0
 
-    task = TaskId { index: try @line.next() }
-    if @send_guess(task) is some(fetch) { return fetch }
+    if @send_guess(TaskId { index }) is some(fetch) { return fetch }
+    index = try @line.next()
   }
 
   never
@@ -503,6 +517,7 @@ inline fn Pager.use_idle_link(edit self, watch: fn(Event)) -> Bool {
   proved require @link.idle_at() == @link.now
   claim @keeps_tasks_of(old self) and @link.now == old @link.now
   claim if result { @link.idle_at() == @link.now + @link.transfer }
+  claim are_guesses_counted(@tasks, @memory) and @line.is_for_tasks(@tasks.size)
 
   fetch = @send_next_guess() else return false
   watch(:guess(fetch))
