@@ -150,3 +150,31 @@ test "guessing is withdrawn when memory is too small to keep the guesses" {
   counts = pager.task_report(scanner)
   expect counts.guesses == 89 and counts.wasted == 89
 }
+
+test "short scans waste no more if each one's region is then unmapped" {
+  is_unmapping = each(false, true)
+  var pager = Pager.new(small_options())
+  task = pager.add_task()
+  for first in 0..100_000 by 1000 {
+    region = Region { first, end: first + 500 }
+    pager.map(task, region)
+    pager.advance(pager.walk(task, List.filled_by(12, i => first + i), think: 80))
+    if is_unmapping { pager.unmap(task, region) }
+  }
+
+  expect pager.report().settled().wasted == 499
+}
+
+test "a scan that unmaps the pages behind it still stops waiting" {
+  (stride, lag) = (each(1, -1, 3), each(0, 1, 50))
+  var pager = Pager.new(small_options()), now = 0
+  task = pager.add_mapped_task()
+  for step in 0..2000 {
+    page = 50_000 + step * stride
+    now = pager.touch(task, page, now).ready_at + 20
+    done = page - lag * stride
+    pager.unmap(task, Region { first: done, end: done + 1 })
+  }
+
+  expect pager.report().misses == 4 and pager.report().late <= 10
+}
