@@ -33,6 +33,9 @@ pub type Predictor {
       and @expected == run.position + run.stride
   }
 
+  // Only a fault adjusts the reach, so nothing else may lose track of a guess.
+  claim every method except [fault, step] { @keeps_run_of(old self) }
+
 // Whether the predictor could guess this page without being told of another fault.
 pub spec fn Predictor.may_guess(self, page: Int) -> Bool {
   @run is some(run) and run.region.first <= page < run.region.end
@@ -63,6 +66,15 @@ internal spec fn Predictor.has_learned_nothing(self, before: Predictor) -> Bool 
   identical(@history, before.history)
     and @last_fault == before.last_fault
     and @reach == before.reach
+}
+
+// Whether the run is where it was `before`, and still has all the guesses that it had then.
+spec fn Predictor.keeps_run_of(self, before: Predictor) -> Bool {
+  was = before.run else return @run is none
+  @run is some(run)
+    and run.position == was.position
+    and run.ahead >= was.ahead
+    and run.unused >= was.unused
 }
 
 internal spec fn Predictor.max_reach(self) -> Size { @reach.limit }
@@ -244,7 +256,7 @@ pub fn Predictor.next_guess(edit self, is_absent: pure fn(Page) -> Bool) -> Page
     run.ahead >= @reach.pages or not @may_guess(run.frontier + run.stride)
   }
 
-  claim @run?.position == (old @run)?.position and @has_learned_nothing(old self)
+  claim @has_learned_nothing(old self)
   claim every page: Page { @may_guess(page) == (old self).may_guess(page) }
 
   edit run = try @run
@@ -277,7 +289,7 @@ internal inline fn Predictor.guess_candidate(edit self) {
   proved require @candidate() is not none
   claim never allocates
   claim (old self).candidate() is some(page) and @has_guessed(page)
-  claim @run?.position == (old @run)?.position and @has_learned_nothing(old self)
+  claim @has_learned_nothing(old self)
   claim every page: Page { @may_guess(page) == (old self).may_guess(page) }
 
   edit run = @run else panic("the caller has seen that there's a run")
@@ -293,6 +305,15 @@ pub fn Predictor.unmap(edit self, removed: Region) {
   claim every page: Page {
     if @may_guess(page) {
       (old self).may_guess(page) and not removed.first <= page < removed.end
+    }
+  }
+
+  // Guesses go on from the run's next page, until they come to a page that was removed.
+  claim if old @run is some(run) and (old self).may_guess(run.position + run.stride) {
+    next = run.position + run.stride
+    every page in run.region.first..run.region.end {
+      is_cut_off = max(removed.first, min(next, page)) < min(removed.end, max(next, page) + 1)
+      @may_guess(page) == not is_cut_off
     }
   }
 
