@@ -18,7 +18,8 @@
 - A fault is any touch that has to wait, or the first touch of a guessed page. Other touches don't feed the trend, so a scan over pages that are partly here may lose its majority.
 - A task's second fault in a row on the same page isn't a gap.
 - Guesses stop at the first hole in a task's mappings, even if the stride would step over it. Mappings that touch count as one.
-- Unmapping any part of the stretch that a task is scanning stops its guesses until its next fault along the stride.
+- If a task unmaps part of the stretch that it's scanning, its guesses go on in the part that has its next page. If that page is unmapped too, they stop. Guesses that it unmaps count as left behind once it moves on.
+- A scan's guesses go on into a newly mapped region only after the task's next fault along the stride.
 - An unmapped page stays in local memory until it's evicted, and a fetch that has been sent isn't called back.
 - A page takes its frame when it arrives. The oldest page is evicted, except that one which was touched again after its fault goes to the back once.
 - A guess is reported for the task that it was fetched for, whichever task touches it first. A task's reach follows only its own faults.

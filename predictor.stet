@@ -298,8 +298,8 @@ internal inline fn Predictor.guess_candidate(edit self) {
   run.unused += 1
 }
 
-// Call this when the task unmaps pages. If they're in the run's region, guessing stops until the
-// next fault along the stride says what's left of it.
+// Call this when the task unmaps pages. If they split the run's region, its guesses keep to the
+// part that has its next page.
 pub fn Predictor.unmap(edit self, removed: Region) {
   claim @has_learned_nothing(old self)
   claim every page: Page {
@@ -317,11 +317,24 @@ pub fn Predictor.unmap(edit self, removed: Region) {
     }
   }
 
-  if @run is some(run) and run.region.overlaps(removed) { @run = none }
+  if edit @run is some(run) and run.region.overlaps(removed) { run.cut(removed) }
 }
 
 fn abandon(edit run: Run?, edit reach: Reach) {
   if run.take() is some(abandoned) and abandoned.unused > 0 { reach.narrow() }
+}
+
+// Leaves the part of the region that's on the same side of a hole as the run's next page.
+fn Run.cut(edit self, hole: Region) {
+  next = @position + @stride
+  Region { first, end } = @region
+  @region = if first <= next < hole.first {
+    Region { first, end: min(end, hole.first) }
+  } else if hole.end <= next < end {
+    Region { first: max(first, hole.end), end }
+  } else {
+    Region { first, end: first }
+  }
 }
 
 // Returns how many strides ahead a page is, if it has been considered or is the next that would be.

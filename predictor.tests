@@ -106,12 +106,12 @@ test "guesses stop at the ends of the region, and of all pages" {
   }
 }
 
-test "unmapping stops a run only if it's in the run's region" {
+test "unmapping stops a run only if it's in the run's way" {
   var predictor = after_misses([0, 1, 2, 3], Region { first: 0, end: 10 })
   var other = copy predictor
   predictor.unmap(Region { first: 4, end: 5 })
   expect predictor.guesses() == []
-  other.unmap(Region { first: 10, end: 20 })
+  for (first, end) in [(10, 20), (0, 4), (5, 6)] { other.unmap(Region { first, end }) }
   expect other.guesses() == [4]
 }
 

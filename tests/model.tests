@@ -86,6 +86,14 @@ fn PlainTask.follow_run(edit self, page: Int, outcome: Outcome, low: Int, high: 
   true
 }
 
+fn PlainTask.unmap(edit self, page: Int) {
+  @mapped.swap_remove(page)
+  edit run = @run else return
+  next = run.position + run.stride
+  if page <= next { run.low = max(run.low, page + 1) }
+  if page >= next { run.high = min(run.high, page - 1) }
+}
+
 type PlainPager {
   options: Options,
   tasks: List<PlainTask>,
@@ -218,11 +226,7 @@ fn compare(script: Script) {
       :unmap(region) => {
         pager.advance(step.now)
         pager.unmap(id, region)
-        edit task = plain.tasks[step.task]
-        for page in region.first..region.end {
-          task.mapped.swap_remove(page)
-          if task.run is some(run) and run.low <= page <= run.high { task.run = none }
-        }
+        for page in region.first..region.end { plain.tasks[step.task].unmap(page) }
       }
       :wait => pager.advance(step.now)
     }
