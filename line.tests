@@ -21,3 +21,22 @@ test "tasks with a guess get their turns as in a plain queue" (seed: u64) {
     if next is some(task) { has_guess[task] = false }
   }
 }
+
+test "joining moves only a few turns, however many tasks are in line" (seed: u64) {
+  var rng = random.new(seed), line = Line.new()
+  tasks = 1 + rng.below(200)
+  var places = List.filled(tasks, Place.new())
+  for _ in 0..6 {
+    share_with_guess = [0.0, 0.1, 1.0][rng.below(3)]
+    for _ in 0..tasks {
+      (task, before) = (rng.below(tasks), line.ring)
+      line.join(u32(task), edit places[task], rng.chance(share_with_guess))
+
+      var moved = 0
+      for at, turn in before { moved += Int(line.ring[at] != turn) }
+      expect moved <= 33
+    }
+
+    for _ in 0..rng.below(tasks) * rng.below(2) { _ = line.next() }
+  }
+}
