@@ -4,7 +4,8 @@
 // nothing to guess, and would only be dropped when its turn came. Such a task just holds a numbered
 // place, which it can still take up if it gets a guess before that place has been passed.
 
-// Behind this many turns every task is queued, so taking up a place never moves more than these.
+// Behind this many places, held or queued, every task is queued. So taking up a place never moves
+// more turns than that.
 const long_line = 32
 
 // A task's latest place in line.
@@ -15,7 +16,7 @@ pub fn Place.new() -> Place { Place { number: -1, is_queued: false } }
 type Turn { number: Int, task: u32 }
 
 // The turns from `first` up to `end` are in order of number, in a ring that's never full.
-pub type Line { ring: List<Turn>, first: Int = 0, end: Int = 0, issued: Int = 0, passed: Int = -1 }
+pub type Line { ring: List<Turn>, first: Int = 0, end: Int = 0, issued: Size = 0, passed: Int = -1 }
   where ring.size.is_power_of_two() and 0 <= first < ring.size and 0 <= end < ring.size
 
 pub fn Line.new() -> Line {
@@ -56,7 +57,7 @@ pub inline fn Line.rejoin(edit self, task: u32, has_guess: Bool) -> Place {
   claim @only_adds(old self, task)
 
   @issued += 1
-  if not has_guess and @wrapped(@end - @first) < long_line {
+  if not has_guess and @issued - long_line <= @passed {
     return Place { number: @issued, is_queued: false }
   }
 
