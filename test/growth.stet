@@ -22,7 +22,21 @@ fn crowd() {
   if pager.report().misses != 5 * count { panic("unexpected counts: {pager.report()}") }
 }
 
+// A task maps many small regions, and then unmaps them, each `step` regions on from the last.
+fn many_regions(step: Int) {
+  count = 400_000
+  var pager = Pager.new(Options { frames: 100 })
+  task = pager.add_task()
+  pages = List.filled_by(count, i => 2 * (i * step).floor_mod(count))
+  for page in pages { pager.map(task, Region { first: page, end: page + 1 }) }
+  for i, page in pages {
+    _ = pager.touch(task, page, i * 1000)
+    pager.unmap(task, Region { first: page, end: page + 1 })
+  }
+}
+
 fn main() {
   limits = tasks.Limits { cpu: :total(8s) }
   tasks.isolated(limits: limits, () => crowd())
+  for step in [1, -1, 7919] { tasks.isolated(limits: limits, () => many_regions(step)) }
 }
