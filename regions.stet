@@ -1,29 +1,45 @@
 // The pages that one task has mapped.
 
+import sorted { SortedMap }
 import ./pages { Page, Region }
 
 const nowhere = Region { first: 0, end: 0 }
 
-// The regions are in order, and none is empty. Any that touch are joined, so that a scan's guesses
-// carry on from one mapping into the next. The two that were used last are found without a search.
-pub type Regions { latest: Region = nowhere, previous: Region = nowhere, sorted: List<Region> }
-  claim @latest == nowhere or @sorted.has(@latest)
-  claim @previous == nowhere or @sorted.has(@previous)
-  claim every region in @sorted { region.first < region.end }
-  claim every j in 0..@sorted.size {
-    every i in 0..j { @sorted[i].end < @sorted[j].first }
-  }
+// Each region's key is its end.
+type ByEnd = SortedMap<Int, Region>
 
-pub spec fn Regions.has(self, page: Int) -> Bool { covers(@sorted, page) }
+// Any regions that touch are joined, so that a scan's guesses carry on from one mapping into the
+// next. The two that were used last are found without a search.
+pub type Regions { latest: Region = nowhere, previous: Region = nowhere, all: ByEnd }
+  claim are_apart(@all)
+  claim @latest == nowhere or holds(@all, @latest)
+  claim @previous == nowhere or holds(@all, @previous)
 
-spec fn covers(regions: [Region], page: Int) -> Bool {
-  any region in regions { region.first <= page < region.end }
+pub spec fn Regions.has(self, page: Int) -> Bool { covers(@all, page) }
+
+spec fn covers(all: ByEnd, page: Int) -> Bool {
+  any entry in all.entries() { entry.value.first <= page < entry.value.end }
+}
+
+spec fn holds(all: ByEnd, region: Region) -> Bool {
+  any entry in all.entries() { entry.value == region }
+}
+
+// Whether no region is empty, and no two touch.
+spec fn are_apart(all: ByEnd) -> Bool {
+  all.is_valid()
+    and (every entry in all.entries() { entry.value.first < entry.value.end == entry.key })
+    and every low in all.entries() {
+      every high in all.entries() {
+        if low.key < high.key { low.key < high.value.first }
+      }
+    }
 }
 
 pub fn Regions.new() -> Regions {
   claim every page: Page { not result.has(page) }
 
-  Regions { sorted: [] }
+  Regions { all: SortedMap.new() }
 }
 
 // Returns the whole unbroken stretch of mapped pages that a page is in.
@@ -35,13 +51,13 @@ pub inline fn Regions.around(self, page: Page) -> Region? {
 
   if @latest.has(page) { return @latest }
   if @previous.has(page) { return @previous }
-  region = try @sorted.get(@sorted.partition_point(region => region.end <= page))
+  region = try first_ending_after(@all, page)
   if region.has(page) { region } else { none }
 }
 
 // Makes a region that `around` has just returned quick to find again.
 pub inline fn Regions.remember(edit self, region: Region) {
-  proved require @sorted.has(region)
+  proved require holds(@all, region)
 
   if region.end != @latest.end { @previous = replace(edit @latest, region) }
 }
@@ -55,19 +71,8 @@ pub fn Regions.add(edit self, added: Region) {
   if added.is_empty() { return }
   (@latest, @previous) = (nowhere, nowhere)
 
-  from = @sorted.partition_point(region => region.end < added.first)
-  to = @sorted.partition_point(region => region.first <= added.end)
-  if from == to {
-    @sorted.insert(from, added)
-    return
-  }
-
-  @sorted[from] = Region {
-    first: min(added.first, @sorted[from].first),
-    end: max(added.end, @sorted[to - 1].end),
-  }
-
-  @sorted.remove_range(from + 1, to)
+  joined = take_touching(edit @all, added)
+  insert(edit @all, joined)
 }
 
 // Unmaps whichever of the pages are mapped.
@@ -79,19 +84,63 @@ pub fn Regions.remove(edit self, removed: Region) {
   if removed.is_empty() { return }
   (@latest, @previous) = (nowhere, nowhere)
 
-  from = @sorted.partition_point(region => region.end <= removed.first)
-  to = @sorted.partition_point(region => region.first < removed.end)
-  if from == to { return }
+  joined = take_touching(edit @all, removed)
+  insert(edit @all, Region { first: joined.first, end: removed.first })
+  insert(edit @all, Region { first: removed.end, end: joined.end })
+}
 
-  first = @sorted[from].first
-  end = @sorted[to - 1].end
-  @sorted.remove_range(from, to)
-  spec rest = @sorted
-
-  if removed.end < end { @sorted.insert(from, Region { first: removed.end, end }) }
-  prove every page: Page {
-    covers(@sorted, page) == (covers(rest, page) or removed.end <= page < end)
+fn first_ending_after(all: ByEnd, page: Int) -> Region? {
+  proved require are_apart(all)
+  claim if result is some(found) { holds(all, found) and page < found.end }
+  claim every entry in all.entries() {
+    if page < entry.key {
+      result is some(found) and (found == entry.value or found.end < entry.value.first)
+    }
   }
 
-  if first < removed.first { @sorted.insert(from, Region { first, end: removed.first }) }
+  var later = all.iter().greater_than(page)
+  (try later.next()).value
+}
+
+// Takes out the regions that overlap or touch this one, and returns it joined with them.
+fn take_touching(edit all: ByEnd, region: Region) -> Region {
+  proved require are_apart(all)
+  claim are_apart(all) and is_clear_of(all, result)
+  claim result.first <= region.first and region.end <= result.end
+  claim every page: Page {
+    (covers(all, page) or result.has(page)) == (covers(old all, page) or region.has(page))
+  }
+
+  var joined = region
+  while first_ending_after(all, joined.first - 1) is some(next) and next.first <= joined.end {
+    invariant are_apart(all) and joined.first <= region.first and region.end <= joined.end
+    invariant every page: Page {
+      (covers(all, page) or joined.has(page)) == (covers(old all, page) or region.has(page))
+    }
+
+    decreases all.size
+
+    _ = all.remove(next.end)
+    joined = Region { first: min(joined.first, next.first), end: max(joined.end, next.end) }
+  }
+
+  joined
+}
+
+fn insert(edit all: ByEnd, region: Region) {
+  proved require are_apart(all) and is_clear_of(all, region)
+  claim are_apart(all)
+  claim every page: Page {
+    covers(all, page) == (covers(old all, page) or region.has(page))
+  }
+
+  claim every entry in all.entries() { entry.value == region or holds(old all, entry.value) }
+
+  if not region.is_empty() { _ = all.put(region.end, region) }
+}
+
+spec fn is_clear_of(all: ByEnd, region: Region) -> Bool {
+  every entry in all.entries() {
+    entry.value.end < region.first or region.end < entry.value.first
+  }
 }
