@@ -69,13 +69,15 @@ internal spec fn Predictor.has_learned_nothing(self, before: Predictor) -> Bool 
 }
 
 // Whether the run is where it was `before`, and still has all the guesses that it had then.
-spec fn Predictor.keeps_run_of(self, before: Predictor) -> Bool {
+internal spec fn Predictor.keeps_run_of(self, before: Predictor) -> Bool {
   was = before.run else return @run is none
   @run is some(run)
     and run.position == was.position
     and run.ahead >= was.ahead
     and run.unused >= was.unused
 }
+
+spec fn Predictor.unused(self) -> Int { @run?.unused else 0 }
 
 internal spec fn Predictor.max_reach(self) -> Size { @reach.limit }
 
@@ -146,7 +148,22 @@ pub fn Predictor.fault(edit self, page: Page, found: Found, region: Region) {
     }
   }
 
-  // It's halved if the task skips a guess, though the one that it came to may add a page first.
+  // Unless it's halved, the only guess that stops being unused is one that the task has come to.
+  claim @reach.pages <= (pages + 1) / 2
+    or @unused() == max((old self).unused() - Int(is_a_gap and strides is not none), 0)
+
+  // An interruption costs nothing while the trend holds.
+  claim if old @run is some(run)
+      and old @last_fault is some(last)
+      and @trend()?.stride == run.stride
+      and page - last != run.stride
+      and strides is none
+      and page != run.frontier + run.stride {
+    @run == run and @reach == old @reach
+  }
+
+  // It's halved if the task skips so far that the pages ahead can't hold all its unused guesses,
+  // though the one that it came to may add a page first.
   claim if is_a_gap
       and old @run is some(run)
       and strides is some(count)
@@ -250,6 +267,7 @@ internal inline fn Predictor.step(edit self, page: Page) {
 pub fn Predictor.next_guess(edit self, is_absent: pure fn(Page) -> Bool) -> Page? {
   claim never allocates
   claim if result is some(page) { is_absent(page) and @may_guess(page) and @has_guessed(page) }
+  claim @unused() == (old self).unused() + Int(result is not none)
 
   // It gives up only at the end of the reach or of the region.
   claim if result is none and @run is some(run) {
@@ -289,6 +307,7 @@ internal inline fn Predictor.guess_candidate(edit self) {
   proved require @candidate() is not none
   claim never allocates
   claim (old self).candidate() is some(page) and @has_guessed(page)
+  claim @unused() == (old self).unused() + 1
   claim @has_learned_nothing(old self)
   claim every page: Page { @may_guess(page) == (old self).may_guess(page) }
 

@@ -144,6 +144,8 @@ pub fn Pager.map(edit self, task: TaskId, region: Region) {
     }
   }
 
+  claim @keeps_runs_of(old self)
+
   @check_id(task)
   edit state = @tasks[task.index]
   state.regions.add(region)
@@ -159,6 +161,8 @@ pub fn Pager.unmap(edit self, task: TaskId, region: Region) {
         == ((old self).has_mapped(owner, page) and not (owner == task and region.has(page)))
     }
   }
+
+  claim @keeps_runs_of(old self)
 
   @check_id(task)
   edit state = @tasks[task.index]
@@ -367,6 +371,14 @@ spec fn Pager.keeps_predictors_of(self, before: Pager) -> Bool {
   @tasks.size == before.tasks.size and every i in 0..@tasks.size {
     identical(@tasks[i].regions, before.tasks[i].regions)
       and identical(@tasks[i].predictor, before.tasks[i].predictor)
+  }
+}
+
+// Whether each task still has the trend, the reach and the guesses that it had `before`.
+spec fn Pager.keeps_runs_of(self, before: Pager) -> Bool {
+  @tasks.size == before.tasks.size and every i in 0..@tasks.size {
+    (now, was) = (@tasks[i].predictor, before.tasks[i].predictor)
+    now.has_learned_nothing(was) and now.keeps_run_of(was)
   }
 }
 
