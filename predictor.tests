@@ -90,6 +90,20 @@ test "pages that aren't absent are passed over, and aren't held against the reac
   expect predictor.current_reach() == 4
 }
 
+test "a fault that's on the old run and starts a new one counts once toward a trial" {
+  var predictor = after_misses([96, 97, 98, 99, 100])
+  expect predictor.guesses() == [101]
+
+  // Page 102 is the old run's next, and gives a stride of -3 its majority.
+  for page in [101, 111, 108, 105, 102, 99, 96, 93, 90, 87, 84] {
+    predictor.fault(page, :absent, everywhere)
+    expect predictor.current_reach() == 0
+  }
+
+  predictor.fault(81, :absent, everywhere)
+  expect predictor.guesses() == [78]
+}
+
 test "guesses stop at the ends of the region, and of all pages" {
   region = Region { first: 10, end: 14 }
   top = page_count - 1
