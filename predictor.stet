@@ -179,14 +179,17 @@ pub fn Predictor.fault(edit self, page: Page, found: Found, region: Region) {
     @reach.pages <= pages / 2
   }
 
-  // A reach of zero earns its trial by eight faults along the stride.
+  // A reach of zero earns its trial by eight faults along the stride, on its run or a new one.
   claim if pages == 0
-      and is_a_gap
-      and @trend()?.stride == stride
-      and old @run is some(run)
-      and run.ahead == 0
-      and page == run.position + run.stride {
-    @reach.has_earned(old @reach, 8)
+      and ((old @run)?.ahead else 0) == 0
+      and old @last_fault is some(last)
+      and last != page {
+    is_next = old @run is some(run) and page == run.position + run.stride
+    if is_next or @trend()?.stride == page - last {
+      @reach.has_earned(old @reach, 8)
+    } else {
+      @reach == old @reach
+    }
   }
 
   previous = replace(edit @last_fault, page) else return
