@@ -216,7 +216,7 @@ pub fn Predictor.fault(edit self, page: Page, found: Found, region: Region) {
   if starts_run or @run?.stride != majority.stride { abandon(edit @run, edit @reach) }
   if gap == majority.stride and @run is none {
     @run = Run { stride: gap, region, position: page, frontier: page }
-    @reach.note_unguessed()
+    if not is_on_run { @reach.note_unguessed() }
   }
 
   if gap == majority.stride and @history.is_repeating(gap) { @expected = page + gap }

@@ -59,7 +59,7 @@ fn PlainTask.fault(edit self, page: Int, outcome: Outcome) {
 
   if @run is none and gap == stride {
     @run = PlainRun { stride: gap, position: page, low, high, ahead: [], unused: 0 }
-    if @reach == 0 { @earn(8) }
+    if @reach == 0 and not is_on_run { @earn(8) }
   }
 }
 
