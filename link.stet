@@ -15,7 +15,7 @@ pub data Trip { sent_at: Int, arrives_at: Int }
 
 pub type Link {
   pub readonly transfer: TransferTime,
-  latency: u32,
+  pub readonly latency: u32,
   pub readonly now: Time,
   free_at: Int,
   fault_times: ProofOnly<List<Int>> = proof_only([]),  // When each real fault so far is sent.
@@ -45,6 +45,8 @@ pub fn Link.wait_until(edit self, time: Time) {
 pub fn Link.queue_fault(edit self) -> Trip {
   claim @fault_times == old @fault_times + [result.sent_at]
   claim result.arrives_at == @last_arrival() > max((old self).last_arrival(), @now)
+  claim result.sent_at == (old self).idle_at()
+    and result.arrives_at == result.sent_at + @transfer + @latency
 
   // It waits only for an earlier fault, or for one page that was already being sent.
   claim result.sent_at <= @now + @transfer or (old @fault_times).has(result.sent_at - @transfer)
@@ -62,6 +64,7 @@ pub fn Link.send_guess(edit self) -> Trip {
   claim every sent_at in @fault_times { sent_at + @transfer <= result.sent_at }
   claim result.sent_at == @now and @idle_at() == @now + @transfer
   claim result.arrives_at == @last_arrival() > max((old self).last_arrival(), @now)
+  claim result.arrives_at == result.sent_at + @transfer + @latency
 
   trip = @trip_from(@now)
   @free_at = trip.sent_at + @transfer

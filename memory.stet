@@ -26,7 +26,7 @@ pub type FrameCount = Int where it >= 1
 pub data Visit { ready_at: Int, guesser: u32? }
 
 pub type Memory {
-  frame_count: FrameCount,
+  pub readonly frame_count: FrameCount,
   table: PageTable,
   arriving: Flights,
   resident: Frames,

@@ -94,6 +94,7 @@ pub type Pager {
   claim every task in @tasks { task.predictor.max_reach() == @max_reach }
   claim @tasks.size == @memory.task_count() <= 1 << 32 and @line.is_for_tasks(@tasks.size)
   claim are_guesses_counted(@tasks, @memory)
+  claim every pub method { @options() == (old self).options() }
 
   // A page that has been requested is on its way until the time that it was to arrive.
   claim every method {
@@ -114,7 +115,7 @@ claim never uses Link.send_guess except [Pager.request]
 claim never uses Pager.request except [Pager.serve, Pager.send_guess]
 
 pub fn Pager.new(options: Options) -> Pager {
-  claim not result.memory.is_overdue(result.link.now)
+  claim result.options() == options and not result.memory.is_overdue(result.link.now)
 
   Pager {
     link: Link.new(options.transfer, options.latency),
@@ -298,6 +299,16 @@ pub fn Pager.report(self) -> Report {
   }
 
   total
+}
+
+// The options as the link, the memory and the predictors have them.
+spec fn Pager.options(self) -> Options {
+  Options {
+    frames: @memory.frame_count,
+    transfer: @link.transfer,
+    latency: @link.latency,
+    max_reach: @max_reach,
+  }
 }
 
 pub spec fn Pager.has_mapped(self, task: TaskId, page: Page) -> Bool {
