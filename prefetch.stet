@@ -293,6 +293,12 @@ pub fn Pager.task_report(self, task: TaskId) -> Report {
 
 // Adds up the reports of all the tasks.
 pub fn Pager.report(self) -> Report {
+  claim result.touches == @tasks.sum(task => task.report.touches)
+    and result.misses == @tasks.sum(task => task.report.misses)
+    and result.guesses == @tasks.sum(task => task.report.guesses)
+    and result.useful == @tasks.sum(task => task.report.useful)
+    and result.late == @tasks.sum(task => task.report.late)
+
   var total = Report { wasted: @memory.foresee_waste(@link.now, none) }
   for index, task in @tasks {
     total = total.plus(Report { ..task.report, wasted: @memory.waste_of(u32(index)) })

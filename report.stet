@@ -20,6 +20,7 @@ pub fn Report.pending(self) -> Int {
 // Returns the report as it stands if nothing more is touched, when the pending guesses are wasted.
 pub fn Report.settled(self) -> Report {
   claim result.useful + result.late + result.wasted == @guesses
+  claim result == Report { ..self, wasted: result.wasted }
 
   Report { ..self, wasted: counted(i128(@wasted) + @pending()) }
 }
