@@ -1,5 +1,7 @@
 // Each page arrives at the time that's its number.
 fn expecting(frames: FrameCount, pages: [Page]) -> Memory {
+  require every i in 1..pages.size { pages[i - 1] < pages[i] }
+
   var memory = Memory.new(frames)
   for page in pages { memory.add(page, memory.find(page), page, none) }
 
