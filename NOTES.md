@@ -4,6 +4,11 @@
 - **Do tasks share pages?** The spec doesn't say. Here a page number names one page of the remote machine, so tasks whose regions overlap share those pages.
 - **Can a guess delay a real fault?** "Go ahead of a queued real fault" is read as being about the order of sending. A guess that the link had already begun to send isn't cut off, so a fault may wait for the rest of that one page.
 - **What is "the examined window"?** The last 4, 8, 16 and 32 gaps are examined in that order, and the first with a strict majority decides.
+- **Should the reach go strictly by a task's own guesses?** It counts them, but doesn't remember which of the pages ahead they are. So a fault on a page that was passed over, being here already, is taken for a fault on a guess: it halves the reach if the page has been evicted since, and it can hide a skipped guess. A bit for each page would be exact up to a reach of 64. But with that, four tasks scanning the same pages wait about seven times as long, and the feed load has a few more misses.
+- **Should a guess that another task uses widen its own task's reach?** It's reported as useful, but its own task only finds a hit, and may be judged to have skipped it. Tasks that scan the same pages together wait about ten times as long as one alone, though under 1% as long as with no guessing.
+- **Should a stride step over holes in a task's mappings?** Here it doesn't, so a task whose every touch is in a separate region gets no guesses. Stepping over would take a lookup in the mappings for each guess, and a Predictor would have to be given them.
+- **Must a task's id from another pager be refused?** If this pager has a task with that number, the call acts on that task. Telling pagers apart would take a name in `Options`, or a grant of `Random` from every importer.
+- **Do tasks come and go?** Here they're never removed, and each takes about 700 bytes. A program that has a task for each request should reuse them, or would need a `remove_task`.
 
 ## Rules that must always hold
 1. A stride is followed only when it holds a strict majority of the examined window.

@@ -90,6 +90,20 @@ test "pages that aren't absent are passed over, and aren't held against the reac
   expect predictor.current_reach() == 4
 }
 
+// NOTES.md says why it doesn't remember which of the pages ahead were guesses.
+test "a page that was passed over is taken for a guess when the task faults on it" {
+  var predictor = scanning()
+  for page in [500, 501] { predictor.fault(page, :absent, everywhere) }
+  expect predictor.next_guess(page => page == 503) == 503
+  expect predictor.next_guess(page => page == 503) is none and predictor.current_reach() == 4
+
+  var skipping = copy predictor
+  skipping.fault(504, :here, everywhere)
+  expect skipping.current_reach() == 4
+  predictor.fault(502, :absent, everywhere)
+  expect predictor.current_reach() == 2
+}
+
 test "a fault that's on the old run and starts a new one counts once toward a trial" {
   var predictor = after_misses([96, 97, 98, 99, 100])
   expect predictor.guesses() == [101]
