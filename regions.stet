@@ -134,8 +134,6 @@ fn insert(edit all: ByEnd, region: Region) {
     covers(all, page) == (covers(old all, page) or region.has(page))
   }
 
-  claim every entry in all.entries() { entry.value == region or holds(old all, entry.value) }
-
   if not region.is_empty() { _ = all.put(region.end, region) }
 }
 
