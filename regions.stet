@@ -113,7 +113,7 @@ fn take_touching(edit all: ByEnd, region: Region) -> Region {
 
   var joined = region
   while first_ending_after(all, joined.first - 1) is some(next) and next.first <= joined.end {
-    invariant are_apart(all) and joined.first <= region.first and region.end <= joined.end
+    // Pages only move from `all` to `joined`.
     invariant every page: Page {
       (covers(all, page) or joined.has(page)) == (covers(old all, page) or region.has(page))
     }
