@@ -112,6 +112,13 @@ pub fn Predictor.trend(self) -> Majority? { @history.majority() }
 // Returns how many strides ahead of the task a guess may be now.
 pub fn Predictor.current_reach(self) -> Size { @reach.pages }
 
+internal fn Predictor.latest_page(self) -> Page? { @last_fault }
+
+// Whether the run has looked ahead to this page, or it's the next along the stride after those.
+internal fn Predictor.is_on_run(self, page: Page) -> Bool {
+  @run is some(run) and run.strides_to(page) is not none
+}
+
 // Learns from a fault. `region` is the stretch of mapped pages that the page is in.
 pub fn Predictor.fault(edit self, page: Page, found: Found, region: Region) {
   require region.has(page)

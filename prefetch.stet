@@ -15,6 +15,7 @@ import ./pages
 import ./predictor
 import ./regions { Regions }
 import ./report
+import ./streams
 import ./trend
 
 pub type Page = pages.Page
@@ -24,9 +25,13 @@ pub type Time = link.Time
 pub type TransferTime = link.TransferTime
 pub type FrameCount = memory.FrameCount
 pub type Report = report.Report
+pub type StreamCount = streams.StreamCount
+pub type Nearness = streams.Nearness
+pub type StreamSummary = streams.StreamSummary
 
 // For a pager with a link and a memory of its own.
 pub type Predictor = predictor.Predictor
+pub type Streams = streams.Streams
 pub type Found = predictor.Found
 pub type Majority = trend.Majority
 

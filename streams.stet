@@ -1,0 +1,98 @@
+// Sorts one task's faults into streams, so that scans which take turns each have their own vote.
+// A stream is a Predictor that's told of only some of the faults.
+
+import ./pages { Page, Region }
+import ./predictor { Found, Predictor }
+import ./trend { Majority }
+
+pub const default_nearness = 64
+
+pub type StreamCount = Int where 1 <= it <= 8
+
+// The most pages that a fault can be from a stream's latest, and go to that stream for being near.
+pub type Nearness = Int where it >= 0
+
+// What a user can see of a stream.
+pub data StreamSummary { faults: Int, latest_page: Page?, trend: Majority?, reach: Size }
+
+// `latest` says which of the task's faults was this stream's latest. They're numbered from 1.
+type Stream { predictor: Predictor, faults: Size = 0, latest: Size = 0 }
+
+// The first stream isn't in the list, since that made tasks with only one about 7% slower.
+pub type Streams { first: Stream, faults: Size = 0, others: List<Stream>, nearness: Nearness }
+  where others.size < 8
+
+// `max_reach` applies to each stream separately.
+pub fn Streams.new(
+  max_reach: Size,
+  streams: StreamCount = 1,
+  nearness: Nearness = default_nearness,
+) -> Streams {
+  unused = Stream { predictor: Predictor.new(max_reach) }
+  Streams { first: unused, others: List.filled(streams - 1, unused), nearness }
+}
+
+// Describes each stream, in order.
+pub fn Streams.summaries(self) -> List<StreamSummary> {
+  List.filled_by(@count(), index => @stream(index).summary())
+}
+
+// Gives a fault to one stream. `region` is the stretch of mapped pages that the page is in.
+pub inline fn Streams.fault(edit self, page: Page, found: Found, region: Region) {
+  require region.has(page)
+
+  index = if @others.is_empty() { 0 } else { @choose(page) }
+  @count_fault(index)
+  @stream(index).predictor.fault(page, found, region)
+}
+
+inline fn Streams.count(self) -> StreamCount { @others.size + 1 }
+
+inline fn Streams.stream(self, index: Int) -> edit Stream {
+  require 0 <= index < @count()
+
+  if index == 0 { @first } else { @others[index - 1] }
+}
+
+inline fn Streams.count_fault(edit self, index: Int) {
+  proved require 0 <= index < @count()
+
+  @faults += 1
+  @stream(index).faults += 1
+  @stream(index).latest = @faults
+}
+
+// Returns the first of the streams that fit a fault best.
+fn Streams.choose(self, page: Page) -> Int {
+  var chosen = 0, best = @first.fit(page, @nearness)
+  for index in 1..@count() {
+    fit = @stream(index).fit(page, @nearness)
+    if fit < best { (chosen, best) = (index, fit) }
+  }
+
+  chosen
+}
+
+// How well a stream fits a fault, where less is better. `rule` is 1 if it expects the page, 2 if
+// it's near, and otherwise 3.
+type Fit { rule: Int, distance: Int = 0, tie_break: Int }
+Fit is Ordered
+
+inline fn Stream.fit(self, page: Page, nearness: Nearness) -> Fit {
+  if @predictor.is_on_run(page) { return Fit { rule: 1, tie_break: -@latest } }
+  if @predictor.latest_page() is some(last) and (page - last).abs() <= nearness {
+    return Fit { rule: 2, distance: (page - last).abs(), tie_break: -@latest }
+  }
+
+  // A stream that has had no fault has gone longest without one.
+  Fit { rule: 3, tie_break: @latest }
+}
+
+fn Stream.summary(self) -> StreamSummary {
+  StreamSummary {
+    faults: @faults,
+    latest_page: @predictor.latest_page(),
+    trend: @predictor.trend(),
+    reach: @predictor.current_reach(),
+  }
+}
