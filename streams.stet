@@ -19,8 +19,13 @@ pub data StreamSummary { faults: Int, latest_page: Page?, trend: Majority?, reac
 type Stream { predictor: Predictor, faults: Size = 0, latest: Size = 0 }
 
 // The first stream isn't in the list, since that made tasks with only one about 7% slower.
-pub type Streams { first: Stream, faults: Size = 0, others: List<Stream>, nearness: Nearness }
-  where others.size < 8
+pub type Streams {
+  first: Stream,
+  faults: Size = 0,
+  last_guesser: Int,  // The stream that gave the last guess. At the start it's the last stream.
+  others: List<Stream>,
+  nearness: Nearness,
+} where 0 <= last_guesser <= others.size < 8
 
 // `max_reach` applies to each stream separately.
 pub fn Streams.new(
@@ -29,7 +34,8 @@ pub fn Streams.new(
   nearness: Nearness = default_nearness,
 ) -> Streams {
   unused = Stream { predictor: Predictor.new(max_reach) }
-  Streams { first: unused, others: List.filled(streams - 1, unused), nearness }
+  others = List.filled(streams - 1, unused)
+  Streams { first: unused, last_guesser: streams - 1, others, nearness }
 }
 
 // Describes each stream, in order.
@@ -46,12 +52,40 @@ pub inline fn Streams.fault(edit self, page: Page, found: Found, region: Region)
   @stream(index).predictor.fault(page, found, region)
 }
 
+// Returns the next guess of the first stream that has one, counting round from the stream after the
+// one that gave the last. The caller is expected to fetch it, so that it's no longer absent when
+// another stream comes to it.
+pub fn Streams.next_guess(edit self, is_absent: pure fn(Page) -> Bool) -> Page? {
+  for turn in 0..@count() {
+    index = @in_turn(turn)
+    if @stream(index).predictor.next_guess(is_absent) is some(page) {
+      @last_guesser = index
+      return page
+    }
+  }
+
+  none
+}
+
+// Call this when the task unmaps pages.
+pub fn Streams.unmap(edit self, removed: Region) {
+  for index in 0..@count() { @stream(index).predictor.unmap(removed) }
+}
+
 inline fn Streams.count(self) -> StreamCount { @others.size + 1 }
 
 inline fn Streams.stream(self, index: Int) -> edit Stream {
   require 0 <= index < @count()
 
   if index == 0 { @first } else { @others[index - 1] }
+}
+
+// Returns the stream that's asked for a guess once `turn` others have had none.
+inline fn Streams.in_turn(self, turn: Int) -> Int {
+  proved require 0 <= turn < @count()
+
+  index = @last_guesser + 1 + turn
+  if index < @count() { index } else { index - @count() }
 }
 
 inline fn Streams.count_fault(edit self, index: Int) {
