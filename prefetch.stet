@@ -15,7 +15,7 @@ import ./pages
 import ./predictor
 import ./regions { Regions }
 import ./report
-import ./streams
+import ./streams { default_nearness }
 import ./trend
 
 pub type Page = pages.Page
@@ -78,14 +78,14 @@ pub type Event = fault(Fetch) | guess(Fetch) | evicted(Page)
 
 type Task {
   regions: Regions,
-  predictor: Predictor,
+  streams: Streams,
   report: Report = Report {},  // The memory counts the wasted guesses.
   place: Place = Place.new(),
   last_step: Hint = Hint.new(),
   last_guess: Hint = Hint.new(),
 }
   claim every page: Page {
-    if @predictor.may_guess(page) { @regions.has(page) }
+    if @streams.may_guess(page) { @regions.has(page) }
   }
 
 pub type Pager {
@@ -96,7 +96,7 @@ pub type Pager {
   line: Line,  // Tasks take turns at the idle link, one page each.
 }
   claim @memory.all_arrive_by(@link.last_arrival())
-  claim every task in @tasks { task.predictor.max_reach() == @max_reach }
+  claim every task in @tasks { task.streams.max_reach() == @max_reach }
   claim @tasks.size == @memory.task_count() <= 1 << 32 and @line.is_for_tasks(@tasks.size)
   claim are_guesses_counted(@tasks, @memory)
   claim every pub method { @options() == (old self).options() }
@@ -131,12 +131,16 @@ pub fn Pager.new(options: Options) -> Pager {
   }
 }
 
-// Adds a task, with nothing mapped.
-pub fn Pager.add_task(edit self) -> TaskId {
+// Adds a task, with nothing mapped. Give it a stream for each scan or lookup that it makes in turn.
+pub fn Pager.add_task(
+  edit self,
+  streams: StreamCount = 1,
+  nearness: Nearness = default_nearness,
+) -> TaskId {
   claim result.index == old @tasks.size and @tasks.size == old @tasks.size + 1
 
   index = u32.of(@tasks.size) else panic("the pager has no task ids left")
-  @tasks.push(Task { regions: Regions.new(), predictor: Predictor.new(@max_reach) })
+  @tasks.push(Task { regions: Regions.new(), streams: Streams.new(@max_reach, streams, nearness) })
   @memory.add_task()
   TaskId { index }
 }
@@ -155,7 +159,7 @@ pub fn Pager.map(edit self, task: TaskId, region: Region) {
   @check_id(task)
   edit state = @tasks[task.index]
   state.regions.add(region)
-  state.predictor.expect_nothing()  // Its next fault has to tell it if its region has grown.
+  state.streams.expect_nothing()  // Its next fault has to tell it if its region has grown.
 }
 
 // Takes pages away from a task, as of the latest touch or advance. Any that are here or on their
@@ -173,7 +177,7 @@ pub fn Pager.unmap(edit self, task: TaskId, region: Region) {
   @check_id(task)
   edit state = @tasks[task.index]
   state.regions.remove(region)
-  state.predictor.unmap(region)
+  state.streams.unmap(region)
 }
 
 // Moves the clock to `now`, and has a task touch a page.
@@ -189,7 +193,7 @@ pub inline fn Pager.touch(edit self, task: TaskId, page: Page, now: Time) -> Tou
   }
 
   @check_id(task)
-  if @tasks[task.index].predictor.expects(page) {
+  if @tasks[task.index].streams.expects(page) {
     @advance(now)
     if @take_step(task, page) { return Touch { outcome: :useful_guess, ready_at: now } }
   }
@@ -296,6 +300,12 @@ pub fn Pager.task_report(self, task: TaskId) -> Report {
   counts.plus(Report { wasted: @memory.foresee_waste(@link.now, task.index) })
 }
 
+// Describes each of a task's streams, in order.
+pub fn Pager.task_streams(self, task: TaskId) -> List<StreamSummary> {
+  @check_id(task)
+  @tasks[task.index].streams.summaries()
+}
+
 // Adds up the reports of all the tasks.
 pub fn Pager.report(self) -> Report {
   claim result.touches == @tasks.sum(task => task.report.touches)
@@ -347,7 +357,7 @@ spec fn Pager.keeps_tasks_of(self, before: Pager) -> Bool {
   @tasks.size == before.tasks.size and every i in 0..@tasks.size {
     (task, was) = (@tasks[i], before.tasks[i])
     identical(task.regions, was.regions)
-      and task.predictor.has_learned_nothing(was.predictor)
+      and task.streams.has_learned_nothing(was.streams)
       and task.report == Report { ..was.report, guesses: task.report.guesses }
   }
 }
@@ -377,14 +387,14 @@ spec fn Pager.has_added_counts(
   }
 }
 
-// Whether a touch was a fault to its own task's predictor, unless it was a hit, and that's all that
-// the predictors have learned since `before`.
+// Whether a touch was a fault to one of its own task's streams, unless it was a hit, and that's all
+// that any stream has learned since `before`.
 spec fn Pager.has_learned(self, before: Pager, toucher: TaskId, page: Page, touch: Touch) -> Bool {
   @tasks.size == before.tasks.size and every i in 0..@tasks.size {
     if i == toucher.index and touch.outcome != :hit {
-      @tasks[i].predictor.has_added_fault(before.tasks[i].predictor, page)
+      @tasks[i].streams.has_added_fault(before.tasks[i].streams, page)
     } else {
-      @tasks[i].predictor.has_learned_nothing(before.tasks[i].predictor)
+      @tasks[i].streams.has_learned_nothing(before.tasks[i].streams)
     }
   }
 }
@@ -392,15 +402,15 @@ spec fn Pager.has_learned(self, before: Pager, toucher: TaskId, page: Page, touc
 spec fn Pager.keeps_predictors_of(self, before: Pager) -> Bool {
   @tasks.size == before.tasks.size and every i in 0..@tasks.size {
     identical(@tasks[i].regions, before.tasks[i].regions)
-      and identical(@tasks[i].predictor, before.tasks[i].predictor)
+      and identical(@tasks[i].streams, before.tasks[i].streams)
   }
 }
 
 // Whether each task still has the trend, the reach and the guesses that it had `before`.
 spec fn Pager.keeps_runs_of(self, before: Pager) -> Bool {
   @tasks.size == before.tasks.size and every i in 0..@tasks.size {
-    (now, was) = (@tasks[i].predictor, before.tasks[i].predictor)
-    now.has_learned_nothing(was) and now.keeps_run_of(was)
+    (now, was) = (@tasks[i].streams, before.tasks[i].streams)
+    now.has_learned_nothing(was) and now.keeps_runs_of(was)
   }
 }
 
@@ -421,7 +431,7 @@ inline fn Pager.touch_now(
   claim @memory.is_ready_at(page, result.ready_at, @link.now)
   claim @has_counted(old self, task, result) and @has_learned(old self, task, page, result)
 
-  // The predictor is told truly where the page was.
+  // The streams are told truly where the page was.
   claim if result.outcome != :hit {
     found: Found = if result.outcome == :miss {
       :absent
@@ -431,8 +441,7 @@ inline fn Pager.touch_now(
       :here
     }
 
-    @tasks[task.index].predictor
-      == (old @tasks)[task.index].predictor.after_fault(page, found, region)
+    @tasks[task.index].streams == (old @tasks)[task.index].streams.after_fault(page, found, region)
   }
 
   touch = @serve(task, page, watch)
@@ -445,8 +454,8 @@ inline fn Pager.touch_now(
     :miss => :absent
   }
 
-  state.predictor.fault(page, found, region)
-  @line.join(task.index, edit state.place, state.predictor.has_room())
+  state.streams.fault(page, found, region)
+  @line.join(task.index, edit state.place, state.streams.has_room())
   touch
 }
 
@@ -506,14 +515,14 @@ inline fn Pager.take_step(edit self, task: TaskId, page: Page) -> Bool {
   }
 
   edit state = @tasks[task.index]
-  if not state.predictor.can_step(page) { return false }
+  if not state.streams.can_step(page) { return false }
 
   slot = @memory.find_near(page, edit state.last_step)
   if not @memory.use_own_guess(page, slot, task.index, @link.now) { return false }
 
   state.report.touches += 1
   state.report.useful += 1
-  state.predictor.step(page)
+  state.streams.step(page)
   @line.join(task.index, edit state.place, true)
   true
 }
@@ -568,17 +577,17 @@ inline fn Pager.send_guess(edit self, task: TaskId) -> Fetch? {
     @link.idle_at() == @link.now + @link.transfer
   }
 
-  var page = try @tasks[task.index].predictor.candidate()
+  var page = try @tasks[task.index].streams.candidate()
   var slot = @memory.find_near(page, edit @tasks[task.index].last_guess)
   if @memory.has(slot) {
     page = try @search_for_guess(task)
     slot = @memory.find(page)
   } else {
-    @tasks[task.index].predictor.guess_candidate()
+    @tasks[task.index].streams.guess_candidate()
   }
 
   fetch = @request(task, page, slot, is_guess: true)
-  place = @line.rejoin(task.index, @tasks[task.index].predictor.has_room())
+  place = @line.rejoin(task.index, @tasks[task.index].streams.has_room())
   @tasks[task.index].place = place
   fetch
 }
@@ -588,13 +597,13 @@ fn Pager.search_for_guess(edit self, task: TaskId) -> Page? {
   claim if result is some(page) {
     @has_mapped(task, page)
       and not @memory.has_page(page)
-      and @tasks[task.index].predictor.has_guessed(page)
+      and @tasks[task.index].streams.has_guessed(page)
   }
 
   claim identical(@link, old @link) and @line == old @line and @keeps_tasks_of(old self)
 
   @catch_up()
-  @tasks[task.index].predictor.next_guess(page => not @memory.has(@memory.find(page)))
+  @tasks[task.index].streams.next_guess(page => not @memory.has(@memory.find(page)))
 }
 
 // Every fetch comes through here, for a real fault or a guess.
@@ -602,7 +611,7 @@ inline fn Pager.request(edit self, task: TaskId, page: Page, slot: Slot, is_gues
   proved require @has_mapped(task, page)
   proved require slot == @memory.slot_of(page) and not @memory.has_page(page)
   proved require if is_guess {
-    @link.idle_at() == @link.now and @tasks[task.index].predictor.has_guessed(page)
+    @link.idle_at() == @link.now and @tasks[task.index].streams.has_guessed(page)
   }
 
   claim @keeps_predictors_of(old self) and every i in 0..@tasks.size {

@@ -178,3 +178,15 @@ test "a scan that unmaps the pages behind it still stops waiting" {
 
   expect pager.report().misses == 4 and pager.report().late <= 10
 }
+
+test "a task has one stream and a nearness of 64 unless it asks, and a hit goes to no stream" {
+  var pager = Pager.new(small_options())
+  (one, two) = (pager.add_task(), pager.add_task(streams: 2))
+  for (task, first) in [(one, 0), (two, 1000)] {
+    pager.map(task, Region { first, end: first + 1000 })
+    pager.advance(pager.walk(task, [first, first + 64, first + 129, first], think: 0))
+  }
+
+  expect pager.task_streams(one).map(stream => stream.faults) == [3]
+  expect pager.task_streams(two).map(stream => stream.faults) == [2, 1]
+}

@@ -27,6 +27,53 @@ pub type Streams {
   nearness: Nearness,
 } where 0 <= last_guesser <= others.size < 8
 
+// Whether any stream could guess this page without being told of another fault.
+pub spec fn Streams.may_guess(self, page: Int) -> Bool {
+  any i in 0..@count() { @stream(i).predictor.may_guess(page) }
+}
+
+// Whether a stream has just given out this page, which is within its reach along its own majority.
+internal spec fn Streams.has_guessed(self, page: Page) -> Bool {
+  @stream(@last_guesser).predictor.has_guessed(page)
+}
+
+// Whether the only fault since `before` was on this page, and just one stream was told of it.
+internal spec fn Streams.has_added_fault(self, before: Streams, page: Page) -> Bool {
+  @has_settings_of(before) and any chosen in 0..@count() {
+    (now, was) = (@stream(chosen), before.stream(chosen))
+    now.predictor.has_added_fault(was.predictor, page)
+      and now.faults == was.faults + 1
+      and every i in 0..@count() {
+        i == chosen or @stream(i).has_learned_nothing(before.stream(i))
+      }
+  }
+}
+
+// Whether nothing has happened since `before` but guessing, or a change of mappings.
+internal spec fn Streams.has_learned_nothing(self, before: Streams) -> Bool {
+  @has_settings_of(before)
+    and every i in 0..@count() { @stream(i).has_learned_nothing(before.stream(i)) }
+}
+
+// Whether each run is where it was `before`, and still has all the guesses that it had then.
+internal spec fn Streams.keeps_runs_of(self, before: Streams) -> Bool {
+  @has_settings_of(before) and every i in 0..@count() {
+    @stream(i).predictor.keeps_run_of(before.stream(i).predictor)
+  }
+}
+
+internal spec fn Streams.max_reach(self) -> Size { @first.predictor.max_reach() }
+
+spec fn Streams.has_settings_of(self, other: Streams) -> Bool {
+  @count() == other.count() and @nearness == other.nearness and @max_reach() == other.max_reach()
+}
+
+spec fn Stream.has_learned_nothing(self, before: Stream) -> Bool {
+  @predictor.has_learned_nothing(before.predictor)
+    and @faults == before.faults
+    and @latest == before.latest
+}
+
 // `max_reach` applies to each stream separately.
 pub fn Streams.new(
   max_reach: Size,
@@ -52,6 +99,34 @@ pub inline fn Streams.fault(edit self, page: Page, found: Found, region: Region)
   @stream(index).predictor.fault(page, found, region)
 }
 
+// This lets a claim say what `fault` would do.
+internal fn Streams.after_fault(self, page: Page, found: Found, region: Region) -> Streams {
+  require region.has(page)
+
+  var after = copy self
+  after.fault(page, found, region)
+  after
+}
+
+// These four are the Predictor's short way for a steady scan. It sorts nothing, so it's only for a
+// task with one stream.
+internal inline fn Streams.expects(self, page: Page) -> Bool {
+  @first.predictor.expects(page) and @others.is_empty()
+}
+
+internal fn Streams.expect_nothing(edit self) { @first.predictor.expect_nothing() }
+
+internal inline fn Streams.can_step(self, page: Page) -> Bool {
+  @first.predictor.can_step(page) and @others.is_empty()
+}
+
+internal inline fn Streams.step(edit self, page: Page) {
+  proved require @can_step(page)
+
+  @count_fault(0)
+  @first.predictor.step(page)
+}
+
 // Returns the next guess of the first stream that has one, counting round from the stream after the
 // one that gave the last. The caller is expected to fetch it, so that it's no longer absent when
 // another stream comes to it.
@@ -65,6 +140,27 @@ pub fn Streams.next_guess(edit self, is_absent: pure fn(Page) -> Bool) -> Page? 
   }
 
   none
+}
+
+// Whether `next_guess` has any page to consider. Only a fault can make this true.
+internal inline fn Streams.has_room(self) -> Bool {
+  @first.predictor.has_room() or @others.any(stream => stream.predictor.has_room())
+}
+
+// Returns the page that `next_guess` would consider first.
+internal inline fn Streams.candidate(self) -> Page? {
+  if @others.is_empty() { return @first.predictor.candidate() }
+  @stream(try @next_guesser()).predictor.candidate()
+}
+
+// This is `next_guess`, for when there's a candidate and it's absent.
+internal inline fn Streams.guess_candidate(edit self) {
+  proved require @candidate() is not none
+
+  if @others.is_empty() { return @first.predictor.guess_candidate() }
+  index = @next_guesser() else never
+  @last_guesser = index
+  @stream(index).predictor.guess_candidate()
 }
 
 // Call this when the task unmaps pages.
@@ -86,6 +182,16 @@ inline fn Streams.in_turn(self, turn: Int) -> Int {
 
   index = @last_guesser + 1 + turn
   if index < @count() { index } else { index - @count() }
+}
+
+// Returns the first stream in turn that has a page to consider.
+fn Streams.next_guesser(self) -> Int? {
+  for turn in 0..@count() {
+    index = @in_turn(turn)
+    if @stream(index).predictor.candidate() is not none { return index }
+  }
+
+  none
 }
 
 inline fn Streams.count_fault(edit self, index: Int) {
