@@ -16,6 +16,7 @@ pub type Found = absent | on_its_way | here
 
 pub type Predictor {
   history: History,
+  faults: Int = 0,
   last_fault: Page?,
   reach: Reach,
   run: Run?,
@@ -53,6 +54,7 @@ internal spec fn Predictor.has_guessed(self, page: Page) -> Bool {
 internal spec fn Predictor.has_added_fault(self, before: Predictor, page: Page) -> Bool {
   gaps = before.history.recent()
   @last_fault == page
+    and @faults == before.faults + 1
     and @history.recent()
       == if before.last_fault is some(last) and last != page {
         [page - last] + gaps[..31]
@@ -64,6 +66,7 @@ internal spec fn Predictor.has_added_fault(self, before: Predictor, page: Page) 
 // Whether nothing has happened to it since `before` but guessing, or a change of mappings.
 internal spec fn Predictor.has_learned_nothing(self, before: Predictor) -> Bool {
   identical(@history, before.history)
+    and @faults == before.faults
     and @last_fault == before.last_fault
     and @reach == before.reach
 }
@@ -111,6 +114,8 @@ pub fn Predictor.trend(self) -> Majority? { @history.majority() }
 
 // Returns how many strides ahead of the task a guess may be now.
 pub fn Predictor.current_reach(self) -> Size { @reach.pages }
+
+internal fn Predictor.fault_count(self) -> Int { @faults }
 
 internal fn Predictor.latest_page(self) -> Page? { @last_fault }
 
@@ -199,6 +204,7 @@ pub fn Predictor.fault(edit self, page: Page, found: Found, region: Region) {
     }
   }
 
+  @faults += 1
   previous = replace(edit @last_fault, page) else return
   gap = page - previous
   if gap == 0 { return }
@@ -264,6 +270,7 @@ internal inline fn Predictor.step(edit self, page: Page) {
 
   edit run = @run else panic("the caller has seen that there's a run")
   @history.repeat()
+  @faults += 1
   @last_fault = page
   @expected = page + run.stride
   run.position = page

@@ -193,7 +193,7 @@ pub inline fn Pager.touch(edit self, task: TaskId, page: Page, now: Time) -> Tou
   }
 
   @check_id(task)
-  if @tasks[task.index].streams.expects(page) {
+  if @tasks[task.index].streams.only.expects(page) {
     @advance(now)
     if @take_step(task, page) { return Touch { outcome: :useful_guess, ready_at: now } }
   }
@@ -515,7 +515,7 @@ inline fn Pager.take_step(edit self, task: TaskId, page: Page) -> Bool {
   }
 
   edit state = @tasks[task.index]
-  if not state.streams.can_step(page) { return false }
+  if not state.streams.only.can_step(page) { return false }
 
   slot = @memory.find_near(page, edit state.last_step)
   if not @memory.use_own_guess(page, slot, task.index, @link.now) { return false }
@@ -577,19 +577,30 @@ inline fn Pager.send_guess(edit self, task: TaskId) -> Fetch? {
     @link.idle_at() == @link.now + @link.transfer
   }
 
-  var page = try @tasks[task.index].streams.candidate()
-  var slot = @memory.find_near(page, edit @tasks[task.index].last_guess)
-  if @memory.has(slot) {
-    page = try @search_for_guess(task)
-    slot = @memory.find(page)
-  } else {
-    @tasks[task.index].streams.guess_candidate()
+  (page, slot, has_room) = try @take_guess(task)
+  fetch = @request(task, page, slot, is_guess: true)
+  @tasks[task.index].place = @line.rejoin(task.index, has_room)
+  fetch
+}
+
+// Has a task give out its next guess, and says whether it has room for another.
+inline fn Pager.take_guess(edit self, task: TaskId) -> (Page, Slot, Bool)? {
+  proved require task.index < @tasks.size
+
+  // A single stream's guess is usually the first page that it considers.
+  edit state = @tasks[task.index]
+  if state.streams.only.candidate() is some(candidate) {
+    slot = @memory.find_near(candidate, edit state.last_guess)
+    if not @memory.has(slot) {
+      state.streams.guess_candidate()
+      return (candidate, slot, state.streams.only.has_room())
+    }
+  } else if state.streams.is_single() {
+    return none
   }
 
-  fetch = @request(task, page, slot, is_guess: true)
-  place = @line.rejoin(task.index, @tasks[task.index].streams.has_room())
-  @tasks[task.index].place = place
-  fetch
+  page = try @search_for_guess(task)
+  (page, @memory.find(page), @tasks[task.index].streams.has_room())
 }
 
 fn Pager.search_for_guess(edit self, task: TaskId) -> Page? {

@@ -1,6 +1,7 @@
 // Sorts one task's faults into streams, so that scans which take turns each have their own vote.
 // A stream is a Predictor that's told of only some of the faults.
 
+import hint
 import ./pages { Page, Region }
 import ./predictor { Found, Predictor }
 import ./trend { Majority }
@@ -15,63 +16,52 @@ pub type Nearness = Int where it >= 0
 // What a user can see of a stream.
 pub data StreamSummary { faults: Int, latest_page: Page?, trend: Majority?, reach: Size }
 
-// `latest` says which of the task's faults was this stream's latest. They're numbered from 1.
-type Stream { predictor: Predictor, faults: Size = 0, latest: Size = 0 }
-
-// The first stream isn't in the list, since that made tasks with only one about 7% slower.
+// A single stream is `only`, and then the lists are empty. Otherwise `only` is never told of a
+// fault, so the pager can try its short ways without asking how many streams there are. Keeping a
+// single stream in the list made the pager about 7% slower.
 pub type Streams {
-  first: Stream,
-  faults: Size = 0,
-  last_guesser: Int,  // The stream that gave the last guess. At the start it's the last stream.
-  others: List<Stream>,
+  internal readonly only: Predictor,
+  several: List<Predictor>,
+  idle_for: List<Size>,  // How many faults in a row each stream has gone without.
+  last_guesser: Int,     // The stream that gave the last guess. At the start it's the last stream.
   nearness: Nearness,
-} where 0 <= last_guesser <= others.size < 8
+} where idle_for.size == several.size <= 8 and 0 <= last_guesser < max(several.size, 1)
 
 // Whether any stream could guess this page without being told of another fault.
 pub spec fn Streams.may_guess(self, page: Int) -> Bool {
-  any i in 0..@count() { @stream(i).predictor.may_guess(page) }
+  any i in 0..@count() { @stream(i).may_guess(page) }
 }
 
 // Whether a stream has just given out this page, which is within its reach along its own majority.
 internal spec fn Streams.has_guessed(self, page: Page) -> Bool {
-  @stream(@last_guesser).predictor.has_guessed(page)
+  @stream(@last_guesser).has_guessed(page)
 }
 
 // Whether the only fault since `before` was on this page, and just one stream was told of it.
 internal spec fn Streams.has_added_fault(self, before: Streams, page: Page) -> Bool {
   @has_settings_of(before) and any chosen in 0..@count() {
-    (now, was) = (@stream(chosen), before.stream(chosen))
-    now.predictor.has_added_fault(was.predictor, page)
-      and now.faults == was.faults + 1
-      and every i in 0..@count() {
-        i == chosen or @stream(i).has_learned_nothing(before.stream(i))
-      }
+    @stream(chosen).has_added_fault(before.stream(chosen), page) and every i in 0..@count() {
+      i == chosen or @stream(i).has_learned_nothing(before.stream(i))
+    }
   }
 }
 
 // Whether nothing has happened since `before` but guessing, or a change of mappings.
 internal spec fn Streams.has_learned_nothing(self, before: Streams) -> Bool {
   @has_settings_of(before)
+    and @idle_for == before.idle_for
     and every i in 0..@count() { @stream(i).has_learned_nothing(before.stream(i)) }
 }
 
 // Whether each run is where it was `before`, and still has all the guesses that it had then.
 internal spec fn Streams.keeps_runs_of(self, before: Streams) -> Bool {
-  @has_settings_of(before) and every i in 0..@count() {
-    @stream(i).predictor.keeps_run_of(before.stream(i).predictor)
-  }
+  @has_settings_of(before) and every i in 0..@count() { @stream(i).keeps_run_of(before.stream(i)) }
 }
 
-internal spec fn Streams.max_reach(self) -> Size { @first.predictor.max_reach() }
+internal spec fn Streams.max_reach(self) -> Size { @only.max_reach() }
 
 spec fn Streams.has_settings_of(self, other: Streams) -> Bool {
   @count() == other.count() and @nearness == other.nearness and @max_reach() == other.max_reach()
-}
-
-spec fn Stream.has_learned_nothing(self, before: Stream) -> Bool {
-  @predictor.has_learned_nothing(before.predictor)
-    and @faults == before.faults
-    and @latest == before.latest
 }
 
 // `max_reach` applies to each stream separately.
@@ -80,23 +70,27 @@ pub fn Streams.new(
   streams: StreamCount = 1,
   nearness: Nearness = default_nearness,
 ) -> Streams {
-  unused = Stream { predictor: Predictor.new(max_reach) }
-  others = List.filled(streams - 1, unused)
-  Streams { first: unused, last_guesser: streams - 1, others, nearness }
+  listed = if streams == 1 { 0 } else { streams }
+  Streams {
+    only: Predictor.new(max_reach),
+    several: List.filled(listed, Predictor.new(max_reach)),
+    idle_for: List.filled(listed, 0),
+    last_guesser: streams - 1,
+    nearness,
+  }
 }
 
 // Describes each stream, in order.
 pub fn Streams.summaries(self) -> List<StreamSummary> {
-  List.filled_by(@count(), index => @stream(index).summary())
+  List.filled_by(@count(), index => summary_of(@stream(index)))
 }
 
 // Gives a fault to one stream. `region` is the stretch of mapped pages that the page is in.
 pub inline fn Streams.fault(edit self, page: Page, found: Found, region: Region) {
   require region.has(page)
 
-  index = if @others.is_empty() { 0 } else { @choose(page) }
-  @count_fault(index)
-  @stream(index).predictor.fault(page, found, region)
+  index = if @is_single() { 0 } else { @assign(page) }
+  @stream(index).fault(page, found, region)
 }
 
 // This lets a claim say what `fault` would do.
@@ -108,32 +102,13 @@ internal fn Streams.after_fault(self, page: Page, found: Found, region: Region) 
   after
 }
 
-// These four are the Predictor's short way for a steady scan. It sorts nothing, so it's only for a
-// task with one stream.
-internal inline fn Streams.expects(self, page: Page) -> Bool {
-  @first.predictor.expects(page) and @others.is_empty()
-}
-
-internal fn Streams.expect_nothing(edit self) { @first.predictor.expect_nothing() }
-
-internal inline fn Streams.can_step(self, page: Page) -> Bool {
-  @first.predictor.can_step(page) and @others.is_empty()
-}
-
-internal inline fn Streams.step(edit self, page: Page) {
-  proved require @can_step(page)
-
-  @count_fault(0)
-  @first.predictor.step(page)
-}
-
 // Returns the next guess of the first stream that has one, counting round from the stream after the
 // one that gave the last. The caller is expected to fetch it, so that it's no longer absent when
 // another stream comes to it.
 pub fn Streams.next_guess(edit self, is_absent: pure fn(Page) -> Bool) -> Page? {
   for turn in 0..@count() {
     index = @in_turn(turn)
-    if @stream(index).predictor.next_guess(is_absent) is some(page) {
+    if @stream(index).next_guess(is_absent) is some(page) {
       @last_guesser = index
       return page
     }
@@ -142,38 +117,39 @@ pub fn Streams.next_guess(edit self, is_absent: pure fn(Page) -> Bool) -> Page? 
   none
 }
 
-// Whether `next_guess` has any page to consider. Only a fault can make this true.
-internal inline fn Streams.has_room(self) -> Bool {
-  @first.predictor.has_room() or @others.any(stream => stream.predictor.has_room())
-}
-
-// Returns the page that `next_guess` would consider first.
-internal inline fn Streams.candidate(self) -> Page? {
-  if @others.is_empty() { return @first.predictor.candidate() }
-  @stream(try @next_guesser()).predictor.candidate()
-}
-
-// This is `next_guess`, for when there's a candidate and it's absent.
-internal inline fn Streams.guess_candidate(edit self) {
-  proved require @candidate() is not none
-
-  if @others.is_empty() { return @first.predictor.guess_candidate() }
-  index = @next_guesser() else never
-  @last_guesser = index
-  @stream(index).predictor.guess_candidate()
-}
-
 // Call this when the task unmaps pages.
 pub fn Streams.unmap(edit self, removed: Region) {
-  for index in 0..@count() { @stream(index).predictor.unmap(removed) }
+  for index in 0..@count() { @stream(index).unmap(removed) }
 }
 
-inline fn Streams.count(self) -> StreamCount { @others.size + 1 }
+// Whether `next_guess` has any page to consider. Only a fault can make this true.
+internal inline fn Streams.has_room(self) -> Bool {
+  @only.has_room() or @several.any(stream => stream.has_room())
+}
 
-inline fn Streams.stream(self, index: Int) -> edit Stream {
+// These three are the Predictor's short ways, which only a single stream can take.
+internal fn Streams.expect_nothing(edit self) { @only.expect_nothing() }
+
+internal inline fn Streams.step(edit self, page: Page) {
+  proved require @only.can_step(page)
+
+  @only.step(page)
+}
+
+internal inline fn Streams.guess_candidate(edit self) {
+  proved require @only.candidate() is not none
+
+  @only.guess_candidate()
+}
+
+internal inline fn Streams.is_single(self) -> Bool { @several.is_empty() }
+
+inline fn Streams.count(self) -> StreamCount { max(@several.size, 1) }
+
+inline fn Streams.stream(self, index: Int) -> edit Predictor {
   require 0 <= index < @count()
 
-  if index == 0 { @first } else { @others[index - 1] }
+  if @is_single() { @only } else { @several[index] }
 }
 
 // Returns the stream that's asked for a guess once `turn` others have had none.
@@ -184,29 +160,20 @@ inline fn Streams.in_turn(self, turn: Int) -> Int {
   if index < @count() { index } else { index - @count() }
 }
 
-// Returns the first stream in turn that has a page to consider.
-fn Streams.next_guesser(self) -> Int? {
-  for turn in 0..@count() {
-    index = @in_turn(turn)
-    if @stream(index).predictor.candidate() is not none { return index }
-  }
-
-  none
-}
-
-inline fn Streams.count_fault(edit self, index: Int) {
-  proved require 0 <= index < @count()
-
-  @faults += 1
-  @stream(index).faults += 1
-  @stream(index).latest = @faults
+// Returns the stream that a fault goes to, and notes that the others went without it.
+fn Streams.assign(edit self, page: Page) -> Int {
+  hint.no_inline()
+  chosen = @choose(page)
+  for edit faults in @idle_for { faults += 1 }
+  @idle_for[chosen] = 0
+  chosen
 }
 
 // Returns the first of the streams that fit a fault best.
 fn Streams.choose(self, page: Page) -> Int {
-  var chosen = 0, best = @first.fit(page, @nearness)
+  var chosen = 0, best = @fit(0, page)
   for index in 1..@count() {
-    fit = @stream(index).fit(page, @nearness)
+    fit = @fit(index, page)
     if fit < best { (chosen, best) = (index, fit) }
   }
 
@@ -218,21 +185,24 @@ fn Streams.choose(self, page: Page) -> Int {
 type Fit { rule: Int, distance: Int = 0, tie_break: Int }
 Fit is Ordered
 
-inline fn Stream.fit(self, page: Page, nearness: Nearness) -> Fit {
-  if @predictor.is_on_run(page) { return Fit { rule: 1, tie_break: -@latest } }
-  if @predictor.latest_page() is some(last) and (page - last).abs() <= nearness {
-    return Fit { rule: 2, distance: (page - last).abs(), tie_break: -@latest }
+inline fn Streams.fit(self, index: Int, page: Page) -> Fit {
+  proved require 0 <= index < @count()
+
+  idle_for = @idle_for[index]
+  if @stream(index).is_on_run(page) { return Fit { rule: 1, tie_break: idle_for } }
+  if @stream(index).latest_page() is some(last) and (page - last).abs() <= @nearness {
+    return Fit { rule: 2, distance: (page - last).abs(), tie_break: idle_for }
   }
 
   // A stream that has had no fault has gone longest without one.
-  Fit { rule: 3, tie_break: @latest }
+  Fit { rule: 3, tie_break: -idle_for }
 }
 
-fn Stream.summary(self) -> StreamSummary {
+fn summary_of(stream: Predictor) -> StreamSummary {
   StreamSummary {
-    faults: @faults,
-    latest_page: @predictor.latest_page(),
-    trend: @predictor.trend(),
-    reach: @predictor.current_reach(),
+    faults: stream.fault_count(),
+    latest_page: stream.latest_page(),
+    trend: stream.trend(),
+    reach: stream.current_reach(),
   }
 }

@@ -123,7 +123,7 @@ test "one stream is just a Predictor, whatever its nearness" (
     one.fault(page, found, everywhere)
     lone.fault(page, found, everywhere)
     expect one.next_guess(guess => guess % 5 != 0) == lone.next_guess(guess => guess % 5 != 0)
-    expect one.first.predictor == lone
+    expect one.only == lone
   }
 
   expect one.summaries().map(stream => stream.faults) == [moves.size]
