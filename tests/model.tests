@@ -1,25 +1,23 @@
 // Compares the pager with a plain version that shares none of its code. That one steps through
 // every nanosecond, keeps a real queue of faults, and counts each vote afresh.
 
-import prefetch { Options, Outcome, Pager, Report, TaskId }
-import ./scripts { Script, task_count }
+import prefetch { Options, Outcome, Pager, Report, StreamSummary, TaskId }
+import ./scripts { Script }
 
 // `ahead` has the pages past `position` that have been considered as guesses.
 type PlainRun { stride: Int, position: Int, low: Int, high: Int, ahead: List<Int>, unused: Int }
 
-type PlainTask {
-  mapped: Set<Int> = Set(),
+type PlainStream {
   faults: List<Int> = [],
   run: PlainRun? = none,
   max_reach: Int,
   reach: Int,
   credit: Int = 0,
-  report: Report = Report {},
 }
 
-fn PlainTask.stride(self) -> Int? {
+fn PlainStream.stride(self) -> Int? {
   recent = @faults.last_items(33)
-  gaps = List.filled_by(recent.size - 1, i => recent[i + 1] - recent[i])
+  gaps = List.filled_by(max(recent.size - 1, 0), i => recent[i + 1] - recent[i])
   for window in [4, 8, 16, 32] {
     examined = gaps.last_items(window)
     for stride in examined {
@@ -30,25 +28,25 @@ fn PlainTask.stride(self) -> Int? {
   none
 }
 
-fn PlainTask.set_reach(edit self, reach: Int) {
+fn PlainStream.set_reach(edit self, reach: Int) {
   @reach = min(reach, @max_reach)
   @credit = 0
 }
 
-fn PlainTask.earn(edit self, price: Int) {
+fn PlainStream.earn(edit self, price: Int) {
   @credit += 1
   if @credit >= price { @set_reach(@reach + 1) }
 }
 
-fn PlainTask.fault(edit self, page: Int, outcome: Outcome) {
+fn PlainStream.fault(edit self, page: Int, outcome: Outcome, mapped: Set<Int>) {
   previous = @faults.last()
   if previous == page { return }
   @faults.push(page)
   gap = page - (previous else return)
 
   var low = page, high = page
-  while @mapped.has(low - 1) { low -= 1 }
-  while @mapped.has(high + 1) { high += 1 }
+  while mapped.has(low - 1) { low -= 1 }
+  while mapped.has(high + 1) { high += 1 }
 
   is_on_run = @follow_run(page, outcome, low, high)
   stride = @stride()
@@ -63,7 +61,7 @@ fn PlainTask.fault(edit self, page: Int, outcome: Outcome) {
   }
 }
 
-fn PlainTask.follow_run(edit self, page: Int, outcome: Outcome, low: Int, high: Int) -> Bool {
+fn PlainStream.follow_run(edit self, page: Int, outcome: Outcome, low: Int, high: Int) -> Bool {
   run = @run else return false
   var ahead = List<Int>(), unused = run.unused
   if run.ahead.find(page) is some(at) {
@@ -86,12 +84,86 @@ fn PlainTask.follow_run(edit self, page: Int, outcome: Outcome, low: Int, high: 
   true
 }
 
-fn PlainTask.unmap(edit self, page: Int) {
-  @mapped.swap_remove(page)
+fn PlainStream.unmap(edit self, page: Int) {
   edit run = @run else return
   next = run.position + run.stride
   if page <= next { run.low = max(run.low, page + 1) }
   if page >= next { run.high = min(run.high, page - 1) }
+}
+
+fn PlainStream.guess(edit self, requested: [Int]) -> Int? {
+  edit run = try @run
+  while run.ahead.size < @reach {
+    page = run.position + (run.ahead.size + 1) * run.stride
+    if page < run.low or page > run.high { break }
+    run.ahead.push(page)
+    if not requested.has(page) {
+      run.unused += 1
+      return page
+    }
+  }
+
+  none
+}
+
+fn PlainStream.expects(self, page: Int) -> Bool {
+  run = @run else return false
+  run.ahead.has(page) or page == (run.ahead.last() else run.position) + run.stride
+}
+
+type PlainTask {
+  mapped: Set<Int> = Set(),
+  streams: List<PlainStream>,
+  nearness: Int,
+  sorted_to: List<Int> = [],  // The stream that each fault went to.
+  first_to_ask: Int = 0,
+  report: Report = Report {},
+}
+
+fn PlainTask.stream_for(self, page: Int) -> Int {
+  var latest_first = List<Int>()
+  for stream in reverse @sorted_to { latest_first.push_unique(stream) }
+
+  for stream in latest_first {
+    if @streams[stream].expects(page) { return stream }
+  }
+
+  distances = latest_first.filter_map(i => @streams[i].faults.last()).map(at => (page - at).abs())
+  for i, distance in distances {
+    if distance == distances.min() and distance <= @nearness { return latest_first[i] }
+  }
+
+  @streams.find_where(stream => stream.faults.is_empty()) else latest_first[@streams.size - 1]
+}
+
+fn PlainTask.fault(edit self, page: Int, outcome: Outcome) {
+  stream = @stream_for(page)
+  @sorted_to.push(stream)
+  @streams[stream].fault(page, outcome, @mapped)
+}
+
+fn PlainTask.guess(edit self, requested: [Int]) -> Int? {
+  for turn in @first_to_ask..@first_to_ask + @streams.size {
+    page = @streams[turn % @streams.size].guess(requested) else continue
+    @first_to_ask = turn + 1
+    return page
+  }
+
+  none
+}
+
+fn PlainTask.unmap(edit self, page: Int) {
+  @mapped.swap_remove(page)
+  for edit stream in @streams { stream.unmap(page) }
+}
+
+fn PlainTask.check_streams(self, summaries: [StreamSummary]) {
+  expect summaries.size == @streams.size
+  for i, stream in @streams {
+    StreamSummary { faults, latest_page, trend, reach } = summaries[i]
+    expect faults == @sorted_to.count(to => to == i) and latest_page == stream.faults.last()
+    expect trend?.stride == stream.stride() and reach == stream.reach
+  }
 }
 
 type PlainPager {
@@ -145,17 +217,8 @@ fn PlainPager.touch(edit self, task: Size, page: Int) -> Outcome {
 fn PlainPager.guess(edit self) -> Int? {
   while not @line.is_empty() {
     task = @line.remove(0)
-    run = @tasks[task].run else continue
-    var ahead = copy run.ahead, found: Int? = none
-    while found is none and ahead.size < @tasks[task].reach {
-      page = run.position + (ahead.size + 1) * run.stride
-      if page < run.low or page > run.high { break }
-      ahead.push(page)
-      if not @resident.has(page) and not @is_on_its_way(page) { found = page }
-    }
-
-    @tasks[task].run = PlainRun { ..run, ahead, unused: run.unused + Int(found is not none) }
-    guess = found else continue
+    requested = @resident + @queued + @flying.map(flight => flight.0)
+    guess = @tasks[task].guess(requested) else continue
     @guessers[guess] = task
     @tasks[task].report.guesses += 1
     @line.push(task)
@@ -200,9 +263,13 @@ fn PlainPager.run_until(edit self, time: Int, edit promised: Map<Int, Int>) {
 fn compare(script: Script) {
   options = script.options
   var pager = Pager.new(options), ids = List<TaskId>(), promised = Map<Int, Int>()
-  for _ in 0..task_count { ids.push(pager.add_task()) }
-  fresh = PlainTask { max_reach: options.max_reach, reach: min(1, options.max_reach) }
-  var plain = PlainPager { options, tasks: List.filled(task_count, fresh) }
+  fresh = PlainStream { max_reach: options.max_reach, reach: min(1, options.max_reach) }
+  var plain = PlainPager { options, tasks: [] }
+  for sorting in script.sortings {
+    ids.push(pager.add_task(sorting.streams, sorting.nearness))
+    streams = List.filled(sorting.streams, fresh)
+    plain.tasks.push(PlainTask { streams, nearness: sorting.nearness })
+  }
 
   for step in script.steps {
     plain.run_until(step.now, edit promised)
@@ -232,6 +299,7 @@ fn compare(script: Script) {
     }
 
     expect ids.map(task => pager.task_report(task)) == plain.tasks.map(task => task.report)
+    plain.tasks[step.task].check_streams(pager.task_streams(id))
   }
 
   plain.run_until(promised.values().max() else 0, edit promised)
@@ -242,4 +310,12 @@ test "the pager agrees with the plain one" (seed: u64) { compare(scripts.from_se
 
 test "the pager agrees with the plain one in long runs" {
   compare(scripts.from_seed(u64(each(0..40)), 1000))
+}
+
+test "the pager agrees with the plain one on merges" (seed: u64) {
+  compare(scripts.from_seed(seed, 200, is_merging: true))
+}
+
+test "the pager agrees with the plain one on long merges" {
+  compare(scripts.from_seed(u64(each(0..40)), 1000, is_merging: true))
 }

@@ -1,7 +1,7 @@
 // Makes up busy little worlds, in which several tasks scan, jump, share pages and change their
 // mappings at the same time.
 
-import prefetch { Options, Page, Region, Time }
+import prefetch { Nearness, Options, Page, Region, StreamCount, Time }
 import random
 
 pub const task_count = 3
@@ -12,9 +12,16 @@ pub type Action = touch(Page) | map(Region) | unmap(Region) | wait
 
 pub data Step { now: Time, task: Size, action: Action }
 
-pub data Script { options: Options, steps: List<Step> }
+pub data Sorting { streams: StreamCount = 1, nearness: Nearness = 64 }
 
-pub fn from_seed(seed: u64, length: Size) -> Script {
+pub data Script { options: Options, sortings: List<Sorting>, steps: List<Step> }
+
+pub fn any_sorting(edit rng: random.Rng) -> Sorting {
+  Sorting { streams: 1 + rng.below(8), nearness: pick(edit rng, [0, 2, 7, 7, 64, 1 << 40]) }
+}
+
+// With `is_merging`, each task has several scans going, and any number of streams.
+pub fn from_seed(seed: u64, length: Size, is_merging: Bool = false) -> Script {
   var rng = random.new(seed)
   options = Options {
     frames: pick(edit rng, [1, 2, 5, 20, 60, 400]),
@@ -27,18 +34,27 @@ pub fn from_seed(seed: u64, length: Size) -> Script {
   calm = pick(edit rng, [20, 60, 200])
   everything = Region { first: 0, end: page_limit }
   var steps = List.filled_by(task_count, task => Step { now: 0, task, action: :map(everything) })
-  var now = 0, positions = [0, 10, 200], strides = [1, 1, -2]
+  var now = 0, positions: List<Int> = [0, 10, 200], strides: List<Int> = [1, 1, -2]
+  var sortings = List.filled(task_count, Sorting {})
+  if is_merging {
+    for edit sorting in sortings { sorting = any_sorting(edit rng) }
+    for _ in 0..rng.below(10) {
+      positions.push(rng.below(page_limit))
+      strides.push(pick(edit rng, [-3, -1, 1, 2]))
+    }
+  }
+
   for _ in 0..length {
     now += rng.below(pace)
-    task = rng.below(task_count)
+    scan = rng.below(positions.size)
     anywhere = rng.below(page_limit)
-    nearby = Region { first: positions[task], end: positions[task] + rng.below(12) }
+    nearby = Region { first: positions[scan], end: positions[scan] + rng.below(12) }
     roll = rng.below(calm)
     match roll {
-      0 => strides[task] = pick(edit rng, [-3, -1, 0, 1, 1, 2, 7])
-      1 => positions[task] = anywhere
-      2 => positions[task] = positions[rng.below(task_count)]
-      3 => positions[task] += strides[task] * rng.below(5)
+      0 => strides[scan] = pick(edit rng, [-3, -1, 0, 1, 1, 2, 7])
+      1 => positions[scan] = anywhere
+      2 => positions[scan] = positions[rng.below(positions.size)]
+      3 => positions[scan] += strides[scan] * rng.below(5)
       else => {}
     }
 
@@ -48,15 +64,15 @@ pub fn from_seed(seed: u64, length: Size) -> Script {
       7 => :map(if rng.chance(0.5) { nearby } else { everything })
       8 => :wait
       else => {
-        positions[task] = (positions[task] + strides[task]).floor_mod(page_limit)
-        :touch(positions[task])
+        positions[scan] = (positions[scan] + strides[scan]).floor_mod(page_limit)
+        :touch(positions[scan])
       }
     }
 
-    steps.push(Step { now, task, action })
+    steps.push(Step { now, task: scan % task_count, action })
   }
 
-  Script { options, steps }
+  Script { options, sortings, steps }
 }
 
 fn pick(edit rng: random.Rng, choices: [Int]) -> Int { choices[rng.below(choices.size)] }
