@@ -1,16 +1,17 @@
 // The pager as it was before it was tuned, with a Map for its page table. It does everything at the
 // moment when it happens. Unlike the one in model.tests it's quick enough for large runs, but it
-// relies on the package's predictor.
+// relies on the package's streams.
 
 import prefetch {
-  Event, Fetch, Found, Options, Page, Predictor, Refusal, Region, Report, TaskId, Time, Touch,
+  Event, Fetch, Found, Options, Page, Refusal, Region, Report, Streams, TaskId, Time, Touch,
 }
+import ./scripts { Sorting }
 
 type Status = guessed | used | used_again
 
 type Entry { arrives_at: Int, task: Size, status: Status }
 
-type Task { id: TaskId, regions: List<Region>, predictor: Predictor, report: Report = Report {} }
+type Task { id: TaskId, regions: List<Region>, streams: Streams, report: Report = Report {} }
 
 pub type PlainPager {
   options: Options,
@@ -24,11 +25,14 @@ pub type PlainPager {
 }
 
 // Tasks are known by their positions in `ids`.
-pub fn PlainPager.new(options: Options, ids: [TaskId]) -> PlainPager {
-  PlainPager {
-    options,
-    tasks: ids.map(id => Task { id, regions: [], predictor: Predictor.new(options.max_reach) }),
+pub fn PlainPager.new(options: Options, ids: [TaskId], sortings: [Sorting]) -> PlainPager {
+  var tasks = List<Task>()
+  for i, id in ids {
+    streams = Streams.new(options.max_reach, sortings[i].streams, sortings[i].nearness)
+    tasks.push(Task { id, regions: [], streams })
   }
+
+  PlainPager { options, tasks }
 }
 
 pub fn PlainPager.map(edit self, task: Size, region: Region) {
@@ -45,7 +49,7 @@ pub fn PlainPager.map(edit self, task: Size, region: Region) {
 
 pub fn PlainPager.unmap(edit self, task: Size, region: Region) {
   @tasks[task].regions = without(@tasks[task].regions, region)
-  @tasks[task].predictor.unmap(region)
+  @tasks[task].streams.unmap(region)
 }
 
 pub fn PlainPager.reports(self) -> List<Report> { @tasks.map(task => task.report) }
@@ -74,7 +78,7 @@ pub fn PlainPager.touch(
     :miss => :absent
   }
 
-  @tasks[task].predictor.fault(page, found, region)
+  @tasks[task].streams.fault(page, found, region)
   if not @line.has(task) { @line.push_back(task) }
   touch
 }
@@ -84,7 +88,7 @@ pub fn PlainPager.advance(edit self, now: Time, edit events: List<Event>) fails 
 
   while @idle_at() < now and @line.pop_front() is some(task) {
     @wait_until(@idle_at(), edit events)
-    guess = @tasks[task].predictor.next_guess(page => not @entries.has(page))
+    guess = @tasks[task].streams.next_guess(page => not @entries.has(page))
     page = guess else continue
     events.push(:guess(@request(task, page, :guessed)))
     @tasks[task].report.guesses += 1

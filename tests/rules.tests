@@ -5,10 +5,18 @@
 // So a second pager makes the same touches unwatched, and has to give the audited answers and
 // reports.
 
-import prefetch { Event, Fetch, Options, Outcome, Page, Pager, Report, TaskId, Touch }
-import ./scripts { Script, task_count }
+import prefetch {
+  Event, Fetch, Options, Outcome, Page, Pager, Report, StreamSummary, TaskId, Touch,
+}
+import ./scripts { Script }
 
-type TaskRecord { mapped: Set<Int> = Set(), faults: List<Page> = [], report: Report = Report {} }
+// `faults` has a list for each stream.
+type TaskRecord {
+  mapped: Set<Int> = Set(),
+  faults: List<List<Page>>,
+  streams: List<StreamSummary>,
+  report: Report = Report {},
+}
 
 type Audit {
   options: Options,
@@ -33,7 +41,7 @@ fn Audit.see(edit self, event: Event, now: Int) {
       task = @see_request(fetch)
       expect @faults_sent_by <= fetch.sent_at < now
       expect @tasks[task].mapped.has(fetch.page)
-      expect follows_a_majority(@tasks[task].faults, fetch.page, @options.max_reach)
+      expect @tasks[task].faults.any(own => follows_a_majority(own, fetch.page, @options.max_reach))
       @untouched[fetch.page] = task
       @tasks[task].report.guesses += 1
     }
@@ -63,7 +71,7 @@ fn Audit.outcome(self, page: Page, now: Int) -> Outcome {
   if is_here { :hit } else { :shared_wait }
 }
 
-fn Audit.see_touch(edit self, task: Size, page: Page, now: Int, touch: Touch) {
+fn Audit.see_touch(edit self, task: Size, page: Page, now: Int, touch: Touch, pager: Pager) {
   expect touch.ready_at == max(now, @arrivals[page])
   @tasks[task].report.touches += 1
   guesser = @untouched.swap_remove(page)
@@ -73,11 +81,25 @@ fn Audit.see_touch(edit self, task: Size, page: Page, now: Int, touch: Touch) {
   }
 
   is_fault = guesser is not none or touch.ready_at > now
-  if is_fault and @tasks[task].faults.last() != page { @tasks[task].faults.push(page) }
+  if is_fault { @tasks[task].see_fault(page, pager.task_streams(@ids[task])) }
+}
+
+// Finds the stream that took a fault. `check_reports` then sees that no other has changed.
+fn TaskRecord.see_fault(edit self, page: Page, after: [StreamSummary]) {
+  for i, stream in after {
+    if stream == @streams[i] { continue }
+    expect stream.faults == @streams[i].faults + 1 and stream.latest_page == page
+    @streams[i] = stream
+    if @faults[i].last() != page { @faults[i].push(page) }
+    return
+  }
+
+  panic("the fault went to no stream")
 }
 
 fn Audit.check_reports(self, pager: Pager) {
   expect @ids.map(task => pager.task_report(task)) == @tasks.map(task => task.report)
+  expect @ids.map(task => pager.task_streams(task)) == @tasks.map(task => task.streams)
   expect pager.report().pending() == @untouched.size
 }
 
@@ -96,10 +118,16 @@ fn follows_a_majority(faults: [Page], page: Page, max_reach: Size) -> Bool {
 }
 
 fn audit(script: Script) -> Report {
-  var pager = Pager.new(script.options), ids = List<TaskId>()
-  for _ in 0..task_count { ids.push(pager.add_task()) }
+  var pager = Pager.new(script.options), ids = List<TaskId>(), tasks = List<TaskRecord>()
+  for sorting in script.sortings {
+    id = pager.add_task(sorting.streams, sorting.nearness)
+    ids.push(id)
+    faults = List.filled(sorting.streams, List<Page>())
+    tasks.push(TaskRecord { faults, streams: pager.task_streams(id) })
+  }
+
   var unwatched = copy pager
-  var seen = Audit { options: script.options, ids, tasks: List.filled(task_count, TaskRecord {}) }
+  var seen = Audit { options: script.options, ids, tasks }
 
   for step in script.steps {
     (id, now) = (ids[step.task], step.now)
@@ -108,7 +136,7 @@ fn audit(script: Script) -> Report {
       :touch(page) => if seen.tasks[step.task].mapped.has(page) {
         outcome = seen.outcome(page, now)
         touch = pager.touch_watching(id, page, now, event => seen.see(event, now))
-        seen.see_touch(step.task, page, now, touch)
+        seen.see_touch(step.task, page, now, touch, pager)
         expect touch.outcome == outcome
         expect unwatched.touch(id, page, now) == touch
       } else {
@@ -145,10 +173,16 @@ test "the rules hold for tasks that run at the same time" (seed: u64) {
   _ = audit(scripts.from_seed(seed, 200))
 }
 
+test "the rules hold with any number of streams" (seed: u64) {
+  _ = audit(scripts.from_seed(seed, 200, is_merging: true))
+}
+
 test "the rules hold in long runs, which have plenty of every kind of guess" {
+  set_time_limit(120s)
+  is_merging = each(false, true)
   var total = Report {}
-  for seed in 0..60 {
-    total = total.plus(audit(scripts.from_seed(u64(seed), 1000)))
+  for seed in 0..90 {
+    total = total.plus(audit(scripts.from_seed(u64(seed), 1000, is_merging)))
   }
 
   expect total.useful > 500 and total.late > 500 and total.wasted > 500

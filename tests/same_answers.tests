@@ -4,6 +4,7 @@ import prefetch { Event, Options, Page, Pager, Refusal, Region, Report, TaskId, 
 import random
 import ../bench/feed_load { Load, Shape }
 import ./plain_pager { PlainPager }
+import ./scripts { Sorting }
 
 const page_count = 1 << 52
 
@@ -11,10 +12,10 @@ type Answer = touched(Touch) | refused(Refusal)
 
 type Both { tuned: Pager, plain: PlainPager, ids: List<TaskId> }
 
-fn Both.new(options: Options, tasks: Size) -> Both {
+fn Both.new(options: Options, sortings: [Sorting]) -> Both {
   var tuned = Pager.new(options), ids = List<TaskId>()
-  for _ in 0..tasks { ids.push(tuned.add_task()) }
-  Both { tuned, plain: PlainPager.new(options, ids), ids }
+  for sorting in sortings { ids.push(tuned.add_task(sorting.streams, sorting.nearness)) }
+  Both { tuned, plain: PlainPager.new(options, ids, sortings), ids }
 }
 
 fn Both.map(edit self, task: Size, region: Region) {
@@ -69,7 +70,7 @@ fn pick(edit rng: random.Rng, choices: [Int]) -> Int { choices[rng.below(choices
 
 // The tasks wander over `places` pages, which may be packed together or far apart, and anywhere in
 // the address space.
-fn compare_wandering(seed: u64, steps: Size) {
+fn compare_wandering(seed: u64, steps: Size, has_streams: Bool = false) {
   var rng = random.new(seed)
   options = Options {
     frames: pick(edit rng, [1, 3, 40, 300, 1100, 2500]),
@@ -87,18 +88,25 @@ fn compare_wandering(seed: u64, steps: Size) {
   watched_percent = pick(edit rng, [0, 0, 1, 50, 100])
   everything = Region { first: base, end: base + places * spacing }
 
-  var both = Both.new(options, tasks), now = 1
-  var positions = List.filled_by(tasks, _ => rng.below(places)), strides = List.filled(tasks, 1)
+  var sortings = List.filled(tasks, Sorting {})
+  if has_streams {
+    for edit sorting in sortings { sorting = scripts.any_sorting(edit rng) }
+  }
+
+  var both = Both.new(options, sortings), now = 1
+  scans = if has_streams { 3 * tasks } else { tasks }
+  var positions = List.filled_by(scans, _ => rng.below(places)), strides = List.filled(scans, 1)
   for task in 0..tasks { both.map(task, everything) }
   for _ in 0..steps {
     now += rng.below(pace)
-    task = rng.below(tasks)
+    scan = rng.below(scans)
+    task = scan % tasks
     is_watched = rng.below(100) < watched_percent
     anywhere = base + rng.below(places) * spacing
     match rng.below(calm) {
-      0 => strides[task] = pick(edit rng, [-7, -1, 0, 1, 1, 3])
-      1 => positions[task] = rng.below(places)
-      2 => positions[task] = positions[rng.below(tasks)] + rng.below(4)
+      0 => strides[scan] = pick(edit rng, [-7, -1, 0, 1, 1, 3])
+      1 => positions[scan] = rng.below(places)
+      2 => positions[scan] = positions[rng.below(scans)] + rng.below(4)
       3 | 4 => both.touch(task, anywhere, now - rng.below(2), is_watched)
       5 => both.unmap(task, Region { first: anywhere, end: anywhere + 1 })
       6 => both.map(task, everything)
@@ -107,8 +115,8 @@ fn compare_wandering(seed: u64, steps: Size) {
         both.advance(now, is_watched)
       }
       else => {
-        positions[task] = (positions[task] + strides[task]).floor_mod(places)
-        both.touch(task, base + positions[task] * spacing, now, is_watched)
+        positions[scan] = (positions[scan] + strides[scan]).floor_mod(places)
+        both.touch(task, base + positions[scan] * spacing, now, is_watched)
       }
     }
 
@@ -123,6 +131,15 @@ test "they agree on long made-up runs" {
   compare_wandering(u64(each(0..60)), 10_000)
 }
 
+test "they agree when tasks have several streams" (seed: u64) {
+  compare_wandering(seed, 1500, has_streams: true)
+}
+
+test "they agree on long runs with several streams" {
+  set_time_limit(120s)
+  compare_wandering(u64(each(0..40)), 10_000, has_streams: true)
+}
+
 test "they agree on a small feed builder's load" {
   set_time_limit(120s)
   shape = Shape {
@@ -133,7 +150,8 @@ test "they agree on a small feed builder's load" {
     longest_region: 512,
   }
 
-  var load = Load.new(shape, 1), both = Both.new(Options { frames: 1 << 13 }, shape.tasks)
+  var load = Load.new(shape, 1)
+  var both = Both.new(Options { frames: 1 << 13 }, List.filled(shape.tasks, Sorting {}))
   for task in 0..shape.tasks {
     for region in load.regions_of(task) { both.map(task, region) }
   }
@@ -156,7 +174,8 @@ test "they agree on a small feed builder's load" {
 test "they agree when there are too many blocks for short slots" {
   set_time_limit(120s)
   frames = each(65_535, 90_000)
-  var rng = random.new(u64(frames)), both = Both.new(Options { frames }, 2)
+  var rng = random.new(u64(frames))
+  var both = Both.new(Options { frames }, List.filled(2, Sorting {}))
   var lookups = List<Page>(), now = 0
   for task in 0..2 { both.map(task, Region { first: 0, end: page_count }) }
   for step in 0..2 * frames {

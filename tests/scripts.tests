@@ -44,9 +44,12 @@ pub fn from_seed(seed: u64, length: Size, is_merging: Bool = false) -> Script {
     }
   }
 
-  for _ in 0..length {
+  // Unless they come in bursts, each of many scans is so slow that its guesses are seldom late.
+  burst = if is_merging { pick(edit rng, [1, 3, 10]) } else { 1 }
+  var scan = 0
+  for step in 0..length {
     now += rng.below(pace)
-    scan = rng.below(positions.size)
+    if step % burst == 0 { scan = rng.below(positions.size) }
     anywhere = rng.below(page_limit)
     nearby = Region { first: positions[scan], end: positions[scan] + rng.below(12) }
     roll = rng.below(calm)
