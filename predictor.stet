@@ -71,6 +71,11 @@ internal spec fn Predictor.has_learned_nothing(self, before: Predictor) -> Bool 
     and @reach == before.reach
 }
 
+// Returns it without the parts that guessing or a change of mappings can affect.
+internal spec fn Predictor.learned(self) -> Predictor {
+  Predictor { ..self, run: none, expected: no_page }
+}
+
 // Whether the run is where it was `before`, and still has all the guesses that it had then.
 internal spec fn Predictor.keeps_run_of(self, before: Predictor) -> Bool {
   was = before.run else return @run is none
@@ -80,7 +85,9 @@ internal spec fn Predictor.keeps_run_of(self, before: Predictor) -> Bool {
     and run.unused >= was.unused
 }
 
-spec fn Predictor.unused(self) -> Int { @run?.unused else 0 }
+internal spec fn Predictor.has_run(self) -> Bool { @run is not none }
+
+internal spec fn Predictor.unused(self) -> Int { @run?.unused else 0 }
 
 internal spec fn Predictor.max_reach(self) -> Size { @reach.limit }
 
@@ -104,6 +111,7 @@ type Run {
 // `max_reach` is the most strides that a guess can be ahead of the task. Zero turns guessing off.
 pub fn Predictor.new(max_reach: Size) -> Predictor {
   claim result.run is none and result.reach.limit == max_reach
+  claim result.faults == 0 and result.last_fault is none
   claim every page: Page { not result.may_guess(page) }
 
   Predictor { history: History.new(), last_fault: none, reach: Reach.new(max_reach), run: none }
@@ -121,6 +129,10 @@ internal fn Predictor.latest_page(self) -> Page? { @last_fault }
 
 // Whether the run has looked ahead to this page, or it's the next along the stride after those.
 internal fn Predictor.is_on_run(self, page: Page) -> Bool {
+  claim result
+    == (@strides_to_guess(page) is not none
+      or (@run is some(run) and page == run.frontier + run.stride))
+
   @run is some(run) and run.strides_to(page) is not none
 }
 
@@ -354,6 +366,13 @@ pub fn Predictor.unmap(edit self, removed: Region) {
   }
 
   if edit @run is some(run) and run.region.overlaps(removed) { run.cut(removed) }
+}
+
+// This lets a claim say what `unmap` would do.
+internal fn Predictor.after_unmap(self, removed: Region) -> Predictor {
+  var after = copy self
+  after.unmap(removed)
+  after
 }
 
 fn abandon(edit run: Run?, edit reach: Reach) {

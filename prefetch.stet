@@ -138,6 +138,7 @@ pub fn Pager.add_task(
   nearness: Nearness = default_nearness,
 ) -> TaskId {
   claim result.index == old @tasks.size and @tasks.size == old @tasks.size + 1
+  claim @tasks[result.index].streams == Streams.new(@max_reach, streams, nearness)
 
   index = u32.of(@tasks.size) else panic("the pager has no task ids left")
   @tasks.push(Task { regions: Regions.new(), streams: Streams.new(@max_reach, streams, nearness) })
@@ -194,6 +195,8 @@ pub inline fn Pager.touch(edit self, task: TaskId, page: Page, now: Time) -> Tou
 
   @check_id(task)
   if @tasks[task.index].streams.only.expects(page) {
+    // An expected page is one that the task could guess, so it's mapped.
+    prove @tasks[task.index].streams.may_guess(page) and @has_mapped(task, page)
     @advance(now)
     if @take_step(task, page) { return Touch { outcome: :useful_guess, ready_at: now } }
   }
@@ -586,6 +589,14 @@ inline fn Pager.send_guess(edit self, task: TaskId) -> Fetch? {
 // Has a task give out its next guess, and says whether it has room for another.
 inline fn Pager.take_guess(edit self, task: TaskId) -> (Page, Slot, Bool)? {
   proved require task.index < @tasks.size
+  claim if result is some((page, slot, _)) {
+    @has_mapped(task, page)
+      and slot == @memory.slot_of(page)
+      and not @memory.has_page(page)
+      and @tasks[task.index].streams.has_guessed(page)
+  }
+
+  claim identical(@link, old @link) and @line == old @line and @keeps_tasks_of(old self)
 
   // A single stream's guess is usually the first page that it considers.
   edit state = @tasks[task.index]

@@ -26,9 +26,17 @@ pub type Streams {
   last_guesser: Int,     // The stream that gave the last guess. At the start it's the last stream.
   nearness: Nearness,
 } where idle_for.size == several.size <= 8 and 0 <= last_guesser < max(several.size, 1)
+  claim @several.is_empty() or not @only.has_run()
+  claim every stream in @several { stream.max_reach() == @only.max_reach() }
+  claim every method except [stream] { @has_settings_of(old self) }
+  claim every method except [fault, step, stream] { @keeps_runs_of(old self) }
 
 // Whether any stream could guess this page without being told of another fault.
 pub spec fn Streams.may_guess(self, page: Int) -> Bool {
+  opaque
+
+  claim if @only.may_guess(page) { result }
+
   any i in 0..@count() { @stream(i).may_guess(page) }
 }
 
@@ -39,18 +47,43 @@ internal spec fn Streams.has_guessed(self, page: Page) -> Bool {
 
 // Whether the only fault since `before` was on this page, and just one stream was told of it.
 internal spec fn Streams.has_added_fault(self, before: Streams, page: Page) -> Bool {
-  @has_settings_of(before) and any chosen in 0..@count() {
-    @stream(chosen).has_added_fault(before.stream(chosen), page) and every i in 0..@count() {
-      i == chosen or @stream(i).has_learned_nothing(before.stream(i))
-    }
+  @nearness == before.nearness and has_one_added_fault(@learned(), before.learned(), page)
+}
+
+spec fn has_one_added_fault(now: [Predictor], before: [Predictor], page: Page) -> Bool {
+  opaque
+
+  now.size == before.size and any chosen in 0..now.size {
+    now[chosen].has_added_fault(before[chosen], page)
+      and every i in 0..now.size { i == chosen or identical(now[i], before[i]) }
+  }
+}
+
+proof fn adding_a_fault(now: Streams, before: Streams, page: Page, chosen: Int) {
+  require now.has_settings_of(before) and 0 <= chosen < now.count()
+  require now.stream(chosen).has_added_fault(before.stream(chosen), page)
+  require every i in 0..now.count() { i == chosen or identical(now.stream(i), before.stream(i)) }
+  claim now.has_added_fault(before, page)
+
+  // These name the stream that the claim says exists.
+  prove now.learned()[chosen].has_added_fault(before.learned()[chosen], page)
+  prove every i in 0..now.count() {
+    i == chosen or identical(now.learned()[i], before.learned()[i])
   }
 }
 
 // Whether nothing has happened since `before` but guessing, or a change of mappings.
 internal spec fn Streams.has_learned_nothing(self, before: Streams) -> Bool {
-  @has_settings_of(before)
-    and @idle_for == before.idle_for
-    and every i in 0..@count() { @stream(i).has_learned_nothing(before.stream(i)) }
+  identical(@learned(), before.learned())
+    and identical(@idle_for, before.idle_for)
+    and @nearness == before.nearness
+}
+
+// The pager's proofs are much quicker with this one value than with a fact about each stream.
+spec fn Streams.learned(self) -> [Predictor] {
+  opaque
+
+  range_list(0, @count()).map(i => @stream(i).learned())
 }
 
 // Whether each run is where it was `before`, and still has all the guesses that it had then.
@@ -64,12 +97,54 @@ spec fn Streams.has_settings_of(self, other: Streams) -> Bool {
   @count() == other.count() and @nearness == other.nearness and @max_reach() == other.max_reach()
 }
 
+// Whether the rules of sorting send a fault on this page to the chosen stream.
+spec fn Streams.sorts_to(self, page: Page, chosen: Int) -> Bool {
+  if not 0 <= chosen < @several.size { return false }
+
+  if any i in 0..@several.size { @several[i].is_on_run(page) } {
+    return @several[chosen].is_on_run(page) and every i in 0..@several.size {
+      if @several[i].is_on_run(page) { @idle_for[chosen] <= @idle_for[i] }
+    }
+  }
+
+  if any i in 0..@several.size {
+    distance_to(@several[i], page) is some(pages) and pages <= @nearness
+  } {
+    return distance_to(@several[chosen], page) is some(least) and every i in 0..@several.size {
+      if distance_to(@several[i], page) is some(pages) {
+        least < pages or (least == pages and @idle_for[chosen] <= @idle_for[i])
+      }
+    }
+  }
+
+  if any i in 0..@several.size { @several[i].latest_page() is none } {
+    return @several[chosen].latest_page() is none
+      and every i in 0..chosen { @several[i].latest_page() is not none }
+  }
+
+  every i in 0..@several.size { @idle_for[chosen] >= @idle_for[i] }
+}
+
+// How many streams are asked for a guess before this one.
+spec fn Streams.turn_of(self, index: Int) -> Int {
+  index - @last_guesser - 1 + if index > @last_guesser { 0 } else { @count() }
+}
+
+spec fn distance_to(stream: Predictor, page: Page) -> Int? {
+  (page - try stream.latest_page()).abs()
+}
+
 // `max_reach` applies to each stream separately.
 pub fn Streams.new(
   max_reach: Size,
   streams: StreamCount = 1,
   nearness: Nearness = default_nearness,
 ) -> Streams {
+  claim result.count() == streams
+    and result.nearness == nearness
+    and result.max_reach() == max_reach
+  claim every page: Page { not result.may_guess(page) }
+
   listed = if streams == 1 { 0 } else { streams }
   Streams {
     only: Predictor.new(max_reach),
@@ -82,15 +157,35 @@ pub fn Streams.new(
 
 // Describes each stream, in order.
 pub fn Streams.summaries(self) -> List<StreamSummary> {
+  claim result.size == @count() and every i in 0..@count() { result[i] == summary_of(@stream(i)) }
+
   List.filled_by(@count(), index => summary_of(@stream(index)))
 }
 
 // Gives a fault to one stream. `region` is the stretch of mapped pages that the page is in.
 pub inline fn Streams.fault(edit self, page: Page, found: Found, region: Region) {
   require region.has(page)
+  claim never allocates
+  claim @has_added_fault(old self, page) and @last_guesser == old @last_guesser
+
+  // The chosen stream does just what a Predictor would, and the others don't change at all.
+  spec chosen = if (old self).is_single() { 0 } else { (old self).choose(page) }
+
+  claim @stream(chosen) == (old self).stream(chosen).after_fault(page, found, region)
+  claim every i in 0..@count() { i == chosen or identical(@stream(i), (old self).stream(i)) }
+  claim every i in 0..@several.size {
+    @idle_for[i] == if i == chosen { 0 } else { (old @idle_for)[i] + 1 }
+  }
+
+  claim every other: Page {
+    if @may_guess(other) {
+      (old self).may_guess(other) or region.first <= other < region.end
+    }
+  }
 
   index = if @is_single() { 0 } else { @assign(page) }
   @stream(index).fault(page, found, region)
+  proof adding_a_fault(self, old self, page, index)
 }
 
 // This lets a claim say what `fault` would do.
@@ -106,7 +201,38 @@ internal fn Streams.after_fault(self, page: Page, found: Found, region: Region) 
 // one that gave the last. The caller is expected to fetch it, so that it's no longer absent when
 // another stream comes to it.
 pub fn Streams.next_guess(edit self, is_absent: pure fn(Page) -> Bool) -> Page? {
+  claim never allocates
+  claim if result is some(page) { is_absent(page) and @may_guess(page) and @has_guessed(page) }
+  claim if result is none { @last_guesser == old @last_guesser }
+  claim @has_learned_nothing(old self)
+  claim every page: Page { @may_guess(page) == (old self).may_guess(page) }
+
+  // The streams before the one that gives a guess have none, and those after it aren't asked.
+  claim every i in 0..@count() {
+    if result is none or (old self).turn_of(i) < (old self).turn_of(@last_guesser) {
+      @stream(i).candidate() is none and @stream(i).unused() == (old self).stream(i).unused()
+    } else {
+      i == @last_guesser or identical(@stream(i), (old self).stream(i))
+    }
+  }
+
   for turn in 0..@count() {
+    invariant @has_learned_nothing(old self) and @keeps_runs_of(old self)
+    invariant @last_guesser == old @last_guesser
+    invariant every i in 0..@count() {
+      every page: Page {
+        @stream(i).may_guess(page) == (old self).stream(i).may_guess(page)
+      }
+    }
+
+    invariant every i in 0..@count() {
+      if @turn_of(i) < turn {
+        @stream(i).candidate() is none and @stream(i).unused() == (old self).stream(i).unused()
+      } else {
+        identical(@stream(i), (old self).stream(i))
+      }
+    }
+
     index = @in_turn(turn)
     if @stream(index).next_guess(is_absent) is some(page) {
       @last_guesser = index
@@ -119,7 +245,16 @@ pub fn Streams.next_guess(edit self, is_absent: pure fn(Page) -> Bool) -> Page? 
 
 // Call this when the task unmaps pages.
 pub fn Streams.unmap(edit self, removed: Region) {
-  for index in 0..@count() { @stream(index).unmap(removed) }
+  claim @has_learned_nothing(old self) and @last_guesser == old @last_guesser
+  claim every i in 0..@count() { @stream(i) == (old self).stream(i).after_unmap(removed) }
+  claim every page: Page {
+    if @may_guess(page) {
+      (old self).may_guess(page) and not removed.first <= page < removed.end
+    }
+  }
+
+  @only.unmap(removed)
+  for edit stream in @several { stream.unmap(removed) }
 }
 
 // Whether `next_guess` has any page to consider. Only a fault can make this true.
@@ -132,12 +267,18 @@ internal fn Streams.expect_nothing(edit self) { @only.expect_nothing() }
 
 internal inline fn Streams.step(edit self, page: Page) {
   proved require @only.can_step(page)
+  claim @is_single() and @has_added_fault(old self, page)
+  claim every other: Page { @may_guess(other) == (old self).may_guess(other) }
 
   @only.step(page)
+  proof adding_a_fault(self, old self, page, 0)
 }
 
 internal inline fn Streams.guess_candidate(edit self) {
   proved require @only.candidate() is not none
+  claim (old @only).candidate() is some(page) and @may_guess(page) and @has_guessed(page)
+  claim @is_single() and @has_learned_nothing(old self)
+  claim every page: Page { @may_guess(page) == (old self).may_guess(page) }
 
   @only.guess_candidate()
 }
@@ -162,6 +303,13 @@ inline fn Streams.in_turn(self, turn: Int) -> Int {
 
 // Returns the stream that a fault goes to, and notes that the others went without it.
 fn Streams.assign(edit self, page: Page) -> Int {
+  proved require not @is_single()
+  claim result == (old self).choose(page) and 0 <= result < @several.size
+  claim identical(self, Streams { ..old self, idle_for: @idle_for })
+  claim every i in 0..@several.size {
+    @idle_for[i] == if i == result { 0 } else { (old @idle_for)[i] + 1 }
+  }
+
   hint.no_inline()
   chosen = @choose(page)
   for edit faults in @idle_for { faults += 1 }
@@ -169,10 +317,17 @@ fn Streams.assign(edit self, page: Page) -> Int {
   chosen
 }
 
-// Returns the first of the streams that fit a fault best.
+// Returns the stream that fits a fault best.
 fn Streams.choose(self, page: Page) -> Int {
+  proved require not @is_single()
+  claim 0 <= result < @several.size
+  claim @sorts_to(page, result)
+
   var chosen = 0, best = @fit(0, page)
-  for index in 1..@count() {
+  for index in 1..@several.size {
+    invariant 0 <= chosen < index and best == @fit(chosen, page)
+    invariant every i in 0..index { best <= @fit(i, page) }
+
     fit = @fit(index, page)
     if fit < best { (chosen, best) = (index, fit) }
   }
@@ -181,21 +336,20 @@ fn Streams.choose(self, page: Page) -> Int {
 }
 
 // How well a stream fits a fault, where less is better. `rule` is 1 if it expects the page, 2 if
-// it's near, and otherwise 3.
+// it's near, 3 if it has had no fault, and otherwise 4.
 type Fit { rule: Int, distance: Int = 0, tie_break: Int }
 Fit is Ordered
 
 inline fn Streams.fit(self, index: Int, page: Page) -> Fit {
-  proved require 0 <= index < @count()
+  proved require 0 <= index < @several.size
 
+  stream = @several[index]
   idle_for = @idle_for[index]
-  if @stream(index).is_on_run(page) { return Fit { rule: 1, tie_break: idle_for } }
-  if @stream(index).latest_page() is some(last) and (page - last).abs() <= @nearness {
-    return Fit { rule: 2, distance: (page - last).abs(), tie_break: idle_for }
-  }
-
-  // A stream that has had no fault has gone longest without one.
-  Fit { rule: 3, tie_break: -idle_for }
+  if stream.is_on_run(page) { return Fit { rule: 1, tie_break: idle_for } }
+  latest = stream.latest_page() else return Fit { rule: 3, tie_break: index }
+  distance = (page - latest).abs()
+  if distance <= @nearness { return Fit { rule: 2, distance, tie_break: idle_for } }
+  Fit { rule: 4, tie_break: -idle_for }
 }
 
 fn summary_of(stream: Predictor) -> StreamSummary {
