@@ -11,7 +11,10 @@ const frames = 1 << 20
 // Each task has this much of the address space to itself.
 const task_spacing = 1 << 32
 
-type Pattern = scan | interrupted | scattered | resident
+// A merge takes a page from each of this many lists in turn, and has a stream for each.
+const merged_lists = 8
+
+type Pattern = scan | interrupted | scattered | resident | merge
 
 // Returns the pages that `tasks` tasks touch in turn.
 fn trace_of(pattern: Pattern, touches: Size, tasks: Size) -> List<Page> {
@@ -22,6 +25,9 @@ fn trace_of(pattern: Pattern, touches: Size, tasks: Size) -> List<Page> {
     if not is_stray { positions[task] += 1 }
     offset = if pattern == :resident {
       rng.below(frames / tasks / 2)
+    } else if pattern == :merge {
+      list = positions[task] % merged_lists
+      list * (task_spacing / merged_lists) + positions[task] / merged_lists
     } else if is_stray {
       rng.below(task_spacing)
     } else {
@@ -37,7 +43,8 @@ fn trace_of(pattern: Pattern, touches: Size, tasks: Size) -> List<Page> {
 fn time_pager(pattern: Pattern, touches: Size, tasks: Size) {
   pages = trace_of(pattern, touches, tasks)
   var pager = Pager.new(Options { frames }), ids = List<TaskId>(), turn = 0
-  for _ in 0..tasks { ids.push(pager.add_task()) }
+  streams = if pattern == :merge { merged_lists } else { 1 }
+  for _ in 0..tasks { ids.push(pager.add_task(streams)) }
   for id in ids { pager.map(id, everything) }
 
   start = Clock.monotonic()

@@ -1,6 +1,7 @@
 // A feed builder whose four tasks share one link. It's run without guessing, and then with it.
+// Then one task merges lists, with one stream and with several.
 
-import prefetch { Options, Page, Pager, Region, Report, TaskId }
+import prefetch { Options, Page, Pager, Region, Report, StreamCount, TaskId }
 import random
 import unicode
 
@@ -13,7 +14,7 @@ const touches_per_job = 20_000
 // How long a task works on a page once it has it, in nanoseconds.
 const work_per_page = 3000
 
-data Job { name: Text, pages: List<Page> }
+data Job { name: Text, pages: List<Page>, streams: StreamCount = 1 }
 
 type Worker { task: TaskId, done: Size = 0, ready_at: Int = 0, waited: Int = 0 }
 
@@ -43,6 +44,17 @@ fn feed_jobs() -> List<Job> {
   ]
 }
 
+// Takes a page from each of four lists in turn, and then looks up a profile.
+fn merge_job(streams: StreamCount) -> Job {
+  var rng = random.new(2027), pages = List<Page>()
+  for i in 0..touches_per_job / 5 {
+    for start in [0, 130_000, 420_000, 870_000] { pages.push(posts.first + start + i) }
+    pages.push(any_page(edit rng, profiles))
+  }
+
+  Job { name: streams.with_noun("stream", "streams"), pages, streams }
+}
+
 fn any_page(edit rng: random.Rng, region: Region) -> Page {
   region.first + rng.below(region.end - region.first)
 }
@@ -50,8 +62,8 @@ fn any_page(edit rng: random.Rng, region: Region) -> Page {
 // Returns each job's report, and how long it waited.
 fn run(jobs: [Job], options: Options) -> List<(Report, Int)> {
   var pager = Pager.new(options), workers = List<Worker>()
-  for _ in jobs {
-    task = pager.add_task()
+  for job in jobs {
+    task = pager.add_task(job.streams)
     for region in [posts, rankings, profiles] { pager.map(task, region) }
     workers.push(Worker { task })
   }
@@ -72,15 +84,26 @@ fn run(jobs: [Job], options: Options) -> List<(Report, Int)> {
 
 fn milliseconds(nanoseconds: Int) -> Text { "{(F64(nanoseconds) / 1e6).to_fixed(1)} ms" }
 
-fn main() {
-  jobs = feed_jobs()
+// Runs the jobs together, and returns a row for each.
+fn rows_for(jobs: [Job]) -> List<List<Text>> {
   without = run(jobs, Options { frames: 4096, max_reach: 0 })
-  var rows: List<List<Text>> = [["task", "misses", "useful", "late", "wasted", "waited", "unaided"]]
+  var rows = List<List<Text>>()
   for i, (report, waited) in run(jobs, Options { frames: 4096 }) {
     counts = [report.misses, report.useful, report.late, report.wasted].map(n => n.with_commas())
     rows.push([jobs[i].name] + counts + [milliseconds(waited), milliseconds(without[i].1)])
   }
 
+  rows
+}
+
+fn print_table(title: Text, rows: List<List<Text>>) {
+  heading: List<Text> = [title, "misses", "useful", "late", "wasted", "waited", "unaided"]
   alignments: List<unicode.Align> = [:left, :right, :right, :right, :right, :right, :right]
-  Console.print(unicode.format_table(rows, alignments).trim_end())
+  Console.print(unicode.format_table([heading] + rows, alignments).trim_end())
+}
+
+fn main() {
+  print_table("task", rows_for(feed_jobs()))
+  Console.print("")
+  print_table("merge", [1, 4, 5].flat_map(streams => rows_for([merge_job(streams)])))
 }

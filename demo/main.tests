@@ -9,3 +9,11 @@ test "scans wait far less, and a task with no trend is hardly held up" {
   (friends, waited) = guessing[3]
   expect friends.guesses == 0 and 100 * waited < 103 * without[3].1
 }
+
+test "a merge hardly waits for its lists once they and its lookups each have a stream" {
+  options = Options { frames: 4096 }
+  (one, waited_with_one) = run([merge_job(1)], options)[0]
+  (five, waited_with_five) = run([merge_job(5)], options)[0]
+  expect one.useful == 0 and five.useful > 15_900
+  expect 4 * waited_with_five < waited_with_one
+}

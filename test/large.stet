@@ -32,6 +32,30 @@ fn many_tasks() {
   }
 }
 
+// 1,000 tasks each merge as many lists as they can have streams.
+fn many_merges() {
+  var pager = Pager.new(Options { frames: 1 << 19 }), tasks = List<TaskId>(), now = 0
+  for number in 0..1000 {
+    tasks.push(pager.add_task(streams: 8))
+    for list in 0..8 {
+      first = (number << 32) + list * 1000
+      pager.map(tasks[number], Region { first, end: first + 500 })
+    }
+  }
+
+  for step in 0..8 * 500 {
+    for number, task in tasks {
+      _ = pager.touch(task, (number << 32) + step % 8 * 1000 + step / 8, now)
+      now += 2000
+    }
+  }
+
+  report = pager.report().settled()
+  if (report.misses, report.useful, report.guesses) != (8000 * 4, 8000 * 496, 8000 * 496) {
+    panic("unexpected counts: {report}")
+  }
+}
+
 // Each page is far from any other, so there are too many blocks for the frames' short slots.
 fn scattered() {
   frames = 100_000
@@ -66,6 +90,7 @@ fn extremes() {
 
 fn main() {
   many_tasks()
+  many_merges()
   scattered()
   extremes()
 }
