@@ -13,12 +13,9 @@ They hold with any number of streams.
 6. Every guess that's fetched is reported exactly once: as useful, late or wasted, or as pending until that's known.
 7. The reach widens when guesses are used, and is withdrawn when they aren't.
 8. A fault goes to exactly one stream, and changes nothing in any other stream's gaps, trend, scan or reach.
-9. A task with one stream gets exactly the answers that a lone Predictor gives, and pays next to nothing in time or space for other tasks' having more.
+9. A task with one stream gets exactly the answers that a lone Predictor gives. The support for several streams mustn't slow it down, or take much space from it.
 
 ## Other rules that a user would notice
-- A task has from 1 to 8 streams (1 unless given), and a nearness of zero or more pages (64 unless given). Each stream has its own gaps, trend, scan and reach, and `max_reach` limits each separately.
-- A fault goes to a stream that expects the page, or else to the one whose latest fault is nearest, if that's within the nearness. Ties go to the one that had a fault most recently. Failing both, it goes to the first stream that has had no fault, or else to the one that has gone longest without one, which isn't reset.
-- A task sends one guess in its turn at the link. It's from the first stream that has one, counting round from the stream after the one that gave the last, or from the first at the start.
 - A page number names one page of the remote machine, so tasks whose regions overlap share those pages.
 - A fault is any touch that has to wait, or the first touch of a guessed page. Other touches don't feed the trend, so a scan over pages that are partly here may lose its majority.
 - A stream's second fault in a row on the same page isn't a gap. It still counts as a fault, and as the stream's latest.
