@@ -1,5 +1,5 @@
-// Turns the faults of one task, or of one of its streams, into guesses. It knows nothing of links or
-// clocks, so a real pager can use it too.
+// Turns the faults of one task, or of one of its streams, into guesses. It knows nothing of links
+// or clocks, so a real pager can use it too.
 //
 // Guesses aren't queued. The pager asks for one when its link has nothing better to do, and gets
 // the best one as of that moment. So there's never a stale guess to find and cancel.

@@ -65,11 +65,8 @@ proof fn adding_a_fault(now: Streams, before: Streams, page: Page, chosen: Int) 
   require every i in 0..now.count() { i == chosen or identical(now.stream(i), before.stream(i)) }
   claim now.has_added_fault(before, page)
 
-  // These name the stream that the claim says exists.
+  // This names the stream that the claim says exists.
   prove now.learned()[chosen].has_added_fault(before.learned()[chosen], page)
-  prove every i in 0..now.count() {
-    i == chosen or identical(now.learned()[i], before.learned()[i])
-  }
 }
 
 // Whether nothing has happened since `before` but guessing, or a change of mappings.
@@ -218,12 +215,6 @@ pub fn Streams.next_guess(edit self, is_absent: pure fn(Page) -> Bool) -> Page? 
 
   for turn in 0..@count() {
     invariant @has_learned_nothing(old self) and @keeps_runs_of(old self)
-    invariant @last_guesser == old @last_guesser
-    invariant every i in 0..@count() {
-      every page: Page {
-        @stream(i).may_guess(page) == (old self).stream(i).may_guess(page)
-      }
-    }
 
     invariant every i in 0..@count() {
       if @turn_of(i) < turn {
