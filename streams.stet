@@ -1,7 +1,6 @@
 // Sorts one task's faults into streams, so that scans which take turns each have their own vote.
 // A stream is a Predictor that's told of only some of the faults.
 
-import hint
 import ./pages { Page, Region }
 import ./predictor { Found, Predictor }
 import ./trend { Majority }
@@ -301,7 +300,6 @@ fn Streams.assign(edit self, page: Page) -> Int {
     @idle_for[i] == if i == result { 0 } else { (old @idle_for)[i] + 1 }
   }
 
-  hint.no_inline()
   chosen = @choose(page)
   for edit faults in @idle_for { faults += 1 }
   @idle_for[chosen] = 0
