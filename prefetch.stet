@@ -18,6 +18,9 @@ import ./report
 import ./streams { default_nearness }
 import ./trend
 
+// How many named pages a task can have waiting.
+const most_named = 8
+
 pub type Page = pages.Page
 pub type Gap = pages.Gap
 pub type Region = pages.Region
@@ -40,7 +43,7 @@ pub data Options {
   frames: FrameCount,  // How many pages fit in local memory.
   transfer: TransferTime = 800,  // How long the link is busy with each page.
   latency: u32 = 4000,  // How much longer the page takes to arrive.
-  max_reach: Size = 32,  // The most strides to guess ahead of a task. Zero turns guessing off.
+  max_reach: Size = 32,  // The most strides to guess ahead of a task. Zero leaves only named pages.
 }
 
 // Use an id only with the pager that it came from.
@@ -70,6 +73,18 @@ Refusal is Shown {
   }
 }
 
+// This is apart from Refusal, so that a `match` on a touch's refusal needs no case for naming.
+pub type NamingRefusal = not_mapped(Page) | too_many_waiting
+
+NamingRefusal is Shown {
+  fn text(self) -> Text {
+    match self {
+      :not_mapped(page) => Refusal.not_mapped(page).text()
+      :too_many_waiting => "the task already has {most_named} named pages waiting"
+    }
+  }
+}
+
 // A request for a page, on behalf of a task.
 pub data Fetch { task: TaskId, page: Page, sent_at: Int, arrives_at: Int }
 
@@ -83,10 +98,16 @@ type Task {
   place: Place = Place.new(),
   last_step: Hint = Hint.new(),
   last_guess: Hint = Hint.new(),
+  named: List<Page> = [],  // The named pages that are waiting, oldest first.
 }
   claim every page: Page {
     if @streams.may_guess(page) { @regions.has(page) }
   }
+
+// Whether this is the oldest named page, or there's none and a stream has just given it out.
+spec fn Task.is_next_guess(self, page: Page) -> Bool {
+  if @named.is_empty() { @streams.has_guessed(page) } else { page == @named[0] }
+}
 
 pub type Pager {
   link: Link,
@@ -164,7 +185,7 @@ pub fn Pager.map(edit self, task: TaskId, region: Region) {
 }
 
 // Takes pages away from a task, as of the latest touch or advance. Any that are here or on their
-// way stay until they're evicted.
+// way stay until they're evicted. Any that it has named and that are still waiting are dropped.
 pub fn Pager.unmap(edit self, task: TaskId, region: Region) {
   claim every owner: TaskId {
     every page: Page {
@@ -179,6 +200,19 @@ pub fn Pager.unmap(edit self, task: TaskId, region: Region) {
   edit state = @tasks[task.index]
   state.regions.remove(region)
   state.streams.unmap(region)
+  state.named.retain(page => not region.has(page))
+}
+
+// Says that a task will soon need a page, as of the latest touch or advance. It's sent as a guess
+// in one of the task's turns at the link, unless it's here or on its way by then.
+pub fn Pager.name_page(edit self, task: TaskId, page: Page) fails NamingRefusal {
+  @check_id(task)
+  edit state = @tasks[task.index]
+  if state.regions.around(page) is none { fail :not_mapped(page) }
+  if state.named.size >= most_named { fail :too_many_waiting }
+
+  state.named.push(page)
+  @line.join(task.index, edit state.place, true)
 }
 
 // Moves the clock to `now`, and has a task touch a page.
@@ -580,10 +614,35 @@ inline fn Pager.send_guess(edit self, task: TaskId) -> Fetch? {
     @link.idle_at() == @link.now + @link.transfer
   }
 
+  if not @tasks[task.index].named.is_empty() and @send_named(task) is some(fetch) { return fetch }
+
   (page, slot, has_room) = try @take_guess(task)
   fetch = @request(task, page, slot, is_guess: true)
   @tasks[task.index].place = @line.rejoin(task.index, has_room)
   fetch
+}
+
+// This is `send_guess`, for the oldest named page that's absent. Any before that one are dropped.
+fn Pager.send_named(edit self, task: TaskId) -> Fetch? {
+  proved require task.index < @tasks.size and @link.idle_at() == @link.now
+
+  @catch_up()  // A page may only seem to be here, because its eviction has been put off.
+  page = try @skip_to_absent_named(task)
+  fetch = @request(task, page, @memory.find(page), is_guess: true)
+  edit state = @tasks[task.index]
+  state.named.remove(0)
+  state.place = @line.rejoin(task.index, not state.named.is_empty() or state.streams.has_room())
+  fetch
+}
+
+// Drops a task's oldest named pages while they're here or on their way, and returns the next.
+fn Pager.skip_to_absent_named(edit self, task: TaskId) -> Page? {
+  proved require task.index < @tasks.size
+
+  edit named = @tasks[task.index].named
+  present = named.find_where(page => not @memory.has(@memory.find(page))) else named.size
+  named.remove_range(0, present)
+  try named.first()
 }
 
 // Has a task give out its next guess, and says whether it has room for another.
@@ -633,7 +692,7 @@ inline fn Pager.request(edit self, task: TaskId, page: Page, slot: Slot, is_gues
   proved require @has_mapped(task, page)
   proved require slot == @memory.slot_of(page) and not @memory.has_page(page)
   proved require if is_guess {
-    @link.idle_at() == @link.now and @tasks[task.index].streams.has_guessed(page)
+    @link.idle_at() == @link.now and @tasks[task.index].is_next_guess(page)
   }
 
   claim @keeps_predictors_of(old self) and every i in 0..@tasks.size {
