@@ -1,5 +1,5 @@
 // A feed builder whose four tasks share one link. It's run without guessing, and then with it.
-// Then one task merges lists, with one stream and with several.
+// Then one task merges lists, with one stream and with several, and last with its lookups named.
 
 import prefetch { Options, Page, Pager, Region, Report, StreamCount, TaskId }
 import random
@@ -14,7 +14,11 @@ const touches_per_job = 20_000
 // How long a task works on a page once it has it, in nanoseconds.
 const work_per_page = 3000
 
-data Job { name: Text, pages: List<Page>, streams: StreamCount = 1 }
+// How many touches there are in a round of the merge.
+const round_length = 5
+
+// A job that `names_profiles` follows each lookup by naming the profile of the next round.
+data Job { name: Text, pages: List<Page>, streams: StreamCount = 1, names_profiles: Bool = false }
 
 type Worker { task: TaskId, done: Size = 0, ready_at: Int = 0, waited: Int = 0 }
 
@@ -47,12 +51,16 @@ fn feed_jobs() -> List<Job> {
 // Takes a page from each of four lists in turn, and then looks up a profile.
 fn merge_job(streams: StreamCount) -> Job {
   var rng = random.new(2027), pages = List<Page>()
-  for i in 0..touches_per_job / 5 {
+  for i in 0..touches_per_job / round_length {
     for start in [0, 130_000, 420_000, 870_000] { pages.push(posts.first + start + i) }
     pages.push(any_page(edit rng, profiles))
   }
 
   Job { name: streams.with_noun("stream", "streams"), pages, streams }
+}
+
+fn naming_job() -> Job {
+  Job { ..merge_job(5), name: "5, named", names_profiles: true }
 }
 
 fn any_page(edit rng: random.Rng, region: Region) -> Page {
@@ -74,6 +82,12 @@ fn run(jobs: [Job], options: Options) -> List<(Report, Int)> {
     edit worker = workers[i]
     page = jobs[i].pages.get(worker.done) else break
     touch = pager.touch(worker.task, page, worker.ready_at)
+    if jobs[i].names_profiles
+        and profiles.has(page)
+        and jobs[i].pages.get(worker.done + round_length) is some(next) {
+      pager.name_page(worker.task, next)
+    }
+
     worker.waited += touch.ready_at - worker.ready_at
     worker.ready_at = touch.ready_at + work_per_page
     worker.done += 1
@@ -86,7 +100,8 @@ fn milliseconds(nanoseconds: Int) -> Text { "{(F64(nanoseconds) / 1e6).to_fixed(
 
 // Runs the jobs together, and returns a row for each.
 fn rows_for(jobs: [Job]) -> List<List<Text>> {
-  without = run(jobs, Options { frames: 4096, max_reach: 0 })
+  unaided = jobs.map(job => Job { ..job, names_profiles: false })
+  without = run(unaided, Options { frames: 4096, max_reach: 0 })
   var rows = List<List<Text>>()
   for i, (report, waited) in run(jobs, Options { frames: 4096 }) {
     counts = [report.misses, report.useful, report.late, report.wasted].map(n => n.with_commas())
@@ -105,5 +120,6 @@ fn print_table(title: Text, rows: List<List<Text>>) {
 fn main() {
   print_table("task", rows_for(feed_jobs()))
   Console.print("")
-  print_table("merge", [1, 4, 5].flat_map(streams => rows_for([merge_job(streams)])))
+  merges = [merge_job(1), merge_job(4), merge_job(5), naming_job()]
+  print_table("merge", merges.flat_map(job => rows_for([job])))
 }

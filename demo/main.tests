@@ -17,3 +17,14 @@ test "a merge hardly waits for its lists once they and its lookups each have a s
   expect one.useful == 0 and five.useful > 15_900
   expect 4 * waited_with_five < waited_with_one
 }
+
+test "naming each profile a round ahead takes away nearly all the wait that's left" {
+  options = Options { frames: 4096 }
+  (report, waited) = run([naming_job()], options)[0]
+  expect report.misses == 17  // These are the first profile, and four pages of each list.
+  expect 100 * waited < run([merge_job(5)], options)[0].1
+}
+
+test "the last column is the wait with no naming either" {
+  expect rows_for([naming_job()])[0].last() == "96.0 ms"
+}

@@ -3,11 +3,22 @@
 import prefetch { Nearness, Options, Page, Pager, Region, StreamCount, StreamSummary }
 
 // `counts` has the misses, and the useful, late and wasted guesses.
-type Result { counts: (Int, Int, Int, Int), streams: List<StreamSummary>, fetched: List<Page> }
+type Result {
+  counts: (Int, Int, Int, Int),
+  streams: List<StreamSummary>,
+  fetched: List<Page>,
+  waited: Int,
+}
 
 // The task works on each page for 1,000 ns. It has to get the same answers watched and unwatched.
-fn run(pages: [Page], streams: StreamCount, nearness: Nearness = 64) -> Result {
-  var pager = Pager.new(Options { frames: 4096 }), fetched = List<Page>(), now = 0
+// Straight after touching a page that's a key of `names`, it names the value.
+fn run(
+  pages: [Page],
+  streams: StreamCount,
+  nearness: Nearness = 64,
+  names: Map<Page, Page> = Map(),
+) -> Result {
+  var pager = Pager.new(Options { frames: 4096 }), fetched = List<Page>(), now = 0, waited = 0
   task = pager.add_task(streams, nearness)
   pager.map(task, Region { first: 0, end: 1 << 30 })
   var watched = copy pager
@@ -17,12 +28,18 @@ fn run(pages: [Page], streams: StreamCount, nearness: Nearness = 64) -> Result {
     })
 
     expect pager.touch(task, page, now) == touch
+    if names.get(page) is some(named) {
+      pager.name_page(task, named)
+      watched.name_page(task, named)
+    }
+
+    waited += touch.ready_at - now
     now = touch.ready_at + 1000
   }
 
   report = pager.report().settled()
   counts = (report.misses, report.useful, report.late, report.wasted)
-  Result { counts, streams: pager.task_streams(task), fetched }
+  Result { counts, streams: pager.task_streams(task), fetched, waited }
 }
 
 fn rounds(count: Size, pages_of: fn(Int) -> List<Page>) -> List<Page> {
@@ -45,6 +62,19 @@ test "lookups go to a stream of their own" {
   two = run(pages, streams: 2)
   expect two.counts == (1004, 996, 0, 32) and two.streams[1].trend is none
   expect run(pages, streams: 1).counts.0 == 2000
+}
+
+fn profile_of(round: Int) -> Page { 10_000_000 + 1000 * round * round }
+
+test "a merge that names each profile a round ahead hardly waits" {
+  pages = rounds(1000, i => [i, 1_000_000 + i, 2_000_000 + i, 3_000_000 + i, profile_of(i)])
+  unnamed = run(pages, streams: 5)
+  expect unnamed.counts == (1016, 3984, 0, 128) and unnamed.waited == 4_876_800
+
+  var names = Map<Page, Page>()
+  for i in 0..999 { names[profile_of(i)] = profile_of(i + 1) }
+  named = run(pages, streams: 5, names: names)
+  expect named.counts == (17, 4951, 32, 128) and named.waited == 94_400
 }
 
 test "two scans that meet fetch each page once" {
