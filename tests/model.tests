@@ -1,7 +1,7 @@
 // Compares the pager with a plain version that shares none of its code. That one steps through
 // every nanosecond, keeps a real queue of faults, and counts each vote afresh.
 
-import prefetch { Options, Outcome, Pager, Report, StreamSummary, TaskId }
+import prefetch { NamingRefusal, Options, Outcome, Page, Pager, Report, StreamSummary, TaskId }
 import ./scripts { Script }
 
 // `ahead` has the pages past `position` that have been considered as guesses.
@@ -117,6 +117,7 @@ type PlainTask {
   nearness: Int,
   sorted_to: List<Int> = [],  // The stream that each fault went to.
   first_to_ask: Int = 0,
+  named: List<Int> = [],
   report: Report = Report {},
 }
 
@@ -143,6 +144,11 @@ fn PlainTask.fault(edit self, page: Int, outcome: Outcome) {
 }
 
 fn PlainTask.guess(edit self, requested: [Int]) -> Int? {
+  while not @named.is_empty() {
+    oldest = @named.remove(0)
+    if not requested.has(oldest) { return oldest }
+  }
+
   for turn in @first_to_ask..@first_to_ask + @streams.size {
     page = @streams[turn % @streams.size].guess(requested) else continue
     @first_to_ask = turn + 1
@@ -154,6 +160,7 @@ fn PlainTask.guess(edit self, requested: [Int]) -> Int? {
 
 fn PlainTask.unmap(edit self, page: Int) {
   @mapped.swap_remove(page)
+  @named.retain(named => named != page)
   for edit stream in @streams { stream.unmap(page) }
 }
 
@@ -212,6 +219,15 @@ fn PlainPager.touch(edit self, task: Size, page: Int) -> Outcome {
   }
 
   outcome
+}
+
+fn PlainPager.name(edit self, task: Size, page: Page) -> NamingRefusal? {
+  if not @tasks[task].mapped.has(page) { return :not_mapped(page) }
+  if @tasks[task].named.size == 8 { return :too_many_waiting }
+
+  @tasks[task].named.push(page)
+  @line.push_unique(task)
+  none
 }
 
 fn PlainPager.guess(edit self) -> Int? {
@@ -295,6 +311,10 @@ fn compare(script: Script) {
         pager.unmap(id, region)
         for page in region.first..region.end { plain.tasks[step.task].unmap(page) }
       }
+      :name(page) => {
+        pager.advance(step.now)
+        expect scripts.try_naming(edit pager, id, page) == plain.name(step.task, page)
+      }
       :wait => pager.advance(step.now)
     }
 
@@ -318,4 +338,13 @@ test "the pager agrees with the plain one on merges" (seed: u64) {
 
 test "the pager agrees with the plain one on long merges" {
   compare(scripts.from_seed(u64(each(0..40)), 1000, is_merging: true))
+}
+
+test "the pager agrees with the plain one when tasks name pages" (seed: u64) {
+  compare(scripts.with_names(seed, 200))
+}
+
+test "the pager agrees with the plain one in long runs with named pages" {
+  set_time_limit(120s)
+  compare(scripts.with_names(u64(each(0..40)), 1000))
 }

@@ -10,11 +10,15 @@ import prefetch {
 }
 import ./scripts { Script }
 
+// Once a named page has been here or on its way, the pager may have dropped it unseen.
+type Named { page: Page, may_be_dropped: Bool }
+
 // `faults` has a list for each stream.
 type TaskRecord {
   mapped: Set<Int> = Set(),
   faults: List<List<Page>>,
   streams: List<StreamSummary>,
+  named: List<Named> = [],  // Those that may still be waiting, oldest first.
   report: Report = Report {},
 }
 
@@ -38,10 +42,12 @@ fn Audit.see(edit self, event: Event, now: Int) {
       @tasks[task].report.misses += 1
     }
     :guess(fetch) => {
+      is_named = @tasks[@task_of(fetch)].see_guess(fetch.page)
       task = @see_request(fetch)
       expect @faults_sent_by <= fetch.sent_at < now
       expect @tasks[task].mapped.has(fetch.page)
-      expect @tasks[task].faults.any(own => follows_a_majority(own, fetch.page, @options.max_reach))
+      expect is_named
+        or @tasks[task].faults.any(own => follows_a_majority(own, fetch.page, @options.max_reach))
       @untouched[fetch.page] = task
       @tasks[task].report.guesses += 1
     }
@@ -58,7 +64,26 @@ fn Audit.see_request(edit self, fetch: Fetch) -> Size {
   @link_free_at = fetch.sent_at + @options.transfer
   expect fetch.arrives_at == @link_free_at + @options.latency
   @arrivals[fetch.page] = fetch.arrives_at
+  for edit task in @tasks {
+    for edit named in task.named { named.may_be_dropped |= named.page == fetch.page }
+  }
+
+  @task_of(fetch)
+}
+
+fn Audit.task_of(self, fetch: Fetch) -> Size {
   @ids.find(fetch.task) else panic("only the script's tasks fetch")
+}
+
+// Returns whether the page was named. No guess may overtake a named page that's sure to be waiting.
+fn TaskRecord.see_guess(edit self, page: Page) -> Bool {
+  while not @named.is_empty() {
+    oldest = @named.remove(0)
+    if oldest.page == page { return true }
+    expect oldest.may_be_dropped
+  }
+
+  false
 }
 
 // Returns what a touch would find, going by the events so far.
@@ -157,6 +182,15 @@ fn audit(script: Script) -> Report {
         unwatched.advance(now)
         unwatched.unmap(id, region)
         for page in region.first..region.end { seen.tasks[step.task].mapped.swap_remove(page) }
+        seen.tasks[step.task].named.retain(named => not region.has(named.page))
+      }
+      :name(page) => {
+        refusal = scripts.try_naming(edit pager, id, page)
+        unwatched.advance(now)
+        expect scripts.try_naming(edit unwatched, id, page) == refusal
+        if refusal is none {
+          seen.tasks[step.task].named.push(Named { page, may_be_dropped: seen.arrivals.has(page) })
+        }
       }
       :wait => unwatched.advance(now)
     }
@@ -166,7 +200,12 @@ fn audit(script: Script) -> Report {
     expect seen.arrivals.count((_, arrives_at) => arrives_at <= now) <= script.options.frames
   }
 
-  pager.report()
+  // Given time, every named page that has to be sent is.
+  report = pager.report()
+  end = seen.link_free_at + (script.steps.last()?.now else 0) + 10_000
+  pager.advance_watching(end, event => seen.see(event, end))
+  expect seen.tasks.all(task => task.named.all(named => named.may_be_dropped))
+  report
 }
 
 test "the rules hold for tasks that run at the same time" (seed: u64) {
@@ -175,6 +214,13 @@ test "the rules hold for tasks that run at the same time" (seed: u64) {
 
 test "the rules hold with any number of streams" (seed: u64) {
   _ = audit(scripts.from_seed(seed, 200, is_merging: true))
+}
+
+test "the rules hold when tasks name pages" (seed: u64) { _ = audit(scripts.with_names(seed, 200)) }
+
+test "the rules hold in long runs with named pages" {
+  set_time_limit(120s)
+  _ = audit(scripts.with_names(u64(each(0..40)), 1000))
 }
 
 test "the rules hold in long runs, which have plenty of every kind of guess" {

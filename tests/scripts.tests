@@ -1,14 +1,14 @@
 // Makes up busy little worlds, in which several tasks scan, jump, share pages and change their
 // mappings at the same time.
 
-import prefetch { Nearness, Options, Page, Region, StreamCount, Time }
+import prefetch { NamingRefusal, Nearness, Options, Page, Pager, Region, StreamCount, TaskId, Time }
 import random
 
 pub const task_count = 3
 
 const page_limit = 300
 
-pub type Action = touch(Page) | map(Region) | unmap(Region) | wait
+pub type Action = touch(Page) | map(Region) | unmap(Region) | name(Page) | wait
 
 pub data Step { now: Time, task: Size, action: Action }
 
@@ -76,6 +76,43 @@ pub fn from_seed(seed: u64, length: Size, is_merging: Bool = false) -> Script {
   }
 
   Script { options, sortings, steps }
+}
+
+// This is `from_seed`, with tasks that also name pages. Most are pages that are about to be
+// touched. Some come in bursts that are too long to wait, and some are unmapped straight away.
+pub fn with_names(seed: u64, length: Size) -> Script {
+  var rng = random.new(~seed), steps = List<Step>()
+  script = from_seed(seed, length, is_merging: rng.chance(0.5))
+  rarity = pick(edit rng, [2, 5, 20])
+  for at, step in script.steps {
+    steps.push(step)
+    if rng.below(rarity) > 0 { continue }
+
+    for _ in 0..pick(edit rng, [1, 1, 1, 3, 10]) {
+      later = script.steps.get(at + rng.below(12)) else step
+      page = if later.action is :touch(soon) and rng.chance(0.7) {
+        soon
+      } else {
+        rng.below(page_limit)
+      }
+
+      steps.push(Step { now: step.now, task: later.task, action: :name(page) })
+      if rng.below(20) > 0 { continue }
+
+      hole = Region { first: page, end: page + 1 }
+      steps.push(Step { now: step.now, task: later.task, action: :unmap(hole) })
+      if rng.chance(0.5) {
+        steps.push(Step { now: step.now, task: later.task, action: :map(hole) })
+      }
+    }
+  }
+
+  Script { ..script, steps }
+}
+
+pub fn try_naming(edit pager: Pager, task: TaskId, page: Page) -> NamingRefusal? {
+  pager.name_page(task, page) catch refusal { return refusal }
+  none
 }
 
 fn pick(edit rng: random.Rng, choices: [Int]) -> Int { choices[rng.below(choices.size)] }
