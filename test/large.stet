@@ -56,6 +56,34 @@ fn many_merges() {
   }
 }
 
+// 100,000 tasks each name as many pages as can wait, and then touch them, three times over.
+fn many_names() {
+  count = 100_000
+  var pager = Pager.new(Options { frames: 8 * count }), tasks = List<TaskId>(), now = 0
+  for _ in 0..count { tasks.push(pager.add_task()) }
+  for task in tasks { pager.map(task, Region { first: 0, end: last_page + 1 }) }
+
+  // The gaps between a task's pages keep changing, so its stream guesses nothing.
+  for round in 0..3 {
+    offsets = List.filled_by(8, i => (8 * round + i).pow(2))
+    for number, task in tasks {
+      for offset in offsets { pager.name_page(task, last_page - (number << 32) - offset) }
+    }
+
+    now += 8 * count * 800 + 4000
+    for number, task in tasks {
+      for offset in offsets {
+        _ = pager.touch(task, last_page - (number << 32) - offset, now)
+      }
+    }
+  }
+
+  report = pager.report()
+  if (report.misses, report.useful, report.guesses) != (0, 24 * count, 24 * count) {
+    panic("unexpected counts: {report}")
+  }
+}
+
 // Each page is far from any other, so there are too many blocks for the frames' short slots.
 fn scattered() {
   frames = 100_000
@@ -91,6 +119,7 @@ fn extremes() {
 fn main() {
   many_tasks()
   many_merges()
+  many_names()
   scattered()
   extremes()
 }

@@ -3,7 +3,8 @@
 // relies on the package's streams.
 
 import prefetch {
-  Event, Fetch, Found, Options, Page, Refusal, Region, Report, Streams, TaskId, Time, Touch,
+  Event, Fetch, Found, NamingRefusal, Options, Page, Refusal, Region, Report, Streams, TaskId, Time,
+  Touch,
 }
 import ./scripts { Sorting }
 
@@ -11,7 +12,13 @@ type Status = guessed | used | used_again
 
 type Entry { arrives_at: Int, task: Size, status: Status }
 
-type Task { id: TaskId, regions: List<Region>, streams: Streams, report: Report = Report {} }
+type Task {
+  id: TaskId,
+  regions: List<Region>,
+  streams: Streams,
+  named: List<Page> = [],
+  report: Report = Report {},
+}
 
 pub type PlainPager {
   options: Options,
@@ -50,6 +57,16 @@ pub fn PlainPager.map(edit self, task: Size, region: Region) {
 pub fn PlainPager.unmap(edit self, task: Size, region: Region) {
   @tasks[task].regions = without(@tasks[task].regions, region)
   @tasks[task].streams.unmap(region)
+  @tasks[task].named.retain(page => not region.has(page))
+}
+
+pub fn PlainPager.name_page(edit self, task: Size, page: Page) -> NamingRefusal? {
+  if not @tasks[task].regions.any(mapped => mapped.has(page)) { return :not_mapped(page) }
+  if @tasks[task].named.size == 8 { return :too_many_waiting }
+
+  @tasks[task].named.push(page)
+  if not @line.has(task) { @line.push_back(task) }
+  none
 }
 
 pub fn PlainPager.reports(self) -> List<Report> { @tasks.map(task => task.report) }
@@ -88,14 +105,22 @@ pub fn PlainPager.advance(edit self, now: Time, edit events: List<Event>) fails 
 
   while @idle_at() < now and @line.pop_front() is some(task) {
     @wait_until(@idle_at(), edit events)
-    guess = @tasks[task].streams.next_guess(page => not @entries.has(page))
-    page = guess else continue
+    page = @next_guess(task) else continue
     events.push(:guess(@request(task, page, :guessed)))
     @tasks[task].report.guesses += 1
     @line.push_back(task)
   }
 
   @wait_until(now, edit events)
+}
+
+fn PlainPager.next_guess(edit self, task: Size) -> Page? {
+  while not @tasks[task].named.is_empty() {
+    oldest = @tasks[task].named.remove(0)
+    if not @entries.has(oldest) { return oldest }
+  }
+
+  @tasks[task].streams.next_guess(page => not @entries.has(page))
 }
 
 fn PlainPager.idle_at(self) -> Int { max(@now, @link_free_at) }

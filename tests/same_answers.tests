@@ -28,6 +28,10 @@ fn Both.unmap(edit self, task: Size, region: Region) {
   @plain.unmap(task, region)
 }
 
+fn Both.name_page(edit self, task: Size, page: Page) {
+  expect scripts.try_naming(edit @tuned, @ids[task], page) == @plain.name_page(task, page)
+}
+
 fn Both.touch(edit self, task: Size, page: Page, now: Time, is_watched: Bool) {
   var events = List<Event>(), seen = List<Event>()
   expected = Answer.touched(@plain.touch(task, page, now, edit events)) catch e { :refused(e) }
@@ -70,7 +74,7 @@ fn pick(edit rng: random.Rng, choices: [Int]) -> Int { choices[rng.below(choices
 
 // The tasks wander over `places` pages, which may be packed together or far apart, and anywhere in
 // the address space.
-fn compare_wandering(seed: u64, steps: Size, has_streams: Bool = false) {
+fn compare_wandering(seed: u64, steps: Size, has_streams: Bool = false, is_naming: Bool = false) {
   var rng = random.new(seed)
   options = Options {
     frames: pick(edit rng, [1, 3, 40, 300, 1100, 2500]),
@@ -79,7 +83,8 @@ fn compare_wandering(seed: u64, steps: Size, has_streams: Bool = false) {
     max_reach: pick(edit rng, [0, 2, 32, 32, 500]),
   }
 
-  tasks = pick(edit rng, [1, 3, 20])
+  // With more than 32 tasks, the line stops holding places for those that have nothing to send.
+  tasks = pick(edit rng, [1, 3, if is_naming { 50 } else { 20 }])
   places = pick(edit rng, [options.frames + 20, 2 * options.frames + 5, 50_000])
   spacing = pick(edit rng, [1, 1, 1, 9, 256, 1 << 20, (1 << 35) + 1])
   base = pick(edit rng, [0, 1 << 31, page_count - places * spacing])
@@ -120,6 +125,13 @@ fn compare_wandering(seed: u64, steps: Size, has_streams: Bool = false) {
       }
     }
 
+    // A task names a page that's anywhere, or that some scan is about to reach.
+    while is_naming and rng.below(4) == 0 {
+      soon = (positions[scan] + rng.below(5) * strides[scan]).floor_mod(places)
+      place = if rng.chance(0.5) { soon } else { rng.below(places) }
+      both.name_page(if rng.chance(0.5) { task } else { rng.below(tasks) }, base + place * spacing)
+    }
+
     if rng.below(20) == 0 { both.compare_reports() }
   }
 }
@@ -138,6 +150,15 @@ test "they agree when tasks have several streams" (seed: u64) {
 test "they agree on long runs with several streams" {
   set_time_limit(120s)
   compare_wandering(u64(each(0..40)), 10_000, has_streams: true)
+}
+
+test "they agree when tasks name pages" (seed: u64, has_streams: Bool) {
+  compare_wandering(seed, 1500, has_streams, is_naming: true)
+}
+
+test "they agree on long runs with named pages" {
+  set_time_limit(120s)
+  compare_wandering(u64(each(0..20)), 10_000, each(false, true), is_naming: true)
 }
 
 test "they agree on a small feed builder's load" {
