@@ -103,6 +103,7 @@ type Task {
   claim every page: Page {
     if @streams.may_guess(page) { @regions.has(page) }
   }
+  claim @named.size <= 8 and every page in @named { @regions.has(page) }
 
 // Whether this is the oldest named page, or there's none and a stream has just given it out.
 spec fn Task.is_next_guess(self, page: Page) -> Bool {
@@ -134,6 +135,9 @@ pub type Pager {
 
   // Nothing but `map` and `unmap` changes what any task has mapped.
   claim every pub method except [map, unmap] { @maps_same_as(old self) }
+
+  // Apart from an unmap, named pages stop waiting only oldest first, and the rest keep their order.
+  claim every pub method except [name_page, unmap] { @keeps_latest_names_of(old self) }
 
 // So the link sends nothing that doesn't meet the conditions on `request`.
 claim never uses Link.queue_fault except [Pager.request]
@@ -195,6 +199,10 @@ pub fn Pager.unmap(edit self, task: TaskId, region: Region) {
   }
 
   claim @keeps_runs_of(old self)
+  claim every i in 0..@tasks.size {
+    @tasks[i].named
+      == (old @tasks)[i].named.filter(page => not (i == task.index and region.has(page)))
+  }
 
   @check_id(task)
   edit state = @tasks[task.index]
@@ -206,6 +214,24 @@ pub fn Pager.unmap(edit self, task: TaskId, region: Region) {
 // Says that a task will soon need a page, as of the latest touch or advance. It's sent as a guess
 // in one of the task's turns at the link, unless it's here or on its way by then.
 pub fn Pager.name_page(edit self, task: TaskId, page: Page) fails NamingRefusal {
+  claim if not (old self).has_mapped(task, page) {
+    fails NamingRefusal.not_mapped(page)
+  } else if (old @tasks)[task.index].named.size == 8 {
+    fails NamingRefusal.too_many_waiting
+  } else {
+    succeeds
+  }
+
+  claim if fails { identical(self, old self) }
+
+  // The clock, the link, the memory, the streams and the reports are all as they were.
+  claim identical(self, Pager { ..old self, tasks: @tasks, line: @line })
+  claim @keeps_predictors_of(old self) and every i in 0..@tasks.size {
+    (now, was) = (@tasks[i], (old @tasks)[i])
+    now.report == was.report
+      and now.named == if succeeds and i == task.index { was.named + [page] } else { was.named }
+  }
+
   @check_id(task)
   edit state = @tasks[task.index]
   if state.regions.around(page) is none { fail :not_mapped(page) }
@@ -396,7 +422,23 @@ spec fn Pager.keeps_tasks_of(self, before: Pager) -> Bool {
     identical(task.regions, was.regions)
       and task.streams.has_learned_nothing(was.streams)
       and task.report == Report { ..was.report, guesses: task.report.guesses }
+      and is_end_of(task.named, was.named)
   }
+}
+
+// Whether the only named pages that have stopped waiting since `before` are each task's oldest.
+spec fn Pager.keeps_latest_names_of(self, before: Pager) -> Bool {
+  @tasks.size >= before.tasks.size
+    and every i in 0..before.tasks.size { is_end_of(@tasks[i].named, before.tasks[i].named) }
+}
+
+spec fn Pager.keeps_names_of(self, before: Pager) -> Bool {
+  @tasks.size == before.tasks.size
+    and every i in 0..@tasks.size { identical(@tasks[i].named, before.tasks[i].named) }
+}
+
+spec fn is_end_of(rest: [Page], all: [Page]) -> Bool {
+  rest.size <= all.size and every at in 0..rest.size { rest[at] == all[all.size - rest.size + at] }
 }
 
 // Whether the reports have counted just this touch since `before`. If it found a guess, that's
@@ -468,6 +510,8 @@ inline fn Pager.touch_now(
   claim @memory.is_ready_at(page, result.ready_at, @link.now)
   claim @has_counted(old self, task, result) and @has_learned(old self, task, page, result)
 
+  claim @keeps_names_of(old self)
+
   // The streams are told truly where the page was.
   claim if result.outcome != :hit {
     found: Found = if result.outcome == :miss {
@@ -502,6 +546,7 @@ inline fn Pager.serve(edit self, task: TaskId, page: Page, watch: fn(Event)) -> 
   claim @link.now == old @link.now and not @memory.is_overdue(@link.now)
   claim @memory.is_ready_at(page, result.ready_at, @link.now)
   claim @has_counted(old self, task, result) and @keeps_predictors_of(old self)
+  claim @keeps_names_of(old self)
 
   var slot = @memory.find(page)
   if @memory.is_in_plan(slot) {
@@ -540,6 +585,7 @@ inline fn count_guess(edit tasks: List<Task>, guesser: u32, is_here: Bool) {
 inline fn Pager.take_step(edit self, task: TaskId, page: Page) -> Bool {
   proved require task.index < @tasks.size and not @memory.is_overdue(@link.now)
   claim @link.now == old @link.now and not @memory.is_overdue(@link.now) and @maps_same_as(old self)
+  claim @keeps_names_of(old self)
   claim if result {
     @memory.is_ready_at(page, @link.now, @link.now) and Predictor.step called
   }
@@ -614,6 +660,9 @@ inline fn Pager.send_guess(edit self, task: TaskId) -> Fetch? {
     @link.idle_at() == @link.now + @link.transfer
   }
 
+  // A turn in which a named page is sent changes no stream.
+  claim if Pager.send_named returned some(_) { @keeps_predictors_of(old self) }
+
   if not @tasks[task.index].named.is_empty() and @send_named(task) is some(fetch) { return fetch }
 
   (page, slot, has_room) = try @take_guess(task)
@@ -625,8 +674,20 @@ inline fn Pager.send_guess(edit self, task: TaskId) -> Fetch? {
 // This is `send_guess`, for the oldest named page that's absent. Any before that one are dropped.
 fn Pager.send_named(edit self, task: TaskId) -> Fetch? {
   proved require task.index < @tasks.size and @link.idle_at() == @link.now
+  claim @keeps_tasks_of(old self) and @keeps_predictors_of(old self) and @link.now == old @link.now
+  claim if result is none {
+    identical(@link, old @link) and @line == old @line and @tasks[task.index].named.is_empty()
+  } else {
+    @link.idle_at() == @link.now + @link.transfer
+  }
 
-  @catch_up()  // A page may only seem to be here, because its eviction has been put off.
+  // The page that's sent stops waiting, and no later one does.
+  spec named = (old @tasks)[task.index].named
+
+  claim if result is some(fetch) {
+    named.get(named.size - @tasks[task.index].named.size - 1) == fetch.page
+  }
+
   page = try @skip_to_absent_named(task)
   fetch = @request(task, page, @memory.find(page), is_guess: true)
   edit state = @tasks[task.index]
@@ -638,7 +699,20 @@ fn Pager.send_named(edit self, task: TaskId) -> Fetch? {
 // Drops a task's oldest named pages while they're here or on their way, and returns the next.
 fn Pager.skip_to_absent_named(edit self, task: TaskId) -> Page? {
   proved require task.index < @tasks.size
+  claim result == @tasks[task.index].named.first()
+  claim if result is some(page) { not @memory.has_page(page) }
+  claim identical(@link, old @link) and @line == old @line
+  claim @keeps_tasks_of(old self) and @keeps_predictors_of(old self)
 
+  // No page is dropped because it only seems to be here, its eviction having been put off.
+  spec were_waiting = (old @tasks)[task.index].named
+
+  claim @memory.is_caught_up(@link.now)
+  claim every at in 0..were_waiting.size - @tasks[task.index].named.size {
+    @memory.has_page(were_waiting[at])
+  }
+
+  @catch_up()
   edit named = @tasks[task.index].named
   present = named.find_where(page => not @memory.has(@memory.find(page))) else named.size
   named.remove_range(0, present)
@@ -656,6 +730,7 @@ inline fn Pager.take_guess(edit self, task: TaskId) -> (Page, Slot, Bool)? {
   }
 
   claim identical(@link, old @link) and @line == old @line and @keeps_tasks_of(old self)
+  claim @keeps_names_of(old self)
 
   // A single stream's guess is usually the first page that it considers.
   edit state = @tasks[task.index]
@@ -682,6 +757,7 @@ fn Pager.search_for_guess(edit self, task: TaskId) -> Page? {
   }
 
   claim identical(@link, old @link) and @line == old @line and @keeps_tasks_of(old self)
+  claim @keeps_names_of(old self)
 
   @catch_up()
   @tasks[task.index].streams.next_guess(page => not @memory.has(@memory.find(page)))
@@ -703,6 +779,7 @@ inline fn Pager.request(edit self, task: TaskId, page: Page, slot: Slot, is_gues
       and state.report.misses == was.report.misses + Int(i == task.index and not is_guess)
   }
 
+  claim @keeps_names_of(old self)
   claim @memory.arrival_of(page) == result.arrives_at > @link.now == old @link.now
   claim if is_guess { @link.idle_at() == @link.now + @link.transfer }
   claim @memory.is_overdue(@link.now) == (old @memory).is_overdue(@link.now)
