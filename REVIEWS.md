@@ -25,3 +25,32 @@ Each follows the rules as they're written, but could hurt a user. The link and t
 
 ### What's called proved
 Three slips were tried in a copy, and each passed all the claims of the function that it was in: `advance` sending a guess at the very moment of a fault, the pager taking a nanosecond off the link's arrival times, and `Pager.unmap` stopping the streams' guesses everywhere. The program has none of these faults, but those parts are only tested.
+
+## 2027-01-08, of cdcdb44 (a second look, where the first didn't)
+One bug: a program that uses the `Pager` can't be released. No wrong answer and no panic was seen.
+
+### What was tried
+- An importer's own commands: `stet check`, `run`, `build` and `release`, in new projects that added the package as README.md says.
+- 3,000 made-up runs were each repeated in 11 forms that should change no answer, and none did. The pages were mirrored at the last page, moved across 2^40, or spread up to 2^36 apart. The clock began near 2^62, or the link was slowed until its latency was near 2^32. The touches were watched, the advances were split, idle tasks were added, or the pager was copied as it ran. The options included 127 to 129 frames, the most frames and the largest `max_reach`.
+- A lone `Predictor` and a single `Streams` agreed with each other and with a recount of every window in 2,000 runs, with unmaps and any `found`. None of their 636,154 guesses was unmapped or already fetched.
+- With 5 million faults queued at once, each touch of a page in the backlog was ready at the time worked out by hand. That, 100 tasks that share one scan, and 117 strides chosen to crowd a hash table were all quick.
+- A watcher can't leave a call half done by failing, since the compiler refuses one that may fail.
+
+### Bug: a program that uses the `Pager` can't be released
+**Input.** Make a project with `stet new DIR tool`, remove its sample's code and tests and its `limits` block, and run `stet add PATH/TO/THIS/FOLDER remote/prefetch`. Put README.md's first example in src/main.stet, unchanged, and run `stet release`.
+
+**Right answer.** It should write out/main. SPEC.md asks for a package that other programs import, and `stet release` is how a program ships. `stet run` prints the example's answer.
+
+**What it did.** It exited with 1, and built nothing:
+
+```text
+release: FAILED: 2 claims aren't proved (deps/remote.prefetch/buckets.stet:22, deps/remote.prefetch/buckets.stet:98).
+```
+
+It says that the search reached its limit in `Buckets.set_first`, and that this holds up 130 more claims. It's the same with `--fresh` on an idle machine (86 s), with the example of naming, under another scope's name, and with the package as it was before naming (23d0160). Copying this project's saved proof of that function into the importer's proofs/found/ didn't help. The examples of `Predictor` and `Streams` do release. So does the package itself, so nothing in this project shows the failure.
+
+### For the owner to decide
+The link and the reach are the defaults.
+1. **One wasted guess can turn guessing off for as long as a task reads records of 9, 5 or 3 pages.** With 4,096 frames, a task reads 10,000 records of 9 pages, which begin 1,000 pages apart, and works 1,000 ns on each page. It has 20,002 misses, and waits 130 ms. If it first reads one record of 4 pages, all 90,000 touches are misses, all 10,000 guesses go unused, and it waits 432 ms. That follows README.md's rule, but the eighth fault that earns a trial is always a record's last page. The other lengths from 4 to 19 recover at once.
+2. **Each call of `touch` in an importer's code adds seconds to its `stet check`.** With 10 calls in `main` it took about 35 s after each edit, and with 40 about 100 s. The 40 took 1 s as calls of `touch_watching`, and 8 s through one function of the caller's own. README.md doesn't mention this.
+3. **`report()` takes time for every task that was ever added,** where README.md says about 100 ns. A program that adds a task for each of 100,000 requests of 10 touches takes 0.1 s, or 61 s if it reads `report()` after each request. NOTES.md does advise reusing tasks.
