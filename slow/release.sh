@@ -30,5 +30,11 @@ release() (
   [ "$printed" = "$2" ] || { echo "$1 printed \"$printed\", and not \"$2\"" >&2; exit 1; }
 )
 
-example 1 | release example_1 "$(promised 1)"
+for n in $(seq "$(grep -c '^```stet' README.md)"); do
+  example "$n" | release "example_$n" "$(promised "$n")"
+done
+
 { echo 'must terminate'; example 1; } | release example_1_ending "$(promised 1)"
+
+sed 's|^import prefetch|import remote/prefetch|' slow/every_call.stet |
+  release every_call "$(stet run slow/every_call.stet)"
