@@ -98,6 +98,9 @@ pub fn Buckets.set_first(edit self, bucket: Size, id: BlockId, number: Size) {
   claim @bits == old @bits and @first(bucket) == id and @is_tagged(bucket, number)
   claim @is_same_except(old self, bucket)
 
+  // Without these steps the search is so long that an importer's release may give it up.
+  proof head_holds_its_id(id, number, @bits)
+  proof setting_a_bit(@occupied[bucket / 64], bucket % 64)
   @heads[bucket] = head_of(id, number, @heads.size)
   @occupied[bucket / 64] |= u64(1) << (bucket % 64)
 }
