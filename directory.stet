@@ -137,17 +137,9 @@ pub fn Directory.remove(edit self, id: BlockId) {
 
   Entry { number, next } = @entries[id]
   bucket = bucket_of(number, @buckets.bits)
-  var before = @buckets.first_in(bucket)
-  if before != id {
-    while @entries[before].next != id {
-      invariant 0 < before < @entries.size
-        and chain_of(@entries[before].number, @buckets.bits) == bucket
-      invariant @order.ranks[id] < @order.ranks[before]
-      decreases @order.ranks[before]
-
-      before = @entries[before].next
-    }
-
+  first = @buckets.first_in(bucket)
+  if first != id {
+    before = @find_before(id, first)
     @entries[before].next = next
   } else if next == no_block {
     @buckets.clear(bucket)
@@ -158,6 +150,25 @@ pub fn Directory.remove(edit self, id: BlockId) {
   @entries[id] = Entry { number: unused, next: @first_free }
   @first_free = id
   @order = proof_only(@order.with_first(id))
+}
+
+// Returns the block whose `next` is this id, starting from an earlier one in its chain.
+inline fn Directory.find_before(self, id: BlockId, start: BlockId) -> BlockId {
+  proved require @is_ahead_of(start, id)
+  claim @is_ahead_of(result, id) and @entries[result].next == id
+
+  // This has the same bound as the loop in `find`, for the same reason.
+  var before = start
+  for passed in 0..@entries.size {
+    invariant @is_ahead_of(before, id)
+    invariant 1 <= count_up_to(@order.ranks, @order.ranks[before]) <= @entries.size - passed
+
+    if @entries[before].next == id { return before }
+    proof going_down(@order.ranks, before, @entries[before].next)
+    before = @entries[before].next
+  }
+
+  never
 }
 
 // Start loading what `remove` will need, by calling these in turn a little ahead of it.

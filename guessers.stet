@@ -149,9 +149,10 @@ fn Guessers.add_for_other_task(edit self, slot: Slot, task: u32, block: Block) {
     previous = owner.task
     prove every offset: u8 { not @strays.has(Slot { block: slot.block, offset }) }
     owner = Owner { task }
-    while next is some(offset) {
+    for moved in 0..block_pages {
       spec done = if next is some(at) { Int(at) } else { block_pages }
 
+      invariant moved <= done
       invariant owner.task == task and if next is some(at) { block.status_at(at) == guessed }
       invariant every other: Slot {
         @strays.get(other)
@@ -166,8 +167,7 @@ fn Guessers.add_for_other_task(edit self, slot: Slot, task: u32, block: Block) {
         if at < done and block.status_at(at) == guessed { owner.may_have_stray(at) }
       }
 
-      decreases block_pages - done
-
+      offset = next else break
       @strays[Slot { block: slot.block, offset }] = previous
       owner.note_stray(offset)
       next = block.next_guess(Int(offset) + 1)

@@ -112,14 +112,16 @@ fn take_touching(edit all: ByEnd, region: Region) -> Region {
   }
 
   var joined = region
-  while first_ending_after(all, joined.first - 1) is some(next) and next.first <= joined.end {
+  for taken in 0..all.size {
+    invariant all.size == (old all).size - taken
+
     // Pages only move from `all` to `joined`.
     invariant every page: Page {
       (covers(all, page) or joined.has(page)) == (covers(old all, page) or region.has(page))
     }
 
-    decreases all.size
-
+    next = first_ending_after(all, joined.first - 1) else break
+    if next.first > joined.end { break }
     _ = all.remove(next.end)
     joined = Region { first: min(joined.first, next.first), end: max(joined.end, next.end) }
   }

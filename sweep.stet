@@ -57,12 +57,14 @@ inline fn sweep(
       and has_swept((old resident).slots()[..result], old table, old wasted, table, wasted)
   }
 
-  var placed = 0
-  spec var spared = 0
+  frame_count = resident.count()
+  var placed = 0, spared = 0
   spec var passed = 0
   spec is_one_round = count <= room_in(table, resident.slots())
   spec frames = resident.slots()
-  while placed < count {
+
+  // The second test is proved never to fail. It lets an importer's check see that the loop ends.
+  while placed < count and spared <= frame_count {
     invariant 0 <= placed <= count and accounts_for(table, resident.slots(), flights[placed..])
     invariant has_counted(table.guesses(), wasted, (old table).guesses(), old wasted)
 
@@ -79,7 +81,7 @@ inline fn sweep(
         and has_swept(frames[..passed], old table, old wasted, table, wasted)
     }
 
-    decreases (count - placed, resident.count() - spared)
+    decreases (count - placed, frame_count - spared)
 
     proof first_frame(table, resident.slots(), flights[placed..])
     proof first_flight(table, resident.slots(), flights[placed..])
@@ -90,7 +92,7 @@ inline fn sweep(
     if status == used_again {
       table.spend_second_chance(slot)
       resident.turn(slot)
-      spec spared += 1
+      spared += 1
       continue
     }
 
@@ -100,7 +102,7 @@ inline fn sweep(
     table.remove(slot)
     resident.turn(flights[placed].slot)
     placed += 1
-    spec spared = 0
+    spared = 0
   }
 
   proof_only(if is_one_round { passed } else { 0 })

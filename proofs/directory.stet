@@ -100,6 +100,15 @@ spec fn are_heads_right(
     }
 }
 
+// Whether two blocks are in the same chain, in this order.
+spec fn Directory.is_ahead_of(self, earlier: Int, later: Int) -> Bool {
+  0 < earlier < @entries.size
+    and 0 < later < @entries.size
+    and chain_of(@entries[earlier].number, @buckets.bits)
+      == chain_of(@entries[later].number, @buckets.bits)
+    and @order.ranks[later] < @order.ranks[earlier]
+}
+
 spec fn count_up_to(ranks: [Int], highest: Int) -> Int { ranks.count(rank => rank <= highest) }
 
 proof fn going_down(ranks: [Int], from: Int, to: Int) {
