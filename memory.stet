@@ -165,6 +165,13 @@ pub inline fn Memory.has(self, slot: Slot) -> Bool {
   @table.status(slot) != absent
 }
 
+// Whether `receive` has anything to do.
+pub inline fn Memory.has_arrivals(self, now: Int) -> Bool {
+  claim result == not @is_caught_up(now)
+
+  @arriving.have_arrived(0, now)
+}
+
 // Whether `receive` has to be called before any page is visited.
 pub inline fn Memory.is_overdue(self, now: Int) -> Bool { @arriving.have_arrived(@planned, now) }
 

@@ -264,7 +264,7 @@ pub inline fn Pager.touch(edit self, task: TaskId, page: Page, now: Time) -> Tou
   @memory.preload(page)
   region = @tasks[task.index].regions.around(page) else fail :not_mapped(page)
   @advance(now)
-  @touch_now(task, page, region, _ => {})
+  @touch_now(task, page, region)
 }
 
 // Moves the clock to `now` without a touch. Guesses are sent and pages arrive in the meantime.
@@ -288,7 +288,7 @@ pub inline fn Pager.advance(edit self, now: Time) fails Refusal {
     invariant are_guesses_counted(@tasks, @memory) and @line.is_for_tasks(@tasks.size)
 
     @wait_until(idle_at)
-    if not @use_idle_link(_ => {}) { break }
+    if @send_next_guess() is none { break }
     idle_at += @link.transfer
   }
 
@@ -297,6 +297,10 @@ pub inline fn Pager.advance(edit self, now: Time) fails Refusal {
 }
 
 // This is `touch`, which also tells `watch` of each fetch and eviction, in order.
+//
+// An importer gets its own copy of whatever takes its closure, and can't use the package's claims
+// to prove that copy's guards. So the watching calls leave their work to functions that take no
+// closure and aren't inline.
 pub fn Pager.touch_watching(
   edit self,
   task: TaskId,
@@ -317,7 +321,13 @@ pub fn Pager.touch_watching(
   @check_id(task)
   region = @tasks[task.index].regions.around(page) else fail :not_mapped(page)
   @advance_watching(now, watch)
-  @touch_now(task, page, region, watch)
+  sent_at = @link.idle_at()  // A miss books the link's next free turn.
+  touch = @touch_out_of_line(task, page, region)
+  if touch.outcome == :miss {
+    watch(:fault(Fetch { task, page, sent_at, arrives_at: touch.ready_at }))
+  }
+
+  touch
 }
 
 // This is `advance`, which also tells `watch` of each fetch and eviction, in order.
@@ -331,7 +341,7 @@ pub fn Pager.advance_watching(edit self, now: Time, watch: fn(Event)) fails Refu
   if now < @link.now { fail :time_went_back }
 
   // Evictions that an earlier call put off aren't this call's events.
-  @catch_up()
+  if @memory.has_arrivals(@link.now) { @catch_up() }
   var idle_at = @link.idle_at()
   while idle_at < now {
     invariant @keeps_tasks_of(old self) and old @link.now <= @link.now <= now
@@ -342,7 +352,8 @@ pub fn Pager.advance_watching(edit self, now: Time, watch: fn(Event)) fails Refu
 
     @wait_until(idle_at)
     @receive(watch)
-    if not @use_idle_link(watch) { break }
+    fetch = @send_out_of_line() else break
+    watch(:guess(fetch))
     idle_at += @link.transfer
   }
 
@@ -497,13 +508,7 @@ inline fn Pager.check_id(self, task: TaskId) {
   if task.index >= @tasks.size { panic("the task's id came from another pager") }
 }
 
-inline fn Pager.touch_now(
-  edit self,
-  task: TaskId,
-  page: Page,
-  region: Region,
-  watch: fn(Event),
-) -> Touch {
+inline fn Pager.touch_now(edit self, task: TaskId, page: Page, region: Region) -> Touch {
   proved require task.index < @tasks.size and @tasks[task.index].regions.around(page) == region
   proved require not @memory.is_overdue(@link.now)
   claim @link.now == old @link.now and not @memory.is_overdue(@link.now) and @maps_same_as(old self)
@@ -525,7 +530,7 @@ inline fn Pager.touch_now(
     @tasks[task.index].streams == (old @tasks)[task.index].streams.after_fault(page, found, region)
   }
 
-  touch = @serve(task, page, watch)
+  touch = @serve(task, page)
   edit state = @tasks[task.index]
   state.regions.remember(region)
   found: Found = match touch.outcome {
@@ -540,8 +545,16 @@ inline fn Pager.touch_now(
   touch
 }
 
+// This is `touch_now`, for `touch_watching`, which says why it can't be inline.
+fn Pager.touch_out_of_line(edit self, task: TaskId, page: Page, region: Region) -> Touch {
+  proved require task.index < @tasks.size and @tasks[task.index].regions.around(page) == region
+  proved require not @memory.is_overdue(@link.now)
+
+  @touch_now(task, page, region)
+}
+
 // Finds or fetches the page for a touch, and counts what it found.
-inline fn Pager.serve(edit self, task: TaskId, page: Page, watch: fn(Event)) -> Touch {
+inline fn Pager.serve(edit self, task: TaskId, page: Page) -> Touch {
   proved require @has_mapped(task, page) and not @memory.is_overdue(@link.now)
   claim @link.now == old @link.now and not @memory.is_overdue(@link.now)
   claim @memory.is_ready_at(page, result.ready_at, @link.now)
@@ -557,7 +570,6 @@ inline fn Pager.serve(edit self, task: TaskId, page: Page, watch: fn(Event)) -> 
   @tasks[task.index].report.touches += 1
   Visit { ready_at, guesser } = @memory.visit(page, slot, @link.now) else {
     fetch = @request(task, page, slot, is_guess: false)
-    watch(:fault(fetch))
     prove @has_added_counts(old self, task.index, task.index, :miss)
     return Touch { outcome: :miss, ready_at: fetch.arrives_at }
   }
@@ -638,16 +650,14 @@ inline fn Pager.send_next_guess(edit self) -> Fetch? {
   never
 }
 
-// Sends one guess, or returns false if no task has one.
-inline fn Pager.use_idle_link(edit self, watch: fn(Event)) -> Bool {
+// This is `send_next_guess`, for `advance_watching`.
+fn Pager.send_out_of_line(edit self) -> Fetch? {
   proved require @link.idle_at() == @link.now
   claim @keeps_tasks_of(old self) and @link.now == old @link.now
-  claim if result { @link.idle_at() == @link.now + @link.transfer }
+  claim if result is not none { @link.idle_at() == @link.now + @link.transfer }
   claim are_guesses_counted(@tasks, @memory) and @line.is_for_tasks(@tasks.size)
 
-  fetch = @send_next_guess() else return false
-  watch(:guess(fetch))
-  true
+  @send_next_guess()
 }
 
 // Sends a task's next guess, if it has one, and then puts it back in line.
@@ -799,9 +809,20 @@ simd fn Pager.catch_up(edit self) {
   @memory.receive(@link.now, false, _ => {})
 }
 
+// This is `catch_up`, which also tells `watch` of each eviction.
 inline fn Pager.receive(edit self, watch: fn(Event)) {
   claim @memory.is_caught_up(@link.now)
   claim identical(self, Pager { ..old self, memory: @memory })
 
-  @memory.receive(@link.now, true, page => watch(:evicted(page)))
+  if not @memory.has_arrivals(@link.now) { return }
+  for page in @list_evictions() { watch(:evicted(page)) }
+}
+
+simd fn Pager.list_evictions(edit self) -> List<Page> {
+  claim @memory.is_caught_up(@link.now)
+  claim identical(self, Pager { ..old self, memory: @memory })
+
+  var evicted = List<Page>()
+  @memory.receive(@link.now, true, page => evicted.push(page))
+  evicted
 }
