@@ -242,7 +242,7 @@ pub fn Pager.name_page(edit self, task: TaskId, page: Page) fails NamingRefusal 
 }
 
 // Moves the clock to `now`, and has a task touch a page.
-pub inline fn Pager.touch(edit self, task: TaskId, page: Page, now: Time) -> Touch fails Refusal {
+pub fn Pager.touch(edit self, task: TaskId, page: Page, now: Time) -> Touch fails Refusal {
   claim succeeds == ((old self).has_mapped(task, page) and now >= old @link.now)
   claim if fails { identical(self, old self) }
   claim if succeeds {
@@ -257,43 +257,25 @@ pub inline fn Pager.touch(edit self, task: TaskId, page: Page, now: Time) -> Tou
   if @tasks[task.index].streams.only.expects(page) {
     // An expected page is one that the task could guess, so it's mapped.
     prove @tasks[task.index].streams.may_guess(page) and @has_mapped(task, page)
-    @advance(now)
+    @move_clock(now)
     if @take_step(task, page) { return Touch { outcome: :useful_guess, ready_at: now } }
   }
 
   @memory.preload(page)
   region = @tasks[task.index].regions.around(page) else fail :not_mapped(page)
-  @advance(now)
+  @move_clock(now)
   @touch_now(task, page, region)
 }
 
 // Moves the clock to `now` without a touch. Guesses are sent and pages arrive in the meantime.
-pub inline fn Pager.advance(edit self, now: Time) fails Refusal {
+pub fn Pager.advance(edit self, now: Time) fails Refusal {
   claim Link.queue_fault never called  // A guess never takes a place in the faults' queue.
   claim fails == (now < old @link.now)
   claim if fails { identical(self, old self) }
   claim @keeps_tasks_of(old self)
     and if succeeds { @link.now == now and not @memory.is_overdue(now) }
 
-  if now < @link.now { fail :time_went_back }
-
-  // No guess is sent at `now` itself, because a real fault may yet come at that moment. The loop
-  // keeps its own time so that an importer's `stet check` can see that it ends.
-  var idle_at = @link.idle_at()
-  while idle_at < now {
-    invariant @keeps_tasks_of(old self) and old @link.now <= @link.now <= now
-    invariant idle_at == @link.idle_at()
-
-    // The prover finds these two by itself, but slowly, and not after every edit.
-    invariant are_guesses_counted(@tasks, @memory) and @line.is_for_tasks(@tasks.size)
-
-    @wait_until(idle_at)
-    if @send_next_guess() is none { break }
-    idle_at += @link.transfer
-  }
-
-  @wait_until(now)
-  if @memory.is_overdue(now) { @catch_up() }
+  @move_clock(now)
 }
 
 // This is `touch`, which also tells `watch` of each fetch and eviction, in order.
@@ -506,6 +488,36 @@ spec fn Pager.keeps_runs_of(self, before: Pager) -> Bool {
 
 inline fn Pager.check_id(self, task: TaskId) {
   if task.index >= @tasks.size { panic("the task's id came from another pager") }
+}
+
+// This is `advance`, for `touch` to inline. The public calls can't be inline, or an importer's
+// `stet check` would go through all of their code again for each call in its source.
+inline fn Pager.move_clock(edit self, now: Time) fails Refusal {
+  claim Link.queue_fault never called  // A guess never takes a place in the faults' queue.
+  claim fails == (now < old @link.now)
+  claim if fails { identical(self, old self) }
+  claim @keeps_tasks_of(old self)
+    and if succeeds { @link.now == now and not @memory.is_overdue(now) }
+
+  if now < @link.now { fail :time_went_back }
+
+  // No guess is sent at `now` itself, because a real fault may yet come at that moment. The loop
+  // keeps its own time so that an importer's `stet check` can see that it ends.
+  var idle_at = @link.idle_at()
+  while idle_at < now {
+    invariant @keeps_tasks_of(old self) and old @link.now <= @link.now <= now
+    invariant idle_at == @link.idle_at()
+
+    // The prover finds these two by itself, but slowly, and not after every edit.
+    invariant are_guesses_counted(@tasks, @memory) and @line.is_for_tasks(@tasks.size)
+
+    @wait_until(idle_at)
+    if @send_next_guess() is none { break }
+    idle_at += @link.transfer
+  }
+
+  @wait_until(now)
+  if @memory.is_overdue(now) { @catch_up() }
 }
 
 inline fn Pager.touch_now(edit self, task: TaskId, page: Page, region: Region) -> Touch {
