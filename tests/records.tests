@@ -1,6 +1,6 @@
 // Runs a task that reads records, each of which is a few pages in a row.
 
-import prefetch { Options, Page, Pager, Predictor, Region, Report }
+import prefetch { Options, Page, Pager, Predictor, Region, Report, StreamCount }
 
 const everything = Region { first: 0, end: 1 << 40 }
 
@@ -40,4 +40,53 @@ test "a caller with its own link gets a second trial after seven faults" {
   }
 
   expect guesses == [(3, 4), (1008, 1009), (2007, 2008)]
+}
+
+type Length = Int where 3 <= it <= 20
+type Stride = Int where -5 <= it <= 5 and it != 0
+type Skipped = Int where 1 <= it <= 200
+type Few = Int where 0 <= it <= 20
+
+// After scans of these lengths, a task reads records that are `skipped` strides apart. Given time,
+// it has to use a guess in every record.
+fn expect_recovery(
+  scans: [Few],
+  length: Length,
+  stride: Stride,
+  skipped: Int,
+  streams: StreamCount,
+) {
+  var pager = Pager.new(Options { frames: 4096 }), now = 0, page = 1 << 30
+  task = pager.add_task(streams)
+  pager.map(task, everything)
+  for number, scan in scans {
+    for i in 0..scan {
+      now = pager.touch(task, 1000 * number + i, now).ready_at + 1000
+    }
+  }
+
+  for record in 0..30 * streams {
+    misses = pager.report().misses
+    for _ in 0..length {
+      now = pager.touch(task, page, now).ready_at + 1000
+      page += stride
+    }
+
+    page += skipped * stride
+    if record >= 25 * streams { expect pager.report().misses - misses < length }
+  }
+}
+
+test "guessing comes back for records of any length, at any point on the way to a trial" {
+  expect_recovery([4, each(0..=20)], each(3..=20), 1, 1000, 1)
+}
+
+test "guessing comes back for any records, whatever came before" (
+  scans: List<Few>,
+  length: Length,
+  stride: Stride,
+  skipped: Skipped,
+  streams: StreamCount,
+) {
+  expect_recovery(scans, length, stride, skipped, streams)
 }
