@@ -19,6 +19,7 @@ They hold with any number of streams. A named page that's sent is a guess, thoug
 10. Naming a page, and sending it, changes no stream's gaps, trend, scan or reach.
 11. A task's named pages go out in the order in which it named them.
 12. A program that never names a page needs no change for naming, and gets the same answers, at the same speed and in about the same space.
+13. Reading records of one length, of three pages or more, never keeps a stream's guessing off for good.
 
 ## Other rules that a user would notice
 - A page number names one page of the remote machine, so tasks whose regions overlap share those pages.

@@ -111,7 +111,7 @@ type Run {
 // `max_reach` is the most strides that a guess can be ahead of the task. Zero turns guessing off.
 pub fn Predictor.new(max_reach: Size) -> Predictor {
   claim result.run is none and result.reach.limit == max_reach
-  claim result.faults == 0 and result.last_fault is none
+  claim result.faults == 0 and result.last_fault is none and result.reach.trial_price == 8
   claim every page: Page { not result.may_guess(page) }
 
   Predictor { history: History.new(), last_fault: none, reach: Reach.new(max_reach), run: none }
@@ -203,18 +203,21 @@ pub fn Predictor.fault(edit self, page: Page, found: Found, region: Region) {
     @reach.pages <= pages / 2
   }
 
-  // A reach of zero earns its trial by eight faults along the stride, on its run or a new one.
+  // A reach of zero earns its trial by faults along the stride, on its run or a new one.
   claim if pages == 0
       and ((old @run)?.ahead else 0) == 0
       and old @last_fault is some(last)
       and last != page {
     is_next = old @run is some(run) and page == run.position + run.stride
     if is_next or @trend()?.stride == page - last {
-      @reach.has_earned(old @reach, 8)
+      @reach.has_neared_trial(old @reach)
     } else {
       @reach == old @reach
     }
   }
+
+  // The trials' turns never start over, however far the reach recovers.
+  claim if pages > 0 { @reach.trial_price == old @reach.trial_price }
 
   @faults += 1
   previous = replace(edit @last_fault, page) else return

@@ -145,10 +145,10 @@ test "guessing is withdrawn when memory is too small to keep the guesses" {
     _ = pager.touch(other, 1000 + step * step % 9973, step * 1000 + 500)
   }
 
-  // After the first three, every ninth fault makes a trial guess: one to lose it, and eight to earn
-  // the next.
+  // The fourth fault makes a guess. It then takes one to lose it, and eight or seven to earn the
+  // next, so there are two trials in every 17 faults.
   counts = pager.task_report(scanner)
-  expect counts.guesses == 89 and counts.wasted == 89
+  expect counts.guesses == 94 and counts.wasted == 94
 }
 
 test "short scans waste no more if each one's region is then unmapped" {

@@ -1,13 +1,23 @@
 // Decides how far ahead of a task to guess, from what became of its earlier guesses.
 
-// Once the reach has been withdrawn, this many faults along a stride earn one trial guess.
-const faults_before_trial = 8
-
 // `pages` is how many guesses may be ahead of the task. `credit` counts toward the next one.
-pub type Reach { pub readonly pages: Size, pub readonly limit: Size, credit: Size }
-  where pages <= limit
+pub type Reach {
+  pub readonly pages: Size,
+  pub readonly limit: Size,
+  credit: Size,
+  pub readonly trial_price: TrialPrice = 8,
+} where pages <= limit
+  claim every method except [note_unguessed] { @trial_price == old @trial_price }
 
-pub fn Reach.new(limit: Size) -> Reach { Reach { pages: min(1, limit), limit, credit: 0 } }
+// Once the reach has been withdrawn, this many faults along a stride earn one trial guess. It's 8
+// and 7 by turns. With just one number, every trial could fall on the last page of a record.
+pub type TrialPrice = Int where 7 <= it <= 8
+
+pub fn Reach.new(limit: Size) -> Reach {
+  claim result.trial_price == 8
+
+  Reach { pages: min(1, limit), limit, credit: 0 }
+}
 
 // A guess was right but late, so the reach is too short for the link.
 pub fn Reach.widen(edit self) {
@@ -36,9 +46,19 @@ pub fn Reach.narrow(edit self) {
 // The task faulted along its stride on a page that wasn't guessed. Without a trial now and then, a
 // reach of zero could never recover.
 pub fn Reach.note_unguessed(edit self) {
-  claim if old @pages == 0 { @has_earned(old self, 8) } else { self == old self }
+  claim if old @pages == 0 { @has_neared_trial(old self) } else { self == old self }
 
-  if @pages == 0 { @earn(faults_before_trial) }
+  if @pages > 0 { return }
+  @earn(@trial_price)
+  if @pages > 0 {
+    @trial_price = if @trial_price == 8 { 7 } else { 8 }
+  }
+}
+
+// Whether this is one step on from `before` toward a trial. If it earned one, the next has the
+// other price.
+pub spec fn Reach.has_neared_trial(self, before: Reach) -> Bool {
+  @has_earned(before, before.trial_price) and (@trial_price != before.trial_price) == (@pages > 0)
 }
 
 // Whether this is one step on from `before`, of the `price` steps that add a page.

@@ -22,12 +22,19 @@ test "unused guesses halve the reach until it's gone" {
   }
 }
 
-test "a withdrawn reach gets one trial after eight faults" {
+test "a withdrawn reach gets one trial after eight faults and seven by turns, used or not" {
+  is_used = each(false, true)
   var reach = Reach.new(32)
-  reach.narrow()
-  for fault in 1..=30 {
-    reach.note_unguessed()
-    expect reach.pages == Int(fault >= 8)
+  for price in [8, 7, 8, 7, 8] {
+    while reach.pages > 0 { reach.narrow() }
+    for fault in 1..=30 {
+      reach.note_unguessed()
+      expect reach.pages == Int(fault >= price)
+    }
+
+    if is_used {
+      for _ in 0..100 { reach.reward() }
+    }
   }
 }
 

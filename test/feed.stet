@@ -5,5 +5,5 @@ import ../bench/feed as bench
 
 fn main() {
   result = bench.run(5_000_000)
-  if result.digest != 0x06a3_7433_33c6_84ea { panic("the answers have changed: {result.report}") }
+  if result.digest != 0x3f70_91d6_11db_55c6 { panic("the answers have changed: {result.report}") }
 }

@@ -13,6 +13,7 @@ type PlainStream {
   max_reach: Int,
   reach: Int,
   credit: Int = 0,
+  trials: Int = 0,
 }
 
 fn PlainStream.stride(self) -> Int? {
@@ -38,6 +39,11 @@ fn PlainStream.earn(edit self, price: Int) {
   if @credit >= price { @set_reach(@reach + 1) }
 }
 
+fn PlainStream.earn_trial(edit self) {
+  @earn([8, 7][@trials % 2])
+  @trials += @reach
+}
+
 fn PlainStream.fault(edit self, page: Int, outcome: Outcome, mapped: Set<Int>) {
   previous = @faults.last()
   if previous == page { return }
@@ -57,7 +63,7 @@ fn PlainStream.fault(edit self, page: Int, outcome: Outcome, mapped: Set<Int>) {
 
   if @run is none and gap == stride {
     @run = PlainRun { stride: gap, position: page, low, high, ahead: [], unused: 0 }
-    if @reach == 0 and not is_on_run { @earn(8) }
+    if @reach == 0 and not is_on_run { @earn_trial() }
   }
 }
 
@@ -73,7 +79,7 @@ fn PlainStream.follow_run(edit self, page: Int, outcome: Outcome, low: Int, high
       else => @set_reach(@reach + 1)
     }
   } else if page == (run.ahead.last() else run.position) + run.stride {
-    if @reach == 0 { @earn(8) }
+    if @reach == 0 { @earn_trial() }
   } else {
     return false
   }
