@@ -147,3 +147,56 @@ test "naming has refusals of its own, so a match on a touch's needs no new case"
   expect "{NamingRefusal.not_mapped(7)}" == "the task hasn't mapped page 7"
   expect "{NamingRefusal.too_many_waiting}" == "the task already has 8 named pages waiting"
 }
+
+test "a named page isn't fetched after the task has read it" {
+  var pager = Pager.new(Options { frames: 2, latency: 0 })
+  task = add_task(edit pager)
+  pager.name_page(task, 500)
+  for i, page in [500, 7, 90] { _ = pager.touch(task, page, 800 * i) }
+  expect sent_until(edit pager, 10_000) == []
+  expect pager.report() == Report { touches: 3, misses: 3 }
+}
+
+test "a named page whose turn comes before its touch is still sent" {
+  var (pager, task) = with_one_task()
+  pager.name_page(task, 500)
+  expect pager.touch(task, 500, 1) == Touch { outcome: :late_guess, ready_at: 4800 }
+}
+
+test "a touch drops each of its own task's namings of the page, which frees their places" {
+  var (pager, task) = with_one_task()
+  name_all(edit pager, task, [10, 20, 10, 30, 40, 50, 60, 70])
+  expect pager.touch(task, 10, 0).outcome == :miss
+  name_all(edit pager, task, [80, 90])
+  expect pager.name_page(task, 100) fails :too_many_waiting
+  expect sent_until(edit pager, 100_000) == List.filled_by(8, i => (20 + 10 * i, 800 + 800 * i))
+}
+
+test "another task's touch drops no naming, and nor does a refused one" {
+  var (pager, task) = with_one_task()
+  other = add_task(edit pager)
+  pager.advance(5)
+  name_all(edit pager, task, [10, 20, 10, 30, 40, 50, 60, 70])
+  expect pager.touch(other, 10, 5).outcome == :miss
+  expect pager.touch(task, 10, 4) fails :time_went_back
+  expect pager.name_page(task, 80) fails :too_many_waiting
+}
+
+test "on a full link, pages that have been read don't hold a task's places" {
+  var pager = Pager.new(Options { frames: 4096 }), tasks = List<TaskId>(), now = 0
+  for _ in 0..8 { tasks.push(pager.add_task()) }
+  for task in tasks { pager.map(task, Region { first: 0, end: 1 << 40 }) }
+
+  var next_at = List.filled(8, 0), done = List.filled(8, 0)
+  while next_at.find_min_by(time => time) is some(t) and done[t] < 1000 {
+    i = done[t]
+    now = next_at[t]
+    ready_at = pager.touch(tasks[t], (t << 32) + 1000 * i * i, now).ready_at
+    if i + 6 < 1000 { pager.name_page(tasks[t], (t << 32) + 1000 * (i + 6).pow(2)) }
+    done[t] += 1
+    next_at[t] = if done[t] < 1000 { ready_at + 1000 } else { Int.max_value() }
+  }
+
+  pager.advance(now + 1_000_000)
+  expect pager.report() == Report { touches: 8000, misses: 8000 }
+}
