@@ -253,6 +253,8 @@ pub fn Pager.touch(edit self, task: TaskId, page: Page, now: Time) -> Touch fail
     @has_counted(old self, task, result) and @has_learned(old self, task, page, result)
   }
 
+  claim if succeeds { not @tasks[task.index].named.has(page) }
+
   @check_id(task)
   if @tasks[task.index].streams.only.expects(page) {
     // An expected page is one that the task could guess, so it's mapped.
@@ -299,6 +301,8 @@ pub fn Pager.touch_watching(
   claim if succeeds {
     @has_counted(old self, task, result) and @has_learned(old self, task, page, result)
   }
+
+  claim if succeeds { not @tasks[task.index].named.has(page) }
 
   @check_id(task)
   region = @tasks[task.index].regions.around(page) else fail :not_mapped(page)

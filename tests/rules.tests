@@ -99,6 +99,7 @@ fn Audit.outcome(self, page: Page, now: Int) -> Outcome {
 fn Audit.see_touch(edit self, task: Size, page: Page, now: Int, touch: Touch, pager: Pager) {
   expect touch.ready_at == max(now, @arrivals[page])
   @tasks[task].report.touches += 1
+  @tasks[task].named.retain(named => named.page != page)  // Nothing may be sent for these now.
   guesser = @untouched.swap_remove(page)
   if guesser is some(owner) {
     edit report = @tasks[owner].report
