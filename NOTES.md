@@ -1,9 +1,7 @@
 # Notes
 
 ## Open questions about the spec
-The ticket on named pages doesn't say what becomes of one that can't be sent. Rules 2 and 3 forbid sending it, and the rest is a choice:
-- **What if it's here or on its way?** For now naming it is accepted, and it counts toward the 8 until its turn, since it may be evicted before then. If it's here or on its way in its turn, it's dropped unreported, and the turn goes to the task's next named page, or else to its streams. That also covers a page that's named twice, or touched before it's sent.
-- **What if it's unmapped while it waits?** For now it's dropped at once. That makes room for another, and mapping it again doesn't bring it back, so a task that's reused starts with none.
+None.
 
 ## Rules that must always hold
 They hold with any number of streams. A named page that's sent is a guess, though it's no stream's.
@@ -20,6 +18,7 @@ They hold with any number of streams. A named page that's sent is a guess, thoug
 11. A task's named pages go out in the order in which it named them.
 12. A program that never names a page needs no change for naming, and gets the same answers, at the same speed and in about the same space.
 13. Reading records of one length, of three pages or more, never keeps a stream's guessing off for good.
+14. Once a task has touched a page, nothing is sent for its earlier namings of that page.
 
 ## Other rules that a user would notice
 - A page number names one page of the remote machine, so tasks whose regions overlap share those pages.
@@ -34,7 +33,9 @@ They hold with any number of streams. A named page that's sent is a guess, thoug
 - A page takes its frame when it arrives. The oldest page is evicted, except that one which was touched again after its fault goes to the back once.
 - A guess is reported for the task that it was fetched for, whichever task touches it first. A stream's reach follows only its own faults, so a guess that another task uses doesn't widen it, and may be judged to have been skipped.
 - A stream counts its guesses, but doesn't remember which of the pages ahead they are. So a fault on a page that was passed over, being here already, is taken for a fault on a guess: it halves the reach if the page has been evicted since, and it can hide a skipped guess.
-- A task waits for a turn from its fault, its naming or its last guess until that turn comes, even if it has nothing to send. Naming a page keeps that place in line.
+- A task waits for a turn from its fault, its naming or its last guess until that turn comes, even if it has nothing to send. Naming a page keeps that place in line, and so does a touch that drops a naming.
+- A named page that's here or on its way is accepted, and counts toward the 8 until it's dropped, since it may be evicted before its turn. So does a page that's named twice.
+- A named page that's dropped by an unmap doesn't come back if it's mapped again, so a task that's reused starts with none.
 - A stream that looks ahead to a page which was named and sent passes over it, like any other that's here or on its way.
 - A page that the task faults on before its guess could be sent is a miss, and not a late guess.
 - A real fault that comes at the very moment when the link falls idle goes before any guess. A guess that the link had already begun to send isn't cut off, so a fault may wait for the rest of that one page.

@@ -136,8 +136,11 @@ pub type Pager {
   // Nothing but `map` and `unmap` changes what any task has mapped.
   claim every pub method except [map, unmap] { @maps_same_as(old self) }
 
-  // Apart from an unmap, named pages stop waiting only oldest first, and the rest keep their order.
-  claim every pub method except [name_page, unmap] { @keeps_latest_names_of(old self) }
+  // Unless they're unmapped or touched, named pages stop waiting only oldest first, and the rest
+  // keep their order.
+  claim every pub method except [name_page, unmap, touch, touch_watching] {
+    @keeps_latest_names_of(old self)
+  }
 
 // So the link sends nothing that doesn't meet the conditions on `request`.
 claim never uses Link.queue_fault except [Pager.request]
@@ -212,7 +215,8 @@ pub fn Pager.unmap(edit self, task: TaskId, region: Region) {
 }
 
 // Says that a task will soon need a page, as of the latest touch or advance. It's sent as a guess
-// in one of the task's turns at the link, unless it's here or on its way by then.
+// in one of the task's turns at the link, unless it's here or on its way by then, or the task has
+// touched it.
 pub fn Pager.name_page(edit self, task: TaskId, page: Page) fails NamingRefusal {
   claim if not (old self).has_mapped(task, page) {
     fails NamingRefusal.not_mapped(page)
@@ -241,7 +245,8 @@ pub fn Pager.name_page(edit self, task: TaskId, page: Page) fails NamingRefusal 
   @line.join(task.index, edit state.place, true)
 }
 
-// Moves the clock to `now`, and has a task touch a page.
+// Moves the clock to `now`, and has a task touch a page. That drops the task's namings of the page
+// that are still waiting.
 pub fn Pager.touch(edit self, task: TaskId, page: Page, now: Time) -> Touch fails Refusal {
   claim succeeds == ((old self).has_mapped(task, page) and now >= old @link.now)
   claim if fails { identical(self, old self) }
@@ -254,18 +259,21 @@ pub fn Pager.touch(edit self, task: TaskId, page: Page, now: Time) -> Touch fail
   }
 
   claim if succeeds { not @tasks[task.index].named.has(page) }
+  claim if succeeds { @keeps_other_names_of(old self, task, page) }
 
   @check_id(task)
   if @tasks[task.index].streams.only.expects(page) {
     // An expected page is one that the task could guess, so it's mapped.
     prove @tasks[task.index].streams.may_guess(page) and @has_mapped(task, page)
     @move_clock(now)
+    proof dropping_from_an_end(@tasks[task.index].named, (old @tasks)[task.index].named, page)
     if @take_step(task, page) { return Touch { outcome: :useful_guess, ready_at: now } }
   }
 
   @memory.preload(page)
   region = @tasks[task.index].regions.around(page) else fail :not_mapped(page)
   @move_clock(now)
+  proof dropping_from_an_end(@tasks[task.index].named, (old @tasks)[task.index].named, page)
   @touch_now(task, page, region)
 }
 
@@ -303,10 +311,12 @@ pub fn Pager.touch_watching(
   }
 
   claim if succeeds { not @tasks[task.index].named.has(page) }
+  claim if succeeds { @keeps_other_names_of(old self, task, page) }
 
   @check_id(task)
   region = @tasks[task.index].regions.around(page) else fail :not_mapped(page)
   @advance_watching(now, watch)
+  proof dropping_from_an_end(@tasks[task.index].named, (old @tasks)[task.index].named, page)
   sent_at = @link.idle_at()  // A miss books the link's next free turn.
   touch = @touch_out_of_line(task, page, region)
   if touch.outcome == :miss {
@@ -429,6 +439,22 @@ spec fn Pager.keeps_latest_names_of(self, before: Pager) -> Bool {
     and every i in 0..before.tasks.size { is_end_of(@tasks[i].named, before.tasks[i].named) }
 }
 
+// The same, except that this task's namings of this page have stopped waiting too.
+spec fn Pager.keeps_other_names_of(self, before: Pager, task: TaskId, page: Page) -> Bool {
+  @tasks.size == before.tasks.size and every i in 0..@tasks.size {
+    were = before.tasks[i].named
+    is_end_of(@tasks[i].named, if i == task.index { without(were, page) } else { were })
+  }
+}
+
+// Whether this task's namings of this page are all that has stopped waiting since `before`.
+spec fn Pager.has_dropped_names(self, before: Pager, task: TaskId, page: Page) -> Bool {
+  @tasks.size == before.tasks.size and every i in 0..@tasks.size {
+    were = before.tasks[i].named
+    identical(@tasks[i].named, if i == task.index { without(were, page) } else { were })
+  }
+}
+
 spec fn Pager.keeps_names_of(self, before: Pager) -> Bool {
   @tasks.size == before.tasks.size
     and every i in 0..@tasks.size { identical(@tasks[i].named, before.tasks[i].named) }
@@ -436,6 +462,23 @@ spec fn Pager.keeps_names_of(self, before: Pager) -> Bool {
 
 spec fn is_end_of(rest: [Page], all: [Page]) -> Bool {
   rest.size <= all.size and every at in 0..rest.size { rest[at] == all[all.size - rest.size + at] }
+}
+
+spec fn without(named: [Page], page: Page) -> [Page] {
+  opaque
+
+  claim not result.has(page)
+
+  named.filter(other => other != page)
+}
+
+proof fn dropping_from_an_end(rest: [Page], all: [Page], page: Page) {
+  require is_end_of(rest, all)
+  claim is_end_of(without(rest, page), without(all, page))
+
+  spec sent = all[..all.size - rest.size]
+  prove all == sent + rest
+  prove without(all, page) == without(sent, page) + without(rest, page)
 }
 
 // Whether the reports have counted just this touch since `before`. If it found a guess, that's
@@ -531,7 +574,7 @@ inline fn Pager.touch_now(edit self, task: TaskId, page: Page, region: Region) -
   claim @memory.is_ready_at(page, result.ready_at, @link.now)
   claim @has_counted(old self, task, result) and @has_learned(old self, task, page, result)
 
-  claim @keeps_names_of(old self)
+  claim @has_dropped_names(old self, task, page)
 
   // The streams are told truly where the page was.
   claim if result.outcome != :hit {
@@ -549,6 +592,7 @@ inline fn Pager.touch_now(edit self, task: TaskId, page: Page, region: Region) -
   touch = @serve(task, page)
   edit state = @tasks[task.index]
   state.regions.remember(region)
+  drop_namings(edit state.named, page)
   found: Found = match touch.outcome {
     :hit => return touch
     :useful_guess => :here
@@ -601,6 +645,12 @@ inline fn Pager.serve(edit self, task: TaskId, page: Page) -> Touch {
   Touch { outcome, ready_at }
 }
 
+inline fn drop_namings(edit named: List<Page>, page: Page) {
+  claim identical(named, without(old named, page))
+
+  if not named.is_empty() { named.retain(other => other != page) }
+}
+
 inline fn count_guess(edit tasks: List<Task>, guesser: u32, is_here: Bool) {
   proved require guesser < tasks.size
 
@@ -613,7 +663,7 @@ inline fn count_guess(edit tasks: List<Task>, guesser: u32, is_here: Bool) {
 inline fn Pager.take_step(edit self, task: TaskId, page: Page) -> Bool {
   proved require task.index < @tasks.size and not @memory.is_overdue(@link.now)
   claim @link.now == old @link.now and not @memory.is_overdue(@link.now) and @maps_same_as(old self)
-  claim @keeps_names_of(old self)
+  claim if result { @has_dropped_names(old self, task, page) } else { @keeps_names_of(old self) }
   claim if result {
     @memory.is_ready_at(page, @link.now, @link.now) and Predictor.step called
   }
@@ -634,6 +684,7 @@ inline fn Pager.take_step(edit self, task: TaskId, page: Page) -> Bool {
   state.report.touches += 1
   state.report.useful += 1
   state.streams.step(page)
+  drop_namings(edit state.named, page)
   @line.join(task.index, edit state.place, true)
   true
 }

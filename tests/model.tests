@@ -207,6 +207,7 @@ fn PlainPager.touch(edit self, task: Size, page: Int) -> Outcome {
   }
 
   @tasks[task].report.touches += 1
+  while @tasks[task].named.find(page) is some(at) { @tasks[task].named.remove(at) }
   if guesser is some(owner) {
     @tasks[owner].report.useful += Int(outcome == :useful_guess)
     @tasks[owner].report.late += Int(outcome == :late_guess)

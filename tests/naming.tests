@@ -1,8 +1,8 @@
 // Runs tasks that name pages ahead, on the default link.
 
 import prefetch {
-  FrameCount, NamingRefusal, Options, Page, Pager, Refusal, Region, Report, StreamSummary, TaskId,
-  Time, Touch,
+  FrameCount, NamingRefusal, Options, Outcome, Page, Pager, Refusal, Region, Report, StreamSummary,
+  TaskId, Time, Touch,
 }
 
 const everything = Region { first: 0, end: 1 << 30 }
@@ -170,6 +170,33 @@ test "a touch drops each of its own task's namings of the page, which frees thei
   name_all(edit pager, task, [80, 90])
   expect pager.name_page(task, 100) fails :too_many_waiting
   expect sent_until(edit pager, 100_000) == List.filled_by(8, i => (20 + 10 * i, 800 + 800 * i))
+}
+
+test "a touch drops namings whatever it finds" {
+  var (pager, task) = with_one_task()
+  for page in 0..50 { _ = pager.touch(task, page, page * 10_000) }
+  (page, now, outcome) = each(
+    (49, 490_000, Outcome.hit),
+    (50, 500_000, Outcome.useful_guess),
+    (9000, 500_000, Outcome.miss),
+  )
+
+  pager.advance(now)
+  name_all(edit pager, task, List.filled(8, page))
+  expect pager.touch(task, page, now).outcome == outcome
+  name_all(edit pager, task, List.filled(8, page))
+  expect pager.touch(task, page, now).outcome == if outcome == :miss { :shared_wait } else { :hit }
+  name_all(edit pager, task, List.filled(8, page))
+}
+
+test "a task keeps its place in line when a touch drops its only naming" {
+  var (pager, first) = with_one_task()
+  second = add_task(edit pager)
+  pager.name_page(first, 7)
+  pager.name_page(second, 200)
+  _ = pager.touch(first, 7, 0)
+  pager.name_page(first, 100)
+  expect sent_until(edit pager, 10_000) == [(100, 800), (200, 1600)]
 }
 
 test "another task's touch drops no naming, and nor does a refused one" {

@@ -88,6 +88,7 @@ pub fn PlainPager.touch(
   }
 
   @tasks[task].report.touches += 1
+  @tasks[task].named.retain(named => named != page)
   found: Found = match touch.outcome {
     :hit => return touch
     :useful_guess => :here
