@@ -7,6 +7,7 @@ pub type Reach {
   credit: Size,
   pub readonly trial_price: TrialPrice = 8,
 } where pages <= limit
+  claim @pages <= 4096
   claim every method except [note_unguessed] { @trial_price == old @trial_price }
 
 // Once the reach has been withdrawn, this many faults along a stride earn one trial guess. It's 8

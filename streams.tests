@@ -133,3 +133,16 @@ test "there are from 1 to 8 streams, and the nearness isn't negative" {
   expect [0, 1, 8, 9].filter_map(count => StreamCount.of(count)) == [1, 8]
   expect [-1, 0].filter_map(pages => Nearness.of(pages)) == [0]
 }
+
+test "a reach widens to its maximum or to 4,096, whichever is less" {
+  max_reach = each(0, 1, 4095, 4096, 4097, 1 << 20, 1 << 56)
+  var predictor = Predictor.new(max_reach), streams = Streams.new(max_reach, each(1, 2))
+  for page in 0..5000 {
+    predictor.fault(page, :on_its_way, mapped)
+    streams.fault(page, :on_its_way, mapped)
+    _ = (predictor.next_guess(_ => true), streams.next_guess(_ => true))
+  }
+
+  expect predictor.current_reach() == min(max_reach, 4096)
+  expect streams.summaries()[0].reach == min(max_reach, 4096)
+}
