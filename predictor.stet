@@ -108,9 +108,10 @@ type Run {
   unused: Int = 0,  // The guesses that were given out and that the task hasn't come to.
 } where stride != 0
 
-// `max_reach` is the most strides that a guess can be ahead of the task. Zero turns guessing off.
+// `max_reach` is the most strides that a guess can be ahead of the task. Zero turns guessing off,
+// and more than 4,096 acts as 4,096.
 pub fn Predictor.new(max_reach: Size) -> Predictor {
-  claim result.run is none and result.reach.limit == max_reach
+  claim result.run is none and result.reach.limit == min(max_reach, 4096)
   claim result.faults == 0 and result.last_fault is none and result.reach.trial_price == 8
   claim every page: Page { not result.may_guess(page) }
 

@@ -40,10 +40,12 @@ pub type Majority = trend.Majority
 
 // The defaults are for pages of 4 KiB, on a link of about 40 Gbit/s.
 pub data Options {
-  frames: FrameCount,  // How many pages fit in local memory.
+  frames: FrameCount,            // How many pages fit in local memory.
   transfer: TransferTime = 800,  // How long the link is busy with each page.
-  latency: u32 = 4000,  // How much longer the page takes to arrive.
-  max_reach: Size = 32,  // The most strides to guess ahead of a task. Zero leaves only named pages.
+  latency: u32 = 4000,           // How much longer the page takes to arrive.
+  // The most strides to guess ahead of a task. Zero leaves only named pages, and more than 4,096
+  // acts as 4,096.
+  max_reach: Size = 32,
 }
 
 // Use an id only with the pager that it came from.
@@ -118,7 +120,7 @@ pub type Pager {
   line: Line,  // Tasks take turns at the idle link, one page each.
 }
   claim @memory.all_arrive_by(@link.last_arrival())
-  claim every task in @tasks { task.streams.max_reach() == @max_reach }
+  claim every task in @tasks { task.streams.max_reach() == min(@max_reach, 4096) }
   claim @tasks.size == @memory.task_count() <= 1 << 32 and @line.is_for_tasks(@tasks.size)
   claim are_guesses_counted(@tasks, @memory)
   claim every pub method { @options() == (old self).options() }

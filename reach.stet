@@ -1,5 +1,8 @@
 // Decides how far ahead of a task to guess, from what became of its earlier guesses.
 
+// Each new scan may look this far ahead over pages that are all here, so it bounds a call's time.
+const longest_reach = 4096
+
 // `pages` is how many guesses may be ahead of the task. `credit` counts toward the next one.
 pub type Reach {
   pub readonly pages: Size,
@@ -7,16 +10,17 @@ pub type Reach {
   credit: Size,
   pub readonly trial_price: TrialPrice = 8,
 } where pages <= limit
-  claim @pages <= 4096
+  claim @pages <= @limit <= 4096
   claim every method except [note_unguessed] { @trial_price == old @trial_price }
 
 // Once the reach has been withdrawn, this many faults along a stride earn one trial guess. It's 8
 // and 7 by turns. With just one number, every trial could fall on the last page of a record.
 pub type TrialPrice = Int where 7 <= it <= 8
 
-pub fn Reach.new(limit: Size) -> Reach {
-  claim result.trial_price == 8
+pub fn Reach.new(max_reach: Size) -> Reach {
+  claim result.limit == min(max_reach, 4096) and result.trial_price == 8
 
+  limit = min(max_reach, longest_reach)
   Reach { pages: min(1, limit), limit, credit: 0 }
 }
 

@@ -138,7 +138,7 @@ pub fn Streams.new(
 ) -> Streams {
   claim result.count() == streams
     and result.nearness == nearness
-    and result.max_reach() == max_reach
+    and result.max_reach() == min(max_reach, 4096)
   claim every page: Page { not result.may_guess(page) }
 
   listed = if streams == 1 { 0 } else { streams }

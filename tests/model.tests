@@ -30,7 +30,7 @@ fn PlainStream.stride(self) -> Int? {
 }
 
 fn PlainStream.set_reach(edit self, reach: Int) {
-  @reach = min(reach, @max_reach)
+  @reach = min(reach, min(@max_reach, 4096))
   @credit = 0
 }
 
