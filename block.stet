@@ -82,8 +82,6 @@ pub fn Block.next_guess(self, start: Size) -> u8? {
   none
 }
 
-pub inline fn Block.preload(self) { @words.prefetch(0) }
-
 inline fn status_in(word: u64, place: Int) -> Status { Int((word >> (2 * place)) & 3) }
 
 // Returns `pages_per_word` if there's none from `start` on.

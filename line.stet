@@ -29,6 +29,9 @@ pub fn Line.length(self) -> Int {
   @end - @first + if @end < @first { @ring.size } else { 0 }
 }
 
+// The length is always less than this.
+pub fn Line.capacity(self) -> Size { @ring.size }
+
 // Whether every turn is for one of the first `count` tasks. The ring starts out full of task 0's.
 pub spec fn Line.is_for_tasks(self, count: Int) -> Bool {
   (count > 0 or @first == @end) and every turn in @ring { turn.task < max(count, 1) }

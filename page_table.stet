@@ -264,16 +264,15 @@ pub fn PageTable.clear_marks(edit self) {
 }
 
 pub inline fn PageTable.preload(self, slot: Slot) {
-  proved require slot.block < @block_count()
-
-  @blocks[slot.block].preload()
+  @blocks.prefetch(slot.block)
+  @usage.prefetch(slot.block)
 }
 
 // A block that's used again seldom has guesses, so that preloads the owner of `no_block` instead.
 pub inline fn PageTable.preload_for_removal(self, slot: Slot) {
   proved require @has(slot)
 
-  @preload(slot)
+  @blocks.prefetch(slot.block)
   @guessers.preload(slot.block * u32(not @may_be_used_again(slot)))
 }
 

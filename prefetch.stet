@@ -704,11 +704,12 @@ inline fn Pager.send_next_guess(edit self) -> Fetch? {
   proved require @link.idle_at() == @link.now
   claim @keeps_tasks_of(old self) and @link.now == old @link.now
   claim if result is not none { @link.idle_at() == @link.now + @link.transfer }
+  claim are_guesses_counted(@tasks, @memory) and @line.is_for_tasks(@tasks.size)
 
-  // The line is often empty, and then there's no need for its length.
+  // The line's capacity bounds the loop, since it's quicker to find than its length.
   var index = try @line.next()
   spec waiting = @line.length()
-  for turn in 0..@line.length() + 1 {
+  for turn in 0..@line.capacity() {
     invariant @keeps_tasks_of(old self) and identical(@link, old @link) and index < @tasks.size
     invariant @line.length() == waiting - turn >= 0
 
@@ -751,7 +752,8 @@ inline fn Pager.send_guess(edit self, task: TaskId) -> Fetch? {
 }
 
 // This is `send_guess`, for the oldest named page that's absent. Any before that one are dropped.
-fn Pager.send_named(edit self, task: TaskId) -> Fetch? {
+// It's `simd` only so that it isn't inlined, which would crowd the registers in `touch`.
+simd fn Pager.send_named(edit self, task: TaskId) -> Fetch? {
   proved require task.index < @tasks.size and @link.idle_at() == @link.now
   claim @keeps_tasks_of(old self) and @keeps_predictors_of(old self) and @link.now == old @link.now
   claim if result is none {
@@ -827,7 +829,8 @@ inline fn Pager.take_guess(edit self, task: TaskId) -> (Page, Slot, Bool)? {
   (page, @memory.find(page), @tasks[task.index].streams.has_room())
 }
 
-fn Pager.search_for_guess(edit self, task: TaskId) -> Page? {
+// This is `simd` for the same reason as `send_named`.
+simd fn Pager.search_for_guess(edit self, task: TaskId) -> Page? {
   proved require task.index < @tasks.size
   claim if result is some(page) {
     @has_mapped(task, page)

@@ -62,9 +62,7 @@ inline fn sweep(
   spec var passed = 0
   spec is_one_round = count <= room_in(table, resident.slots())
   spec frames = resident.slots()
-
-  // The second test is proved never to fail. It lets an importer's check see that the loop ends.
-  while placed < count and spared <= frame_count {
+  while placed < count {
     invariant 0 <= placed <= count and accounts_for(table, resident.slots(), flights[placed..])
     invariant has_counted(table.guesses(), wasted, (old table).guesses(), old wasted)
 
@@ -90,6 +88,7 @@ inline fn sweep(
     spec passed += 1
     status = table.status(slot)
     if status == used_again {
+      if spared >= frame_count { never }  // This lets an importer's check see that the loop ends.
       table.spend_second_chance(slot)
       resident.turn(slot)
       spared += 1
