@@ -117,7 +117,8 @@ pub type Pager {
   memory: Memory,
   max_reach: Size,
   tasks: List<Task>,
-  line: Line,  // Tasks take turns at the idle link, one page each.
+  line: Line,                // Tasks take turns at the idle link, one page each.
+  events: List<Event> = [],  // Those of the latest watched advance. Its room is used again.
 }
   claim @memory.all_arrive_by(@link.last_arrival())
   claim every task in @tasks { task.streams.max_reach() == min(@max_reach, 4096) }
@@ -292,9 +293,9 @@ pub fn Pager.advance(edit self, now: Time) fails Refusal {
 
 // This is `touch`, which also tells `watch` of each fetch and eviction, in order.
 //
-// An importer gets its own copy of whatever takes its closure, and can't use the package's claims
-// to prove that copy's guards. So the watching calls leave their work to functions that take no
-// closure and aren't inline.
+// An importer gets a copy of these two for each closure. It has to prove each copy's claims, and
+// can't use any claim for its guards. So they leave their work to functions that take no closure
+// and aren't inline.
 pub fn Pager.touch_watching(
   edit self,
   task: TaskId,
@@ -336,27 +337,8 @@ pub fn Pager.advance_watching(edit self, now: Time, watch: fn(Event)) fails Refu
   claim @keeps_tasks_of(old self)
     and if succeeds { @link.now == now and not @memory.is_overdue(now) }
 
-  if now < @link.now { fail :time_went_back }
-
-  // Evictions that an earlier call put off aren't this call's events.
-  if @memory.has_arrivals(@link.now) { @catch_up() }
-  var idle_at = @link.idle_at()
-  while idle_at < now {
-    invariant @keeps_tasks_of(old self) and old @link.now <= @link.now <= now
-    invariant idle_at == @link.idle_at()
-
-    // The prover finds these two by itself, but slowly, and not after every edit.
-    invariant are_guesses_counted(@tasks, @memory) and @line.is_for_tasks(@tasks.size)
-
-    @wait_until(idle_at)
-    @receive(watch)
-    fetch = @send_out_of_line() else break
-    watch(:guess(fetch))
-    idle_at += @link.transfer
-  }
-
-  @wait_until(now)
-  @receive(watch)
+  @move_clock_listing(now)
+  for event in @events { watch(event) }
 }
 
 pub fn Pager.task_report(self, task: TaskId) -> Report {
@@ -569,6 +551,39 @@ inline fn Pager.move_clock(edit self, now: Time) fails Refusal {
   if @memory.is_overdue(now) { @catch_up() }
 }
 
+// This is `move_clock`, which also lists each fetch and eviction in `events`.
+fn Pager.move_clock_listing(edit self, now: Time) fails Refusal {
+  claim Link.queue_fault never called  // A guess never takes a place in the faults' queue.
+  claim fails == (now < old @link.now)
+  claim if fails { identical(self, old self) }
+  claim @keeps_tasks_of(old self)
+    and if succeeds { @link.now == now and not @memory.is_overdue(now) }
+
+  if now < @link.now { fail :time_went_back }
+
+  // Evictions that an earlier call put off aren't this call's events.
+  if @memory.has_arrivals(@link.now) { @catch_up() }
+  var events = @events.take(), idle_at = @link.idle_at()
+  events.clear()
+  while idle_at < now {
+    invariant @keeps_tasks_of(old self) and old @link.now <= @link.now <= now
+    invariant idle_at == @link.idle_at()
+
+    // The prover finds these two by itself, but slowly, and not after every edit.
+    invariant are_guesses_counted(@tasks, @memory) and @line.is_for_tasks(@tasks.size)
+
+    @wait_until(idle_at)
+    @receive(edit events)
+    fetch = @send_next_guess() else break
+    events.push(:guess(fetch))
+    idle_at += @link.transfer
+  }
+
+  @wait_until(now)
+  @receive(edit events)
+  @events = events
+}
+
 inline fn Pager.touch_now(edit self, task: TaskId, page: Page, region: Region) -> Touch {
   proved require task.index < @tasks.size and @tasks[task.index].regions.around(page) == region
   proved require not @memory.is_overdue(@link.now)
@@ -718,16 +733,6 @@ inline fn Pager.send_next_guess(edit self) -> Fetch? {
   }
 
   never
-}
-
-// This is `send_next_guess`, for `advance_watching`.
-fn Pager.send_out_of_line(edit self) -> Fetch? {
-  proved require @link.idle_at() == @link.now
-  claim @keeps_tasks_of(old self) and @link.now == old @link.now
-  claim if result is not none { @link.idle_at() == @link.now + @link.transfer }
-  claim are_guesses_counted(@tasks, @memory) and @line.is_for_tasks(@tasks.size)
-
-  @send_next_guess()
 }
 
 // Sends a task's next guess, if it has one, and then puts it back in line.
@@ -881,20 +886,11 @@ simd fn Pager.catch_up(edit self) {
   @memory.receive(@link.now, false, _ => {})
 }
 
-// This is `catch_up`, which also tells `watch` of each eviction.
-inline fn Pager.receive(edit self, watch: fn(Event)) {
+// This is `catch_up`, which also lists each eviction.
+inline fn Pager.receive(edit self, edit events: List<Event>) {
   claim @memory.is_caught_up(@link.now)
   claim identical(self, Pager { ..old self, memory: @memory })
 
   if not @memory.has_arrivals(@link.now) { return }
-  for page in @list_evictions() { watch(:evicted(page)) }
-}
-
-simd fn Pager.list_evictions(edit self) -> List<Page> {
-  claim @memory.is_caught_up(@link.now)
-  claim identical(self, Pager { ..old self, memory: @memory })
-
-  var evicted = List<Page>()
-  @memory.receive(@link.now, true, page => evicted.push(page))
-  evicted
+  @memory.receive(@link.now, true, page => events.push(:evicted(page)))
 }
