@@ -22,7 +22,7 @@ They hold with any number of streams. A named page that's sent is a guess, thoug
 
 ## Other rules that a user would notice
 - A page number names one page of the remote machine, so tasks whose regions overlap share those pages.
-- A fault is any touch that has to wait, or the first touch of a guessed page. Other touches don't feed the trend, so a scan over pages that are partly here may lose its majority.
+- A fault is any touch that has to wait, or the first touch of a guessed page. Other touches don't feed the trend.
 - A stream's second fault in a row on the same page isn't a gap. It still counts as a fault, and as the stream's latest.
 - A stream expects only pages that are ahead of its scan's latest fault, and not those that it has gone past.
 - A stream looks ahead only when it's asked for a guess. So in a task's turn, those after the one that gives the guess don't.
@@ -34,7 +34,7 @@ They hold with any number of streams. A named page that's sent is a guess, thoug
 - A guess is reported for the task that it was fetched for, whichever task touches it first. A stream's reach follows only its own faults, so a guess that another task uses doesn't widen it, and may be judged to have been skipped.
 - A stream counts its guesses, but doesn't remember which of the pages ahead they are. So a fault on a page that was passed over, being here already, is taken for a fault on a guess: it halves the reach if the page has been evicted since, and it can hide a skipped guess.
 - A task waits for a turn from its fault, its naming or its last guess until that turn comes, even if it has nothing to send. Naming a page keeps that place in line, and so does a touch that drops a naming.
-- A named page that's here or on its way is accepted, and counts toward the 8 until it's dropped, since it may be evicted before its turn. So does a page that's named twice.
+- A page that's here when it's named is sent if it's evicted before its turn. A page that's named twice takes two of the 8 places.
 - A named page that's dropped by an unmap doesn't come back if it's mapped again, so a task that's reused starts with none.
 - A stream that looks ahead to a page which was named and sent passes over it, like any other that's here or on its way.
 - A page that the task faults on before its guess could be sent is a miss, and not a late guess.
