@@ -160,7 +160,7 @@ inline fn Directory.find_before(self, id: BlockId, start: BlockId) -> BlockId {
   // This has the same bound as the loop in `find`, for the same reason.
   var before = start
   for passed in 0..@entries.size {
-    invariant @is_ahead_of(before, id)
+    invariant @is_ahead_of(before, id)  // So the chain can't end before it comes to the id.
     invariant 1 <= count_up_to(@order.ranks, @order.ranks[before]) <= @entries.size - passed
 
     if @entries[before].next == id { return before }

@@ -304,8 +304,6 @@ fn PageTable.note_empty(edit self, block: BlockId) {
 
   for id in @emptied { @directory.preload_bucket(id) }
   for id in @emptied {
-    invariant @directory.id_count() == @blocks.size
-
     // Only empty blocks are freed.
     invariant every other in 0..@blocks.size {
       @directory.number_at(other) == (old @directory).number_at(other)

@@ -269,6 +269,8 @@ pub fn Pager.touch(edit self, task: TaskId, page: Page, now: Time) -> Touch fail
     // An expected page is one that the task could guess, so it's mapped.
     prove @tasks[task.index].streams.may_guess(page) and @has_mapped(task, page)
     @move_clock(now)
+
+    // Moving the clock takes only the oldest named pages, and the touch then drops its own.
     proof dropping_from_an_end(@tasks[task.index].named, (old @tasks)[task.index].named, page)
     if @take_step(task, page) { return Touch { outcome: :useful_guess, ready_at: now } }
   }
@@ -462,7 +464,6 @@ proof fn dropping_from_an_end(rest: [Page], all: [Page], page: Page) {
 
   spec sent = all[..all.size - rest.size]
   prove all == sent + rest
-  prove without(all, page) == without(sent, page) + without(rest, page)
 }
 
 // Whether the reports have counted just this touch since `before`. If it found a guess, that's
@@ -537,7 +538,7 @@ inline fn Pager.move_clock(edit self, now: Time) fails Refusal {
   var idle_at = @link.idle_at()
   while idle_at < now {
     invariant @keeps_tasks_of(old self) and old @link.now <= @link.now <= now
-    invariant idle_at == @link.idle_at()
+    invariant idle_at == @link.idle_at()  // Its own time is the link's.
 
     // The prover finds these two by itself, but slowly, and not after every edit.
     invariant are_guesses_counted(@tasks, @memory) and @line.is_for_tasks(@tasks.size)
