@@ -1,6 +1,7 @@
 // Runs tasks that take a page from each of several scans in turn.
 
-import prefetch { Nearness, Options, Page, Pager, Region, StreamCount, StreamSummary }
+import prefetch { Nearness, Options, Page, Pager, StreamCount, StreamSummary }
+import ./helpers { Reader, usual_region }
 
 // `counts` has the misses, and the useful, late and wasted guesses.
 type Result {
@@ -18,28 +19,25 @@ fn run(
   nearness: Nearness = 64,
   names: Map<Page, Page> = Map(),
 ) -> Result {
-  var pager = Pager.new(Options { frames: 4096 }), fetched = List<Page>(), now = 0, waited = 0
+  var pager = Pager.new(Options { frames: 4096 }), fetched = List<Page>()
   task = pager.add_task(streams, nearness)
-  pager.map(task, Region { first: 0, end: 1 << 30 })
-  var watched = copy pager
+  pager.map(task, usual_region)
+  var watched = copy pager, reader = Reader { task }
   for page in pages {
-    touch = watched.touch_watching(task, page, now, event => {
+    touch = watched.touch_watching(task, page, reader.now, event => {
       if event is :fault(fetch) | :guess(fetch) { fetched.push(fetch.page) }
     })
 
-    expect pager.touch(task, page, now) == touch
+    expect reader.read(edit pager, page) == touch
     if names.get(page) is some(named) {
       pager.name_page(task, named)
       watched.name_page(task, named)
     }
-
-    waited += touch.ready_at - now
-    now = touch.ready_at + 1000
   }
 
   report = pager.report().settled()
   counts = (report.misses, report.useful, report.late, report.wasted)
-  Result { counts, streams: pager.task_streams(task), fetched, waited }
+  Result { counts, streams: pager.task_streams(task), fetched, waited: reader.waited }
 }
 
 fn rounds(count: Size, pages_of: fn(Int) -> List<Page>) -> List<Page> {

@@ -2,6 +2,7 @@
 // every nanosecond, keeps a real queue of faults, and counts each vote afresh.
 
 import prefetch { NamingRefusal, Options, Outcome, Page, Pager, Report, StreamSummary, TaskId }
+import ./helpers { try_naming }
 import ./scripts { Script }
 
 // `ahead` has the pages past `position` that have been considered as guesses.
@@ -320,7 +321,7 @@ fn compare(script: Script) {
       }
       :name(page) => {
         pager.advance(step.now)
-        expect scripts.try_naming(edit pager, id, page) == plain.name(step.task, page)
+        expect try_naming(edit pager, id, page) == plain.name(step.task, page)
       }
       :wait => pager.advance(step.now)
     }

@@ -2,36 +2,18 @@
 
 import prefetch {
   FrameCount, NamingRefusal, Options, Outcome, Page, Pager, Refusal, Region, Report, StreamSummary,
-  TaskId, Time, Touch,
+  TaskId, Touch,
 }
-
-const everything = Region { first: 0, end: 1 << 30 }
+import ./helpers { add_mapped_task, sent_until, usual_region }
 
 fn with_one_task(frames: FrameCount = 4096, max_reach: Size = 32) -> (Pager, TaskId) {
   var pager = Pager.new(Options { frames, max_reach })
-  task = add_task(edit pager)
+  task = add_mapped_task(edit pager)
   (pager, task)
-}
-
-fn add_task(edit pager: Pager) -> TaskId {
-  task = pager.add_task()
-  pager.map(task, everything)
-  task
 }
 
 fn name_all(edit pager: Pager, task: TaskId, pages: [Page]) {
   for page in pages { pager.name_page(task, page) }
-}
-
-// Returns each page that's sent, and when. All of them have to be guesses.
-fn sent_until(edit pager: Pager, now: Time) -> List<(Int, Int)> {
-  var sent = List<(Int, Int)>()
-  pager.advance_watching(now, event => {
-    expect event is not :fault(_)
-    if event is :guess(fetch) { sent.push((fetch.page, fetch.sent_at)) }
-  })
-
-  sent
 }
 
 // The task's stream is then about to guess page 4, and the link is busy until 18,200.
@@ -77,7 +59,7 @@ test "eight named pages can wait, and they teach the stream nothing" {
 
 test "tasks take turns to send their named pages" {
   var (pager, first) = with_one_task()
-  second = add_task(edit pager)
+  second = add_mapped_task(edit pager)
   name_all(edit pager, first, [1, 2, 3])
   name_all(edit pager, second, [101, 102])
   expect sent_until(edit pager, 10_000) == [(1, 0), (101, 800), (2, 1600), (102, 2400), (3, 3200)]
@@ -93,7 +75,7 @@ test "a named page goes after a real fault, and before a stream's guess" {
 
 test "a task that's waiting for a turn keeps its place when it names a page" {
   var (pager, first) = with_one_task()
-  second = add_task(edit pager)
+  second = add_mapped_task(edit pager)
   _ = pager.touch(first, 7, 0)
   pager.name_page(second, 200)
   pager.name_page(first, 100)
@@ -104,7 +86,7 @@ test "a named page that's here or on its way is dropped, and doesn't use up the 
   var (pager, task) = with_one_task()
   begin_scan(edit pager, task)
   name_all(edit pager, task, [0, 3, 9000, 9000, 1])
-  other = add_task(edit pager)
+  other = add_mapped_task(edit pager)
   name_all(edit pager, other, [9000, 600, 700])
   expect sent_until(edit pager, 30_000)
     == [(9000, 18_200), (600, 19_000), (4, 19_800), (700, 20_600)]
@@ -128,12 +110,12 @@ test "a page that's here when it's named is sent if it's evicted before its turn
 
 test "unmapping a named page drops it at once, for that task alone" {
   var (pager, task) = with_one_task()
-  other = add_task(edit pager)
+  other = add_mapped_task(edit pager)
   name_all(edit pager, task, [1, 20, 21, 22, 2, 23, 24, 25])
   pager.name_page(other, 21)
   pager.unmap(task, Region { first: 20, end: 25 })
   pager.name_page(task, 3)
-  if each(false, true) { pager.map(task, everything) }
+  if each(false, true) { pager.map(task, usual_region) }
   expect sent_until(edit pager, 10_000).map(sent => sent.0) == [1, 21, 2, 25, 3]
 }
 
@@ -150,7 +132,7 @@ test "naming has refusals of its own, so a match on a touch's needs no new case"
 
 test "a named page isn't fetched after the task has read it" {
   var pager = Pager.new(Options { frames: 2, latency: 0 })
-  task = add_task(edit pager)
+  task = add_mapped_task(edit pager)
   pager.name_page(task, 500)
   for i, page in [500, 7, 90] { _ = pager.touch(task, page, 800 * i) }
   expect sent_until(edit pager, 10_000) == []
@@ -191,7 +173,7 @@ test "a touch drops namings whatever it finds" {
 
 test "a task keeps its place in line when a touch drops its only naming" {
   var (pager, first) = with_one_task()
-  second = add_task(edit pager)
+  second = add_mapped_task(edit pager)
   pager.name_page(first, 7)
   pager.name_page(second, 200)
   _ = pager.touch(first, 7, 0)
@@ -201,7 +183,7 @@ test "a task keeps its place in line when a touch drops its only naming" {
 
 test "another task's touch drops no naming, and nor does a refused one" {
   var (pager, task) = with_one_task()
-  other = add_task(edit pager)
+  other = add_mapped_task(edit pager)
   pager.advance(5)
   name_all(edit pager, task, [10, 20, 10, 30, 40, 50, 60, 70])
   expect pager.touch(other, 10, 5).outcome == :miss

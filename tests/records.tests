@@ -1,6 +1,7 @@
 // Runs a task that reads records, each of which is a few pages in a row.
 
-import prefetch { Options, Page, Pager, Predictor, Region, Report, StreamCount }
+import prefetch { Options, Page, Pager, Predictor, Region, StreamCount }
+import ./helpers { Reader, add_mapped_task }
 
 const everything = Region { first: 0, end: 1 << 40 }
 
@@ -9,26 +10,15 @@ fn records(count: Size, length: Size) -> List<Page> {
   List.filled_by(count * length, i => 1000 * (i / length + 1) + i % length)
 }
 
-// The task works on each page for 1,000 ns. Returns its report, and how long it waited.
-fn read_all(pages: [Page]) -> (Report, Int) {
-  var pager = Pager.new(Options { frames: 4096 }), now = 0, waited = 0
-  task = pager.add_task()
-  pager.map(task, everything)
-  for page in pages {
-    ready_at = pager.touch(task, page, now).ready_at
-    waited += ready_at - now
-    now = ready_at + 1000
-  }
-
-  (pager.report(), waited)
-}
-
 test "one wasted guess doesn't stop the guessing for records of 9, 5 or 3 pages" {
   set_time_limit(120s)
   (length, misses, wait) =
     each((9, 20_017, 130_077_000), (5, 20_015, 134_057_400), (3, 20_011, 102_048_000))
-  (report, waited) = read_all([0, 1, 2, 3] + records(10_000, length))
-  expect report.misses == misses and waited == wait
+  var pager = Pager.new(Options { frames: 4096 })
+  var reader = Reader { task: add_mapped_task(edit pager, everything) }
+  reader.read_all(edit pager, [0, 1, 2, 3] + records(10_000, length))
+  report = pager.report()
+  expect report.misses == misses and reader.waited == wait
   if length == 9 { expect report.useful == 59_988 and report.late == 9999 }
 }
 
@@ -56,23 +46,16 @@ fn expect_recovery(
   skipped: Int,
   streams: StreamCount,
 ) {
-  var pager = Pager.new(Options { frames: 4096 }), now = 0, page = 1 << 30
-  task = pager.add_task(streams)
-  pager.map(task, everything)
+  var pager = Pager.new(Options { frames: 4096 })
+  var reader = Reader { task: add_mapped_task(edit pager, everything, streams) }
   for number, scan in scans {
-    for i in 0..scan {
-      now = pager.touch(task, 1000 * number + i, now).ready_at + 1000
-    }
+    reader.read_all(edit pager, List.filled_by(scan, i => 1000 * number + i))
   }
 
   for record in 0..30 * streams {
+    first = (1 << 30) + record * (length + skipped) * stride
     misses = pager.report().misses
-    for _ in 0..length {
-      now = pager.touch(task, page, now).ready_at + 1000
-      page += stride
-    }
-
-    page += skipped * stride
+    reader.read_all(edit pager, List.filled_by(length, i => first + i * stride))
     if record >= 25 * streams { expect pager.report().misses - misses < length }
   }
 }

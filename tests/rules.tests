@@ -8,6 +8,7 @@
 import prefetch {
   Event, Fetch, Options, Outcome, Page, Pager, Report, StreamSummary, TaskId, Touch,
 }
+import ./helpers { try_naming }
 import ./scripts { Script }
 
 // Once a named page has been here or on its way, the pager may have dropped it unseen.
@@ -186,9 +187,9 @@ fn audit(script: Script) -> Report {
         seen.tasks[step.task].named.retain(named => not region.has(named.page))
       }
       :name(page) => {
-        refusal = scripts.try_naming(edit pager, id, page)
+        refusal = try_naming(edit pager, id, page)
         unwatched.advance(now)
-        expect scripts.try_naming(edit unwatched, id, page) == refusal
+        expect try_naming(edit unwatched, id, page) == refusal
         if refusal is none {
           seen.tasks[step.task].named.push(Named { page, may_be_dropped: seen.arrivals.has(page) })
         }

@@ -3,6 +3,7 @@
 import prefetch { Event, Options, Page, Pager, Refusal, Region, Report, TaskId, Time, Touch }
 import random
 import ../bench/feed_load { Load, Shape }
+import ./helpers { pick, try_naming }
 import ./plain_pager { PlainPager }
 import ./scripts { Sorting }
 
@@ -29,7 +30,7 @@ fn Both.unmap(edit self, task: Size, region: Region) {
 }
 
 fn Both.name_page(edit self, task: Size, page: Page) {
-  expect scripts.try_naming(edit @tuned, @ids[task], page) == @plain.name_page(task, page)
+  expect try_naming(edit @tuned, @ids[task], page) == @plain.name_page(task, page)
 }
 
 fn Both.touch(edit self, task: Size, page: Page, now: Time, is_watched: Bool) {
@@ -69,8 +70,6 @@ fn Both.compare_reports(self) {
   for report in reports { total = total.plus(report) }
   expect @tuned.report() == total
 }
-
-fn pick(edit rng: random.Rng, choices: [Int]) -> Int { choices[rng.below(choices.size)] }
 
 // The tasks wander over `places` pages, which may be packed together or far apart, and anywhere in
 // the address space.

@@ -1,8 +1,9 @@
 // Makes up busy little worlds, in which several tasks scan, jump, share pages and change their
 // mappings at the same time.
 
-import prefetch { NamingRefusal, Nearness, Options, Page, Pager, Region, StreamCount, TaskId, Time }
+import prefetch { Nearness, Options, Page, Region, StreamCount, Time }
 import random
+import ./helpers { pick }
 
 pub const task_count = 3
 
@@ -109,10 +110,3 @@ pub fn with_names(seed: u64, length: Size) -> Script {
 
   Script { ..script, steps }
 }
-
-pub fn try_naming(edit pager: Pager, task: TaskId, page: Page) -> NamingRefusal? {
-  pager.name_page(task, page) catch refusal { return refusal }
-  none
-}
-
-fn pick(edit rng: random.Rng, choices: [Int]) -> Int { choices[rng.below(choices.size)] }
