@@ -1,6 +1,8 @@
 // What the tests of the pager have in common.
 
-import prefetch { Fetch, NamingRefusal, Page, Pager, Region, StreamCount, TaskId, Time, Touch }
+import prefetch {
+  Fetch, FrameCount, NamingRefusal, Options, Page, Pager, Region, StreamCount, TaskId, Time, Touch,
+}
 import random
 
 pub const usual_region = Region { first: 0, end: 1 << 30 }
@@ -13,6 +15,17 @@ pub fn add_mapped_task(
   task = pager.add_task(streams)
   pager.map(task, region)
   task
+}
+
+pub fn with_one_task(frames: FrameCount = 4096, max_reach: Size = 32) -> (Pager, TaskId) {
+  var pager = Pager.new(Options { frames, max_reach })
+  task = add_mapped_task(edit pager)
+  (pager, task)
+}
+
+// Touches these pages at 0, 10,000, 20,000 and so on.
+pub fn touch_slowly(edit pager: Pager, task: TaskId, pages: [Page]) {
+  for i, page in pages { _ = pager.touch(task, page, i * 10_000) }
 }
 
 // A task that touches a page at `now`, waits for it, and works on it before it touches the next.

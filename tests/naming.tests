@@ -1,16 +1,10 @@
 // Runs tasks that name pages ahead, on the default link.
 
 import prefetch {
-  FrameCount, NamingRefusal, Options, Outcome, Page, Pager, Refusal, Region, Report, StreamSummary,
-  TaskId, Touch,
+  NamingRefusal, Options, Outcome, Page, Pager, Refusal, Region, Report, StreamSummary, TaskId,
+  Touch,
 }
-import ./helpers { add_mapped_task, sent_until, usual_region }
-
-fn with_one_task(frames: FrameCount = 4096, max_reach: Size = 32) -> (Pager, TaskId) {
-  var pager = Pager.new(Options { frames, max_reach })
-  task = add_mapped_task(edit pager)
-  (pager, task)
-}
+import ./helpers { add_mapped_task, sent_until, touch_slowly, usual_region, with_one_task }
 
 fn name_all(edit pager: Pager, task: TaskId, pages: [Page]) {
   for page in pages { pager.name_page(task, page) }
@@ -156,7 +150,7 @@ test "a touch drops each of its own task's namings of the page, which frees thei
 
 test "a touch drops namings whatever it finds" {
   var (pager, task) = with_one_task()
-  for page in 0..50 { _ = pager.touch(task, page, page * 10_000) }
+  touch_slowly(edit pager, task, List.filled_by(50, page => page))
   (page, now, outcome) = each(
     (49, 490_000, Outcome.hit),
     (50, 500_000, Outcome.useful_guess),
@@ -208,4 +202,27 @@ test "on a full link, pages that have been read don't hold a task's places" {
 
   pager.advance(now + 1_000_000)
   expect pager.report() == Report { touches: 8000, misses: 8000 }
+}
+
+test "a named page that the stream is about to guess is sent once, and widens its reach" {
+  var (pager, task) = with_one_task()
+  touch_slowly(edit pager, task, [0, 1, 2, 3])
+  pager.name_page(task, 4)
+  expect sent_until(edit pager, 40_000) == [(4, 30_800)]
+  expect pager.touch(task, 4, 40_000).outcome == :useful_guess
+  expect pager.task_streams(task)[0].reach == 2
+  expect sent_until(edit pager, 50_000) == [(5, 40_000), (6, 40_800)]
+}
+
+test "a named page counts for the task that named it, and is a fault of the first to touch it" {
+  var (pager, first) = with_one_task()
+  second = add_mapped_task(edit pager)
+  pager.name_page(first, 500)
+  expect pager.touch(second, 500, 5000).outcome == :useful_guess
+  expect pager.touch(first, 500, 5000).outcome == :hit
+  expect pager.task_report(first) == Report { touches: 1, guesses: 1, useful: 1 }
+  expect pager.task_streams(first)[0].faults == 0
+  expect pager.task_report(second) == Report { touches: 1 }
+  expect pager.task_streams(second)
+    == [StreamSummary { faults: 1, latest_page: 500, trend: none, reach: 1 }]
 }
