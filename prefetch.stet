@@ -1,7 +1,11 @@
 // A remote-memory pager that finds the majority stride in each task's recent faults, and fetches
 // ahead over a simulated link. Times are nanoseconds on a clock that the caller moves.
+//
+// This file has the public types and calls, with their claims. The work is done in pager/.
 
 pub module
+
+part pager/touching, pager/clock, pager/guessing, pager/requesting, pager/terms
 
 must only panic explicitly
 must terminate
@@ -107,11 +111,6 @@ type Task {
   }
   claim @named.size <= 8 and every page in @named { @regions.has(page) }
 
-// Whether this is the oldest named page, or there's none and a stream has just given it out.
-spec fn Task.is_next_guess(self, page: Page) -> Bool {
-  if @named.is_empty() { @streams.has_guessed(page) } else { page == @named[0] }
-}
-
 pub type Pager {
   link: Link,
   memory: Memory,
@@ -144,11 +143,6 @@ pub type Pager {
   claim every pub method except [name_page, unmap, touch, touch_watching] {
     @keeps_latest_names_of(old self)
   }
-
-// So the link sends nothing that doesn't meet the conditions on `request`.
-claim never uses Link.queue_fault except [Pager.request]
-claim never uses Link.send_guess except [Pager.request]
-claim never uses Pager.request except [Pager.serve, Pager.send_guess]
 
 pub fn Pager.new(options: Options) -> Pager {
   claim result.options() == options and not result.memory.is_overdue(result.link.now)
@@ -378,520 +372,10 @@ pub fn Pager.report(self) -> Report {
   total
 }
 
-// The options as the link, the memory and the predictors have them.
-spec fn Pager.options(self) -> Options {
-  Options {
-    frames: @memory.frame_count,
-    transfer: @link.transfer,
-    latency: @link.latency,
-    max_reach: @max_reach,
-  }
-}
-
 pub spec fn Pager.has_mapped(self, task: TaskId, page: Page) -> Bool {
   task.index < @tasks.size and @tasks[task.index].regions.has(page)
 }
 
-// Whether each guess has been counted as useful or as late, or else no touch has come to it.
-spec fn are_guesses_counted(tasks: [Task], memory: Memory) -> Bool {
-  opaque
-
-  every index in 0..tasks.size {
-    counts = tasks[index].report
-    counts.guesses == counts.useful + counts.late + memory.unused_by(index)
-  }
-}
-
-spec fn Pager.maps_same_as(self, other: Pager) -> Bool {
-  every task: TaskId {
-    every page: Page { @has_mapped(task, page) == other.has_mapped(task, page) }
-  }
-}
-
-// Whether the tasks have done nothing since `before`, though pages may have been fetched for them.
-spec fn Pager.keeps_tasks_of(self, before: Pager) -> Bool {
-  @tasks.size == before.tasks.size and every i in 0..@tasks.size {
-    (task, was) = (@tasks[i], before.tasks[i])
-    identical(task.regions, was.regions)
-      and task.streams.has_learned_nothing(was.streams)
-      and task.report == Report { ..was.report, guesses: task.report.guesses }
-      and is_end_of(task.named, was.named)
-  }
-}
-
-// Whether the only named pages that have stopped waiting since `before` are each task's oldest.
-spec fn Pager.keeps_latest_names_of(self, before: Pager) -> Bool {
-  @tasks.size >= before.tasks.size
-    and every i in 0..before.tasks.size { is_end_of(@tasks[i].named, before.tasks[i].named) }
-}
-
-// The same, except that this task's namings of this page have stopped waiting too.
-spec fn Pager.keeps_other_names_of(self, before: Pager, task: TaskId, page: Page) -> Bool {
-  @tasks.size == before.tasks.size and every i in 0..@tasks.size {
-    were = before.tasks[i].named
-    is_end_of(@tasks[i].named, if i == task.index { without(were, page) } else { were })
-  }
-}
-
-// Whether this task's namings of this page are all that has stopped waiting since `before`.
-spec fn Pager.has_dropped_names(self, before: Pager, task: TaskId, page: Page) -> Bool {
-  @tasks.size == before.tasks.size and every i in 0..@tasks.size {
-    were = before.tasks[i].named
-    identical(@tasks[i].named, if i == task.index { without(were, page) } else { were })
-  }
-}
-
-spec fn Pager.keeps_names_of(self, before: Pager) -> Bool {
-  @tasks.size == before.tasks.size
-    and every i in 0..@tasks.size { identical(@tasks[i].named, before.tasks[i].named) }
-}
-
-spec fn is_end_of(rest: [Page], all: [Page]) -> Bool {
-  rest.size <= all.size and every at in 0..rest.size { rest[at] == all[all.size - rest.size + at] }
-}
-
-spec fn without(named: [Page], page: Page) -> [Page] {
-  opaque
-
-  claim not result.has(page)
-
-  named.filter(other => other != page)
-}
-
-proof fn dropping_from_an_end(rest: [Page], all: [Page], page: Page) {
-  require is_end_of(rest, all)
-  claim is_end_of(without(rest, page), without(all, page))
-
-  spec sent = all[..all.size - rest.size]
-  prove all == sent + rest
-}
-
-// Whether the reports have counted just this touch since `before`. If it found a guess, that's
-// counted once, for one task.
-spec fn Pager.has_counted(self, before: Pager, toucher: TaskId, touch: Touch) -> Bool {
-  (touch.ready_at == @link.now) == (touch.outcome is :hit | :useful_guess)
-    and any guesser in 0..@tasks.size {
-      @has_added_counts(before, toucher.index, guesser, touch.outcome)
-    }
-}
-
-spec fn Pager.has_added_counts(
-  self,
-  before: Pager,
-  toucher: Int,
-  guesser: Int,
-  outcome: Outcome,
-) -> Bool {
-  @tasks.size == before.tasks.size and every i in 0..@tasks.size {
-    (counts, were) = (@tasks[i].report, before.tasks[i].report)
-    counts.touches == were.touches + Int(i == toucher)
-      and counts.misses == were.misses + Int(i == toucher and outcome == :miss)
-      and counts.useful == were.useful + Int(i == guesser and outcome == :useful_guess)
-      and counts.late == were.late + Int(i == guesser and outcome == :late_guess)
-  }
-}
-
-// Whether a touch was a fault to one of its own task's streams, unless it was a hit, and that's all
-// that any stream has learned since `before`.
-spec fn Pager.has_learned(self, before: Pager, toucher: TaskId, page: Page, touch: Touch) -> Bool {
-  @tasks.size == before.tasks.size and every i in 0..@tasks.size {
-    if i == toucher.index and touch.outcome != :hit {
-      @tasks[i].streams.has_added_fault(before.tasks[i].streams, page)
-    } else {
-      @tasks[i].streams.has_learned_nothing(before.tasks[i].streams)
-    }
-  }
-}
-
-spec fn Pager.keeps_predictors_of(self, before: Pager) -> Bool {
-  @tasks.size == before.tasks.size and every i in 0..@tasks.size {
-    identical(@tasks[i].regions, before.tasks[i].regions)
-      and identical(@tasks[i].streams, before.tasks[i].streams)
-  }
-}
-
-// Whether each task still has the trend, the reach and the guesses that it had `before`.
-spec fn Pager.keeps_runs_of(self, before: Pager) -> Bool {
-  @tasks.size == before.tasks.size and every i in 0..@tasks.size {
-    (now, was) = (@tasks[i].streams, before.tasks[i].streams)
-    now.has_learned_nothing(was) and now.keeps_runs_of(was)
-  }
-}
-
 inline fn Pager.check_id(self, task: TaskId) {
   if task.index >= @tasks.size { panic("the task's id came from another pager") }
-}
-
-// This is `advance`, for `touch` to inline. The public calls can't be inline, or an importer's
-// `stet check` would go through all of their code again for each call in its source.
-inline fn Pager.move_clock(edit self, now: Time) fails Refusal {
-  claim Link.queue_fault never called  // A guess never takes a place in the faults' queue.
-  claim fails == (now < old @link.now)
-  claim if fails { identical(self, old self) }
-  claim @keeps_tasks_of(old self)
-    and if succeeds { @link.now == now and not @memory.is_overdue(now) }
-
-  if now < @link.now { fail :time_went_back }
-
-  // No guess is sent at `now` itself, because a real fault may yet come at that moment. The loop
-  // keeps its own time so that an importer's `stet check` can see that it ends.
-  var idle_at = @link.idle_at()
-  while idle_at < now {
-    invariant @keeps_tasks_of(old self) and old @link.now <= @link.now <= now
-    invariant idle_at == @link.idle_at()  // Its own time is the link's.
-
-    // The prover finds these two by itself, but slowly, and not after every edit.
-    invariant are_guesses_counted(@tasks, @memory) and @line.is_for_tasks(@tasks.size)
-
-    @wait_until(idle_at)
-    if @send_next_guess() is none { break }
-    idle_at += @link.transfer
-  }
-
-  @wait_until(now)
-  if @memory.is_overdue(now) { @catch_up() }
-}
-
-// This is `move_clock`, which also lists each fetch and eviction in `events`.
-fn Pager.move_clock_listing(edit self, now: Time) fails Refusal {
-  claim Link.queue_fault never called  // A guess never takes a place in the faults' queue.
-  claim fails == (now < old @link.now)
-  claim if fails { identical(self, old self) }
-  claim @keeps_tasks_of(old self)
-    and if succeeds { @link.now == now and not @memory.is_overdue(now) }
-
-  if now < @link.now { fail :time_went_back }
-
-  // Evictions that an earlier call put off aren't this call's events.
-  if @memory.has_arrivals(@link.now) { @catch_up() }
-  var events = @events.take(), idle_at = @link.idle_at()
-  events.clear()
-  while idle_at < now {
-    invariant @keeps_tasks_of(old self) and old @link.now <= @link.now <= now
-    invariant idle_at == @link.idle_at()
-
-    // The prover finds these two by itself, but slowly, and not after every edit.
-    invariant are_guesses_counted(@tasks, @memory) and @line.is_for_tasks(@tasks.size)
-
-    @wait_until(idle_at)
-    @receive(edit events)
-    fetch = @send_next_guess() else break
-    events.push(:guess(fetch))
-    idle_at += @link.transfer
-  }
-
-  @wait_until(now)
-  @receive(edit events)
-  @events = events
-}
-
-inline fn Pager.touch_now(edit self, task: TaskId, page: Page, region: Region) -> Touch {
-  proved require task.index < @tasks.size and @tasks[task.index].regions.around(page) == region
-  proved require not @memory.is_overdue(@link.now)
-  claim @link.now == old @link.now and not @memory.is_overdue(@link.now) and @maps_same_as(old self)
-  claim @memory.is_ready_at(page, result.ready_at, @link.now)
-  claim @has_counted(old self, task, result) and @has_learned(old self, task, page, result)
-
-  claim @has_dropped_names(old self, task, page)
-
-  // The streams are told truly where the page was.
-  claim if result.outcome != :hit {
-    found: Found = if result.outcome == :miss {
-      :absent
-    } else if result.ready_at > @link.now {
-      :on_its_way
-    } else {
-      :here
-    }
-
-    @tasks[task.index].streams == (old @tasks)[task.index].streams.after_fault(page, found, region)
-  }
-
-  touch = @serve(task, page)
-  edit state = @tasks[task.index]
-  state.regions.remember(region)
-  drop_namings(edit state.named, page)
-  found: Found = match touch.outcome {
-    :hit => return touch
-    :useful_guess => :here
-    :late_guess | :shared_wait => :on_its_way
-    :miss => :absent
-  }
-
-  state.streams.fault(page, found, region)
-  @line.join(task.index, edit state.place, state.streams.has_room())
-  touch
-}
-
-// This is `touch_now`, for `touch_watching`, which says why it can't be inline.
-fn Pager.touch_out_of_line(edit self, task: TaskId, page: Page, region: Region) -> Touch {
-  proved require task.index < @tasks.size and @tasks[task.index].regions.around(page) == region
-  proved require not @memory.is_overdue(@link.now)
-
-  @touch_now(task, page, region)
-}
-
-// Finds or fetches the page for a touch, and counts what it found.
-inline fn Pager.serve(edit self, task: TaskId, page: Page) -> Touch {
-  proved require @has_mapped(task, page) and not @memory.is_overdue(@link.now)
-  claim @link.now == old @link.now and not @memory.is_overdue(@link.now)
-  claim @memory.is_ready_at(page, result.ready_at, @link.now)
-  claim @has_counted(old self, task, result) and @keeps_predictors_of(old self)
-  claim @keeps_names_of(old self)
-
-  var slot = @memory.find(page)
-  if @memory.is_in_plan(slot) {
-    @catch_up()
-    slot = @memory.find(page)
-  }
-
-  @tasks[task.index].report.touches += 1
-  Visit { ready_at, guesser } = @memory.visit(page, slot, @link.now) else {
-    fetch = @request(task, page, slot, is_guess: false)
-    prove @has_added_counts(old self, task.index, task.index, :miss)
-    return Touch { outcome: :miss, ready_at: fetch.arrives_at }
-  }
-
-  is_here = ready_at == @link.now
-  var outcome: Outcome = if is_here { :hit } else { :shared_wait }
-  if guesser is some(index) {
-    outcome = if is_here { :useful_guess } else { :late_guess }
-    count_guess(edit @tasks, index, is_here)
-  }
-
-  prove @has_added_counts(old self, task.index, guesser else task.index, outcome)
-  Touch { outcome, ready_at }
-}
-
-inline fn drop_namings(edit named: List<Page>, page: Page) {
-  claim identical(named, without(old named, page))
-
-  if not named.is_empty() { named.retain(other => other != page) }
-}
-
-inline fn count_guess(edit tasks: List<Task>, guesser: u32, is_here: Bool) {
-  proved require guesser < tasks.size
-
-  edit counts = tasks[guesser].report
-  if is_here { counts.useful += 1 } else { counts.late += 1 }
-}
-
-// The short way through `touch_now`, for a steady scan that comes to one of its own guesses.
-// Returns false, with nothing touched, if it isn't that simple.
-inline fn Pager.take_step(edit self, task: TaskId, page: Page) -> Bool {
-  proved require task.index < @tasks.size and not @memory.is_overdue(@link.now)
-  claim @link.now == old @link.now and not @memory.is_overdue(@link.now) and @maps_same_as(old self)
-  claim if result { @has_dropped_names(old self, task, page) } else { @keeps_names_of(old self) }
-  claim if result {
-    @memory.is_ready_at(page, @link.now, @link.now) and Predictor.step called
-  }
-
-  claim if result {
-    touch = Touch { outcome: :useful_guess, ready_at: @link.now }
-    @has_counted(old self, task, touch) and @has_learned(old self, task, page, touch)
-  } else {
-    @keeps_tasks_of(old self)
-  }
-
-  edit state = @tasks[task.index]
-  if not state.streams.only.can_step(page) { return false }
-
-  slot = @memory.find_near(page, edit state.last_step)
-  if not @memory.use_own_guess(page, slot, task.index, @link.now) { return false }
-
-  state.report.touches += 1
-  state.report.useful += 1
-  state.streams.step(page)
-  drop_namings(edit state.named, page)
-  @line.join(task.index, edit state.place, true)
-  true
-}
-
-inline fn Pager.wait_until(edit self, time: Time) {
-  proved require time >= @link.now
-  claim identical(self, Pager { ..old self, link: @link })
-  claim @link.now == time and @link.idle_at() == max(time, (old @link).idle_at())
-
-  @link.wait_until(time)
-}
-
-// Gives tasks their turns at the idle link until one has a guess. Those that don't leave the line.
-inline fn Pager.send_next_guess(edit self) -> Fetch? {
-  proved require @link.idle_at() == @link.now
-  claim @keeps_tasks_of(old self) and @link.now == old @link.now
-  claim if result is not none { @link.idle_at() == @link.now + @link.transfer }
-  claim are_guesses_counted(@tasks, @memory) and @line.is_for_tasks(@tasks.size)
-
-  // The line's capacity bounds the loop, since it's quicker to find than its length.
-  var index = try @line.next()
-  spec waiting = @line.length()
-  for turn in 0..@line.capacity() {
-    invariant @keeps_tasks_of(old self) and identical(@link, old @link) and index < @tasks.size
-    invariant @line.length() == waiting - turn >= 0
-
-    if @send_guess(TaskId { index }) is some(fetch) { return fetch }
-    index = try @line.next()
-  }
-
-  never
-}
-
-// Sends a task's next guess, if it has one, and then puts it back in line.
-inline fn Pager.send_guess(edit self, task: TaskId) -> Fetch? {
-  proved require task.index < @tasks.size and @link.idle_at() == @link.now
-  claim @keeps_tasks_of(old self) and @link.now == old @link.now
-  claim if result is none {
-    identical(@link, old @link) and @line == old @line
-  } else {
-    @link.idle_at() == @link.now + @link.transfer
-  }
-
-  // A turn in which a named page is sent changes no stream.
-  claim if Pager.send_named returned some(_) { @keeps_predictors_of(old self) }
-
-  if not @tasks[task.index].named.is_empty() and @send_named(task) is some(fetch) { return fetch }
-
-  (page, slot, has_room) = try @take_guess(task)
-  fetch = @request(task, page, slot, is_guess: true)
-  @tasks[task.index].place = @line.rejoin(task.index, has_room)
-  fetch
-}
-
-// This is `send_guess`, for the oldest named page that's absent. Any before that one are dropped.
-// It's `simd` only so that it isn't inlined, which would crowd the registers in `touch`.
-simd fn Pager.send_named(edit self, task: TaskId) -> Fetch? {
-  proved require task.index < @tasks.size and @link.idle_at() == @link.now
-  claim @keeps_tasks_of(old self) and @keeps_predictors_of(old self) and @link.now == old @link.now
-  claim if result is none {
-    identical(@link, old @link) and @line == old @line and @tasks[task.index].named.is_empty()
-  } else {
-    @link.idle_at() == @link.now + @link.transfer
-  }
-
-  // The page that's sent stops waiting, and no later one does.
-  spec named = (old @tasks)[task.index].named
-
-  claim if result is some(fetch) {
-    named.get(named.size - @tasks[task.index].named.size - 1) == fetch.page
-  }
-
-  page = try @skip_to_absent_named(task)
-  fetch = @request(task, page, @memory.find(page), is_guess: true)
-  edit state = @tasks[task.index]
-  state.named.remove(0)
-  state.place = @line.rejoin(task.index, not state.named.is_empty() or state.streams.has_room())
-  fetch
-}
-
-// Drops a task's oldest named pages while they're here or on their way, and returns the next.
-fn Pager.skip_to_absent_named(edit self, task: TaskId) -> Page? {
-  proved require task.index < @tasks.size
-  claim result == @tasks[task.index].named.first()
-  claim if result is some(page) { not @memory.has_page(page) }
-  claim identical(@link, old @link) and @line == old @line
-  claim @keeps_tasks_of(old self) and @keeps_predictors_of(old self)
-
-  // No page is dropped because it only seems to be here, its eviction having been put off.
-  spec were_waiting = (old @tasks)[task.index].named
-
-  claim @memory.is_caught_up(@link.now)
-  claim every at in 0..were_waiting.size - @tasks[task.index].named.size {
-    @memory.has_page(were_waiting[at])
-  }
-
-  @catch_up()
-  edit named = @tasks[task.index].named
-  present = named.find_where(page => not @memory.has(@memory.find(page))) else named.size
-  named.remove_range(0, present)
-  try named.first()
-}
-
-// Has a task give out its next guess, and says whether it has room for another.
-inline fn Pager.take_guess(edit self, task: TaskId) -> (Page, Slot, Bool)? {
-  proved require task.index < @tasks.size
-  claim if result is some((page, slot, _)) {
-    @has_mapped(task, page)
-      and slot == @memory.slot_of(page)
-      and not @memory.has_page(page)
-      and @tasks[task.index].streams.has_guessed(page)
-  }
-
-  claim identical(@link, old @link) and @line == old @line and @keeps_tasks_of(old self)
-  claim @keeps_names_of(old self)
-
-  // A single stream's guess is usually the first page that it considers.
-  edit state = @tasks[task.index]
-  if state.streams.only.candidate() is some(candidate) {
-    slot = @memory.find_near(candidate, edit state.last_guess)
-    if not @memory.has(slot) {
-      state.streams.guess_candidate()
-      return (candidate, slot, state.streams.only.has_room())
-    }
-  } else if state.streams.is_single() {
-    return none
-  }
-
-  page = try @search_for_guess(task)
-  (page, @memory.find(page), @tasks[task.index].streams.has_room())
-}
-
-// This is `simd` for the same reason as `send_named`.
-simd fn Pager.search_for_guess(edit self, task: TaskId) -> Page? {
-  proved require task.index < @tasks.size
-  claim if result is some(page) {
-    @has_mapped(task, page)
-      and not @memory.has_page(page)
-      and @tasks[task.index].streams.has_guessed(page)
-  }
-
-  claim identical(@link, old @link) and @line == old @line and @keeps_tasks_of(old self)
-  claim @keeps_names_of(old self)
-
-  @catch_up()
-  @tasks[task.index].streams.next_guess(page => not @memory.has(@memory.find(page)))
-}
-
-// Every fetch comes through here, for a real fault or a guess.
-inline fn Pager.request(edit self, task: TaskId, page: Page, slot: Slot, is_guess: Bool) -> Fetch {
-  proved require @has_mapped(task, page)
-  proved require slot == @memory.slot_of(page) and not @memory.has_page(page)
-  proved require if is_guess {
-    @link.idle_at() == @link.now and @tasks[task.index].is_next_guess(page)
-  }
-
-  claim @keeps_predictors_of(old self) and every i in 0..@tasks.size {
-    (state, was) = (@tasks[i], (old @tasks)[i])
-    state.report
-        == Report { ..was.report, guesses: state.report.guesses, misses: state.report.misses }
-      and state.report.guesses == was.report.guesses + Int(i == task.index and is_guess)
-      and state.report.misses == was.report.misses + Int(i == task.index and not is_guess)
-  }
-
-  claim @keeps_names_of(old self)
-  claim @memory.arrival_of(page) == result.arrives_at > @link.now == old @link.now
-  claim if is_guess { @link.idle_at() == @link.now + @link.transfer }
-  claim @memory.is_overdue(@link.now) == (old @memory).is_overdue(@link.now)
-
-  trip = if is_guess { @link.send_guess() } else { @link.queue_fault() }
-  @memory.add(page, slot, trip.arrives_at, if is_guess { task.index } else { none })
-  edit counts = @tasks[task.index].report
-  if is_guess { counts.guesses += 1 } else { counts.misses += 1 }
-  Fetch { task, page, sent_at: trip.sent_at, arrives_at: trip.arrives_at }
-}
-
-// Carries out the evictions that have been put off.
-simd fn Pager.catch_up(edit self) {
-  claim @memory.is_caught_up(@link.now)
-  claim identical(self, Pager { ..old self, memory: @memory })
-
-  @memory.receive(@link.now, false, _ => {})
-}
-
-// This is `catch_up`, which also lists each eviction.
-inline fn Pager.receive(edit self, edit events: List<Event>) {
-  claim @memory.is_caught_up(@link.now)
-  claim identical(self, Pager { ..old self, memory: @memory })
-
-  if not @memory.has_arrivals(@link.now) { return }
-  @memory.receive(@link.now, true, page => events.push(:evicted(page)))
 }

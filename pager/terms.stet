@@ -1,0 +1,139 @@
+// The terms that the pager's claims use. None of this is run.
+
+part of prefetch
+
+// The options as the link, the memory and the predictors have them.
+spec fn Pager.options(self) -> Options {
+  Options {
+    frames: @memory.frame_count,
+    transfer: @link.transfer,
+    latency: @link.latency,
+    max_reach: @max_reach,
+  }
+}
+
+// Whether each guess has been counted as useful or as late, or else no touch has come to it.
+spec fn are_guesses_counted(tasks: [Task], memory: Memory) -> Bool {
+  opaque
+
+  every index in 0..tasks.size {
+    counts = tasks[index].report
+    counts.guesses == counts.useful + counts.late + memory.unused_by(index)
+  }
+}
+
+spec fn Pager.maps_same_as(self, other: Pager) -> Bool {
+  every task: TaskId {
+    every page: Page { @has_mapped(task, page) == other.has_mapped(task, page) }
+  }
+}
+
+// Whether the tasks have done nothing since `before`, though pages may have been fetched for them.
+spec fn Pager.keeps_tasks_of(self, before: Pager) -> Bool {
+  @tasks.size == before.tasks.size and every i in 0..@tasks.size {
+    (task, was) = (@tasks[i], before.tasks[i])
+    identical(task.regions, was.regions)
+      and task.streams.has_learned_nothing(was.streams)
+      and task.report == Report { ..was.report, guesses: task.report.guesses }
+      and is_end_of(task.named, was.named)
+  }
+}
+
+spec fn Pager.keeps_predictors_of(self, before: Pager) -> Bool {
+  @tasks.size == before.tasks.size and every i in 0..@tasks.size {
+    identical(@tasks[i].regions, before.tasks[i].regions)
+      and identical(@tasks[i].streams, before.tasks[i].streams)
+  }
+}
+
+// Whether each task still has the trend, the reach and the guesses that it had `before`.
+spec fn Pager.keeps_runs_of(self, before: Pager) -> Bool {
+  @tasks.size == before.tasks.size and every i in 0..@tasks.size {
+    (now, was) = (@tasks[i].streams, before.tasks[i].streams)
+    now.has_learned_nothing(was) and now.keeps_runs_of(was)
+  }
+}
+
+// Whether the reports have counted just this touch since `before`. If it found a guess, that's
+// counted once, for one task.
+spec fn Pager.has_counted(self, before: Pager, toucher: TaskId, touch: Touch) -> Bool {
+  (touch.ready_at == @link.now) == (touch.outcome is :hit | :useful_guess)
+    and any guesser in 0..@tasks.size {
+      @has_added_counts(before, toucher.index, guesser, touch.outcome)
+    }
+}
+
+spec fn Pager.has_added_counts(
+  self,
+  before: Pager,
+  toucher: Int,
+  guesser: Int,
+  outcome: Outcome,
+) -> Bool {
+  @tasks.size == before.tasks.size and every i in 0..@tasks.size {
+    (counts, were) = (@tasks[i].report, before.tasks[i].report)
+    counts.touches == were.touches + Int(i == toucher)
+      and counts.misses == were.misses + Int(i == toucher and outcome == :miss)
+      and counts.useful == were.useful + Int(i == guesser and outcome == :useful_guess)
+      and counts.late == were.late + Int(i == guesser and outcome == :late_guess)
+  }
+}
+
+// Whether a touch was a fault to one of its own task's streams, unless it was a hit, and that's all
+// that any stream has learned since `before`.
+spec fn Pager.has_learned(self, before: Pager, toucher: TaskId, page: Page, touch: Touch) -> Bool {
+  @tasks.size == before.tasks.size and every i in 0..@tasks.size {
+    if i == toucher.index and touch.outcome != :hit {
+      @tasks[i].streams.has_added_fault(before.tasks[i].streams, page)
+    } else {
+      @tasks[i].streams.has_learned_nothing(before.tasks[i].streams)
+    }
+  }
+}
+
+spec fn Pager.keeps_names_of(self, before: Pager) -> Bool {
+  @tasks.size == before.tasks.size
+    and every i in 0..@tasks.size { identical(@tasks[i].named, before.tasks[i].named) }
+}
+
+// Whether the only named pages that have stopped waiting since `before` are each task's oldest.
+spec fn Pager.keeps_latest_names_of(self, before: Pager) -> Bool {
+  @tasks.size >= before.tasks.size
+    and every i in 0..before.tasks.size { is_end_of(@tasks[i].named, before.tasks[i].named) }
+}
+
+// Whether this task's namings of this page are all that has stopped waiting since `before`.
+spec fn Pager.has_dropped_names(self, before: Pager, task: TaskId, page: Page) -> Bool {
+  @tasks.size == before.tasks.size and every i in 0..@tasks.size {
+    were = before.tasks[i].named
+    identical(@tasks[i].named, if i == task.index { without(were, page) } else { were })
+  }
+}
+
+// The same, except that this task's namings of this page have stopped waiting too.
+spec fn Pager.keeps_other_names_of(self, before: Pager, task: TaskId, page: Page) -> Bool {
+  @tasks.size == before.tasks.size and every i in 0..@tasks.size {
+    were = before.tasks[i].named
+    is_end_of(@tasks[i].named, if i == task.index { without(were, page) } else { were })
+  }
+}
+
+spec fn is_end_of(rest: [Page], all: [Page]) -> Bool {
+  rest.size <= all.size and every at in 0..rest.size { rest[at] == all[all.size - rest.size + at] }
+}
+
+spec fn without(named: [Page], page: Page) -> [Page] {
+  opaque
+
+  claim not result.has(page)
+
+  named.filter(other => other != page)
+}
+
+proof fn dropping_from_an_end(rest: [Page], all: [Page], page: Page) {
+  require is_end_of(rest, all)
+  claim is_end_of(without(rest, page), without(all, page))
+
+  spec sent = all[..all.size - rest.size]
+  prove all == sent + rest
+}

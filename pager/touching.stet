@@ -1,0 +1,125 @@
+// Serves a touch: finds or fetches its page, counts it, and tells the task's streams of a fault.
+
+part of prefetch
+
+// The short way through `touch_now`, for a steady scan that comes to one of its own guesses.
+// Returns false, with nothing touched, if it isn't that simple.
+inline fn Pager.take_step(edit self, task: TaskId, page: Page) -> Bool {
+  proved require task.index < @tasks.size and not @memory.is_overdue(@link.now)
+  claim @link.now == old @link.now and not @memory.is_overdue(@link.now) and @maps_same_as(old self)
+  claim if result { @has_dropped_names(old self, task, page) } else { @keeps_names_of(old self) }
+  claim if result {
+    @memory.is_ready_at(page, @link.now, @link.now) and Predictor.step called
+  }
+
+  claim if result {
+    touch = Touch { outcome: :useful_guess, ready_at: @link.now }
+    @has_counted(old self, task, touch) and @has_learned(old self, task, page, touch)
+  } else {
+    @keeps_tasks_of(old self)
+  }
+
+  edit state = @tasks[task.index]
+  if not state.streams.only.can_step(page) { return false }
+
+  slot = @memory.find_near(page, edit state.last_step)
+  if not @memory.use_own_guess(page, slot, task.index, @link.now) { return false }
+
+  state.report.touches += 1
+  state.report.useful += 1
+  state.streams.step(page)
+  drop_namings(edit state.named, page)
+  @line.join(task.index, edit state.place, true)
+  true
+}
+
+inline fn Pager.touch_now(edit self, task: TaskId, page: Page, region: Region) -> Touch {
+  proved require task.index < @tasks.size and @tasks[task.index].regions.around(page) == region
+  proved require not @memory.is_overdue(@link.now)
+  claim @link.now == old @link.now and not @memory.is_overdue(@link.now) and @maps_same_as(old self)
+  claim @memory.is_ready_at(page, result.ready_at, @link.now)
+  claim @has_counted(old self, task, result) and @has_learned(old self, task, page, result)
+
+  claim @has_dropped_names(old self, task, page)
+
+  // The streams are told truly where the page was.
+  claim if result.outcome != :hit {
+    found: Found = if result.outcome == :miss {
+      :absent
+    } else if result.ready_at > @link.now {
+      :on_its_way
+    } else {
+      :here
+    }
+
+    @tasks[task.index].streams == (old @tasks)[task.index].streams.after_fault(page, found, region)
+  }
+
+  touch = @serve(task, page)
+  edit state = @tasks[task.index]
+  state.regions.remember(region)
+  drop_namings(edit state.named, page)
+  found: Found = match touch.outcome {
+    :hit => return touch
+    :useful_guess => :here
+    :late_guess | :shared_wait => :on_its_way
+    :miss => :absent
+  }
+
+  state.streams.fault(page, found, region)
+  @line.join(task.index, edit state.place, state.streams.has_room())
+  touch
+}
+
+// This is `touch_now`, for `touch_watching`, which says why it can't be inline.
+fn Pager.touch_out_of_line(edit self, task: TaskId, page: Page, region: Region) -> Touch {
+  proved require task.index < @tasks.size and @tasks[task.index].regions.around(page) == region
+  proved require not @memory.is_overdue(@link.now)
+
+  @touch_now(task, page, region)
+}
+
+// Finds or fetches the page for a touch, and counts what it found.
+inline fn Pager.serve(edit self, task: TaskId, page: Page) -> Touch {
+  proved require @has_mapped(task, page) and not @memory.is_overdue(@link.now)
+  claim @link.now == old @link.now and not @memory.is_overdue(@link.now)
+  claim @memory.is_ready_at(page, result.ready_at, @link.now)
+  claim @has_counted(old self, task, result) and @keeps_predictors_of(old self)
+  claim @keeps_names_of(old self)
+
+  var slot = @memory.find(page)
+  if @memory.is_in_plan(slot) {
+    @catch_up()
+    slot = @memory.find(page)
+  }
+
+  @tasks[task.index].report.touches += 1
+  Visit { ready_at, guesser } = @memory.visit(page, slot, @link.now) else {
+    fetch = @request(task, page, slot, is_guess: false)
+    prove @has_added_counts(old self, task.index, task.index, :miss)
+    return Touch { outcome: :miss, ready_at: fetch.arrives_at }
+  }
+
+  is_here = ready_at == @link.now
+  var outcome: Outcome = if is_here { :hit } else { :shared_wait }
+  if guesser is some(index) {
+    outcome = if is_here { :useful_guess } else { :late_guess }
+    count_guess(edit @tasks, index, is_here)
+  }
+
+  prove @has_added_counts(old self, task.index, guesser else task.index, outcome)
+  Touch { outcome, ready_at }
+}
+
+inline fn count_guess(edit tasks: List<Task>, guesser: u32, is_here: Bool) {
+  proved require guesser < tasks.size
+
+  edit counts = tasks[guesser].report
+  if is_here { counts.useful += 1 } else { counts.late += 1 }
+}
+
+inline fn drop_namings(edit named: List<Page>, page: Page) {
+  claim identical(named, without(old named, page))
+
+  if not named.is_empty() { named.retain(other => other != page) }
+}
