@@ -262,7 +262,7 @@ pub fn Pager.touch(edit self, task: TaskId, page: Page, now: Time) -> Touch fail
   if @tasks[task.index].streams.only.expects(page) {
     // An expected page is one that the task could guess, so it's mapped.
     prove @tasks[task.index].streams.may_guess(page) and @has_mapped(task, page)
-    @move_clock(now)
+    @move_clock(now, is_listed: false)
 
     // Moving the clock takes only the oldest named pages, and the touch then drops its own.
     proof dropping_from_an_end(@tasks[task.index].named, (old @tasks)[task.index].named, page)
@@ -271,20 +271,16 @@ pub fn Pager.touch(edit self, task: TaskId, page: Page, now: Time) -> Touch fail
 
   @memory.preload(page)
   region = @tasks[task.index].regions.around(page) else fail :not_mapped(page)
-  @move_clock(now)
+  @move_clock(now, is_listed: false)
   proof dropping_from_an_end(@tasks[task.index].named, (old @tasks)[task.index].named, page)
   @touch_now(task, page, region)
 }
 
 // Moves the clock to `now` without a touch. Guesses are sent and pages arrive in the meantime.
 pub fn Pager.advance(edit self, now: Time) fails Refusal {
-  claim Link.queue_fault never called  // A guess never takes a place in the faults' queue.
-  claim fails == (now < old @link.now)
-  claim if fails { identical(self, old self) }
-  claim @keeps_tasks_of(old self)
-    and if succeeds { @link.now == now and not @memory.is_overdue(now) }
+  claim @has_answered_advance(old self, now, succeeds)
 
-  @move_clock(now)
+  @move_clock(now, is_listed: false)
 }
 
 // This is `touch`, which also tells `watch` of each fetch and eviction, in order.
@@ -327,13 +323,9 @@ pub fn Pager.touch_watching(
 
 // This is `advance`, which also tells `watch` of each fetch and eviction, in order.
 pub fn Pager.advance_watching(edit self, now: Time, watch: fn(Event)) fails Refusal {
-  claim Link.queue_fault never called  // A guess never takes a place in the faults' queue.
-  claim fails == (now < old @link.now)
-  claim if fails { identical(self, old self) }
-  claim @keeps_tasks_of(old self)
-    and if succeeds { @link.now == now and not @memory.is_overdue(now) }
+  claim @has_answered_advance(old self, now, succeeds)
 
-  @move_clock_listing(now)
+  @advance_listing(now)
   for event in @events { watch(event) }
 }
 

@@ -2,16 +2,17 @@
 
 part of prefetch
 
-// This is `advance`, for `touch` to inline. The public calls can't be inline, or an importer's
-// `stet check` would go through all of their code again for each call in its source.
-inline fn Pager.move_clock(edit self, now: Time) fails Refusal {
-  claim Link.queue_fault never called  // A guess never takes a place in the faults' queue.
-  claim fails == (now < old @link.now)
-  claim if fails { identical(self, old self) }
-  claim @keeps_tasks_of(old self)
-    and if succeeds { @link.now == now and not @memory.is_overdue(now) }
+// With `is_listed`, this starts `events` afresh, and lists each guess and eviction there.
+inline fn Pager.move_clock(edit self, now: Time, is_listed: Bool) fails Refusal {
+  claim @has_answered_advance(old self, now, succeeds)
 
   if now < @link.now { fail :time_went_back }
+
+  if is_listed {
+    // Evictions that an earlier call put off aren't this call's events.
+    if @memory.has_arrivals(@link.now) { @catch_up() }
+    @events.clear()
+  }
 
   // No guess is sent at `now` itself, because a real fault may yet come at that moment. The loop
   // keeps its own time so that an importer's `stet check` can see that it ends.
@@ -24,45 +25,21 @@ inline fn Pager.move_clock(edit self, now: Time) fails Refusal {
     invariant are_guesses_counted(@tasks, @memory) and @line.is_for_tasks(@tasks.size)
 
     @wait_until(idle_at)
-    if @send_next_guess() is none { break }
+    if is_listed { @catch_up_listing() }
+    fetch = @send_next_guess() else break
+    if is_listed { @events.push(:guess(fetch)) }
     idle_at += @link.transfer
   }
 
   @wait_until(now)
-  if @memory.is_overdue(now) { @catch_up() }
+  if is_listed { @catch_up_listing() } else if @memory.is_overdue(now) { @catch_up() }
 }
 
-// This is `move_clock`, which also lists each fetch and eviction in `events`.
-fn Pager.move_clock_listing(edit self, now: Time) fails Refusal {
-  claim Link.queue_fault never called  // A guess never takes a place in the faults' queue.
-  claim fails == (now < old @link.now)
-  claim if fails { identical(self, old self) }
-  claim @keeps_tasks_of(old self)
-    and if succeeds { @link.now == now and not @memory.is_overdue(now) }
+// This is the work of `advance_watching`.
+fn Pager.advance_listing(edit self, now: Time) fails Refusal {
+  claim @has_answered_advance(old self, now, succeeds)
 
-  if now < @link.now { fail :time_went_back }
-
-  // Evictions that an earlier call put off aren't this call's events.
-  if @memory.has_arrivals(@link.now) { @catch_up() }
-  var events = @events.take(), idle_at = @link.idle_at()
-  events.clear()
-  while idle_at < now {
-    invariant @keeps_tasks_of(old self) and old @link.now <= @link.now <= now
-    invariant idle_at == @link.idle_at()
-
-    // The prover finds these two by itself, but slowly, and not after every edit.
-    invariant are_guesses_counted(@tasks, @memory) and @line.is_for_tasks(@tasks.size)
-
-    @wait_until(idle_at)
-    @receive(edit events)
-    fetch = @send_next_guess() else break
-    events.push(:guess(fetch))
-    idle_at += @link.transfer
-  }
-
-  @wait_until(now)
-  @receive(edit events)
-  @events = events
+  @move_clock(now, is_listed: true)
 }
 
 inline fn Pager.wait_until(edit self, time: Time) {
@@ -81,11 +58,12 @@ simd fn Pager.catch_up(edit self) {
   @memory.receive(@link.now, false, _ => {})
 }
 
-// This is `catch_up`, which also lists each eviction.
-inline fn Pager.receive(edit self, edit events: List<Event>) {
+// This is `catch_up`, which also lists each eviction. It's apart because finding an evicted page's
+// number is slow, and `catch_up` is built without that.
+inline fn Pager.catch_up_listing(edit self) {
   claim @memory.is_caught_up(@link.now)
-  claim identical(self, Pager { ..old self, memory: @memory })
+  claim identical(self, Pager { ..old self, memory: @memory, events: @events })
 
   if not @memory.has_arrivals(@link.now) { return }
-  @memory.receive(@link.now, true, page => events.push(:evicted(page)))
+  @memory.receive(@link.now, true, page => @events.push(:evicted(page)))
 }

@@ -2,6 +2,18 @@
 
 part of prefetch
 
+// What every form of advance does. It's refused just when the time has gone back.
+spec fn Pager.has_answered_advance(self, before: Pager, now: Time, is_accepted: Bool) -> Bool {
+  Link.queue_fault never called  // A guess never takes a place in the faults' queue.
+    and is_accepted == (now >= before.link.now)
+    and @keeps_tasks_of(before)
+    and if is_accepted {
+      @link.now == now and not @memory.is_overdue(now)
+    } else {
+      identical(self, before)
+    }
+}
+
 // The options as the link, the memory and the predictors have them.
 spec fn Pager.options(self) -> Options {
   Options {
