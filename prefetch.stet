@@ -2,6 +2,8 @@
 // ahead over a simulated link. Times are nanoseconds on a clock that the caller moves.
 //
 // This file has the public types and calls, with their claims. The work is done in pager/.
+// The calls can't be inline, or an importer's `stet check` would go through all of their code again
+// for each call in its source. Their helpers mostly are, for speed.
 
 pub module
 
@@ -117,7 +119,7 @@ pub type Pager {
   max_reach: Size,
   tasks: List<Task>,
   line: Line,                // Tasks take turns at the idle link, one page each.
-  events: List<Event> = [],  // Those of the latest watched advance. Its room is used again.
+  events: List<Event> = [],  // Those of the latest watching call. Its room is used again.
 }
   claim @memory.all_arrive_by(@link.last_arrival())
   claim every task in @tasks { task.streams.max_reach() == min(@max_reach, 4096) }
@@ -245,35 +247,13 @@ pub fn Pager.name_page(edit self, task: TaskId, page: Page) fails NamingRefusal 
 // Moves the clock to `now`, and has a task touch a page. That drops the task's namings of the page
 // that are still waiting.
 pub fn Pager.touch(edit self, task: TaskId, page: Page, now: Time) -> Touch fails Refusal {
-  claim succeeds == ((old self).has_mapped(task, page) and now >= old @link.now)
-  claim if fails { identical(self, old self) }
   claim if succeeds {
-    @link.now == now and @memory.is_ready_at(page, result.ready_at, now)
+    @has_served_touch(old self, task, page, now, result)
+  } else {
+    @has_refused_touch(old self, task, page, now)
   }
 
-  claim if succeeds {
-    @has_counted(old self, task, result) and @has_learned(old self, task, page, result)
-  }
-
-  claim if succeeds { not @tasks[task.index].named.has(page) }
-  claim if succeeds { @keeps_other_names_of(old self, task, page) }
-
-  @check_id(task)
-  if @tasks[task.index].streams.only.expects(page) {
-    // An expected page is one that the task could guess, so it's mapped.
-    prove @tasks[task.index].streams.may_guess(page) and @has_mapped(task, page)
-    @move_clock(now, is_listed: false)
-
-    // Moving the clock takes only the oldest named pages, and the touch then drops its own.
-    proof dropping_from_an_end(@tasks[task.index].named, (old @tasks)[task.index].named, page)
-    if @take_step(task, page) { return Touch { outcome: :useful_guess, ready_at: now } }
-  }
-
-  @memory.preload(page)
-  region = @tasks[task.index].regions.around(page) else fail :not_mapped(page)
-  @move_clock(now, is_listed: false)
-  proof dropping_from_an_end(@tasks[task.index].named, (old @tasks)[task.index].named, page)
-  @touch_now(task, page, region)
+  @serve_touch(task, page, now, is_listed: false)
 }
 
 // Moves the clock to `now` without a touch. Guesses are sent and pages arrive in the meantime.
@@ -285,9 +265,9 @@ pub fn Pager.advance(edit self, now: Time) fails Refusal {
 
 // This is `touch`, which also tells `watch` of each fetch and eviction, in order.
 //
-// An importer gets a copy of these two for each closure. It has to prove each copy's claims, and
-// can't use any claim for its guards. So they leave their work to functions that take no closure
-// and aren't inline.
+// An importer gets a copy of a watching call for each closure. It has to prove each copy's claims,
+// and can't use any claim for its guards. So both calls leave their work to a function that takes
+// no closure and isn't inline, and that lists the events for them.
 pub fn Pager.touch_watching(
   edit self,
   task: TaskId,
@@ -295,29 +275,14 @@ pub fn Pager.touch_watching(
   now: Time,
   watch: fn(Event),
 ) -> Touch fails Refusal {
-  claim succeeds == ((old self).has_mapped(task, page) and now >= old @link.now)
-  claim if fails { identical(self, old self) }
   claim if succeeds {
-    @link.now == now and @memory.is_ready_at(page, result.ready_at, now)
+    @has_served_touch(old self, task, page, now, result)
+  } else {
+    @has_refused_touch(old self, task, page, now)
   }
 
-  claim if succeeds {
-    @has_counted(old self, task, result) and @has_learned(old self, task, page, result)
-  }
-
-  claim if succeeds { not @tasks[task.index].named.has(page) }
-  claim if succeeds { @keeps_other_names_of(old self, task, page) }
-
-  @check_id(task)
-  region = @tasks[task.index].regions.around(page) else fail :not_mapped(page)
-  @advance_watching(now, watch)
-  proof dropping_from_an_end(@tasks[task.index].named, (old @tasks)[task.index].named, page)
-  sent_at = @link.idle_at()  // A miss books the link's next free turn.
-  touch = @touch_out_of_line(task, page, region)
-  if touch.outcome == :miss {
-    watch(:fault(Fetch { task, page, sent_at, arrives_at: touch.ready_at }))
-  }
-
+  touch = @touch_listing(task, page, now)
+  for event in @events { watch(event) }
   touch
 }
 

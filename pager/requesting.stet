@@ -5,7 +5,7 @@ part of prefetch
 // The link sends nothing that doesn't meet the conditions on `request`.
 claim never uses Link.queue_fault except [Pager.request]
 claim never uses Link.send_guess except [Pager.request]
-claim never uses Pager.request except [Pager.serve, Pager.send_guess]
+claim never uses Pager.request except [Pager.find_or_fetch, Pager.send_guess]
 
 // Every fetch comes through here, for a real fault or a guess.
 inline fn Pager.request(edit self, task: TaskId, page: Page, slot: Slot, is_guess: Bool) -> Fetch {

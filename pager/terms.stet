@@ -2,6 +2,32 @@
 
 part of prefetch
 
+// What every form of touch does, if it isn't refused.
+spec fn Pager.has_served_touch(
+  self,
+  before: Pager,
+  task: TaskId,
+  page: Page,
+  now: Time,
+  touch: Touch,
+) -> Bool {
+  before.accepts_touch(task, page, now)
+    and @link.now == now
+    and @memory.is_ready_at(page, touch.ready_at, now)
+    and @has_counted(before, task, touch)
+    and @has_learned(before, task, page, touch)
+    and not @tasks[task.index].named.has(page)
+    and @keeps_other_names_of(before, task, page)
+}
+
+spec fn Pager.has_refused_touch(self, before: Pager, task: TaskId, page: Page, now: Time) -> Bool {
+  not before.accepts_touch(task, page, now) and identical(self, before)
+}
+
+spec fn Pager.accepts_touch(self, task: TaskId, page: Page, now: Time) -> Bool {
+  @has_mapped(task, page) and now >= @link.now
+}
+
 // What every form of advance does. It's refused just when the time has gone back.
 spec fn Pager.has_answered_advance(self, before: Pager, now: Time, is_accepted: Bool) -> Bool {
   Link.queue_fault never called  // A guess never takes a place in the faults' queue.

@@ -2,6 +2,38 @@
 
 part of prefetch
 
+// With `is_listed`, this starts `events` afresh, and lists each fetch and eviction there.
+inline fn Pager.serve_touch(
+  edit self,
+  task: TaskId,
+  page: Page,
+  now: Time,
+  is_listed: Bool,
+) -> Touch fails Refusal {
+  claim if succeeds {
+    @has_served_touch(old self, task, page, now, result)
+  } else {
+    @has_refused_touch(old self, task, page, now)
+  }
+
+  @check_id(task)
+  if not is_listed and @tasks[task.index].streams.only.expects(page) {
+    // An expected page is one that the task could guess, so it's mapped.
+    prove @tasks[task.index].streams.may_guess(page) and @has_mapped(task, page)
+    @move_clock(now, is_listed)
+
+    // Moving the clock takes only the oldest named pages, and the touch then drops its own.
+    proof dropping_from_an_end(@tasks[task.index].named, (old @tasks)[task.index].named, page)
+    if @take_step(task, page) { return Touch { outcome: :useful_guess, ready_at: now } }
+  }
+
+  if not is_listed { @memory.preload(page) }
+  region = @tasks[task.index].regions.around(page) else fail :not_mapped(page)
+  @move_clock(now, is_listed)
+  proof dropping_from_an_end(@tasks[task.index].named, (old @tasks)[task.index].named, page)
+  @touch_now(task, page, region, is_listed)
+}
+
 // The short way through `touch_now`, for a steady scan that comes to one of its own guesses.
 // Returns false, with nothing touched, if it isn't that simple.
 inline fn Pager.take_step(edit self, task: TaskId, page: Page) -> Bool {
@@ -33,7 +65,14 @@ inline fn Pager.take_step(edit self, task: TaskId, page: Page) -> Bool {
   true
 }
 
-inline fn Pager.touch_now(edit self, task: TaskId, page: Page, region: Region) -> Touch {
+// The rest of a touch, once the clock has moved.
+inline fn Pager.touch_now(
+  edit self,
+  task: TaskId,
+  page: Page,
+  region: Region,
+  is_listed: Bool,
+) -> Touch {
   proved require task.index < @tasks.size and @tasks[task.index].regions.around(page) == region
   proved require not @memory.is_overdue(@link.now)
   claim @link.now == old @link.now and not @memory.is_overdue(@link.now) and @maps_same_as(old self)
@@ -55,7 +94,7 @@ inline fn Pager.touch_now(edit self, task: TaskId, page: Page, region: Region) -
     @tasks[task.index].streams == (old @tasks)[task.index].streams.after_fault(page, found, region)
   }
 
-  touch = @serve(task, page)
+  touch = @find_or_fetch(task, page, is_listed)
   edit state = @tasks[task.index]
   state.regions.remember(region)
   drop_namings(edit state.named, page)
@@ -71,16 +110,8 @@ inline fn Pager.touch_now(edit self, task: TaskId, page: Page, region: Region) -
   touch
 }
 
-// This is `touch_now`, for `touch_watching`, which says why it can't be inline.
-fn Pager.touch_out_of_line(edit self, task: TaskId, page: Page, region: Region) -> Touch {
-  proved require task.index < @tasks.size and @tasks[task.index].regions.around(page) == region
-  proved require not @memory.is_overdue(@link.now)
-
-  @touch_now(task, page, region)
-}
-
 // Finds or fetches the page for a touch, and counts what it found.
-inline fn Pager.serve(edit self, task: TaskId, page: Page) -> Touch {
+inline fn Pager.find_or_fetch(edit self, task: TaskId, page: Page, is_listed: Bool) -> Touch {
   proved require @has_mapped(task, page) and not @memory.is_overdue(@link.now)
   claim @link.now == old @link.now and not @memory.is_overdue(@link.now)
   claim @memory.is_ready_at(page, result.ready_at, @link.now)
@@ -96,6 +127,7 @@ inline fn Pager.serve(edit self, task: TaskId, page: Page) -> Touch {
   @tasks[task.index].report.touches += 1
   Visit { ready_at, guesser } = @memory.visit(page, slot, @link.now) else {
     fetch = @request(task, page, slot, is_guess: false)
+    if is_listed { @events.push(:fault(fetch)) }
     prove @has_added_counts(old self, task.index, task.index, :miss)
     return Touch { outcome: :miss, ready_at: fetch.arrives_at }
   }
@@ -122,4 +154,15 @@ inline fn drop_namings(edit named: List<Page>, page: Page) {
   claim identical(named, without(old named, page))
 
   if not named.is_empty() { named.retain(other => other != page) }
+}
+
+// This is the work of `touch_watching`.
+fn Pager.touch_listing(edit self, task: TaskId, page: Page, now: Time) -> Touch fails Refusal {
+  claim if succeeds {
+    @has_served_touch(old self, task, page, now, result)
+  } else {
+    @has_refused_touch(old self, task, page, now)
+  }
+
+  @serve_touch(task, page, now, is_listed: true)
 }
