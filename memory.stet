@@ -396,6 +396,8 @@ pub fn Memory.foresee_waste(self, now: Int, task: u32?) -> Int {
   waste
 }
 
+// Marks the next frames' blocks, and counts the arrivals that they have room for. It's `simd` for
+// the same reason as `Pager.catch_up`.
 simd fn Memory.plan(edit self) {
   claim @has_same_pages(old self) and @table.has_same_pages(old @table)
 

@@ -50,7 +50,9 @@ inline fn Pager.wait_until(edit self, time: Time) {
   @link.wait_until(time)
 }
 
-// Carries out the evictions that have been put off.
+// Carries out the evictions that have been put off. None of its loops is vectorized, but as a
+// `simd` function it's built for newer processors too, which saves about 1% of a touch's
+// instructions.
 simd fn Pager.catch_up(edit self) {
   claim @memory.is_caught_up(@link.now)
   claim identical(self, Pager { ..old self, memory: @memory })

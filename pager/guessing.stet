@@ -46,7 +46,8 @@ inline fn Pager.send_guess(edit self, task: TaskId) -> Fetch? {
 }
 
 // This is `send_guess`, for the oldest named page that's absent. Any before that one are dropped.
-// It's `simd` only so that it isn't inlined, which would crowd the registers in `touch`.
+// It has no use for vectors. It's `simd` because such a function is never inlined, and a copy of
+// this one would crowd the registers in `touch`.
 simd fn Pager.send_named(edit self, task: TaskId) -> Fetch? {
   proved require task.index < @tasks.size and @link.idle_at() == @link.now
   claim @keeps_tasks_of(old self) and @keeps_predictors_of(old self) and @link.now == old @link.now
