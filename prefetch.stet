@@ -16,6 +16,7 @@ import ./block { Slot }
 import ./line { Line, Place }
 import ./link { Link }
 import ./memory { Memory, Visit }
+import ./named_pages { NamedPages, dropping_from_an_end, is_end_of, most_named, without }
 import ./page_table { Hint }
 import ./pages
 import ./predictor
@@ -23,9 +24,6 @@ import ./regions { Regions }
 import ./report
 import ./streams { default_nearness }
 import ./trend
-
-// How many named pages a task can have waiting.
-const most_named = 8
 
 pub type Page = pages.Page
 pub type Gap = pages.Gap
@@ -106,12 +104,12 @@ type Task {
   place: Place = Place.new(),
   last_step: Hint = Hint.new(),
   last_guess: Hint = Hint.new(),
-  named: List<Page> = [],  // The named pages that are waiting, oldest first.
+  named: NamedPages = NamedPages.new(),
 }
   claim every page: Page {
     if @streams.may_guess(page) { @regions.has(page) }
   }
-  claim @named.size <= 8 and every page in @named { @regions.has(page) }
+  claim every page in @named.waiting { @regions.has(page) }
 
 pub type Pager {
   link: Link,
@@ -143,7 +141,7 @@ pub type Pager {
   // Unless they're unmapped or touched, named pages stop waiting only oldest first, and the rest
   // keep their order.
   claim every pub method except [name_page, unmap, touch, touch_watching] {
-    @keeps_latest_names_of(old self)
+    @keeps_named_but_oldest(old self)
   }
 
 pub fn Pager.new(options: Options) -> Pager {
@@ -202,15 +200,15 @@ pub fn Pager.unmap(edit self, task: TaskId, region: Region) {
 
   claim @keeps_runs_of(old self)
   claim every i in 0..@tasks.size {
-    @tasks[i].named
-      == (old @tasks)[i].named.filter(page => not (i == task.index and region.has(page)))
+    @tasks[i].named.waiting
+      == (old @tasks)[i].named.waiting.filter(page => not (i == task.index and region.has(page)))
   }
 
   @check_id(task)
   edit state = @tasks[task.index]
   state.regions.remove(region)
   state.streams.unmap(region)
-  state.named.retain(page => not region.has(page))
+  state.named.drop_region(region)
 }
 
 // Says that a task will soon need a page, as of the latest touch or advance. It's sent as a guess
@@ -219,7 +217,7 @@ pub fn Pager.unmap(edit self, task: TaskId, region: Region) {
 pub fn Pager.name_page(edit self, task: TaskId, page: Page) fails NamingRefusal {
   claim if not (old self).has_mapped(task, page) {
     fails NamingRefusal.not_mapped(page)
-  } else if (old @tasks)[task.index].named.size == 8 {
+  } else if (old @tasks)[task.index].named.waiting.size == 8 {
     fails NamingRefusal.too_many_waiting
   } else {
     succeeds
@@ -232,20 +230,21 @@ pub fn Pager.name_page(edit self, task: TaskId, page: Page) fails NamingRefusal 
   claim @keeps_predictors_of(old self) and every i in 0..@tasks.size {
     (now, was) = (@tasks[i], (old @tasks)[i])
     now.report == was.report
-      and now.named == if succeeds and i == task.index { was.named + [page] } else { was.named }
+      and now.named.waiting
+        == if succeeds and i == task.index { was.named.waiting + [page] } else { was.named.waiting }
   }
 
   @check_id(task)
   edit state = @tasks[task.index]
   if state.regions.around(page) is none { fail :not_mapped(page) }
-  if state.named.size >= most_named { fail :too_many_waiting }
+  if state.named.is_full() { fail :too_many_waiting }
 
-  state.named.push(page)
+  state.named.add(page)
   @line.join(task.index, edit state.place, true)
 }
 
-// Moves the clock to `now`, and has a task touch a page. That drops the task's namings of the page
-// that are still waiting.
+// Moves the clock to `now`, and has a task touch a page. If the task has named that page and it's
+// still waiting, it's dropped.
 pub fn Pager.touch(edit self, task: TaskId, page: Page, now: Time) -> Touch fails Refusal {
   claim if succeeds {
     @has_served_touch(old self, task, page, now, result)

@@ -58,16 +58,16 @@ simd fn Pager.send_named(edit self, task: TaskId) -> Fetch? {
   }
 
   // The page that's sent stops waiting, and no later one does.
-  spec named = (old @tasks)[task.index].named
+  spec named = (old @tasks)[task.index].named.waiting
 
   claim if result is some(fetch) {
-    named.get(named.size - @tasks[task.index].named.size - 1) == fetch.page
+    named.get(named.size - @tasks[task.index].named.waiting.size - 1) == fetch.page
   }
 
   page = try @skip_to_absent_named(task)
   fetch = @request(task, page, @memory.find(page), is_guess: true)
   edit state = @tasks[task.index]
-  state.named.remove(0)
+  state.named.remove_oldest()
   state.place = @line.rejoin(task.index, not state.named.is_empty() or state.streams.has_room())
   fetch
 }
@@ -75,24 +75,21 @@ simd fn Pager.send_named(edit self, task: TaskId) -> Fetch? {
 // Drops a task's oldest named pages while they're here or on their way, and returns the next.
 fn Pager.skip_to_absent_named(edit self, task: TaskId) -> Page? {
   proved require task.index < @tasks.size
-  claim result == @tasks[task.index].named.first()
+  claim result == @tasks[task.index].named.waiting.first()
   claim if result is some(page) { not @memory.has_page(page) }
   claim identical(@link, old @link) and @line == old @line
   claim @keeps_tasks_of(old self) and @keeps_predictors_of(old self)
 
   // No page is dropped because it only seems to be here, its eviction having been put off.
-  spec were_waiting = (old @tasks)[task.index].named
+  spec were_waiting = (old @tasks)[task.index].named.waiting
 
   claim @memory.is_caught_up(@link.now)
-  claim every at in 0..were_waiting.size - @tasks[task.index].named.size {
+  claim every at in 0..were_waiting.size - @tasks[task.index].named.waiting.size {
     @memory.has_page(were_waiting[at])
   }
 
   @catch_up()
-  edit named = @tasks[task.index].named
-  present = named.find_where(page => not @memory.has(@memory.find(page))) else named.size
-  named.remove_range(0, present)
-  try named.first()
+  @tasks[task.index].named.skip_to_absent(page => not @memory.has(@memory.find(page)))
 }
 
 // Has a task give out its next guess, and says whether it has room for another.
@@ -106,7 +103,7 @@ inline fn Pager.take_guess(edit self, task: TaskId) -> (Page, Slot, Bool)? {
   }
 
   claim identical(@link, old @link) and @line == old @line and @keeps_tasks_of(old self)
-  claim @keeps_names_of(old self)
+  claim @keeps_all_named(old self)
 
   // A single stream's guess is usually the first page that it considers.
   edit state = @tasks[task.index]
@@ -134,7 +131,7 @@ simd fn Pager.search_for_guess(edit self, task: TaskId) -> Page? {
   }
 
   claim identical(@link, old @link) and @line == old @line and @keeps_tasks_of(old self)
-  claim @keeps_names_of(old self)
+  claim @keeps_all_named(old self)
 
   @catch_up()
   @tasks[task.index].streams.next_guess(page => not @memory.has(@memory.find(page)))

@@ -23,7 +23,7 @@ inline fn Pager.request(edit self, task: TaskId, page: Page, slot: Slot, is_gues
       and state.report.misses == was.report.misses + Int(i == task.index and not is_guess)
   }
 
-  claim @keeps_names_of(old self)
+  claim @keeps_all_named(old self)
   claim @memory.arrival_of(page) == result.arrives_at > @link.now == old @link.now
   claim if is_guess { @link.idle_at() == @link.now + @link.transfer }
   claim @memory.is_overdue(@link.now) == (old @memory).is_overdue(@link.now)
@@ -37,5 +37,5 @@ inline fn Pager.request(edit self, task: TaskId, page: Page, slot: Slot, is_gues
 
 // Whether this is the oldest named page, or there's none and a stream has just given it out.
 spec fn Task.is_next_guess(self, page: Page) -> Bool {
-  if @named.is_empty() { @streams.has_guessed(page) } else { page == @named[0] }
+  if @named.is_empty() { @streams.has_guessed(page) } else { page == @named.waiting[0] }
 }

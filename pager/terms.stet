@@ -16,8 +16,8 @@ spec fn Pager.has_served_touch(
     and @memory.is_ready_at(page, touch.ready_at, now)
     and @has_counted(before, task, touch)
     and @has_learned(before, task, page, touch)
-    and not @tasks[task.index].named.has(page)
-    and @keeps_other_names_of(before, task, page)
+    and not @tasks[task.index].named.waiting.has(page)
+    and @keeps_named_but_oldest_and_page(before, task, page)
 }
 
 spec fn Pager.has_refused_touch(self, before: Pager, task: TaskId, page: Page, now: Time) -> Bool {
@@ -73,7 +73,7 @@ spec fn Pager.keeps_tasks_of(self, before: Pager) -> Bool {
     identical(task.regions, was.regions)
       and task.streams.has_learned_nothing(was.streams)
       and task.report == Report { ..was.report, guesses: task.report.guesses }
-      and is_end_of(task.named, was.named)
+      and is_end_of(task.named.waiting, was.named.waiting)
   }
 }
 
@@ -129,49 +129,38 @@ spec fn Pager.has_learned(self, before: Pager, toucher: TaskId, page: Page, touc
   }
 }
 
-spec fn Pager.keeps_names_of(self, before: Pager) -> Bool {
-  @tasks.size == before.tasks.size
-    and every i in 0..@tasks.size { identical(@tasks[i].named, before.tasks[i].named) }
+// Whether every task has just the named pages waiting that it had `before`.
+spec fn Pager.keeps_all_named(self, before: Pager) -> Bool {
+  @tasks.size == before.tasks.size and every i in 0..@tasks.size {
+    identical(@tasks[i].named.waiting, before.tasks[i].named.waiting)
+  }
 }
 
 // Whether the only named pages that have stopped waiting since `before` are each task's oldest.
-spec fn Pager.keeps_latest_names_of(self, before: Pager) -> Bool {
-  @tasks.size >= before.tasks.size
-    and every i in 0..before.tasks.size { is_end_of(@tasks[i].named, before.tasks[i].named) }
-}
-
-// Whether this task's namings of this page are all that has stopped waiting since `before`.
-spec fn Pager.has_dropped_names(self, before: Pager, task: TaskId, page: Page) -> Bool {
-  @tasks.size == before.tasks.size and every i in 0..@tasks.size {
-    were = before.tasks[i].named
-    identical(@tasks[i].named, if i == task.index { without(were, page) } else { were })
+spec fn Pager.keeps_named_but_oldest(self, before: Pager) -> Bool {
+  @tasks.size >= before.tasks.size and every i in 0..before.tasks.size {
+    is_end_of(@tasks[i].named.waiting, before.tasks[i].named.waiting)
   }
 }
 
-// The same, except that this task's namings of this page have stopped waiting too.
-spec fn Pager.keeps_other_names_of(self, before: Pager, task: TaskId, page: Page) -> Bool {
+// Whether the only change to the named pages since `before` is that this task has dropped this one.
+spec fn Pager.keeps_named_but_page(self, before: Pager, task: TaskId, page: Page) -> Bool {
   @tasks.size == before.tasks.size and every i in 0..@tasks.size {
-    were = before.tasks[i].named
-    is_end_of(@tasks[i].named, if i == task.index { without(were, page) } else { were })
+    were = before.tasks[i].named.waiting
+    identical(@tasks[i].named.waiting, if i == task.index { without(were, page) } else { were })
   }
 }
 
-spec fn is_end_of(rest: [Page], all: [Page]) -> Bool {
-  rest.size <= all.size and every at in 0..rest.size { rest[at] == all[all.size - rest.size + at] }
-}
-
-spec fn without(named: [Page], page: Page) -> [Page] {
-  opaque
-
-  claim not result.has(page)
-
-  named.filter(other => other != page)
-}
-
-proof fn dropping_from_an_end(rest: [Page], all: [Page], page: Page) {
-  require is_end_of(rest, all)
-  claim is_end_of(without(rest, page), without(all, page))
-
-  spec sent = all[..all.size - rest.size]
-  prove all == sent + rest
+// Whether this task has dropped this named page since `before`, and the only others that have
+// stopped waiting are each task's oldest.
+spec fn Pager.keeps_named_but_oldest_and_page(
+  self,
+  before: Pager,
+  task: TaskId,
+  page: Page,
+) -> Bool {
+  @tasks.size == before.tasks.size and every i in 0..@tasks.size {
+    were = before.tasks[i].named.waiting
+    is_end_of(@tasks[i].named.waiting, if i == task.index { without(were, page) } else { were })
+  }
 }

@@ -23,14 +23,22 @@ inline fn Pager.serve_touch(
     @move_clock(now, is_listed)
 
     // Moving the clock takes only the oldest named pages, and the touch then drops its own.
-    proof dropping_from_an_end(@tasks[task.index].named, (old @tasks)[task.index].named, page)
+    proof dropping_from_an_end(
+      @tasks[task.index].named.waiting,
+      (old @tasks)[task.index].named.waiting,
+      page,
+    )
     if @take_step(task, page) { return Touch { outcome: :useful_guess, ready_at: now } }
   }
 
   if not is_listed { @memory.preload(page) }
   region = @tasks[task.index].regions.around(page) else fail :not_mapped(page)
   @move_clock(now, is_listed)
-  proof dropping_from_an_end(@tasks[task.index].named, (old @tasks)[task.index].named, page)
+  proof dropping_from_an_end(
+    @tasks[task.index].named.waiting,
+    (old @tasks)[task.index].named.waiting,
+    page,
+  )
   @touch_now(task, page, region, is_listed)
 }
 
@@ -39,7 +47,12 @@ inline fn Pager.serve_touch(
 inline fn Pager.take_step(edit self, task: TaskId, page: Page) -> Bool {
   proved require task.index < @tasks.size and not @memory.is_overdue(@link.now)
   claim @link.now == old @link.now and not @memory.is_overdue(@link.now) and @maps_same_as(old self)
-  claim if result { @has_dropped_names(old self, task, page) } else { @keeps_names_of(old self) }
+  claim if result {
+    @keeps_named_but_page(old self, task, page)
+  } else {
+    @keeps_all_named(old self)
+  }
+
   claim if result {
     @memory.is_ready_at(page, @link.now, @link.now) and Predictor.step called
   }
@@ -60,7 +73,7 @@ inline fn Pager.take_step(edit self, task: TaskId, page: Page) -> Bool {
   state.report.touches += 1
   state.report.useful += 1
   state.streams.step(page)
-  drop_namings(edit state.named, page)
+  state.named.drop_page(page)
   @line.join(task.index, edit state.place, true)
   true
 }
@@ -79,7 +92,7 @@ inline fn Pager.touch_now(
   claim @memory.is_ready_at(page, result.ready_at, @link.now)
   claim @has_counted(old self, task, result) and @has_learned(old self, task, page, result)
 
-  claim @has_dropped_names(old self, task, page)
+  claim @keeps_named_but_page(old self, task, page)
 
   // The streams are told truly where the page was.
   claim if result.outcome != :hit {
@@ -97,7 +110,7 @@ inline fn Pager.touch_now(
   touch = @find_or_fetch(task, page, is_listed)
   edit state = @tasks[task.index]
   state.regions.remember(region)
-  drop_namings(edit state.named, page)
+  state.named.drop_page(page)
   found: Found = match touch.outcome {
     :hit => return touch
     :useful_guess => :here
@@ -116,7 +129,7 @@ inline fn Pager.find_or_fetch(edit self, task: TaskId, page: Page, is_listed: Bo
   claim @link.now == old @link.now and not @memory.is_overdue(@link.now)
   claim @memory.is_ready_at(page, result.ready_at, @link.now)
   claim @has_counted(old self, task, result) and @keeps_predictors_of(old self)
-  claim @keeps_names_of(old self)
+  claim @keeps_all_named(old self)
 
   var slot = @memory.find(page)
   if @memory.is_in_plan(slot) {
@@ -148,12 +161,6 @@ inline fn count_guess(edit tasks: List<Task>, guesser: u32, is_here: Bool) {
 
   edit counts = tasks[guesser].report
   if is_here { counts.useful += 1 } else { counts.late += 1 }
-}
-
-inline fn drop_namings(edit named: List<Page>, page: Page) {
-  claim identical(named, without(old named, page))
-
-  if not named.is_empty() { named.retain(other => other != page) }
 }
 
 // This is the work of `touch_watching`.

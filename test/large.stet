@@ -57,7 +57,7 @@ fn many_merges() {
 }
 
 // 100,000 tasks each name as many pages as can wait, and then touch them, three times over.
-fn many_names() {
+fn many_named_pages() {
   count = 100_000
   var pager = Pager.new(Options { frames: 8 * count }), tasks = List<TaskId>(), now = 0
   for _ in 0..count { tasks.push(pager.add_task()) }
@@ -119,7 +119,7 @@ fn extremes() {
 fn main() {
   many_tasks()
   many_merges()
-  many_names()
+  many_named_pages()
   scattered()
   extremes()
 }

@@ -12,12 +12,12 @@ type Result {
 }
 
 // The task works on each page for 1,000 ns. It has to get the same answers watched and unwatched.
-// Straight after touching a page that's a key of `names`, it names the value.
+// Straight after touching a page that's a key of `to_name`, it names the value.
 fn run(
   pages: [Page],
   streams: StreamCount,
   nearness: Nearness = 64,
-  names: Map<Page, Page> = Map(),
+  to_name: Map<Page, Page> = Map(),
 ) -> Result {
   var pager = Pager.new(Options { frames: 4096 }), fetched = List<Page>()
   task = pager.add_task(streams, nearness)
@@ -29,7 +29,7 @@ fn run(
     })
 
     expect reader.read(edit pager, page) == touch
-    if names.get(page) is some(named) {
+    if to_name.get(page) is some(named) {
       pager.name_page(task, named)
       watched.name_page(task, named)
     }
@@ -69,9 +69,9 @@ test "a merge that names each profile a round ahead hardly waits" {
   unnamed = run(pages, streams: 5)
   expect unnamed.counts == (1016, 3984, 0, 128) and unnamed.waited == 4_876_800
 
-  var names = Map<Page, Page>()
-  for i in 0..999 { names[profile_of(i)] = profile_of(i + 1) }
-  named = run(pages, streams: 5, names: names)
+  var to_name = Map<Page, Page>()
+  for i in 0..999 { to_name[profile_of(i)] = profile_of(i + 1) }
+  named = run(pages, streams: 5, to_name: to_name)
   expect named.counts == (17, 4951, 32, 128) and named.waited == 94_400
 }
 

@@ -349,10 +349,10 @@ test "the pager agrees with the plain one on long merges" {
 }
 
 test "the pager agrees with the plain one when tasks name pages" (seed: u64) {
-  compare(scripts.with_names(seed, 200))
+  compare(scripts.with_named_pages(seed, 200))
 }
 
 test "the pager agrees with the plain one in long runs with named pages" {
   set_time_limit(120s)
-  compare(scripts.with_names(u64(each(0..40)), 1000))
+  compare(scripts.with_named_pages(u64(each(0..40)), 1000))
 }

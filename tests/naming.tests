@@ -139,7 +139,7 @@ test "a named page whose turn comes before its touch is still sent" {
   expect pager.touch(task, 500, 1) == Touch { outcome: :late_guess, ready_at: 4800 }
 }
 
-test "a touch drops each of its own task's namings of the page, which frees their places" {
+test "a touch drops its page however often the task has named it, which frees those places" {
   var (pager, task) = with_one_task()
   name_all(edit pager, task, [10, 20, 10, 30, 40, 50, 60, 70])
   expect pager.touch(task, 10, 0).outcome == :miss
@@ -148,7 +148,7 @@ test "a touch drops each of its own task's namings of the page, which frees thei
   expect sent_until(edit pager, 100_000) == List.filled_by(8, i => (20 + 10 * i, 800 + 800 * i))
 }
 
-test "a touch drops namings whatever it finds" {
+test "a touch drops a named page whatever it finds" {
   var (pager, task) = with_one_task()
   touch_slowly(edit pager, task, List.filled_by(50, page => page))
   (page, now, outcome) = each(
@@ -165,7 +165,7 @@ test "a touch drops namings whatever it finds" {
   name_all(edit pager, task, List.filled(8, page))
 }
 
-test "a task keeps its place in line when a touch drops its only naming" {
+test "a task keeps its place in line when a touch drops its only named page" {
   var (pager, first) = with_one_task()
   second = add_mapped_task(edit pager)
   pager.name_page(first, 7)
@@ -175,7 +175,7 @@ test "a task keeps its place in line when a touch drops its only naming" {
   expect sent_until(edit pager, 10_000) == [(100, 800), (200, 1600)]
 }
 
-test "another task's touch drops no naming, and nor does a refused one" {
+test "another task's touch drops no named page, and nor does a refused one" {
   var (pager, task) = with_one_task()
   other = add_mapped_task(edit pager)
   pager.advance(5)

@@ -218,11 +218,13 @@ test "the rules hold with any number of streams" (seed: u64) {
   _ = audit(scripts.from_seed(seed, 200, is_merging: true))
 }
 
-test "the rules hold when tasks name pages" (seed: u64) { _ = audit(scripts.with_names(seed, 200)) }
+test "the rules hold when tasks name pages" (seed: u64) {
+  _ = audit(scripts.with_named_pages(seed, 200))
+}
 
 test "the rules hold in long runs with named pages" {
   set_time_limit(120s)
-  _ = audit(scripts.with_names(u64(each(0..40)), 1000))
+  _ = audit(scripts.with_named_pages(u64(each(0..40)), 1000))
 }
 
 test "the rules hold in long runs, which have plenty of every kind of guess" {

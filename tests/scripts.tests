@@ -81,7 +81,7 @@ pub fn from_seed(seed: u64, length: Size, is_merging: Bool = false) -> Script {
 
 // This is `from_seed`, with tasks that also name pages. Most are pages that are about to be
 // touched. Some come in bursts that are too long to wait, and some are unmapped straight away.
-pub fn with_names(seed: u64, length: Size) -> Script {
+pub fn with_named_pages(seed: u64, length: Size) -> Script {
   var rng = random.new(~seed), steps = List<Step>()
   script = from_seed(seed, length, is_merging: rng.chance(0.5))
   rarity = pick(edit rng, [2, 5, 20])
