@@ -185,7 +185,9 @@ pub fn Pager.map(edit self, task: TaskId, region: Region) {
   @check_id(task)
   edit state = @tasks[task.index]
   state.regions.add(region)
-  state.streams.expect_nothing()  // Its next fault has to tell it if its region has grown.
+
+  // The short way wouldn't tell a stream that its region has grown. Several streams never take it.
+  state.streams.expect_nothing()
 }
 
 // Takes pages away from a task, as of the latest touch or advance. Any that are here or on their

@@ -16,10 +16,10 @@ pub type Nearness = Int where it >= 0
 pub data StreamSummary { faults: Int, latest_page: Page?, trend: Majority?, reach: Size }
 
 // A single stream is `only`, and then the lists are empty. Otherwise `only` is never told of a
-// fault, so the pager can try its short ways without asking how many streams there are. Keeping a
-// single stream in the list made the pager about 7% slower.
+// fault, so the short ways needn't ask how many streams there are. Keeping a single stream in the
+// list made the pager about 7% slower.
 pub type Streams {
-  internal readonly only: Predictor,
+  only: Predictor,
   several: List<Predictor>,
   idle_for: List<Size>,  // How many faults in a row each stream has gone without.
   last_guesser: Int,     // The stream that gave the last guess. At the start it's the last stream.
@@ -252,11 +252,24 @@ internal inline fn Streams.has_room(self) -> Bool {
   @only.has_room() or @several.any(stream => stream.has_room())
 }
 
-// These three are the Predictor's short ways, which only a single stream can take.
+// The next six are the Predictor's short ways, which only a single stream takes. They're safe to
+// try with several: `only` then has no run, so the three that ask say no, and the caller goes the
+// long way, by `fault` or `next_guess`.
+
+// Whether this is the next page of a single stream's steady scan, and is in that scan's region.
+internal inline fn Streams.expects(self, page: Page) -> Bool {
+  claim if result { @is_single() and @may_guess(page) }
+
+  @only.expects(page)
+}
+
 internal fn Streams.expect_nothing(edit self) { @only.expect_nothing() }
 
+internal inline fn Streams.can_step(self, page: Page) -> Bool { @only.can_step(page) }
+
+// This is `fault`, for a steady scan's next page, which was guessed and is here.
 internal inline fn Streams.step(edit self, page: Page) {
-  proved require @only.can_step(page)
+  proved require @can_step(page)
   claim @is_single() and @has_added_fault(old self, page)
   claim every other: Page { @may_guess(other) == (old self).may_guess(other) }
 
@@ -264,13 +277,19 @@ internal inline fn Streams.step(edit self, page: Page) {
   proof adding_a_fault(self, old self, page, 0)
 }
 
-internal inline fn Streams.guess_candidate(edit self) {
-  proved require @only.candidate() is not none
-  claim (old @only).candidate() is some(page) and @may_guess(page) and @has_guessed(page)
-  claim @is_single() and @has_learned_nothing(old self)
+// Returns the page that a single stream would consider first. If it has none, it has no guess.
+internal inline fn Streams.candidate(self) -> Page? { @only.candidate() }
+
+// This is `next_guess`, for when there's a candidate and it's absent. Returns `has_room`, which is
+// quicker to find here, where there's known to be one stream.
+internal inline fn Streams.guess_candidate(edit self) -> Bool {
+  proved require @candidate() is not none
+  claim (old self).candidate() is some(page) and @may_guess(page) and @has_guessed(page)
+  claim @is_single() and @has_learned_nothing(old self) and result == @has_room()
   claim every page: Page { @may_guess(page) == (old self).may_guess(page) }
 
   @only.guess_candidate()
+  @only.has_room()
 }
 
 internal inline fn Streams.is_single(self) -> Bool { @several.is_empty() }

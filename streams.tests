@@ -129,6 +129,14 @@ test "one stream is just a Predictor, whatever its nearness" (
   expect one.summaries().map(stream => stream.faults) == [moves.size]
 }
 
+test "only a single stream offers the short ways" {
+  count = each(1..=8)
+  var streams = Streams.new(32, count)
+  _ = streams.miss([0, 1, 2, 3])
+  expect (streams.candidate() == 4) == (count == 1) and streams.guesses() == [4]
+  expect streams.expects(4) == (count == 1) and streams.can_step(4) == (count == 1)
+}
+
 test "there are from 1 to 8 streams, and the nearness isn't negative" {
   expect [0, 1, 8, 9].filter_map(count => StreamCount.of(count)) == [1, 8]
   expect [-1, 0].filter_map(pages => Nearness.of(pages)) == [0]

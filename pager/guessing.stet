@@ -105,13 +105,14 @@ inline fn Pager.take_guess(edit self, task: TaskId) -> (Page, Slot, Bool)? {
   claim identical(@link, old @link) and @line == old @line and @keeps_tasks_of(old self)
   claim @keeps_all_named(old self)
 
-  // A single stream's guess is usually the first page that it considers.
+  // A single stream's guess is usually its candidate, and without one it has no guess. Several
+  // streams never offer a candidate, so they're always searched in turn.
   edit state = @tasks[task.index]
-  if state.streams.only.candidate() is some(candidate) {
+  if state.streams.candidate() is some(candidate) {
     slot = @memory.find_near(candidate, edit state.last_guess)
     if not @memory.has(slot) {
-      state.streams.guess_candidate()
-      return (candidate, slot, state.streams.only.has_room())
+      has_room = state.streams.guess_candidate()
+      return (candidate, slot, has_room)
     }
   } else if state.streams.is_single() {
     return none

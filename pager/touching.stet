@@ -17,7 +17,9 @@ inline fn Pager.serve_touch(
   }
 
   @check_id(task)
-  if not is_listed and @tasks[task.index].streams.only.expects(page) {
+
+  // A task with several streams is never steady, so it goes the long way. So does a listed touch.
+  if not is_listed and @tasks[task.index].streams.expects(page) {
     // An expected page is one that the task could guess, so it's mapped.
     prove @tasks[task.index].streams.may_guess(page) and @has_mapped(task, page)
     @move_clock(now, is_listed)
@@ -43,7 +45,8 @@ inline fn Pager.serve_touch(
 }
 
 // The short way through `touch_now`, for a steady scan that comes to one of its own guesses.
-// Returns false, with nothing touched, if it isn't that simple.
+// Returns false, with nothing touched, if it isn't that simple. It never is with several streams,
+// so there's no need to choose a stream for the fault.
 inline fn Pager.take_step(edit self, task: TaskId, page: Page) -> Bool {
   proved require task.index < @tasks.size and not @memory.is_overdue(@link.now)
   claim @link.now == old @link.now and not @memory.is_overdue(@link.now) and @maps_same_as(old self)
@@ -65,7 +68,7 @@ inline fn Pager.take_step(edit self, task: TaskId, page: Page) -> Bool {
   }
 
   edit state = @tasks[task.index]
-  if not state.streams.only.can_step(page) { return false }
+  if not state.streams.can_step(page) { return false }
 
   slot = @memory.find_near(page, edit state.last_step)
   if not @memory.use_own_guess(page, slot, task.index, @link.now) { return false }
