@@ -20,7 +20,8 @@ pub type Predictor {
   last_fault: Page?,
   reach: Reach,
   run: Run?,
-  expected: Int = no_page,  // The next page of a scan that's going steadily.
+  // A scan is steady while its last two gaps were its stride. This is then its next page.
+  steady_page: Int = no_page,
 }
   // There's a run only while its stride holds the majority.
   claim if @run is some(run) {
@@ -28,10 +29,10 @@ pub type Predictor {
   }
   claim if @run is some(run) { run.frontier == run.position + run.ahead * run.stride }
   claim if @run is some(run) { 0 <= run.unused <= run.ahead }
-  claim if @expected != no_page and @run is some(run) {
+  claim if @steady_page != no_page and @run is some(run) {
     @history.is_repeating(run.stride)
       and @last_fault == run.position
-      and @expected == run.position + run.stride
+      and @steady_page == run.position + run.stride
   }
 
   // Only a fault adjusts the reach, so nothing else may lose track of a guess.
@@ -73,7 +74,7 @@ internal spec fn Predictor.has_learned_nothing(self, before: Predictor) -> Bool 
 
 // Returns it without the parts that guessing or a change of mappings can affect.
 internal spec fn Predictor.learned(self) -> Predictor {
-  Predictor { ..self, run: none, expected: no_page }
+  Predictor { ..self, run: none, steady_page: no_page }
 }
 
 // Whether the run is where it was `before`, and still has all the guesses that it had then.
@@ -129,7 +130,7 @@ internal fn Predictor.fault_count(self) -> Int { @faults }
 internal fn Predictor.latest_page(self) -> Page? { @last_fault }
 
 // Whether the run has looked ahead to this page, or it's the next along the stride after those.
-internal fn Predictor.is_on_run(self, page: Page) -> Bool {
+internal fn Predictor.expects(self, page: Page) -> Bool {
   claim result
     == (@strides_to_guess(page) is not none
       or (@run is some(run) and page == run.frontier + run.stride))
@@ -225,13 +226,13 @@ pub fn Predictor.fault(edit self, page: Page, found: Found, region: Region) {
   gap = page - previous
   if gap == 0 { return }
   @history.record(gap)
-  @expected = no_page
+  @steady_page = no_page
 
-  var is_on_run = false
+  var is_expected = false
   if edit @run is some(run) and run.strides_to(page) is some(strides) {
     run.move_to(page, strides, found, edit @reach)
     run.region = region
-    is_on_run = true
+    is_expected = true
   }
 
   majority = @history.majority() else {
@@ -241,14 +242,14 @@ pub fn Predictor.fault(edit self, page: Page, found: Found, region: Region) {
 
   // A fault that's off the stride is taken for an interruption. Nothing is guessed from it, and the
   // run is kept for when the task comes back.
-  starts_run = gap == majority.stride and not is_on_run
+  starts_run = gap == majority.stride and not is_expected
   if starts_run or @run?.stride != majority.stride { abandon(edit @run, edit @reach) }
   if gap == majority.stride and @run is none {
     @run = Run { stride: gap, region, position: page, frontier: page }
-    if not is_on_run { @reach.note_unguessed() }
+    if not is_expected { @reach.note_unguessed() }
   }
 
-  if gap == majority.stride and @history.is_repeating(gap) { @expected = page + gap }
+  if gap == majority.stride and @history.is_repeating(gap) { @steady_page = page + gap }
 }
 
 // This lets a claim say what `fault` would do.
@@ -261,18 +262,19 @@ internal fn Predictor.after_fault(self, page: Page, found: Found, region: Region
 }
 
 // Whether this is the next page of a steady scan, and is in its region.
-internal inline fn Predictor.expects(self, page: Page) -> Bool {
-  page == @expected and @run is some(run) and run.region.has(page)
+internal inline fn Predictor.is_steady_at(self, page: Page) -> Bool {
+  page == @steady_page and @run is some(run) and run.region.has(page)
 }
 
-internal fn Predictor.expect_nothing(edit self) { @expected = no_page }
+// Keeps it off the short way until its next fault.
+internal fn Predictor.end_steadiness(edit self) { @steady_page = no_page }
 
-// Whether the page is expected, and a guess is waiting for the task.
+// Whether this is the next page of a steady scan, and a guess is waiting for the task.
 internal inline fn Predictor.can_step(self, page: Page) -> Bool {
-  page == @expected and @run is some(run) and run.unused > 0
+  page == @steady_page and @run is some(run) and run.unused > 0
 }
 
-// This is `fault`, for an expected page that was guessed and is here.
+// This is `fault`, for a steady scan's next page, which was guessed and is here.
 internal inline fn Predictor.step(edit self, page: Page) {
   proved require @can_step(page)
   claim never allocates
@@ -288,7 +290,7 @@ internal inline fn Predictor.step(edit self, page: Page) {
   @history.repeat()
   @faults += 1
   @last_fault = page
-  @expected = page + run.stride
+  @steady_page = page + run.stride
   run.position = page
   run.ahead -= 1
   run.unused -= 1

@@ -150,7 +150,7 @@ test "the short ways leave it as `fault` and `next_guess` do" (moves: List<(Move
   for (move, is_guessing) in moves {
     page = max(page + if move > 3 { 1 } else { move }, 0)
     plain.fault(page, :here, everywhere)
-    if quick.expects(page) and quick.can_step(page) {
+    if quick.is_steady_at(page) and quick.can_step(page) {
       quick.step(page)
     } else {
       quick.fault(page, :here, everywhere)

@@ -187,7 +187,7 @@ pub fn Pager.map(edit self, task: TaskId, region: Region) {
   state.regions.add(region)
 
   // The short way wouldn't tell a stream that its region has grown. Several streams never take it.
-  state.streams.expect_nothing()
+  state.streams.end_steadiness()
 }
 
 // Takes pages away from a task, as of the latest touch or advance. Any that are here or on their

@@ -97,9 +97,9 @@ spec fn Streams.has_settings_of(self, other: Streams) -> Bool {
 spec fn Streams.sorts_to(self, page: Page, chosen: Int) -> Bool {
   if not 0 <= chosen < @several.size { return false }
 
-  if any i in 0..@several.size { @several[i].is_on_run(page) } {
-    return @several[chosen].is_on_run(page) and every i in 0..@several.size {
-      if @several[i].is_on_run(page) { @idle_for[chosen] <= @idle_for[i] }
+  if any i in 0..@several.size { @several[i].expects(page) } {
+    return @several[chosen].expects(page) and every i in 0..@several.size {
+      if @several[i].expects(page) { @idle_for[chosen] <= @idle_for[i] }
     }
   }
 
@@ -257,13 +257,14 @@ internal inline fn Streams.has_room(self) -> Bool {
 // long way, by `fault` or `next_guess`.
 
 // Whether this is the next page of a single stream's steady scan, and is in that scan's region.
-internal inline fn Streams.expects(self, page: Page) -> Bool {
+internal inline fn Streams.is_steady_at(self, page: Page) -> Bool {
   claim if result { @is_single() and @may_guess(page) }
 
-  @only.expects(page)
+  @only.is_steady_at(page)
 }
 
-internal fn Streams.expect_nothing(edit self) { @only.expect_nothing() }
+// Keeps it off the short way until its next fault.
+internal fn Streams.end_steadiness(edit self) { @only.end_steadiness() }
 
 internal inline fn Streams.can_step(self, page: Page) -> Bool { @only.can_step(page) }
 
@@ -353,7 +354,7 @@ inline fn Streams.fit(self, index: Int, page: Page) -> Fit {
 
   stream = @several[index]
   idle_for = @idle_for[index]
-  if stream.is_on_run(page) { return Fit { rule: 1, tie_break: idle_for } }
+  if stream.expects(page) { return Fit { rule: 1, tie_break: idle_for } }
   latest = stream.latest_page() else return Fit { rule: 3, tie_break: index }
   distance = (page - latest).abs()
   if distance <= @nearness { return Fit { rule: 2, distance, tie_break: idle_for } }

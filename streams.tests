@@ -134,7 +134,7 @@ test "only a single stream offers the short ways" {
   var streams = Streams.new(32, count)
   _ = streams.miss([0, 1, 2, 3])
   expect (streams.candidate() == 4) == (count == 1) and streams.guesses() == [4]
-  expect streams.expects(4) == (count == 1) and streams.can_step(4) == (count == 1)
+  expect streams.is_steady_at(4) == (count == 1) and streams.can_step(4) == (count == 1)
 }
 
 test "there are from 1 to 8 streams, and the nearness isn't negative" {

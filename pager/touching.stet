@@ -19,8 +19,8 @@ inline fn Pager.serve_touch(
   @check_id(task)
 
   // A task with several streams is never steady, so it goes the long way. So does a listed touch.
-  if not is_listed and @tasks[task.index].streams.expects(page) {
-    // An expected page is one that the task could guess, so it's mapped.
+  if not is_listed and @tasks[task.index].streams.is_steady_at(page) {
+    // A steady scan's next page is one that the task could guess, so it's mapped.
     prove @tasks[task.index].streams.may_guess(page) and @has_mapped(task, page)
     @move_clock(now, is_listed)
 
