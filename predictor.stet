@@ -19,36 +19,36 @@ pub type Predictor {
   faults: Int = 0,
   last_fault: Page?,
   reach: Reach,
-  run: Run?,
+  scan: Scan?,
   // A scan is steady while its last two gaps were its stride. This is then its next page.
   steady_page: Int = no_page,
 }
-  // There's a run only while its stride holds the majority.
-  claim if @run is some(run) {
-    @history.majority() is some(found) and found.stride == run.stride
+  // There's a scan only while its stride holds the majority.
+  claim if @scan is some(scan) {
+    @history.majority() is some(found) and found.stride == scan.stride
   }
-  claim if @run is some(run) { run.frontier == run.position + run.ahead * run.stride }
-  claim if @run is some(run) { 0 <= run.unused <= run.ahead }
-  claim if @steady_page != no_page and @run is some(run) {
-    @history.is_repeating(run.stride)
-      and @last_fault == run.position
-      and @steady_page == run.position + run.stride
+  claim if @scan is some(scan) { scan.frontier == scan.position + scan.ahead * scan.stride }
+  claim if @scan is some(scan) { 0 <= scan.unused <= scan.ahead }
+  claim if @steady_page != no_page and @scan is some(scan) {
+    @history.is_repeating(scan.stride)
+      and @last_fault == scan.position
+      and @steady_page == scan.position + scan.stride
   }
 
   // Only a fault adjusts the reach, so nothing else may lose track of a guess.
-  claim every method except [fault, step] { @keeps_run_of(old self) }
+  claim every method except [fault, step] { @keeps_scan_of(old self) }
 
 // Whether the predictor could guess this page without being told of another fault.
 pub spec fn Predictor.may_guess(self, page: Int) -> Bool {
-  @run is some(run) and run.region.first <= page < run.region.end
+  @scan is some(scan) and scan.region.first <= page < scan.region.end
 }
 
 // Whether it has just given out this page, which is within its reach along the majority stride.
 internal spec fn Predictor.has_guessed(self, page: Page) -> Bool {
   @trend() is some(majority)
-    and @run is some(run)
-    and page == run.position + run.ahead * majority.stride
-    and 1 <= run.ahead <= @reach.pages
+    and @scan is some(scan)
+    and page == scan.position + scan.ahead * majority.stride
+    and 1 <= scan.ahead <= @reach.pages
 }
 
 // Whether the only fault that it has been told of since `before` was on this page.
@@ -74,36 +74,40 @@ internal spec fn Predictor.has_learned_nothing(self, before: Predictor) -> Bool 
 
 // Returns it without the parts that guessing or a change of mappings can affect.
 internal spec fn Predictor.learned(self) -> Predictor {
-  Predictor { ..self, run: none, steady_page: no_page }
+  Predictor { ..self, scan: none, steady_page: no_page }
 }
 
-// Whether the run is where it was `before`, and still has all the guesses that it had then.
-internal spec fn Predictor.keeps_run_of(self, before: Predictor) -> Bool {
-  was = before.run else return @run is none
-  @run is some(run)
-    and run.position == was.position
-    and run.ahead >= was.ahead
-    and run.unused >= was.unused
+// Whether the scan is where it was `before`, and still has all the guesses that it had then.
+internal spec fn Predictor.keeps_scan_of(self, before: Predictor) -> Bool {
+  was = before.scan else return @scan is none
+  @scan is some(scan)
+    and scan.position == was.position
+    and scan.ahead >= was.ahead
+    and scan.unused >= was.unused
 }
 
-internal spec fn Predictor.has_run(self) -> Bool { @run is not none }
+internal spec fn Predictor.has_scan(self) -> Bool { @scan is not none }
 
-internal spec fn Predictor.unused(self) -> Int { @run?.unused else 0 }
+internal spec fn Predictor.unused(self) -> Int { @scan?.unused else 0 }
 
 internal spec fn Predictor.max_reach(self) -> Size { @reach.limit }
 
 // Returns how many strides past the task a page is, if it has been considered as a guess.
 spec fn Predictor.strides_to_guess(self, page: Page) -> Int? {
-  run = try @run
-  strides = (page - run.position) / run.stride
-  if (page - run.position) % run.stride == 0 and 1 <= strides <= run.ahead { strides } else { none }
+  scan = try @scan
+  strides = (page - scan.position) / scan.stride
+  if (page - scan.position) % scan.stride == 0 and 1 <= strides <= scan.ahead {
+    strides
+  } else {
+    none
+  }
 }
 
 // A stretch of faults along one stride, and the guesses ahead of it.
-type Run {
+type Scan {
   stride: Gap,
   region: Region,
-  position: Page,   // The task's latest fault along the run.
+  position: Page,   // The task's latest fault along the scan.
   frontier: Page,   // The furthest page that has been considered as a guess.
   ahead: Int = 0,   // The strides from position to frontier.
   unused: Int = 0,  // The guesses that were given out and that the task hasn't come to.
@@ -112,11 +116,11 @@ type Run {
 // `max_reach` is the most strides that a guess can be ahead of the task. Zero turns guessing off,
 // and more than 4,096 acts as 4,096.
 pub fn Predictor.new(max_reach: Size) -> Predictor {
-  claim result.run is none and result.reach.limit == min(max_reach, 4096)
+  claim result.scan is none and result.reach.limit == min(max_reach, 4096)
   claim result.faults == 0 and result.last_fault is none and result.reach.trial_price == 8
   claim every page: Page { not result.may_guess(page) }
 
-  Predictor { history: History.new(), last_fault: none, reach: Reach.new(max_reach), run: none }
+  Predictor { history: History.new(), last_fault: none, reach: Reach.new(max_reach), scan: none }
 }
 
 // Returns the stride that holds a majority of the task's recent gaps, if one does.
@@ -129,13 +133,13 @@ internal fn Predictor.fault_count(self) -> Int { @faults }
 
 internal fn Predictor.latest_page(self) -> Page? { @last_fault }
 
-// Whether the run has looked ahead to this page, or it's the next along the stride after those.
+// Whether the scan has looked ahead to this page, or it's the next along the stride after those.
 internal fn Predictor.expects(self, page: Page) -> Bool {
   claim result
     == (@strides_to_guess(page) is not none
-      or (@run is some(run) and page == run.frontier + run.stride))
+      or (@scan is some(scan) and page == scan.frontier + scan.stride))
 
-  @run is some(run) and run.strides_to(page) is not none
+  @scan is some(scan) and scan.strides_to(page) is not none
 }
 
 // Learns from a fault. `region` is the stretch of mapped pages that the page is in.
@@ -144,11 +148,13 @@ pub fn Predictor.fault(edit self, page: Page, found: Found, region: Region) {
   claim never allocates
   claim terminates
   claim @has_added_fault(old self, page) and @reach.limit == old @reach.limit
-  claim if @run is some(run) { run.position == page or run.position == (old @run)?.position }
+  claim if @scan is some(scan) {
+    scan.position == page or scan.position == (old @scan)?.position
+  }
 
   // A step along the majority stride is always followed.
   claim if old @last_fault is some(last) and @trend()?.stride == page - last {
-    @run is some(run) and run.position == page
+    @scan is some(scan) and scan.position == page
   }
 
   claim every other: Page {
@@ -160,7 +166,7 @@ pub fn Predictor.fault(edit self, page: Page, found: Found, region: Region) {
   spec pages = old @reach.pages
   spec strides = (old self).strides_to_guess(page)
   spec is_a_gap = old @last_fault is some(last) and last != page
-  spec stride = (old @run)?.stride
+  spec stride = (old @scan)?.stride
 
   // The reach widens by at most a page, and only for a guess that was used or for a trial.
   claim @reach.pages <= pages + Int(pages == 0 or (strides is not none and found != :absent))
@@ -179,38 +185,38 @@ pub fn Predictor.fault(edit self, page: Page, found: Found, region: Region) {
     or @unused() == max((old self).unused() - Int(is_a_gap and strides is not none), 0)
 
   // An interruption costs nothing while the trend holds.
-  claim if old @run is some(run)
+  claim if old @scan is some(scan)
       and old @last_fault is some(last)
-      and @trend()?.stride == run.stride
-      and page - last != run.stride
+      and @trend()?.stride == scan.stride
+      and page - last != scan.stride
       and strides is none
-      and page != run.frontier + run.stride {
-    @run == run and @reach == old @reach
+      and page != scan.frontier + scan.stride {
+    @scan == scan and @reach == old @reach
   }
 
   // It's halved if the task skips so far that the pages ahead can't hold all its unused guesses,
   // though the one that it came to may add a page first.
   claim if is_a_gap
-      and old @run is some(run)
+      and old @scan is some(scan)
       and strides is some(count)
-      and run.unused - 1 > run.ahead - count {
+      and scan.unused - 1 > scan.ahead - count {
     @reach.pages <= (pages + 1) / 2
   }
 
-  // It's halved if the run moves on or ends, and leaves its guesses behind.
-  claim if old @run is some(run)
-      and run.unused > 0
+  // It's halved if the scan moves on or ends, and leaves its guesses behind.
+  claim if old @scan is some(scan)
+      and scan.unused > 0
       and strides is none
-      and @run?.position != run.position {
+      and @scan?.position != scan.position {
     @reach.pages <= pages / 2
   }
 
-  // A reach of zero earns its trial by faults along the stride, on its run or a new one.
+  // A reach of zero earns its trial by faults along the stride, on its scan or a new one.
   claim if pages == 0
-      and ((old @run)?.ahead else 0) == 0
+      and ((old @scan)?.ahead else 0) == 0
       and old @last_fault is some(last)
       and last != page {
-    is_next = old @run is some(run) and page == run.position + run.stride
+    is_next = old @scan is some(scan) and page == scan.position + scan.stride
     if is_next or @trend()?.stride == page - last {
       @reach.has_neared_trial(old @reach)
     } else {
@@ -229,23 +235,23 @@ pub fn Predictor.fault(edit self, page: Page, found: Found, region: Region) {
   @steady_page = no_page
 
   var is_expected = false
-  if edit @run is some(run) and run.strides_to(page) is some(strides) {
-    run.move_to(page, strides, found, edit @reach)
-    run.region = region
+  if edit @scan is some(scan) and scan.strides_to(page) is some(strides) {
+    scan.move_to(page, strides, found, edit @reach)
+    scan.region = region
     is_expected = true
   }
 
   majority = @history.majority() else {
-    abandon(edit @run, edit @reach)
+    abandon(edit @scan, edit @reach)
     return
   }
 
   // A fault that's off the stride is taken for an interruption. Nothing is guessed from it, and the
-  // run is kept for when the task comes back.
-  starts_run = gap == majority.stride and not is_expected
-  if starts_run or @run?.stride != majority.stride { abandon(edit @run, edit @reach) }
-  if gap == majority.stride and @run is none {
-    @run = Run { stride: gap, region, position: page, frontier: page }
+  // scan is kept for when the task comes back.
+  starts_scan = gap == majority.stride and not is_expected
+  if starts_scan or @scan?.stride != majority.stride { abandon(edit @scan, edit @reach) }
+  if gap == majority.stride and @scan is none {
+    @scan = Scan { stride: gap, region, position: page, frontier: page }
     if not is_expected { @reach.note_unguessed() }
   }
 
@@ -263,7 +269,7 @@ internal fn Predictor.after_fault(self, page: Page, found: Found, region: Region
 
 // Whether this is the next page of a steady scan, and is in its region.
 internal inline fn Predictor.is_steady_at(self, page: Page) -> Bool {
-  page == @steady_page and @run is some(run) and run.region.has(page)
+  page == @steady_page and @scan is some(scan) and scan.region.has(page)
 }
 
 // Keeps it off the short way until its next fault.
@@ -271,54 +277,54 @@ internal fn Predictor.end_steadiness(edit self) { @steady_page = no_page }
 
 // Whether this is the next page of a steady scan, and a guess is waiting for the task.
 internal inline fn Predictor.can_step(self, page: Page) -> Bool {
-  page == @steady_page and @run is some(run) and run.unused > 0
+  page == @steady_page and @scan is some(scan) and scan.unused > 0
 }
 
 // This is `fault`, for a steady scan's next page, which was guessed and is here.
 internal inline fn Predictor.step(edit self, page: Page) {
   proved require @can_step(page)
   claim never allocates
-  claim @has_added_fault(old self, page) and @run?.position == page
-  claim if old @run is some(run) and run.region.has(page) {
-    self == (old self).after_fault(page, :here, run.region)
+  claim @has_added_fault(old self, page) and @scan?.position == page
+  claim if old @scan is some(scan) and scan.region.has(page) {
+    self == (old self).after_fault(page, :here, scan.region)
   }
 
   claim every other: Page { @may_guess(other) == (old self).may_guess(other) }
   claim @reach.has_earned(old @reach, old @reach.pages)
 
-  edit run = @run else panic("the caller has seen that there's a run")
+  edit scan = @scan else panic("the caller has seen that there's a scan")
   @history.repeat()
   @faults += 1
   @last_fault = page
-  @steady_page = page + run.stride
-  run.position = page
-  run.ahead -= 1
-  run.unused -= 1
+  @steady_page = page + scan.stride
+  scan.position = page
+  scan.ahead -= 1
+  scan.unused -= 1
   @reach.reward()
 }
 
 // Returns the nearest page along the stride that's within reach, in the region and absent, and that
-// hasn't been returned for this run before. The caller is expected to fetch it.
+// hasn't been returned for this scan before. The caller is expected to fetch it.
 pub fn Predictor.next_guess(edit self, is_absent: pure fn(Page) -> Bool) -> Page? {
   claim never allocates
   claim if result is some(page) { is_absent(page) and @may_guess(page) and @has_guessed(page) }
   claim @unused() == (old self).unused() + Int(result is not none)
 
   // It gives up only at the end of the reach or of the region.
-  claim if result is none and @run is some(run) {
-    run.ahead >= @reach.pages or not @may_guess(run.frontier + run.stride)
+  claim if result is none and @scan is some(scan) {
+    scan.ahead >= @reach.pages or not @may_guess(scan.frontier + scan.stride)
   }
 
   claim @has_learned_nothing(old self)
   claim every page: Page { @may_guess(page) == (old self).may_guess(page) }
 
-  edit run = try @run
-  while run.ahead < @reach.pages and run.region.has(run.frontier + run.stride) {
-    run.frontier += run.stride
-    run.ahead += 1
-    if is_absent(run.frontier) {
-      run.unused += 1
-      return run.frontier
+  edit scan = try @scan
+  while scan.ahead < @reach.pages and scan.region.has(scan.frontier + scan.stride) {
+    scan.frontier += scan.stride
+    scan.ahead += 1
+    if is_absent(scan.frontier) {
+      scan.unused += 1
+      return scan.frontier
     }
   }
 
@@ -327,14 +333,14 @@ pub fn Predictor.next_guess(edit self, is_absent: pure fn(Page) -> Bool) -> Page
 
 // Whether `next_guess` has any page to consider. Only a fault can make this true.
 internal inline fn Predictor.has_room(self) -> Bool {
-  @run is some(run) and run.ahead < @reach.pages
+  @scan is some(scan) and scan.ahead < @reach.pages
 }
 
 // Returns the page that `next_guess` would consider first.
 internal inline fn Predictor.candidate(self) -> Page? {
-  run = try @run
-  page = run.frontier + run.stride
-  if run.ahead < @reach.pages and run.region.has(page) { page } else { none }
+  scan = try @scan
+  page = scan.frontier + scan.stride
+  if scan.ahead < @reach.pages and scan.region.has(page) { page } else { none }
 }
 
 // This is `next_guess`, for when there's a candidate and it's absent.
@@ -346,13 +352,13 @@ internal inline fn Predictor.guess_candidate(edit self) {
   claim @has_learned_nothing(old self)
   claim every page: Page { @may_guess(page) == (old self).may_guess(page) }
 
-  edit run = @run else panic("the caller has seen that there's a run")
-  run.frontier += run.stride
-  run.ahead += 1
-  run.unused += 1
+  edit scan = @scan else panic("the caller has seen that there's a scan")
+  scan.frontier += scan.stride
+  scan.ahead += 1
+  scan.unused += 1
 }
 
-// Call this when the task unmaps pages. If they split the run's region, its guesses keep to the
+// Call this when the task unmaps pages. If they split the scan's region, its guesses keep to the
 // part that has its next page.
 pub fn Predictor.unmap(edit self, removed: Region) {
   claim @has_learned_nothing(old self)
@@ -362,16 +368,16 @@ pub fn Predictor.unmap(edit self, removed: Region) {
     }
   }
 
-  // Guesses go on from the run's next page, until they come to a page that was removed.
-  claim if old @run is some(run) and (old self).may_guess(run.position + run.stride) {
-    next = run.position + run.stride
-    every page in run.region.first..run.region.end {
+  // Guesses go on from the scan's next page, until they come to a page that was removed.
+  claim if old @scan is some(scan) and (old self).may_guess(scan.position + scan.stride) {
+    next = scan.position + scan.stride
+    every page in scan.region.first..scan.region.end {
       is_cut_off = max(removed.first, min(next, page)) < min(removed.end, max(next, page) + 1)
       @may_guess(page) == not is_cut_off
     }
   }
 
-  if edit @run is some(run) and run.region.overlaps(removed) { run.cut(removed) }
+  if edit @scan is some(scan) and scan.region.overlaps(removed) { scan.cut(removed) }
 }
 
 // This lets a claim say what `unmap` would do.
@@ -381,12 +387,12 @@ internal fn Predictor.after_unmap(self, removed: Region) -> Predictor {
   after
 }
 
-fn abandon(edit run: Run?, edit reach: Reach) {
-  if run.take() is some(abandoned) and abandoned.unused > 0 { reach.narrow() }
+fn abandon(edit scan: Scan?, edit reach: Reach) {
+  if scan.take() is some(abandoned) and abandoned.unused > 0 { reach.narrow() }
 }
 
-// Leaves the part of the region that's on the same side of a hole as the run's next page.
-fn Run.cut(edit self, hole: Region) {
+// Leaves the part of the region that's on the same side of a hole as the scan's next page.
+fn Scan.cut(edit self, hole: Region) {
   next = @position + @stride
   Region { first, end } = @region
   @region = if first <= next < hole.first {
@@ -399,7 +405,7 @@ fn Run.cut(edit self, hole: Region) {
 }
 
 // Returns how many strides ahead a page is, if it has been considered or is the next that would be.
-fn Run.strides_to(self, page: Page) -> Size? {
+fn Scan.strides_to(self, page: Page) -> Size? {
   distance = page - @position
   if distance == @stride { return 1 }  // The usual case needs no division.
 
@@ -407,8 +413,8 @@ fn Run.strides_to(self, page: Page) -> Size? {
   if distance % @stride == 0 and strides >= 1 and strides - 1 <= @ahead { strides } else { none }
 }
 
-// Moves the run on to a fault, and adjusts the reach by what the task found and what it passed.
-fn Run.move_to(edit self, page: Page, strides: Size, found: Found, edit reach: Reach) {
+// Moves the scan on to a fault, and adjusts the reach by what the task found and what it passed.
+fn Scan.move_to(edit self, page: Page, strides: Size, found: Found, edit reach: Reach) {
   @position = page
   if strides > @ahead {
     @frontier = page

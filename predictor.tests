@@ -48,7 +48,7 @@ test "a used guess is replaced, and a late one widens the reach too" {
   expect predictor.guesses() == [20, 21]
 }
 
-test "an interruption is not guessed from, and costs the run nothing" {
+test "an interruption is not guessed from, and costs the scan nothing" {
   var predictor = scanning()
   predictor.fault(5000, :absent, everywhere)
   expect predictor.guesses() == []
@@ -104,11 +104,11 @@ test "a page that was passed over is taken for a guess when the task faults on i
   expect predictor.current_reach() == 2
 }
 
-test "a fault that's on the old run and starts a new one counts once toward a trial" {
+test "a fault that's on the old scan and starts a new one counts once toward a trial" {
   var predictor = after_misses([96, 97, 98, 99, 100])
   expect predictor.guesses() == [101]
 
-  // Page 102 is the old run's next, and gives a stride of -3 its majority.
+  // Page 102 is the old scan's next, and gives a stride of -3 its majority.
   for page in [101, 111, 108, 105, 102, 99, 96, 93, 90, 87, 84] {
     predictor.fault(page, :absent, everywhere)
     expect predictor.current_reach() == 0
@@ -134,7 +134,7 @@ test "guesses stop at the ends of the region, and of all pages" {
   }
 }
 
-test "unmapping stops a run only if it's in the run's way" {
+test "unmapping stops a scan only if it's in the scan's way" {
   var predictor = after_misses([0, 1, 2, 3], Region { first: 0, end: 10 })
   var other = copy predictor
   predictor.unmap(Region { first: 4, end: 5 })

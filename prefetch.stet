@@ -180,7 +180,7 @@ pub fn Pager.map(edit self, task: TaskId, region: Region) {
     }
   }
 
-  claim @keeps_runs_of(old self)
+  claim @keeps_scans_of(old self)
 
   @check_id(task)
   edit state = @tasks[task.index]
@@ -200,7 +200,7 @@ pub fn Pager.unmap(edit self, task: TaskId, region: Region) {
     }
   }
 
-  claim @keeps_runs_of(old self)
+  claim @keeps_scans_of(old self)
   claim every i in 0..@tasks.size {
     @tasks[i].named.waiting
       == (old @tasks)[i].named.waiting.filter(page => not (i == task.index and region.has(page)))

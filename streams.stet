@@ -25,10 +25,10 @@ pub type Streams {
   last_guesser: Int,     // The stream that gave the last guess. At the start it's the last stream.
   nearness: Nearness,
 } where idle_for.size == several.size <= 8 and 0 <= last_guesser < max(several.size, 1)
-  claim @several.is_empty() or not @only.has_run()
+  claim @several.is_empty() or not @only.has_scan()
   claim every stream in @several { stream.max_reach() == @only.max_reach() }
   claim every method except [stream] { @has_settings_of(old self) }
-  claim every method except [fault, step, stream] { @keeps_runs_of(old self) }
+  claim every method except [fault, step, stream] { @keeps_scans_of(old self) }
 
 // Whether any stream could guess this page without being told of another fault.
 pub spec fn Streams.may_guess(self, page: Int) -> Bool {
@@ -82,9 +82,9 @@ spec fn Streams.learned(self) -> [Predictor] {
   range_list(0, @count()).map(i => @stream(i).learned())
 }
 
-// Whether each run is where it was `before`, and still has all the guesses that it had then.
-internal spec fn Streams.keeps_runs_of(self, before: Streams) -> Bool {
-  @has_settings_of(before) and every i in 0..@count() { @stream(i).keeps_run_of(before.stream(i)) }
+// Whether each scan is where it was `before`, and still has all the guesses that it had then.
+internal spec fn Streams.keeps_scans_of(self, before: Streams) -> Bool {
+  @has_settings_of(before) and every i in 0..@count() { @stream(i).keeps_scan_of(before.stream(i)) }
 }
 
 internal spec fn Streams.max_reach(self) -> Size { @only.max_reach() }
@@ -213,7 +213,7 @@ pub fn Streams.next_guess(edit self, is_absent: pure fn(Page) -> Bool) -> Page? 
   }
 
   for turn in 0..@count() {
-    invariant @has_learned_nothing(old self) and @keeps_runs_of(old self)
+    invariant @has_learned_nothing(old self) and @keeps_scans_of(old self)
 
     invariant every i in 0..@count() {
       if @turn_of(i) < turn {
@@ -253,7 +253,7 @@ internal inline fn Streams.has_room(self) -> Bool {
 }
 
 // The next six are the Predictor's short ways, which only a single stream takes. They're safe to
-// try with several: `only` then has no run, so the three that ask say no, and the caller goes the
+// try with several: `only` then has no scan, so the three that ask say no, and the caller goes the
 // long way, by `fault` or `next_guess`.
 
 // Whether this is the next page of a single stream's steady scan, and is in that scan's region.

@@ -85,10 +85,10 @@ spec fn Pager.keeps_predictors_of(self, before: Pager) -> Bool {
 }
 
 // Whether each task still has the trend, the reach and the guesses that it had `before`.
-spec fn Pager.keeps_runs_of(self, before: Pager) -> Bool {
+spec fn Pager.keeps_scans_of(self, before: Pager) -> Bool {
   @tasks.size == before.tasks.size and every i in 0..@tasks.size {
     (now, was) = (@tasks[i].streams, before.tasks[i].streams)
-    now.has_learned_nothing(was) and now.keeps_runs_of(was)
+    now.has_learned_nothing(was) and now.keeps_scans_of(was)
   }
 }
 

@@ -6,11 +6,11 @@ import ./helpers { try_naming }
 import ./scripts { Script }
 
 // `ahead` has the pages past `position` that have been considered as guesses.
-type PlainRun { stride: Int, position: Int, low: Int, high: Int, ahead: List<Int>, unused: Int }
+type PlainScan { stride: Int, position: Int, low: Int, high: Int, ahead: List<Int>, unused: Int }
 
 type PlainStream {
   faults: List<Int> = [],
-  run: PlainRun? = none,
+  scan: PlainScan? = none,
   max_reach: Int,
   reach: Int,
   credit: Int = 0,
@@ -55,31 +55,31 @@ fn PlainStream.fault(edit self, page: Int, outcome: Outcome, mapped: Set<Int>) {
   while mapped.has(low - 1) { low -= 1 }
   while mapped.has(high + 1) { high += 1 }
 
-  is_on_run = @follow_run(page, outcome, low, high)
+  is_expected = @follow_scan(page, outcome, low, high)
   stride = @stride()
-  if @run is some(run) and (run.stride != stride or (gap == stride and not is_on_run)) {
-    if run.unused > 0 { @set_reach(@reach / 2) }
-    @run = none
+  if @scan is some(scan) and (scan.stride != stride or (gap == stride and not is_expected)) {
+    if scan.unused > 0 { @set_reach(@reach / 2) }
+    @scan = none
   }
 
-  if @run is none and gap == stride {
-    @run = PlainRun { stride: gap, position: page, low, high, ahead: [], unused: 0 }
-    if @reach == 0 and not is_on_run { @earn_trial() }
+  if @scan is none and gap == stride {
+    @scan = PlainScan { stride: gap, position: page, low, high, ahead: [], unused: 0 }
+    if @reach == 0 and not is_expected { @earn_trial() }
   }
 }
 
-fn PlainStream.follow_run(edit self, page: Int, outcome: Outcome, low: Int, high: Int) -> Bool {
-  run = @run else return false
-  var ahead = List<Int>(), unused = run.unused
-  if run.ahead.find(page) is some(at) {
-    ahead = copy run.ahead[at + 1..]
+fn PlainStream.follow_scan(edit self, page: Int, outcome: Outcome, low: Int, high: Int) -> Bool {
+  scan = @scan else return false
+  var ahead = List<Int>(), unused = scan.unused
+  if scan.ahead.find(page) is some(at) {
+    ahead = copy scan.ahead[at + 1..]
     unused = max(unused - 1, 0)
     match outcome {
       :useful_guess => @earn(@reach)
       :miss => @set_reach(@reach / 2)
       else => @set_reach(@reach + 1)
     }
-  } else if page == (run.ahead.last() else run.position) + run.stride {
+  } else if page == (scan.ahead.last() else scan.position) + scan.stride {
     if @reach == 0 { @earn_trial() }
   } else {
     return false
@@ -87,25 +87,25 @@ fn PlainStream.follow_run(edit self, page: Int, outcome: Outcome, low: Int, high
 
   if unused > ahead.size { @set_reach(@reach / 2) }
   unused = min(unused, ahead.size)
-  @run = PlainRun { stride: run.stride, position: page, low, high, ahead, unused }
+  @scan = PlainScan { stride: scan.stride, position: page, low, high, ahead, unused }
   true
 }
 
 fn PlainStream.unmap(edit self, page: Int) {
-  edit run = @run else return
-  next = run.position + run.stride
-  if page <= next { run.low = max(run.low, page + 1) }
-  if page >= next { run.high = min(run.high, page - 1) }
+  edit scan = @scan else return
+  next = scan.position + scan.stride
+  if page <= next { scan.low = max(scan.low, page + 1) }
+  if page >= next { scan.high = min(scan.high, page - 1) }
 }
 
 fn PlainStream.guess(edit self, requested: [Int]) -> Int? {
-  edit run = try @run
-  while run.ahead.size < @reach {
-    page = run.position + (run.ahead.size + 1) * run.stride
-    if page < run.low or page > run.high { break }
-    run.ahead.push(page)
+  edit scan = try @scan
+  while scan.ahead.size < @reach {
+    page = scan.position + (scan.ahead.size + 1) * scan.stride
+    if page < scan.low or page > scan.high { break }
+    scan.ahead.push(page)
     if not requested.has(page) {
-      run.unused += 1
+      scan.unused += 1
       return page
     }
   }
@@ -114,8 +114,8 @@ fn PlainStream.guess(edit self, requested: [Int]) -> Int? {
 }
 
 fn PlainStream.expects(self, page: Int) -> Bool {
-  run = @run else return false
-  run.ahead.has(page) or page == (run.ahead.last() else run.position) + run.stride
+  scan = @scan else return false
+  scan.ahead.has(page) or page == (scan.ahead.last() else scan.position) + scan.stride
 }
 
 type PlainTask {
