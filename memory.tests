@@ -16,7 +16,7 @@ fn Memory.evicted_by(edit self, now: Int) -> List<Page> {
 
 fn Memory.holds(self, page: Page) -> Bool { @has(@find(page)) }
 
-fn Memory.mark(edit self, page: Page) { _ = @visit(page, @find(page), page) }
+fn Memory.touch_again(edit self, page: Page) { _ = @visit(page, @find(page), page) }
 
 test "a page needs no frame until it arrives" {
   var memory = expecting(1, [10, 20, 30])
@@ -26,16 +26,16 @@ test "a page needs no frame until it arrives" {
   expect not memory.holds(10)
 }
 
-test "a marked page is spared once" {
+test "a page that's touched again is spared once" {
   var memory = expecting(2, [1, 2, 3, 4, 5])
   expect memory.evicted_by(2) == []
-  memory.mark(1)
+  memory.touch_again(1)
   expect memory.evicted_by(5) == [2, 1, 3]
 }
 
-test "if every page is marked, the oldest goes" {
+test "if every page has a second chance, the oldest goes" {
   var memory = expecting(2, [1, 2, 3])
   expect memory.evicted_by(2) == []
-  for page in 1..=2 { memory.mark(page) }
+  for page in 1..=2 { memory.touch_again(page) }
   expect memory.evicted_by(3) == [1]
 }

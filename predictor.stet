@@ -1,5 +1,5 @@
-// Turns the faults of one task, or of one of its streams, into guesses. It knows nothing of links
-// or clocks, so a real pager can use it too.
+// Turns one stream's faults into guesses. Used alone, it's the only stream of its task. It knows
+// nothing of links or clocks, so a real pager can use it too.
 //
 // Guesses aren't queued. The pager asks for one when its link has nothing better to do, and gets
 // the best one as of that moment. So there's never a stale guess to find and cancel.
@@ -92,7 +92,8 @@ internal spec fn Predictor.unused(self) -> Int { @scan?.unused else 0 }
 
 internal spec fn Predictor.max_reach(self) -> Size { @reach.limit }
 
-// Returns how many strides past the task a page is, if it has been considered as a guess.
+// Returns how many strides past the scan's position a page is, if it has been considered as a
+// guess.
 spec fn Predictor.strides_to_guess(self, page: Page) -> Int? {
   scan = try @scan
   strides = (page - scan.position) / scan.stride
@@ -103,17 +104,19 @@ spec fn Predictor.strides_to_guess(self, page: Page) -> Int? {
   }
 }
 
-// A stretch of faults along one stride, and the guesses ahead of it.
+// A stretch of faults along one stride, and the guesses ahead of it. It counts those, but doesn't
+// remember which of the pages ahead they are. With a bit for each page, four tasks that scanned the
+// same pages waited about seven times as long.
 type Scan {
   stride: Gap,
   region: Region,
-  position: Page,   // The task's latest fault along the scan.
+  position: Page,   // The stream's latest fault along the scan.
   frontier: Page,   // The furthest page that has been considered as a guess.
   ahead: Int = 0,   // The strides from position to frontier.
   unused: Int = 0,  // The guesses that were given out and that the task hasn't come to.
 } where stride != 0
 
-// `max_reach` is the most strides that a guess can be ahead of the task. Zero turns guessing off,
+// `max_reach` is the most strides that a guess can be ahead of the scan. Zero turns guessing off,
 // and more than 4,096 acts as 4,096.
 pub fn Predictor.new(max_reach: Size) -> Predictor {
   claim result.scan is none and result.reach.limit == min(max_reach, 4096)
@@ -123,10 +126,10 @@ pub fn Predictor.new(max_reach: Size) -> Predictor {
   Predictor { history: History.new(), last_fault: none, reach: Reach.new(max_reach), scan: none }
 }
 
-// Returns the stride that holds a majority of the task's recent gaps, if one does.
+// Returns the stride that holds a majority of the stream's recent gaps, if one does.
 pub fn Predictor.trend(self) -> Majority? { @history.majority() }
 
-// Returns how many strides ahead of the task a guess may be now.
+// Returns how many strides ahead of the scan a guess may be now.
 pub fn Predictor.current_reach(self) -> Size { @reach.pages }
 
 internal fn Predictor.fault_count(self) -> Int { @faults }
@@ -430,7 +433,7 @@ fn Scan.move_to(edit self, page: Page, strides: Size, found: Found, edit reach: 
     }
   }
 
-  // If there are more unused guesses than places ahead of the task, it has skipped some.
+  // If there are more unused guesses than places ahead of the scan, the task has skipped some.
   if @unused > @ahead {
     @unused = @ahead
     reach.narrow()

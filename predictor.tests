@@ -90,7 +90,7 @@ test "pages that aren't absent are passed over, and aren't held against the reac
   expect predictor.current_reach() == 4
 }
 
-// NOTES.md says why it doesn't remember which of the pages ahead were guesses.
+// The comment on Scan says why it doesn't remember which of the pages ahead were guesses.
 test "a page that was passed over is taken for a guess when the task faults on it" {
   var predictor = scanning()
   for page in [500, 501] { predictor.fault(page, :absent, everywhere) }

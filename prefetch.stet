@@ -47,8 +47,8 @@ pub data Options {
   frames: FrameCount,            // How many pages fit in local memory.
   transfer: TransferTime = 800,  // How long the link is busy with each page.
   latency: u32 = 4000,           // How much longer the page takes to arrive.
-  // The most strides to guess ahead of a task. Zero leaves only named pages, and more than 4,096
-  // acts as 4,096.
+  // The most strides that a stream may guess ahead. Zero leaves only named pages, and more than
+  // 4,096 acts as 4,096.
   max_reach: Size = 32,
 }
 
@@ -229,7 +229,7 @@ pub fn Pager.name_page(edit self, task: TaskId, page: Page) fails NamingRefusal 
 
   // The clock, the link, the memory, the streams and the reports are all as they were.
   claim identical(self, Pager { ..old self, tasks: @tasks, line: @line })
-  claim @keeps_predictors_of(old self) and every i in 0..@tasks.size {
+  claim @keeps_regions_and_streams_of(old self) and every i in 0..@tasks.size {
     (now, was) = (@tasks[i], (old @tasks)[i])
     now.report == was.report
       and now.named.waiting

@@ -1,9 +1,9 @@
-// Decides how far ahead of a task to guess, from what became of its earlier guesses.
+// Decides how far ahead of its scan a stream may guess, from what became of its earlier guesses.
 
 // Each new scan may look this far ahead over pages that are all here, so it bounds a call's time.
 const longest_reach = 4096
 
-// `pages` is how many guesses may be ahead of the task. `credit` counts toward the next one.
+// `pages` is how many guesses may be ahead of the scan. `credit` counts toward the next one.
 pub type Reach {
   pub readonly pages: Size,
   pub readonly limit: Size,
@@ -48,8 +48,8 @@ pub fn Reach.narrow(edit self) {
   @credit = 0
 }
 
-// The task faulted along its stride on a page that wasn't guessed. Without a trial now and then, a
-// reach of zero could never recover.
+// The stream had a fault along its stride, on a page that wasn't guessed. Without a trial now and
+// then, a reach of zero could never recover.
 pub fn Reach.note_unguessed(edit self) {
   claim if old @pages == 0 { @has_neared_trial(old self) } else { self == old self }
 

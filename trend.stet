@@ -1,4 +1,4 @@
-// Finds the stride that holds a strict majority of a task's recent gaps.
+// Finds the stride that holds a strict majority of a stream's recent gaps.
 //
 // A stride can't fill more than half of a window without coming twice in a row. So only such pairs
 // put up candidates. The latest is the leader, whose votes are kept up to date, and the others are
@@ -23,7 +23,7 @@ type Ages = u32
 type Poll { pairs: Ages, rival: Gap = 0, lead: Int = 0 }
 
 // The gaps are in a ring, with older ones after `newest`. It starts out full of zeros. Zero is
-// never a stride, so a task with a short history still needs more than half of a whole window.
+// never a stride, so a stream with a short history still needs more than half of a whole window.
 pub type History {
   leader: Gap,
   leader_votes: Ages,

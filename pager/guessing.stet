@@ -35,7 +35,7 @@ inline fn Pager.send_guess(edit self, task: TaskId) -> Fetch? {
   }
 
   // A turn in which a named page is sent changes no stream.
-  claim if Pager.send_named returned some(_) { @keeps_predictors_of(old self) }
+  claim if Pager.send_named returned some(_) { @keeps_regions_and_streams_of(old self) }
 
   if not @tasks[task.index].named.is_empty() and @send_named(task) is some(fetch) { return fetch }
 
@@ -50,7 +50,9 @@ inline fn Pager.send_guess(edit self, task: TaskId) -> Fetch? {
 // this one would crowd the registers in `touch`.
 simd fn Pager.send_named(edit self, task: TaskId) -> Fetch? {
   proved require task.index < @tasks.size and @link.idle_at() == @link.now
-  claim @keeps_tasks_of(old self) and @keeps_predictors_of(old self) and @link.now == old @link.now
+  claim @keeps_tasks_of(old self)
+    and @keeps_regions_and_streams_of(old self)
+    and @link.now == old @link.now
   claim if result is none {
     identical(@link, old @link) and @line == old @line and @tasks[task.index].named.is_empty()
   } else {
@@ -78,7 +80,7 @@ fn Pager.skip_to_absent_named(edit self, task: TaskId) -> Page? {
   claim result == @tasks[task.index].named.waiting.first()
   claim if result is some(page) { not @memory.has_page(page) }
   claim identical(@link, old @link) and @line == old @line
-  claim @keeps_tasks_of(old self) and @keeps_predictors_of(old self)
+  claim @keeps_tasks_of(old self) and @keeps_regions_and_streams_of(old self)
 
   // No page is dropped because it only seems to be here, its eviction having been put off.
   spec were_waiting = (old @tasks)[task.index].named.waiting

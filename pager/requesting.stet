@@ -15,7 +15,7 @@ inline fn Pager.request(edit self, task: TaskId, page: Page, slot: Slot, is_gues
     @link.idle_at() == @link.now and @tasks[task.index].is_next_guess(page)
   }
 
-  claim @keeps_predictors_of(old self) and every i in 0..@tasks.size {
+  claim @keeps_regions_and_streams_of(old self) and every i in 0..@tasks.size {
     (state, was) = (@tasks[i], (old @tasks)[i])
     state.report
         == Report { ..was.report, guesses: state.report.guesses, misses: state.report.misses }

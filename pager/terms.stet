@@ -40,7 +40,7 @@ spec fn Pager.has_answered_advance(self, before: Pager, now: Time, is_accepted: 
     }
 }
 
-// The options as the link, the memory and the predictors have them.
+// The options as the pager, its link and its memory have them.
 spec fn Pager.options(self) -> Options {
   Options {
     frames: @memory.frame_count,
@@ -77,14 +77,14 @@ spec fn Pager.keeps_tasks_of(self, before: Pager) -> Bool {
   }
 }
 
-spec fn Pager.keeps_predictors_of(self, before: Pager) -> Bool {
+spec fn Pager.keeps_regions_and_streams_of(self, before: Pager) -> Bool {
   @tasks.size == before.tasks.size and every i in 0..@tasks.size {
     identical(@tasks[i].regions, before.tasks[i].regions)
       and identical(@tasks[i].streams, before.tasks[i].streams)
   }
 }
 
-// Whether each task still has the trend, the reach and the guesses that it had `before`.
+// Whether each stream still has the trend, the reach and the guesses that it had `before`.
 spec fn Pager.keeps_scans_of(self, before: Pager) -> Bool {
   @tasks.size == before.tasks.size and every i in 0..@tasks.size {
     (now, was) = (@tasks[i].streams, before.tasks[i].streams)

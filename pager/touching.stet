@@ -131,7 +131,7 @@ inline fn Pager.find_or_fetch(edit self, task: TaskId, page: Page, is_listed: Bo
   proved require @has_mapped(task, page) and not @memory.is_overdue(@link.now)
   claim @link.now == old @link.now and not @memory.is_overdue(@link.now)
   claim @memory.is_ready_at(page, result.ready_at, @link.now)
-  claim @has_counted(old self, task, result) and @keeps_predictors_of(old self)
+  claim @has_counted(old self, task, result) and @keeps_regions_and_streams_of(old self)
   claim @keeps_all_named(old self)
 
   var slot = @memory.find(page)

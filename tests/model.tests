@@ -188,7 +188,7 @@ type PlainPager {
   queued: List<Int> = [],
   flying: List<(Int, Int)> = [],  // Each page, and when it arrives.
   resident: List<Int> = [],
-  marked: Set<Int> = Set(),
+  second_chances: Set<Int> = Set(),
   guessers: Map<Int, Size> = Map(),
   line: List<Size> = [],
 }
@@ -220,7 +220,7 @@ fn PlainPager.touch(edit self, task: Size, page: Int) -> Outcome {
   }
 
   if outcome == :hit {
-    @marked.add(page)
+    @second_chances.add(page)
   } else {
     @tasks[task].fault(page, outcome)
     @line.push_unique(task)
@@ -268,7 +268,7 @@ fn PlainPager.tick(edit self) -> Int? {
 
   while @resident.size == @options.frames {
     oldest = @resident.remove(0)
-    if @marked.swap_remove(oldest) { @resident.push(oldest) }
+    if @second_chances.swap_remove(oldest) { @resident.push(oldest) }
     if @guessers.swap_remove(oldest) is some(task) { @tasks[task].report.wasted += 1 }
   }
 
