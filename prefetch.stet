@@ -259,6 +259,7 @@ pub fn Pager.touch(edit self, task: TaskId, page: Page, now: Time) -> Touch fail
 
 // Moves the clock to `now` without a touch. Guesses are sent and pages arrive in the meantime.
 pub fn Pager.advance(edit self, now: Time) fails Refusal {
+  claim Link.queue_fault never called  // A guess never takes a place in the faults' queue.
   claim @has_answered_advance(old self, now, succeeds)
 
   @move_clock(now, is_listed: false)
@@ -289,6 +290,7 @@ pub fn Pager.touch_watching(
 
 // This is `advance`, which also tells `watch` of each fetch and eviction, in order.
 pub fn Pager.advance_watching(edit self, now: Time, watch: fn(Event)) fails Refusal {
+  claim Link.queue_fault never called
   claim @has_answered_advance(old self, now, succeeds)
 
   @advance_listing(now)

@@ -2,8 +2,10 @@
 
 part of prefetch
 
-// With `is_listed`, this starts `events` afresh, and lists each guess and eviction there.
+// With `is_listed`, this starts `events` afresh, and lists each guess and eviction there. The flag
+// is a constant wherever this ends up inlined, so the plain calls pay nothing for it.
 inline fn Pager.move_clock(edit self, now: Time, is_listed: Bool) fails Refusal {
+  claim Link.queue_fault never called
   claim @has_answered_advance(old self, now, succeeds)
 
   if now < @link.now { fail :time_went_back }

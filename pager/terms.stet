@@ -13,6 +13,8 @@ spec fn Pager.has_served_touch(
 ) -> Bool {
   before.accepts_touch(task, page, now)
     and @link.now == now
+    and not @memory.is_overdue(now)
+    and @maps_same_as(before)
     and @memory.is_ready_at(page, touch.ready_at, now)
     and @has_counted(before, task, touch)
     and @has_learned(before, task, page, touch)
@@ -30,8 +32,7 @@ spec fn Pager.accepts_touch(self, task: TaskId, page: Page, now: Time) -> Bool {
 
 // What every form of advance does. It's refused just when the time has gone back.
 spec fn Pager.has_answered_advance(self, before: Pager, now: Time, is_accepted: Bool) -> Bool {
-  Link.queue_fault never called  // A guess never takes a place in the faults' queue.
-    and is_accepted == (now >= before.link.now)
+  is_accepted == (now >= before.link.now)
     and @keeps_tasks_of(before)
     and if is_accepted {
       @link.now == now and not @memory.is_overdue(now)

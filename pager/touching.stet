@@ -17,6 +17,7 @@ inline fn Pager.serve_touch(
   }
 
   @check_id(task)
+  spec were_waiting = @tasks[task.index].named.waiting
 
   // A task with several streams is never steady, so it goes the long way. So does a listed touch.
   if not is_listed and @tasks[task.index].streams.is_steady_at(page) {
@@ -25,22 +26,14 @@ inline fn Pager.serve_touch(
     @move_clock(now, is_listed)
 
     // Moving the clock takes only the oldest named pages, and the touch then drops its own.
-    proof dropping_from_an_end(
-      @tasks[task.index].named.waiting,
-      (old @tasks)[task.index].named.waiting,
-      page,
-    )
+    proof dropping_from_an_end(@tasks[task.index].named.waiting, were_waiting, page)
     if @take_step(task, page) { return Touch { outcome: :useful_guess, ready_at: now } }
   }
 
   if not is_listed { @memory.preload(page) }
   region = @tasks[task.index].regions.around(page) else fail :not_mapped(page)
   @move_clock(now, is_listed)
-  proof dropping_from_an_end(
-    @tasks[task.index].named.waiting,
-    (old @tasks)[task.index].named.waiting,
-    page,
-  )
+  proof dropping_from_an_end(@tasks[task.index].named.waiting, were_waiting, page)
   @touch_now(task, page, region, is_listed)
 }
 
