@@ -1,5 +1,5 @@
 // Runs the feed builder's load until local memory has turned over a few times. The digest is of the
-// answers that tests/plain_pager.tests gives for the same load.
+// answers that tests/unbatched_pager.tests gives for the same load.
 
 import ../bench/feed as bench
 

@@ -1,5 +1,5 @@
-// Compares the pager with a plain version that shares none of its code. That one steps through
-// every nanosecond, keeps a real queue of faults, and counts each vote afresh.
+// Compares the pager with a plain model that shares none of its code. The TickingPager steps
+// through every nanosecond, keeps a real queue of faults, and counts each vote afresh.
 
 import prefetch { NamingRefusal, Options, Outcome, Page, Pager, Report, StreamSummary, TaskId }
 import ./helpers { try_naming }
@@ -180,7 +180,7 @@ fn PlainTask.check_streams(self, summaries: [StreamSummary]) {
   }
 }
 
-type PlainPager {
+type TickingPager {
   options: Options,
   tasks: List<PlainTask>,
   now: Int = 0,
@@ -193,11 +193,11 @@ type PlainPager {
   line: List<Size> = [],
 }
 
-fn PlainPager.is_on_its_way(self, page: Int) -> Bool {
+fn TickingPager.is_on_its_way(self, page: Int) -> Bool {
   @queued.has(page) or @flying.any(flight => flight.0 == page)
 }
 
-fn PlainPager.touch(edit self, task: Size, page: Int) -> Outcome {
+fn TickingPager.touch(edit self, task: Size, page: Int) -> Outcome {
   guesser = @guessers.swap_remove(page)
   outcome: Outcome = if @resident.has(page) {
     if guesser is none { :hit } else { :useful_guess }
@@ -229,7 +229,7 @@ fn PlainPager.touch(edit self, task: Size, page: Int) -> Outcome {
   outcome
 }
 
-fn PlainPager.name(edit self, task: Size, page: Page) -> NamingRefusal? {
+fn TickingPager.name(edit self, task: Size, page: Page) -> NamingRefusal? {
   if not @tasks[task].mapped.has(page) { return :not_mapped(page) }
   if @tasks[task].named.size == 8 { return :too_many_waiting }
 
@@ -238,7 +238,7 @@ fn PlainPager.name(edit self, task: Size, page: Page) -> NamingRefusal? {
   none
 }
 
-fn PlainPager.guess(edit self) -> Int? {
+fn TickingPager.guess(edit self) -> Int? {
   while not @line.is_empty() {
     task = @line.remove(0)
     requested = @resident + @queued + @flying.map(flight => flight.0)
@@ -253,7 +253,7 @@ fn PlainPager.guess(edit self) -> Int? {
 }
 
 // Returns the page that arrived in this nanosecond, if one did.
-fn PlainPager.tick(edit self) -> Int? {
+fn TickingPager.tick(edit self) -> Int? {
   if @busy_for == 0 {
     next = if @queued.is_empty() { @guess() } else { some(@queued.remove(0)) }
     if next is some(page) {
@@ -278,7 +278,7 @@ fn PlainPager.tick(edit self) -> Int? {
 }
 
 // `promised` has the time at which the real pager said that each awaited page would be ready.
-fn PlainPager.run_until(edit self, time: Int, edit promised: Map<Int, Int>) {
+fn TickingPager.run_until(edit self, time: Int, edit promised: Map<Int, Int>) {
   while @now < time {
     if @tick() is some(page) and promised.swap_remove(page) is some(at) { expect at == @now }
   }
@@ -288,7 +288,7 @@ fn compare(script: Script) {
   options = script.options
   var pager = Pager.new(options), ids = List<TaskId>(), promised = Map<Int, Int>()
   fresh = PlainStream { max_reach: options.max_reach, reach: min(1, options.max_reach) }
-  var plain = PlainPager { options, tasks: [] }
+  var plain = TickingPager { options, tasks: [] }
   for sorting in script.sortings {
     ids.push(pager.add_task(sorting.streams, sorting.nearness))
     streams = List.filled(sorting.streams, fresh)

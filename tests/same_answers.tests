@@ -1,22 +1,22 @@
-// Compares the tuned pager with the plain one, in every answer, refusal, event and report.
+// Compares the tuned pager with the UnbatchedPager, in every answer, refusal, event and report.
 
 import prefetch { Event, Options, Page, Pager, Refusal, Region, Report, TaskId, Time, Touch }
 import random
 import ../bench/feed_load { Load, Shape }
 import ./helpers { pick, try_naming }
-import ./plain_pager { PlainPager }
 import ./scripts { Sorting }
+import ./unbatched_pager { UnbatchedPager }
 
 const page_count = 1 << 52
 
 type Answer = touched(Touch) | refused(Refusal)
 
-type Both { tuned: Pager, plain: PlainPager, ids: List<TaskId> }
+type Both { tuned: Pager, plain: UnbatchedPager, ids: List<TaskId> }
 
 fn Both.new(options: Options, sortings: [Sorting]) -> Both {
   var tuned = Pager.new(options), ids = List<TaskId>()
   for sorting in sortings { ids.push(tuned.add_task(sorting.streams, sorting.nearness)) }
-  Both { tuned, plain: PlainPager.new(options, ids, sortings), ids }
+  Both { tuned, plain: UnbatchedPager.new(options, ids, sortings), ids }
 }
 
 fn Both.map(edit self, task: Size, region: Region) {

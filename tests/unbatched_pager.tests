@@ -1,6 +1,6 @@
-// The pager as it was before it was tuned, with a Map for its page table. It does everything at the
-// moment when it happens. Unlike the one in model.tests it's quick enough for large runs, but it
-// relies on the package's streams.
+// A plain model of the pager that puts nothing off and takes no short ways, with a Map for its page
+// table. Unlike the TickingPager in model.tests it's quick enough for large runs, but it relies on
+// the package's streams.
 
 import prefetch {
   Event, Fetch, Found, NamingRefusal, Options, Page, Refusal, Region, Report, Streams, TaskId, Time,
@@ -20,7 +20,7 @@ type Task {
   report: Report = Report {},
 }
 
-pub type PlainPager {
+pub type UnbatchedPager {
   options: Options,
   now: Int = 0,
   link_free_at: Int = 0,
@@ -32,17 +32,17 @@ pub type PlainPager {
 }
 
 // Tasks are known by their positions in `ids`.
-pub fn PlainPager.new(options: Options, ids: [TaskId], sortings: [Sorting]) -> PlainPager {
+pub fn UnbatchedPager.new(options: Options, ids: [TaskId], sortings: [Sorting]) -> UnbatchedPager {
   var tasks = List<Task>()
   for i, id in ids {
     streams = Streams.new(options.max_reach, sortings[i].streams, sortings[i].nearness)
     tasks.push(Task { id, regions: [], streams })
   }
 
-  PlainPager { options, tasks }
+  UnbatchedPager { options, tasks }
 }
 
-pub fn PlainPager.map(edit self, task: Size, region: Region) {
+pub fn UnbatchedPager.map(edit self, task: Size, region: Region) {
   var first = region.first, end = region.end
   for other in @tasks[task].regions {
     if other.first <= region.end and region.first <= other.end {
@@ -54,13 +54,13 @@ pub fn PlainPager.map(edit self, task: Size, region: Region) {
   @tasks[task].regions = without(@tasks[task].regions, joined) + [joined]
 }
 
-pub fn PlainPager.unmap(edit self, task: Size, region: Region) {
+pub fn UnbatchedPager.unmap(edit self, task: Size, region: Region) {
   @tasks[task].regions = without(@tasks[task].regions, region)
   @tasks[task].streams.unmap(region)
   @tasks[task].named.retain(page => not region.has(page))
 }
 
-pub fn PlainPager.name_page(edit self, task: Size, page: Page) -> NamingRefusal? {
+pub fn UnbatchedPager.name_page(edit self, task: Size, page: Page) -> NamingRefusal? {
   if not @tasks[task].regions.any(mapped => mapped.has(page)) { return :not_mapped(page) }
   if @tasks[task].named.size == 8 { return :too_many_waiting }
 
@@ -69,9 +69,9 @@ pub fn PlainPager.name_page(edit self, task: Size, page: Page) -> NamingRefusal?
   none
 }
 
-pub fn PlainPager.reports(self) -> List<Report> { @tasks.map(task => task.report) }
+pub fn UnbatchedPager.reports(self) -> List<Report> { @tasks.map(task => task.report) }
 
-pub fn PlainPager.touch(
+pub fn UnbatchedPager.touch(
   edit self,
   task: Size,
   page: Page,
@@ -101,7 +101,7 @@ pub fn PlainPager.touch(
   touch
 }
 
-pub fn PlainPager.advance(edit self, now: Time, edit events: List<Event>) fails Refusal {
+pub fn UnbatchedPager.advance(edit self, now: Time, edit events: List<Event>) fails Refusal {
   if now < @now { fail :time_went_back }
 
   while @idle_at() < now and @line.pop_front() is some(task) {
@@ -115,7 +115,7 @@ pub fn PlainPager.advance(edit self, now: Time, edit events: List<Event>) fails 
   @wait_until(now, edit events)
 }
 
-fn PlainPager.next_guess(edit self, task: Size) -> Page? {
+fn UnbatchedPager.next_guess(edit self, task: Size) -> Page? {
   while not @tasks[task].named.is_empty() {
     oldest = @tasks[task].named.remove(0)
     if not @entries.has(oldest) { return oldest }
@@ -124,9 +124,9 @@ fn PlainPager.next_guess(edit self, task: Size) -> Page? {
   @tasks[task].streams.next_guess(page => not @entries.has(page))
 }
 
-fn PlainPager.idle_at(self) -> Int { max(@now, @link_free_at) }
+fn UnbatchedPager.idle_at(self) -> Int { max(@now, @link_free_at) }
 
-fn PlainPager.find(edit self, page: Page) -> Touch? {
+fn UnbatchedPager.find(edit self, page: Page) -> Touch? {
   edit entry = try @entries.get(page)
   is_here = entry.arrives_at <= @now
   ready_at = max(entry.arrives_at, @now)
@@ -142,7 +142,7 @@ fn PlainPager.find(edit self, page: Page) -> Touch? {
   Touch { outcome: if is_here { :hit } else { :shared_wait }, ready_at }
 }
 
-fn PlainPager.request(edit self, task: Size, page: Page, status: Status) -> Fetch {
+fn UnbatchedPager.request(edit self, task: Size, page: Page, status: Status) -> Fetch {
   sent_at = @idle_at()
   @link_free_at = sent_at + @options.transfer
   arrives_at = @link_free_at + @options.latency
@@ -151,7 +151,7 @@ fn PlainPager.request(edit self, task: Size, page: Page, status: Status) -> Fetc
   Fetch { task: @tasks[task].id, page, sent_at, arrives_at }
 }
 
-fn PlainPager.wait_until(edit self, time: Time, edit events: List<Event>) {
+fn UnbatchedPager.wait_until(edit self, time: Time, edit events: List<Event>) {
   @now = time
   while @arriving.first() is some(page) and @entries[page].arrives_at <= time {
     @arriving.pop_front()
@@ -160,7 +160,7 @@ fn PlainPager.wait_until(edit self, time: Time, edit events: List<Event>) {
   }
 }
 
-fn PlainPager.evict(edit self) -> Page {
+fn UnbatchedPager.evict(edit self) -> Page {
   loop {
     page = @resident.pop_front() else panic("memory is full, so it isn't empty")
     entry = @entries[page]
