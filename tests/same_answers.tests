@@ -71,10 +71,20 @@ fn Both.compare_reports(self) {
   expect @tuned.report() == total
 }
 
-// The tasks wander over `places` pages, which may be packed together or far apart, and anywhere in
-// the address space.
-fn compare_wandering(seed: u64, steps: Size, has_streams: Bool = false, is_naming: Bool = false) {
-  var rng = random.new(seed)
+// Tasks wander over `places` pages, which are `spacing` apart from `base` on. So they may be packed
+// together or far apart, and anywhere in the address space.
+type Wandering {
+  options: Options,
+  tasks: Size,
+  places: Size,
+  spacing: Int,
+  base: Page,
+  pace: Int,  // Steps are less than this far apart in time.
+  calm: Int,  // Of this many steps, all but eight go on with a scan.
+  watched_percent: Int,
+}
+
+fn any_wandering(edit rng: random.Rng, is_naming: Bool) -> Wandering {
   options = Options {
     frames: pick(edit rng, [1, 3, 40, 300, 1100, 2500]),
     transfer: u32(pick(edit rng, [1, 5, 20])),
@@ -90,48 +100,72 @@ fn compare_wandering(seed: u64, steps: Size, has_streams: Bool = false, is_namin
   pace = pick(edit rng, [2, 15, 60])
   calm = pick(edit rng, [10, 40, 400])
   watched_percent = pick(edit rng, [0, 0, 1, 50, 100])
-  everything = Region { first: base, end: base + places * spacing }
+  Wandering { options, tasks, places, spacing, base, pace, calm, watched_percent }
+}
 
-  var sortings = List.filled(tasks, Sorting {})
+fn Wandering.page_at(self, place: Int) -> Page { @base + place.floor_mod(@places) * @spacing }
+
+fn Wandering.everything(self) -> Region { Region { first: @base, end: @base + @places * @spacing } }
+
+type Scan { task: Size, place: Int, stride: Int = 1 }
+
+// One run of a Wandering, on both pagers.
+type Wanderers { shape: Wandering, rng: random.Rng, both: Both, scans: List<Scan>, now: Int = 1 }
+
+fn Wanderers.new(seed: u64, has_streams: Bool, is_naming: Bool) -> Wanderers {
+  var rng = random.new(seed)
+  shape = any_wandering(edit rng, is_naming)
+  var sortings = List.filled(shape.tasks, Sorting {})
   if has_streams {
     for edit sorting in sortings { sorting = scripts.any_sorting(edit rng) }
   }
 
-  var both = Both.new(options, sortings), now = 1
-  scans = if has_streams { 3 * tasks } else { tasks }
-  var positions = List.filled_by(scans, _ => rng.below(places)), strides = List.filled(scans, 1)
-  for task in 0..tasks { both.map(task, everything) }
+  var both = Both.new(shape.options, sortings)
+  for task in 0..shape.tasks { both.map(task, shape.everything()) }
+  count = if has_streams { 3 * shape.tasks } else { shape.tasks }
+  scans = List.filled_by(count, i => Scan { task: i % shape.tasks, place: rng.below(shape.places) })
+  Wanderers { shape, rng, both, scans }
+}
+
+// Usually touches a scan's next page, and otherwise disturbs that scan or its task.
+fn Wanderers.step(edit self, scan: Size) {
+  task = @scans[scan].task
+  is_watched = @rng.below(100) < @shape.watched_percent
+  anywhere = @shape.page_at(@rng.below(@shape.places))
+  match @rng.below(@shape.calm) {
+    0 => @scans[scan].stride = pick(edit @rng, [-7, -1, 0, 1, 1, 3])
+    1 => @scans[scan].place = @rng.below(@shape.places)
+    2 => @scans[scan].place = @scans[@rng.below(@scans.size)].place + @rng.below(4)
+    3 | 4 => @both.touch(task, anywhere, @now - @rng.below(2), is_watched)
+    5 => @both.unmap(task, Region { first: anywhere, end: anywhere + 1 })
+    6 => @both.map(task, @shape.everything())
+    7 => {
+      @now += @rng.below(50 * @shape.pace)
+      @both.advance(@now, is_watched)
+    }
+    else => {
+      @scans[scan].place += @scans[scan].stride
+      @both.touch(task, @shape.page_at(@scans[scan].place), @now, is_watched)
+    }
+  }
+}
+
+// The scan's task, or any other, names a page that the scan is about to reach, or one anywhere.
+fn Wanderers.name_a_page(edit self, scan: Size) {
+  soon = @scans[scan].place + @rng.below(5) * @scans[scan].stride
+  place = if @rng.chance(0.5) { soon } else { @rng.below(@shape.places) }
+  task = if @rng.chance(0.5) { @scans[scan].task } else { @rng.below(@shape.tasks) }
+  @both.name_page(task, @shape.page_at(place))
+}
+
+fn compare_wandering(seed: u64, steps: Size, has_streams: Bool = false, is_naming: Bool = false) {
+  var run = Wanderers.new(seed, has_streams, is_naming)
   for _ in 0..steps {
-    now += rng.below(pace)
-    scan = rng.below(scans)
-    task = scan % tasks
-    is_watched = rng.below(100) < watched_percent
-    anywhere = base + rng.below(places) * spacing
-    match rng.below(calm) {
-      0 => strides[scan] = pick(edit rng, [-7, -1, 0, 1, 1, 3])
-      1 => positions[scan] = rng.below(places)
-      2 => positions[scan] = positions[rng.below(scans)] + rng.below(4)
-      3 | 4 => both.touch(task, anywhere, now - rng.below(2), is_watched)
-      5 => both.unmap(task, Region { first: anywhere, end: anywhere + 1 })
-      6 => both.map(task, everything)
-      7 => {
-        now += rng.below(50 * pace)
-        both.advance(now, is_watched)
-      }
-      else => {
-        positions[scan] = (positions[scan] + strides[scan]).floor_mod(places)
-        both.touch(task, base + positions[scan] * spacing, now, is_watched)
-      }
-    }
-
-    // A task names a page that's anywhere, or that some scan is about to reach.
-    while is_naming and rng.below(4) == 0 {
-      soon = (positions[scan] + rng.below(5) * strides[scan]).floor_mod(places)
-      place = if rng.chance(0.5) { soon } else { rng.below(places) }
-      both.name_page(if rng.chance(0.5) { task } else { rng.below(tasks) }, base + place * spacing)
-    }
-
-    if rng.below(20) == 0 { both.compare_reports() }
+    run.now += run.rng.below(run.shape.pace)
+    scan = run.rng.below(run.scans.size)
+    run.step(scan)
+    while is_naming and run.rng.below(4) == 0 { run.name_a_page(scan) }
+    if run.rng.below(20) == 0 { run.both.compare_reports() }
   }
 }
 
