@@ -1,15 +1,15 @@
 // Audits the rules in NOTES.md from outside, by what the pager is seen to fetch and evict. It knows
 // nothing of how guesses are chosen, so it should outlast a change of policy.
 //
-// The plain `touch` tells nobody what it fetches, and takes shortcuts that a watched one doesn't.
+// The plain `touch` tells nobody what it fetches, and takes short ways that a watched one doesn't.
 // So a second pager makes the same touches unwatched, and has to give the audited answers and
 // reports.
 
 import prefetch {
-  Event, Fetch, Options, Outcome, Page, Pager, Report, StreamSummary, TaskId, Touch,
+  Event, Fetch, Options, Outcome, Page, Pager, Region, Report, StreamSummary, TaskId, Time, Touch,
 }
 import ./helpers { try_naming }
-import ./scripts { Script }
+import ./scripts { Script, Step }
 
 // Once a named page has been here or on its way, the pager may have dropped it unseen.
 type Named { page: Page, may_be_dropped: Bool }
@@ -144,7 +144,10 @@ fn follows_a_majority(faults: [Page], page: Page, max_reach: Size) -> Bool {
   })
 }
 
-fn audit(script: Script) -> Report {
+// The pager that's audited, and its unwatched twin.
+type Audited { watched: Pager, unwatched: Pager, seen: Audit }
+
+fn Audited.new(script: Script) -> Audited {
   var pager = Pager.new(script.options), ids = List<TaskId>(), tasks = List<TaskRecord>()
   for sorting in script.sortings {
     id = pager.add_task(sorting.streams, sorting.nearness)
@@ -153,60 +156,83 @@ fn audit(script: Script) -> Report {
     tasks.push(TaskRecord { faults, streams: pager.task_streams(id) })
   }
 
-  var unwatched = copy pager
-  var seen = Audit { options: script.options, ids, tasks }
+  Audited { watched: pager, unwatched: pager, seen: Audit { options: script.options, ids, tasks } }
+}
 
-  for step in script.steps {
-    (id, now) = (ids[step.task], step.now)
-    pager.advance_watching(now, event => seen.see(event, now))
-    match step.action {
-      :touch(page) => if seen.tasks[step.task].mapped.has(page) {
-        outcome = seen.outcome(page, now)
-        touch = pager.touch_watching(id, page, now, event => seen.see(event, now))
-        seen.see_touch(step.task, page, now, touch, pager)
-        expect touch.outcome == outcome
-        expect unwatched.touch(id, page, now) == touch
-      } else {
-        expect pager.touch_watching(id, page, now, event => seen.see(event, now)) fails :not_mapped(
-          _
-        )
-        expect unwatched.touch(id, page, now) fails :not_mapped(_)
-        unwatched.advance(now)
-      }
-      :map(region) => {
-        pager.map(id, region)
-        unwatched.advance(now)
-        unwatched.map(id, region)
-        for page in region.first..region.end { seen.tasks[step.task].mapped.add(page) }
-      }
-      :unmap(region) => {
-        pager.unmap(id, region)
-        unwatched.advance(now)
-        unwatched.unmap(id, region)
-        for page in region.first..region.end { seen.tasks[step.task].mapped.swap_remove(page) }
-        seen.tasks[step.task].named.retain(named => not region.has(named.page))
-      }
-      :name(page) => {
-        refusal = try_naming(edit pager, id, page)
-        unwatched.advance(now)
-        expect try_naming(edit unwatched, id, page) == refusal
-        if refusal is none {
-          seen.tasks[step.task].named.push(Named { page, may_be_dropped: seen.arrivals.has(page) })
-        }
-      }
-      :wait => unwatched.advance(now)
+fn Audited.take_step(edit self, step: Step) {
+  Step { now, task, action } = step
+  @watched.advance_watching(now, event => @seen.see(event, now))
+
+  // The unwatched pager's touches have to move its clock themselves.
+  if action is not :touch(_) { @unwatched.advance(now) }
+  match action {
+    :touch(page) => if @seen.tasks[task].mapped.has(page) {
+      @touch(task, page, now)
+    } else {
+      @touch_unmapped(task, page, now)
     }
-
-    seen.check_reports(pager)
-    seen.check_reports(unwatched)
-    expect seen.arrivals.count((_, arrives_at) => arrives_at <= now) <= script.options.frames
+    :map(region) => @map(task, region)
+    :unmap(region) => @unmap(task, region)
+    :name(page) => @name_page(task, page)
+    :wait => {}
   }
 
-  // Given time, every named page that has to be sent is.
-  report = pager.report()
-  end = seen.link_free_at + (script.steps.last()?.now else 0) + 10_000
-  pager.advance_watching(end, event => seen.see(event, end))
-  expect seen.tasks.all(task => task.named.all(named => named.may_be_dropped))
+  @seen.check_reports(@watched)
+  @seen.check_reports(@unwatched)
+  expect @seen.arrivals.count((_, arrives_at) => arrives_at <= now) <= @seen.options.frames
+}
+
+fn Audited.touch(edit self, task: Size, page: Page, now: Time) {
+  id = @seen.ids[task]
+  outcome = @seen.outcome(page, now)
+  touch = @watched.touch_watching(id, page, now, event => @seen.see(event, now))
+  @seen.see_touch(task, page, now, touch, @watched)
+  expect touch.outcome == outcome
+  expect @unwatched.touch(id, page, now) == touch
+}
+
+fn Audited.touch_unmapped(edit self, task: Size, page: Page, now: Time) {
+  id = @seen.ids[task]
+  expect @watched.touch_watching(id, page, now, event => @seen.see(event, now)) fails :not_mapped(_)
+  expect @unwatched.touch(id, page, now) fails :not_mapped(_)
+  @unwatched.advance(now)
+}
+
+fn Audited.map(edit self, task: Size, region: Region) {
+  @watched.map(@seen.ids[task], region)
+  @unwatched.map(@seen.ids[task], region)
+  for page in region.first..region.end { @seen.tasks[task].mapped.add(page) }
+}
+
+fn Audited.unmap(edit self, task: Size, region: Region) {
+  @watched.unmap(@seen.ids[task], region)
+  @unwatched.unmap(@seen.ids[task], region)
+  for page in region.first..region.end { @seen.tasks[task].mapped.swap_remove(page) }
+  @seen.tasks[task].named.retain(named => not region.has(named.page))
+}
+
+fn Audited.name_page(edit self, task: Size, page: Page) {
+  refusal = try_naming(edit @watched, @seen.ids[task], page)
+  expect try_naming(edit @unwatched, @seen.ids[task], page) == refusal
+  if refusal is none {
+    @seen.tasks[task].named.push(Named { page, may_be_dropped: @seen.arrivals.has(page) })
+  }
+}
+
+// Given time, every named page that has to be sent is.
+fn Audited.finish(edit self, now: Time) {
+  end = @seen.link_free_at + now + 10_000
+  @watched.advance_watching(end, event => @seen.see(event, end))
+  expect @seen.tasks.all(task => task.named.all(named => named.may_be_dropped))
+}
+
+// Returns the report as of the last step.
+fn audit(script: Script) -> Report {
+  var audited = Audited.new(script)
+  for step in script.steps { audited.take_step(step) }
+
+  report = audited.watched.report()
+  audited.finish(script.steps.last()?.now else 0)
   report
 }
 
