@@ -15,7 +15,6 @@ They hold with any number of streams. A named page that's sent is a guess, thoug
 
 ## Other rules that a user would notice
 **Faults and streams**
-- A fault is any touch that has to wait, or the first touch of a guessed page. Other touches don't feed the trend.
 - A task may touch another page while it's still waiting for one.
 - A stream's second fault in a row on the same page isn't a gap. It still counts as a fault, and as the stream's latest.
 - A stream looks ahead only when it's asked for a guess. It expects only pages that are ahead of its scan's latest fault, and not those that it has gone past.
@@ -25,8 +24,7 @@ They hold with any number of streams. A named page that's sent is a guess, thoug
 - An unmap applies to every stream. If it takes part of the stretch that one is scanning, that stream's guesses go on in the part that has its next page. If that page is unmapped too, they stop. Guesses that are unmapped count as left behind once the stream moves on.
 - An unmapped page stays in local memory until it's evicted, and a fetch that has been sent isn't called back. A named page that an unmap drops doesn't come back if it's mapped again.
 
-**Memory and reports**
-- A page takes its frame when it arrives. The oldest page is evicted, except that one which was touched again after its fault goes to the back once.
+**Shared pages, and reports**
 - A page number names one page of the remote machine, so tasks whose regions overlap share those pages. A guess is reported for the task that it was fetched for, whichever task touches it first. A stream's reach follows only its own faults, so a guess that another task uses doesn't widen it, and may be judged to have been skipped.
 - A page that the task faults on before its guess could be sent is a miss, and not a late guess.
 
@@ -36,5 +34,3 @@ They hold with any number of streams. A named page that's sent is a guess, thoug
 
 **Tasks**
 - Tasks are never removed. Unmap a finished task's regions to reuse it. It then has no named pages, and its report stays readable.
-- A task's id from another pager acts on this pager's task with that number, if it has one.
-- A pager can have up to 2^32 tasks, and track up to 2^32 - 1 blocks of 256 neighboring pages at once. Beyond that it panics.
